@@ -1,0 +1,3 @@
+# Solar days
+
+A TCP server that turns home solar readings into daily energy accounts.

@@ -1,0 +1,26 @@
+// What the crew knows about a kit when they install it.
+import ./units { MilliampHours, Milliamps, Millivolts }
+
+pub type Name = Text where is_name(it)
+
+fn is_name(text: Str) -> Bool {
+  1 <= text.size <= 64
+    and text.bytes.all(c => c is 'a'..='z' | 'A'..='Z' | '0'..='9' | '-' | '_' | '.')
+}
+
+pub type GapMinutes = Int where 1 <= it <= 60
+
+pub data Kit {
+  usable_mah: MilliampHours,  // What the battery gave between full and cutoff when it was new.
+  panel_ma: Milliamps,        // The panel's current in full sun.
+  daily_mah: MilliampHours,   // The daily use that the kit was sized for.
+  cutoff_mv: Millivolts,      // The controller turns the load off at or under this.
+  reconnect_mv: Millivolts,   // It turns the load back on at this.
+  float_mv: Millivolts,       // From here up, it may be holding the panel back.
+  full_mv: Millivolts,        // It holds the battery here or higher to finish a charge.
+  gap_minutes: GapMinutes,    // Readings that are further apart have a gap between them.
+}
+  where usable_mah > 0
+    and panel_ma > 0
+    and daily_mah > 0
+    and cutoff_mv < reconnect_mv <= float_mv <= full_mv

@@ -1,0 +1,96 @@
+// Parses a line into a request. README.md lists the commands.
+import ./kit { GapMinutes, Kit, Name }
+import ./refusal { refuse }
+import ./units { MilliampHours, Milliamps, Millivolts }
+
+pub type Request = set_kit(name: Name, kit: Kit) | list_kits
+
+pub fn parse(line: Str) -> Request {
+  words = line.words().list()
+  match words[..] {
+    ["KIT", name, ..] => :set_kit(parse_name(name), parse_kit(words[2..]))
+    ["KIT"] => fail refuse(:bad, "write KIT name usable_ah=N panel_a=N daily_ah=N")
+    ["KITS"] => :list_kits
+    ["KITS", ..] => fail refuse(:bad, "write KITS alone")
+    else => fail refuse(:unknown, "there's no such command")
+  }
+}
+
+fn parse_name(word: Str) -> Name {
+  Name.of(word) else fail refuse(:bad, "a name is 1 to 64 letters, digits, dots, - or _")
+}
+
+// ## A kit's settings
+
+// The defaults suit a 12 V lead-acid battery.
+table Setting | default: Str? {
+  usable_ah   | none
+  panel_a     | none
+  daily_ah    | none
+  cutoff_v    | "11.6"
+  reconnect_v | "12.6"
+  float_v     | "13.4"
+  full_v      | "14.1"
+  gap_min     | "15"
+}
+
+type Settings { given: Map<Setting, Text> = Map() }
+
+fn parse_kit(words: [Str]) -> Kit {
+  var settings = Settings {}
+  for word in words { settings.add(word) }
+
+  usable_mah = settings.amp_hours(:usable_ah)
+  panel_ma = settings.amps(:panel_a)
+  daily_mah = settings.amp_hours(:daily_ah)
+  if usable_mah == 0 or panel_ma == 0 or daily_mah == 0 {
+    fail refuse(:bad, "usable_ah, panel_a and daily_ah must be over 0")
+  }
+
+  (cutoff_mv, reconnect_mv) = (settings.volts(:cutoff_v), settings.volts(:reconnect_v))
+  (float_mv, full_mv) = (settings.volts(:float_v), settings.volts(:full_v))
+  if not (cutoff_mv < reconnect_mv <= float_mv <= full_mv) {
+    fail refuse(:bad, "the voltages must rise: cutoff_v, reconnect_v, float_v, full_v")
+  }
+
+  gap_minutes = settings.minutes(:gap_min)
+  Kit { usable_mah, panel_ma, daily_mah, cutoff_mv, reconnect_mv, float_mv, full_mv, gap_minutes }
+}
+
+fn Settings.add(edit self, word: Str) {
+  (key, some(value)) = word.cut('=') else fail refuse(:bad, "write each setting as name=number")
+  setting = Setting.from_name(key)
+    else fail refuse(:bad, "the settings are {Setting.all.map(each => each.name).join(", ")}")
+  if @given.has(setting) { fail refuse(:bad, "{setting.name} is given twice") }
+  @given[setting] = value
+}
+
+fn Settings.text(self, setting: Setting) -> Text {
+  if @given.get(setting) is some(text) { return text }
+  setting.default else fail refuse(:bad, "{setting.name} is needed")
+}
+
+fn Settings.milli(self, setting: Setting) -> Int {
+  units.parse_milli(@text(setting))
+    else fail refuse(:bad, "{setting.name} must be a number with at most 3 decimals")
+}
+
+fn Settings.amp_hours(self, setting: Setting) -> MilliampHours {
+  MilliampHours.of(@milli(setting)) else fail refuse(:bad, "{setting.name} must be 0.001 to 2000")
+}
+
+fn Settings.amps(self, setting: Setting) -> Milliamps {
+  Milliamps.of(@milli(setting)) else fail refuse(:bad, "{setting.name} must be 0.001 to 100")
+}
+
+fn Settings.volts(self, setting: Setting) -> Millivolts {
+  Millivolts.of(@milli(setting)) else fail refuse(:bad, "{setting.name} must be 1 to 100")
+}
+
+fn Settings.minutes(self, setting: Setting) -> GapMinutes {
+  if @text(setting).to_int() is some(count) and GapMinutes.of(count) is some(minutes) {
+    return minutes
+  }
+
+  fail refuse(:bad, "{setting.name} must be a whole number from 1 to 60")
+}
