@@ -1,5 +1,6 @@
 // These tests run the real main on a simulated network, disk and clock.
-import server/scenarios { power_loss, send_sigterm, start, write_bytes }
+import tasks
+import server/scenarios { power_loss, send_sigterm, set_disk_fault, start, write_bytes }
 
 with scenarios
 
@@ -22,7 +23,7 @@ test "a kit's latest settings survive a power cut" {
     start([])
     expect send("after", "KITS")
       == "OK 1\nrahima usable_ah=30.000 panel_a=2.800 daily_ah=9.000 cutoff_v=11.500 "
-        + "reconnect_v=12.600 float_v=13.400 full_v=14.100 gap_min=30"
+        + "reconnect_v=12.600 float_v=13.400 full_v=14.100 gap_min=30 readings=0"
   })
 }
 
@@ -47,5 +48,75 @@ test "a shutdown doesn't wait for an idle client" {
     send_sigterm()
     expect since.exit_codes() == [0]
     expect scenarios.checkpoint().at - since.at < 1_000
+  })
+}
+
+// ## Uploads
+
+const first = "2027-01-01T23:55:00+06:00 12.4 0 1.2"
+const second = "2027-01-02T00:05:00+06:00 12.3 0 0"
+
+fn upload(connection: Str, lines: [Str]) -> Text {
+  send(connection, "UPLOAD rahima\n{lines.join("\n")}\nEND")
+}
+
+fn saved_count() -> Int {
+  (_, count) = send("counter", "KITS").cut_last('=')
+  (count else "").to_int() else panic("KITS ends with a count")
+}
+
+test "a refused upload saves nothing, and gets one reply" {
+  with_server(() => {
+    expect upload("crew", [first]) == "ERR missing there's no kit rahima, so add it with KIT"
+    expect send("crew", "UPLOAD\n{first}\nEND") == "ERR bad write UPLOAD name"
+    expect send("crew", new_kit) == "OK"
+    expect upload("crew", [second]) == "OK added=1 repeated=0 blank=0"
+    expect upload("crew", [first, "KITS"])
+      == "ERR bad line 2: write TIME VOLTS PANEL_AMPS LOAD_AMPS"
+    expect upload("crew", [first, "2027-01-01T18:05:00Z 12.3 0 1"])
+      == "ERR conflict there are two different readings for 2027-01-02T00:05:00+06:00"
+    expect upload("crew", [first, second]) == "OK added=1 repeated=1 blank=0"
+  })
+}
+
+test "an upload that's cut off saves nothing" {
+  with_server(() => {
+    expect send("crew", new_kit) == "OK"
+    expect send("crew", "UPLOAD rahima\n{first}") == ""
+    scenarios.close("crew")
+    expect saved_count() == 0
+  })
+}
+
+test "when several people send the same log at once, it's counted once" {
+  with_server(() => {
+    expect send("crew", new_kit) == "OK"
+    replies = simulate(only: [], () => tasks.map_index(3, i => upload("crew-{i}", [first, second])))
+    expect replies.count(reply => reply == "OK added=2 repeated=0 blank=0") == 1
+    expect replies.count(reply => reply == "OK added=0 repeated=2 blank=0") == 2
+    expect saved_count() == 2
+  })
+}
+
+test "an upload to a full disk is refused, and can be sent again" {
+  with_server(() => {
+    expect send("crew", new_kit) == "OK"
+    set_disk_fault(:full)
+    expect upload("crew", [first]).starts_with("ERR down ")
+    set_disk_fault(:ok)
+    expect upload("again", [first]) == "OK added=1 repeated=0 blank=0"
+  })
+}
+
+test "whatever fails, an upload is saved whole or not at all, and a confirmed one is kept" {
+  with_server(() => {
+    expect send("crew", new_kit) == "OK"
+    reply = simulate(() => upload("crew", [first, second]))
+
+    retry = upload("again", [first, second])
+    was_saved = retry == "OK added=0 repeated=2 blank=0"
+    was_dropped = retry == "OK added=2 repeated=0 blank=0"
+    expect was_saved or (was_dropped and not reply.starts_with("OK"))
+    expect saved_count() == 2
   })
 }

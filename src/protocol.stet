@@ -2,16 +2,24 @@
 import ./kit { GapMinutes, Kit, Name }
 import ./refusal { refuse }
 import ./units { MilliampHours, Milliamps, Millivolts }
+import ./upload { Batch, Upload }
 
-pub type Request = set_kit(name: Name, kit: Kit) | list_kits
+pub type Request = set_kit(name: Name, kit: Kit) | list_kits | upload(name: Name, batch: Batch)
 
-pub fn parse(line: Str) -> Request {
+// Whether this line is followed by readings, up to one that ends the upload.
+pub fn begins_upload(line: Str) -> Bool { line.words().first() == "UPLOAD" }
+
+pub fn ends_upload(line: Str) -> Bool { line.trim() == "END" }
+
+pub fn parse(line: Str, take body: Upload = Upload()) -> Request {
   words = line.words().list()
   match words[..] {
     ["KIT", name, ..] => :set_kit(parse_name(name), parse_kit(words[2..]))
     ["KIT"] => fail refuse(:bad, "write KIT name usable_ah=N panel_a=N daily_ah=N")
     ["KITS"] => :list_kits
     ["KITS", ..] => fail refuse(:bad, "write KITS alone")
+    ["UPLOAD", name] => :upload(parse_name(name), body.finish())
+    ["UPLOAD", ..] => fail refuse(:bad, "write UPLOAD name")
     else => fail refuse(:unknown, "there's no such command")
   }
 }

@@ -1,9 +1,11 @@
 // Why a request was refused. The client gets "ERR", the code's name and the advice.
 
 pub type Code =
-  | unknown  // There's no such command.
-  | bad      // An argument is missing, malformed or out of range.
-  | full     // There's no room for more.
+  | unknown   // There's no such command.
+  | bad       // An argument is missing, malformed or out of range.
+  | missing   // There's no such kit.
+  | conflict  // Two different readings have the same time.
+  | full      // There's no room for more.
 
 pub data Refusal { code: Code, advice: Text }
 

@@ -1,5 +1,6 @@
 // Writes the lines of replies.
-import ./kit { Kit, Name }
+import ./kit { Name }
+import ./state { Home }
 import ./units { format_milli }
 
 // "OK n", and then the n lines.
@@ -9,7 +10,8 @@ pub fn listing(lines: [Text]) -> Text {
   reply
 }
 
-pub fn kit_line(name: Name, kit: Kit) -> Text {
+pub fn kit_line(name: Name, home: Home) -> Text {
+  kit = home.kit
   fields: List<Text> = [
     name,
     "usable_ah={format_milli(kit.usable_mah)}",
@@ -20,6 +22,7 @@ pub fn kit_line(name: Name, kit: Kit) -> Text {
     "float_v={format_milli(kit.float_mv)}",
     "full_v={format_milli(kit.full_mv)}",
     "gap_min={kit.gap_minutes}",
+    "readings={home.reading_count}",
   ]
   fields.join(" ")
 }

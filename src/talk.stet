@@ -7,6 +7,7 @@ import ./protocol { Request }
 import ./refusal { Refusal }
 import ./report
 import ./state { database, State }
+import ./upload { Upload }
 
 const max_line_size = 1_024
 
@@ -18,7 +19,8 @@ pub fn handle_connection(edit connection: listener.Connection) {
     line = connection.read_line(max_line_size).utf8_lossy()
     if line.is_blank() { continue }
 
-    reply = respond(protocol.parse(line)) catch e {
+    body = if protocol.begins_upload(line) { read_upload(edit connection) } else { Upload() }
+    reply = respond(protocol.parse(line, body)) catch e {
       match e {
         // The client may be speaking another protocol, so its later lines mustn't run as commands.
         Refusal(refusal) if refusal.code is :unknown => return connection.send("{refusal.line()}\n")
@@ -31,6 +33,16 @@ pub fn handle_connection(edit connection: listener.Connection) {
     }
 
     connection.send("{reply}\n")
+  }
+}
+
+// Reads through END even after a mistake, so that the remaining readings aren't taken for commands.
+fn read_upload(edit connection: listener.Connection) -> Upload {
+  var body = Upload()
+  loop {
+    line = connection.read_line(max_line_size).utf8_lossy()
+    if protocol.ends_upload(line) { return body }
+    body.add_line(line)
   }
 }
 
@@ -49,16 +61,20 @@ fn respond(request: Request) -> Text {
       "OK"
     })
     :list_kits => {
-      kits = database.state().all_kits()
-      report.listing(kits.map(((name, kit)) => report.kit_line(name, kit)))
+      homes = database.state().all_homes()
+      report.listing(homes.map(((name, home)) => report.kit_line(name, home)))
     }
+    :upload(name, batch) => change(state => {
+      added = state.add_readings(name, batch.readings)
+      "OK added={added} repeated={batch.readings.size - added} blank={batch.blank_count}"
+    })
   }
 }
 
 type Outcome = saved(reply: Text) | refused(Refusal)
 
 // Saves all of `apply`'s edits and returns its reply, or saves none of them if it's refused.
-fn change(apply: pure fn(edit State) -> Text fails Refusal) -> Text {
+fn change(apply: fn(edit State) -> Text fails Refusal) -> Text {
   outcome = database.change(rules.no_caller(), (state, tx) => {
     Outcome.saved(apply(edit state)) catch refusal {
       tx.rollback()
