@@ -1,6 +1,7 @@
 // Values that several modules' tests share.
 import ./calendar
 import ./kit { Kit }
+import ./readings { Reading }
 
 pub const usual_kit = Kit {
   usable_mah: 30_000,
@@ -14,3 +15,27 @@ pub const usual_kit = Kit {
 }
 
 pub const new_year = 20_819 * calendar.day_length  // The start of 2027.
+
+// A stretch of a log with the same reading every five minutes, or with none.
+pub type Stretch =
+  | steady(minutes: Int, battery_mv: Int, panel_ma: Int, load_ma: Int)
+  | silent(minutes: Int)
+
+// The log begins at the start of 2027.
+pub fn log_of(stretches: [Stretch]) -> List<Reading> {
+  var log = List<Reading>(), start = new_year
+  for stretch in stretches {
+    match stretch {
+      :silent(minutes) => start += minutes * 60
+      :steady(minutes, battery_mv, panel_ma, load_ma) => {
+        for time in start..start + minutes * 60 by 300 {
+          log.push(Reading { time, battery_mv, panel_ma, load_ma })
+        }
+
+        start += minutes * 60
+      }
+    }
+  }
+
+  log
+}

@@ -1,0 +1,173 @@
+// Watches a log for a battery that's clearly full or empty, and measures the runs between the two.
+import ./calendar { hour, minute, Second }
+import ./kit { Kit }
+import ./readings { Reading }
+
+const full_hold = 30 * minute
+const taper_hours = 20  // A charge has tapered once it would take this long to fill the battery.
+const strain_hours = 5  // A load that would empty it sooner drags the voltage down to cutoff early.
+const worn_percent = 70
+
+// ## What readings show
+
+pub fn is_unbroken(kit: Kit, before: Reading, after: Reading) -> Bool {
+  after.time - before.time <= kit.gap_minutes * minute
+}
+
+// The controller is holding its full voltage, and the battery is taking little.
+fn is_topped_up(kit: Kit, reading: Reading) -> Bool {
+  reading.battery_mv >= kit.full_mv
+    and (reading.panel_ma - reading.load_ma) * taper_hours <= kit.usable_mah
+}
+
+// The load stopped at a low voltage. A dip that the load rides through isn't a cutoff.
+pub fn is_cutoff(kit: Kit, before: Reading, after: Reading) -> Bool {
+  is_unbroken(kit, before, after)
+    and before.battery_mv <= kit.cutoff_mv
+    and before.has_load()
+    and not after.has_load()
+}
+
+fn is_strained(kit: Kit, reading: Reading) -> Bool {
+  reading.load_ma * strain_hours > kit.usable_mah
+}
+
+// ## Runs
+
+// Some of the charge that goes back in during a run is lost, and nobody knows how much. So a run
+// puts the usable capacity between two figures, which are equal if there was no charging.
+pub data Run {
+  span: Span,
+  started: Second,
+  ended: Second,
+  at_least_mah: Size,  // What the battery gave, less what it took back.
+  at_most_mah: Size,   // All that it gave.
+}
+
+// Positions in the log: where the full voltage was reached, last held, and where the load stopped.
+pub data Span { topped: Size, full: Size, cutoff: Size }
+
+pub type Health = sound | worn | unclear
+
+pub fn Run.health(self, kit: Kit) -> Health {
+  claim (result is :worn) == (@at_most_mah * 100 < kit.usable_mah * 70)
+
+  if @at_most_mah * 100 < kit.usable_mah * worn_percent { return :worn }
+  if @at_least_mah * 100 >= kit.usable_mah * worn_percent { :sound } else { :unclear }
+}
+
+// **Rule 1.** The log shows this run from full to cutoff, and `at_most_mah` leaves nothing out.
+pub spec fn was_observed(kit: Kit, log: [Reading], run: Run) -> Bool {
+  Span { topped, full, cutoff } = run.span
+  topped < full < cutoff < log.size
+    and run.started == log[full].time
+    and run.ended == log[cutoff].time
+    and held_full(kit, log, topped, full)
+    and log[full].time - log[topped].time >= 30 * 60
+    and has_no_gap(kit, log, topped, cutoff)
+    and log[cutoff - 1].battery_mv <= kit.cutoff_mv
+    and 30 < log[cutoff - 1].load_ma
+    and log[cutoff - 1].load_ma * 5 <= kit.usable_mah
+    and log[cutoff].load_ma <= 30
+    and run.at_most_mah * 3_600 >= discharge(log, full, cutoff)
+}
+
+spec fn held_full(kit: Kit, log: [Reading], first: Int, last: Int) -> Bool {
+  0 <= first <= last < log.size and every i in first..last + 1 {
+    log[i].battery_mv >= kit.full_mv and (log[i].panel_ma - log[i].load_ma) * 20 <= kit.usable_mah
+  }
+}
+
+spec fn has_no_gap(kit: Kit, log: [Reading], first: Int, last: Int) -> Bool {
+  0 <= first <= last < log.size
+    and every i in first + 1..last + 1 { log[i].time - log[i - 1].time <= kit.gap_minutes * 60 }
+}
+
+// The milliamp-seconds that left the battery between two positions.
+spec fn discharge(log: [Reading], first: Int, last: Int) -> Int {
+  if not (0 <= first < last < log.size) { return 0 }
+  held = log[last - 1]
+  discharge(log, first, last - 1)
+    + max(held.load_ma - held.panel_ma, 0) * (log[last].time - held.time)
+}
+
+// ## Watching a log
+
+pub type Event = nothing | full | empty(Run?)
+
+// A run that hasn't reached cutoff yet. Its amounts are in milliamp-seconds.
+data OpenRun { topped: Size, full: Size, net: Size = 0, gross: Size = 0 }
+
+pub type Watcher {
+  // The capacity when new, moved just far enough to agree with each run.
+  pub readonly capacity_mah: Size,
+  topped: Size? = none,  // Since this position, every reading has been topped up.
+  run: OpenRun? = none,
+}
+
+pub fn Watcher.new(kit: Kit) -> Watcher { Watcher { capacity_mah: kit.usable_mah } }
+
+// What the watcher remembers is true of the first `count` readings.
+pub spec fn Watcher.has_seen(self, kit: Kit, log: [Reading], count: Int) -> Bool {
+  (if @topped is some(topped) {
+    held_full(kit, log, topped, count - 1) and has_no_gap(kit, log, topped, count - 1)
+  })
+    and (if @run is some(run) {
+      run.topped < run.full < count
+        and held_full(kit, log, run.topped, run.full)
+        and log[run.full].time - log[run.topped].time >= 30 * 60
+        and has_no_gap(kit, log, run.topped, count - 1)
+        and run.gross == discharge(log, run.full, count - 1)
+    })
+}
+
+// Call this for each position in turn.
+pub fn Watcher.observe(edit self, kit: Kit, log: [Reading], at: Size) -> Event {
+  proved require at < log.size and @has_seen(kit, log, at)
+  claim @has_seen(kit, log, at + 1)
+  claim if result is :empty(some(run)) { was_observed(kit, log, run) }
+
+  reading = log[at]
+  if at > 0 and is_unbroken(kit, log[at - 1], reading) {
+    @extend_run(log[at - 1], reading.time)
+    if is_cutoff(kit, log[at - 1], reading) and not is_strained(kit, log[at - 1]) {
+      return :empty(@end_run(log, at))
+    }
+  } else {
+    @topped = none
+    @run = none
+  }
+
+  @topped = if is_topped_up(kit, reading) { @topped else at } else { none }
+  if @topped is some(topped) and reading.time - log[topped].time >= full_hold {
+    @run = OpenRun { topped, full: at }
+    return :full
+  }
+
+  :nothing
+}
+
+fn Watcher.extend_run(edit self, held: Reading, until: Second) {
+  edit run = @run else return
+  seconds = until - held.time
+  drain = held.load_ma - held.panel_ma
+  run.gross += max(drain, 0) * seconds
+  run.net = max(run.net + drain * seconds, 0)  // A full battery stores no more.
+
+  // A replaced battery may never reach cutoff, so it's credited as soon as it outlasts the old one.
+  @capacity_mah = max(@capacity_mah, run.net / hour)
+}
+
+fn Watcher.end_run(edit self, log: [Reading], cutoff: Size) -> Run? {
+  @topped = none
+  OpenRun { topped, full, net, gross } = try @run.take()
+  at_most_mah = gross.ceil_div(hour)
+  @capacity_mah = min(@capacity_mah, at_most_mah)
+  Run {
+    span: Span { topped, full, cutoff },
+    started: log[full].time,
+    ended: log[cutoff].time,
+    at_least_mah: net / hour,
+    at_most_mah,
+  }
+}
