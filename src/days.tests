@@ -1,0 +1,81 @@
+import ./fixtures { log_of, new_year, usual_kit }
+
+test "a day with a full charge and a cutoff" {
+  log = log_of([
+    :steady(600, 13_000, 1_200, 0),
+    :steady(60, 14_200, 600, 0),
+    :steady(420, 12_900, 0, 0),
+    :steady(115, 12_200, 0, 3_000),
+    :steady(5, 11_500, 0, 3_000),
+    :steady(245, 11_900, 0, 0),
+  ])
+  [day, next] = summarize(usual_kit, log)[..] else panic("there are two days")
+  account = day.account
+  expect (account.opening, account.charge_in, account.charge_out) == (15_000, 12_600, 6_000)
+  expect (account.at_full, account.at_cutoff, account.at_limits) == (2_700, -24_000, -300)
+  expect day.was_full and day.is_anchored and day.run?.at_most_mah == 6_000
+  expect next.account.opening == 0 and next.is_anchored and next.seen_seconds == 0
+}
+
+test "the estimate is carried over missing days, and is a guess from then on" {
+  log = log_of([:steady(60, 14_200, 0, 0), :silent(48 * 60), :steady(65, 12_500, 0, 1_000)])
+  days = summarize(usual_kit, log)
+  expect days.map(day => day.account.estimate) == [30_000, 30_000, 29_000]
+  expect days.map(day => day.seen_seconds) == [55 * 60, 0, 60 * 60]
+  expect days.all(day => not day.is_anchored)
+}
+
+test "a log may be empty, or span the whole century" {
+  expect summarize(usual_kit, []).is_empty()
+
+  log = ["2000-01-01T00:00:00+06:00", "2099-12-31T23:59:59+06:00"].map(word => {
+    time = calendar.parse_time(word) else panic("that's a time")
+    Reading { time, battery_mv: 12_000, panel_ma: 0, load_ma: 0 }
+  })
+
+  expect summarize(usual_kit, log).size == 36_525
+}
+
+// ## A model that counts one second at a time
+
+type Wait = Int where 1 <= it <= 1_200
+type Start = Int where 0 <= it <= 2_000
+type Level = empty | middling | full
+data Step { wait: Wait, level: Level, panel_ma: u16, load_ma: u16 }
+
+fn log_from(start: Int, steps: [Step]) -> List<Reading> {
+  var log = List<Reading>(), time = start
+  for step in steps {
+    time += step.wait
+    battery_mv = [11_000, 12_500, 14_200][Int(step.level)]
+    log.push(Reading { time, battery_mv, panel_ma: step.panel_ma, load_ma: step.load_ma })
+  }
+
+  log
+}
+
+// The reading that stands for each second that isn't in a gap.
+fn each_second(log: [Reading]) -> List<Reading> {
+  var seconds = List<Reading>()
+  for i in 1..log.size {
+    if log[i].time - log[i - 1].time > 900 { continue }
+    for time in log[i - 1].time..log[i].time { seconds.push(Reading { ..log[i - 1], time }) }
+  }
+
+  seconds
+}
+
+test "each day's charge matches the model" (before_midnight: Start, steps: List<Step>) {
+  log = log_from(new_year - before_midnight, steps)
+  seconds = each_second(log)
+  var total_in = 0, total_out = 0
+  for day in summarize(usual_kit, log) {
+    total_in += day.account.charge_in
+    total_out += day.account.charge_out
+    so_far = seconds.filter(second => second.time / 86_400 <= day.number)
+    expect total_in == so_far.sum(second => second.panel_ma) / 3_600
+    expect total_out == so_far.sum(second => second.load_ma) / 3_600
+    expect day.seen_seconds == seconds.count(second => second.time / 86_400 == day.number)
+    expect day.reading_count == log.count(reading => reading.time / 86_400 == day.number)
+  }
+}
