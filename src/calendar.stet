@@ -13,6 +13,11 @@ const last_day = 47_481   // 2099-12-31
 pub type DayNumber = Int where first_day <= it <= last_day
 pub type Second = Int where first_day * day_length <= it < (last_day + 1) * day_length
 
+// Both ends are included.
+pub data Period { first: DayNumber, last: DayNumber } where first <= last
+
+pub fn Period.has(self, day: DayNumber) -> Bool { @first <= day <= @last }
+
 pub fn day_of(second: Second) -> DayNumber { second / day_length }
 
 // Reads an RFC 3339 time with any offset, in whole seconds.
@@ -21,6 +26,8 @@ pub fn parse_time(word: Str) -> Second? {
   if moment.micros() % 1_000_000 != 0 { return none }
   Second.of(moment.seconds() + utc_offset)
 }
+
+pub fn parse_day(word: Str) -> DayNumber? { DayNumber.of((try time.Date.parse(word)).day_number()) }
 
 pub fn format_day(day: DayNumber) -> Text { "{time.Date.from_day_number(day)}" }
 

@@ -120,3 +120,38 @@ test "whatever fails, an upload is saved whole or not at all, and a confirmed on
     expect saved_count() == 2
   })
 }
+
+// ## Days
+
+test "days come back the same whichever part of a log is sent first" {
+  early: List<Str> = [first, second]
+  late: List<Str> = ["2027-01-04T12:00:00+06:00 13 2 0.5", "2027-01-04T12:15:00+06:00 13 2 0"]
+  parts = each([early, late], [late, early])
+  with_server(() => {
+    expect send("crew", new_kit) == "OK"
+    expect send("crew", "DAYS rahima") == "OK 0"
+    for part in parts {
+      expect upload("crew", part) == "OK added=2 repeated=0 blank=0"
+    }
+
+    power_loss()
+    start([])
+    expect send("after", "DAYS rahima 2027-01-02 2027-12-31") == """
+      OK 3
+      2027-01-02 readings=1 missing_min=1435 open_ah=14.900 in_ah=0.000 out_ah=0.100 correction_ah=0.000 close_ah=14.800 estimate=guess
+      2027-01-03 readings=0 missing_min=1440 open_ah=14.800 close_ah=14.800 estimate=guess
+      2027-01-04 readings=2 missing_min=1425 open_ah=14.800 in_ah=0.500 out_ah=0.125 correction_ah=0.000 close_ah=15.175 estimate=guess
+      """
+    expect send("after", "DAYS rahima").starts_with("OK 4\n2027-01-01 ")
+  })
+}
+
+test "DAYS needs a known kit and real dates in order" {
+  with_server(() => {
+    expect send("crew", "DAYS karim").starts_with("ERR missing ")
+    expect send("crew", "DAYS karim 2027-01-01").starts_with("ERR bad write DAYS name")
+    expect send("crew", "DAYS karim 2027-02-30 2027-03-01").starts_with("ERR bad write a date")
+    expect send("crew", "DAYS karim 2027-01-02 2027-01-01")
+      == "ERR bad the first date is after the last"
+  })
+}

@@ -1,10 +1,15 @@
 // Parses a line into a request. README.md lists the commands.
+import ./calendar { DayNumber, Period }
 import ./kit { GapMinutes, Kit, Name }
 import ./refusal { refuse }
 import ./units { MilliampHours, Milliamps, Millivolts }
 import ./upload { Batch, Upload }
 
-pub type Request = set_kit(name: Name, kit: Kit) | list_kits | upload(name: Name, batch: Batch)
+pub type Request =
+  | set_kit(name: Name, kit: Kit)
+  | list_kits
+  | upload(name: Name, batch: Batch)
+  | list_days(name: Name, period: Period?)
 
 // Whether this line is followed by readings, up to one that ends the upload.
 pub fn begins_upload(line: Str) -> Bool { line.words().first() == "UPLOAD" }
@@ -20,12 +25,25 @@ pub fn parse(line: Str, take body: Upload = Upload()) -> Request {
     ["KITS", ..] => fail refuse(:bad, "write KITS alone")
     ["UPLOAD", name] => :upload(parse_name(name), body.finish())
     ["UPLOAD", ..] => fail refuse(:bad, "write UPLOAD name")
+    ["DAYS", name] => :list_days(parse_name(name), none)
+    ["DAYS", name, first, last] => :list_days(parse_name(name), parse_period(first, last))
+    ["DAYS", ..] => fail refuse(:bad, "write DAYS name, or DAYS name first-date last-date")
     else => fail refuse(:unknown, "there's no such command")
   }
 }
 
 fn parse_name(word: Str) -> Name {
   Name.of(word) else fail refuse(:bad, "a name is 1 to 64 letters, digits, dots, - or _")
+}
+
+fn parse_period(first_word: Str, last_word: Str) -> Period {
+  (first, last) = (parse_day(first_word), parse_day(last_word))
+  if first > last { fail refuse(:bad, "the first date is after the last") }
+  Period { first, last }
+}
+
+fn parse_day(word: Str) -> DayNumber {
+  calendar.parse_day(word) else fail refuse(:bad, "write a date like 2027-01-31, in 2000 to 2099")
 }
 
 // ## A kit's settings

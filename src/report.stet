@@ -1,5 +1,8 @@
 // Writes the lines of replies.
-import ./kit { Name }
+import ./battery { Run }
+import ./calendar { day_length, format_day, minute }
+import ./days { Day }
+import ./kit { Kit, Name }
 import ./state { Home }
 import ./units { format_milli }
 
@@ -25,4 +28,42 @@ pub fn kit_line(name: Name, home: Home) -> Text {
     "readings={home.reading_count}",
   ]
   fields.join(" ")
+}
+
+pub fn day_line(kit: Kit, day: Day) -> Text {
+  account = day.account
+  var fields: List<Text> = [
+    format_day(day.number),
+    "readings={day.reading_count}",
+    "missing_min={(day_length - day.seen_seconds).ceil_div(minute)}",
+    "open_ah={format_milli(account.opening)}",
+  ]
+
+  // A day with no readings has no `in_ah`, since a 0 would be read as a day without sun.
+  if day.reading_count > 0 {
+    fields += [
+      "in_ah={format_milli(account.charge_in)}",
+      "out_ah={format_milli(account.charge_out)}",
+      "correction_ah={format_milli(account.correction())}",
+    ]
+  }
+
+  for (reason, amount) in [
+    ("at_full_ah", account.at_full),
+    ("at_cutoff_ah", account.at_cutoff),
+    ("at_limits_ah", account.at_limits),
+  ] {
+    if amount != 0 { fields.push("{reason}={format_milli(amount)}") }
+  }
+
+  fields.push("close_ah={format_milli(account.estimate)}")
+  fields.push("estimate={if day.is_anchored { "counted" } else { "guess" }}")
+  if day.was_full { fields.push("full=yes") }
+  if day.run is some(run) { fields.push(run_fields(kit, run)) }
+  fields.join(" ")
+}
+
+fn run_fields(kit: Kit, run: Run) -> Text {
+  capacity = "{format_milli(run.at_least_mah)}..{format_milli(run.at_most_mah)}"
+  "battery={run.health(kit).name} capacity_ah={capacity}"
 }

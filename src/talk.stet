@@ -3,6 +3,10 @@ import error
 import net
 import server/listener
 import server/rules
+import server/store
+import ./calendar { Period }
+import ./days
+import ./kit { Name }
 import ./protocol { Request }
 import ./refusal { Refusal }
 import ./report
@@ -68,7 +72,15 @@ fn respond(request: Request) -> Text {
       added = state.add_readings(name, batch.readings)
       "OK added={added} repeated={batch.readings.size - added} blank={batch.blank_count}"
     })
+    :list_days(name, period) =>
+      store.read_state(database.state(), state => list_days(state, name, period))
   }
+}
+
+fn list_days(state: State, name: Name, period: Period?) -> Text {
+  kit = state.home(name).kit
+  wanted = days.summarize(kit, state.log(name)).filter(day => period?.has(day.number) else true)
+  report.listing(wanted.map(day => report.day_line(kit, day)))
 }
 
 type Outcome = saved(reply: Text) | refused(Refusal)

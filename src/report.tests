@@ -1,0 +1,38 @@
+import ./fixtures { log_of, Stretch, usual_kit }
+
+type Kind = charging | topped_up | lit | fading | dark | silent | silent_for_days
+
+fn stretch_of(kind: Kind, extra_ma: u8) -> Stretch {
+  match kind {
+    :charging => :steady(400, 13_000, 2_500 + Int(extra_ma), 11)
+    :topped_up => :steady(40, 14_200, Int(extra_ma), 11)
+    :lit => :steady(200, 12_200, 0, 2_000 + Int(extra_ma))
+    :fading => :steady(5, 11_500, 0, 2_000)
+    :dark => :steady(100, 11_900, 0, 11)
+    :silent => :silent(30)
+    :silent_for_days => :silent(3_000)
+  }
+}
+
+// A field that's left out counts as 0.
+fn amount_in(line: Str, name: Str) -> Int {
+  (_, some(rest)) = line.cut_text(" {name}=") else return 0
+  rest.cut(' ').0.replace(".", "").to_int() else panic("{name} is a number")
+}
+
+test "the printed figures add up to the last digit" (kinds: List<(Kind, u8)>) {
+  log = log_of(kinds.map(((kind, extra_ma)) => stretch_of(kind, extra_ma)))
+  var estimate = 15_000
+  for day in days.summarize(usual_kit, log) {
+    line = day_line(usual_kit, day)
+    expect amount_in(line, "open_ah") == estimate
+
+    correction = amount_in(line, "correction_ah")
+    expect correction
+      == ["at_full_ah", "at_cutoff_ah", "at_limits_ah"].sum(name => amount_in(line, name))
+
+    estimate += amount_in(line, "in_ah") - amount_in(line, "out_ah") + correction
+    expect amount_in(line, "close_ah") == estimate
+    expect line.contains(" in_ah=") == not line.contains(" readings=0 ")
+  }
+}
