@@ -31,6 +31,11 @@ pub fn parse_day(word: Str) -> DayNumber? { DayNumber.of((try time.Date.parse(wo
 
 pub fn format_day(day: DayNumber) -> Text { "{time.Date.from_day_number(day)}" }
 
+// Writes the seconds since midnight as "19:05".
+pub fn format_clock(seconds: Int) -> Text {
+  "{(seconds / hour).zero_pad(2)}:{(seconds % hour / minute).zero_pad(2)}"
+}
+
 pub fn format_time(second: Second) -> Text {
   clock = time.TimeOfDay.from_ms_since_midnight(second % day_length * 1_000)
   "{format_day(day_of(second))}T{clock}+06:00"

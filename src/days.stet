@@ -5,6 +5,7 @@ import ./battery { Run, Watcher }
 import ./calendar { day_length, DayNumber, Second }
 import ./kit { Kit }
 import ./readings { Reading }
+import ./tally { Held, Tally }
 
 pub data Day {
   number: DayNumber,
@@ -14,6 +15,7 @@ pub data Day {
   is_anchored: Bool = false,  // The estimate was counted from full or empty, with no gap since.
   was_full: Bool = false,
   run: Run? = none,  // The last one that ended on this day.
+  tally: Tally = Tally {},
 }
 
 // Returns every day from the first reading's to the last one's, including those with no readings.
@@ -35,16 +37,18 @@ pub fn summarize(kit: Kit, log: [Reading]) -> List<Day> {
 
   first = log.first() else return []
   var watcher = Watcher(kit), books = Books(first.time, opening: kit.usable_mah / 2)
+  var previous: Held? = none
   for at, reading in log {
     invariant watcher.has_seen(kit, log, at)
     invariant books.now == log[max(at - 1, 0)].time
     invariant books.days[0].number == first.time / 86_400
     invariant runs_were_observed(kit, log, books.days)
 
-    is_held = at > 0 and battery.is_unbroken(kit, log[at - 1], reading)
-    books.pass_time(reading.time, if is_held { log[at - 1] } else { none }, watcher.capacity_mah)
+    is_held = previous is some(held) and battery.is_unbroken(kit, held.reading, reading)
+    books.pass_time(kit, reading.time, if is_held { previous } else { none }, watcher.capacity_mah)
     event = watcher.observe(kit, log, at)
     books.note(event, watcher.capacity_mah)
+    previous = Held { reading, is_cut_off: tally.is_cut_off(kit, previous, reading) }
   }
 
   take books.days
@@ -72,17 +76,18 @@ fn Books.new(now: Second, opening: Size) -> Books {
   Books { days: [Day { number: calendar.day_of(now), account: Account(opening) }], now }
 }
 
-// `held` is the reading that stands for this time, or none in a gap.
-fn Books.pass_time(edit self, until: Second, held: Reading?, capacity: Size) {
+// `known` is the reading that stands for this time, or none in a gap.
+fn Books.pass_time(edit self, kit: Kit, until: Second, known: Held?, capacity: Size) {
   while @now < until {
     edit today = @days[@days.size - 1]
     midnight = (today.number + 1) * day_length
     end = min(until, midnight)
-    if held is some(reading) {
+    if known is some(held) {
       seconds = end - @now
-      charge_in = @panel.count(reading.panel_ma, seconds)
-      today.account.count(charge_in, @load.count(reading.load_ma, seconds), capacity)
+      charge_in = @panel.count(held.reading.panel_ma, seconds)
+      today.account.count(charge_in, @load.count(held.reading.load_ma, seconds), capacity)
       today.seen_seconds += seconds
+      today.tally.add(kit, held, @now, seconds)
     } else {
       today.is_anchored = false
     }

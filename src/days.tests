@@ -65,8 +65,9 @@ fn each_second(log: [Reading]) -> List<Reading> {
   seconds
 }
 
-test "each day's charge matches the model" (before_midnight: Start, steps: List<Step>) {
-  log = log_from(new_year - before_midnight, steps)
+// The log starts just before midnight, or either end of daylight or of the evening.
+test "each day's charge and missing time match the model" (early: Start, steps: List<Step>) {
+  log = log_from(new_year + each(0, 5, 18, 19, 23) * 3_600 - early, steps)
   seconds = each_second(log)
   var total_in = 0, total_out = 0
   for day in summarize(usual_kit, log) {
@@ -75,7 +76,14 @@ test "each day's charge matches the model" (before_midnight: Start, steps: List<
     so_far = seconds.filter(second => second.time / 86_400 <= day.number)
     expect total_in == so_far.sum(second => second.panel_ma) / 3_600
     expect total_out == so_far.sum(second => second.load_ma) / 3_600
-    expect day.seen_seconds == seconds.count(second => second.time / 86_400 == day.number)
+
+    hours = so_far.filter_map(second => {
+      if second.time / 86_400 == day.number { second.time / 3_600 % 24 } else { none }
+    })
+
+    expect day.seen_seconds == hours.size
+    expect day.tally.daylight_missing == 14 * 3_600 - hours.count(hour => 5 <= hour < 19)
+    expect day.tally.evening_missing == 5 * 3_600 - hours.count(hour => 18 <= hour < 23)
     expect day.reading_count == log.count(reading => reading.time / 86_400 == day.number)
   }
 }

@@ -138,9 +138,9 @@ test "days come back the same whichever part of a log is sent first" {
     start([])
     expect send("after", "DAYS rahima 2027-01-02 2027-12-31") == """
       OK 3
-      2027-01-02 readings=1 missing_min=1435 open_ah=14.900 in_ah=0.000 out_ah=0.100 correction_ah=0.000 close_ah=14.800 estimate=guess
-      2027-01-03 readings=0 missing_min=1440 open_ah=14.800 close_ah=14.800 estimate=guess
-      2027-01-04 readings=2 missing_min=1425 open_ah=14.800 in_ah=0.500 out_ah=0.125 correction_ah=0.000 close_ah=15.175 estimate=guess
+      2027-01-02 readings=1 missing_min=1435 open_ah=14.900 in_ah=0.000 out_ah=0.100 correction_ah=0.000 close_ah=14.800 estimate=guess charging=unknown use=unknown evening=unknown
+      2027-01-03 readings=0 missing_min=1440 open_ah=14.800 close_ah=14.800 estimate=guess charging=unknown use=unknown evening=unknown
+      2027-01-04 readings=2 missing_min=1425 open_ah=14.800 in_ah=0.500 out_ah=0.125 correction_ah=0.000 close_ah=15.175 estimate=guess charging=unknown use=unknown evening=unknown
       """
     expect send("after", "DAYS rahima").starts_with("OK 4\n2027-01-01 ")
   })

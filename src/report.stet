@@ -1,7 +1,8 @@
 // Writes the lines of replies.
 import ./battery { Run }
-import ./calendar { day_length, format_day, minute }
+import ./calendar { day_length, format_clock, format_day, minute }
 import ./days { Day }
+import ./evidence
 import ./kit { Kit, Name }
 import ./state { Home }
 import ./units { format_milli }
@@ -58,6 +59,13 @@ pub fn day_line(kit: Kit, day: Day) -> Text {
 
   fields.push("close_ah={format_milli(account.estimate)}")
   fields.push("estimate={if day.is_anchored { "counted" } else { "guess" }}")
+  fields.push("charging={evidence.charging(kit, day).name}")
+  fields.push("use={evidence.use(kit, day).name}")
+  fields.push("evening={evidence.evening(day).name}")
+  if day.tally.dark_from is some(from) {
+    fields.push("dark_from={format_clock(from)} dark_min={day.tally.evening_dark.ceil_div(minute)}")
+  }
+
   if day.was_full { fields.push("full=yes") }
   if day.run is some(run) { fields.push(run_fields(kit, run)) }
   fields.join(" ")

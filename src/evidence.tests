@@ -1,0 +1,83 @@
+import ./fixtures { log_of, new_year, Stretch, usual_kit }
+import ./readings { Reading }
+
+fn idle(minutes: Int) -> Stretch { :steady(minutes, 12_400, 0, 0) }
+fn sun(minutes: Int, panel_ma: Int) -> Stretch { :steady(minutes, 13_000, panel_ma, 0) }
+fn lamps(minutes: Int, load_ma: Int) -> Stretch { :steady(minutes, 12_200, 0, load_ma) }
+fn fading(load_ma: Int) -> Stretch { :steady(5, 11_550, 0, load_ma) }
+fn resting(minutes: Int) -> Stretch { :steady(minutes, 11_900, 0, 0) }
+
+fn first_day(log: [Reading]) -> Day { days.summarize(usual_kit, log)[0] }
+
+// The stretches begin at 09:00, and the rest of the day is idle.
+fn charging_with(stretches: List<Stretch>) -> Charging {
+  charging(usual_kit, first_day(log_of([idle(540)] + stretches + [idle(900)])))
+}
+
+// The stretches begin at 18:00.
+fn evening_of(stretches: List<Stretch>) -> Day { first_day(log_of([idle(1_080)] + stretches)) }
+
+fn use_with(stretches: List<Stretch>) -> Use { use(usual_kit, evening_of(stretches)) }
+
+test "charging is weak when it brings in less than a day's use" {
+  expect charging_with([sun(360, 1_500)]) is :enough
+  expect charging_with([sun(360, 1_499)]) is :weak
+  expect charging_with([]) is :weak
+}
+
+test "a panel isn't blamed when the battery won't take more" {
+  expect charging_with([:steady(60, 14_200, 300, 0)]) is :enough
+  expect charging_with([:steady(360, 13_600, 300, 0)]) is :unknown
+}
+
+test "a gap counts as full sun, and a long one leaves the day unknown" {
+  expect charging_with([sun(180, 1_000), :silent(60), sun(180, 1_000)]) is :weak
+  expect charging_with([sun(180, 1_100), :silent(60), sun(180, 1_100)]) is :unknown
+  expect charging_with([:silent(115)]) is :weak
+  expect charging_with([:silent(120)]) is :unknown
+  expect charging(usual_kit, first_day(log_of([:silent(720), idle(900)]))) is :unknown
+  expect charging(usual_kit, first_day(log_of([idle(720)]))) is :unknown
+}
+
+type Slot = Int where 0 <= it <= 288
+
+test "no readings that go missing make a sunny day look weak" (holes: List<(Slot, Slot)>) {
+  var log = log_of([idle(600), sun(195, 2_800), idle(900)])  // This is only just enough.
+  expect charging(usual_kit, first_day(log)) is :enough
+
+  // Each hole is long enough to be a gap.
+  for (slot, length) in holes {
+    from = new_year + slot * 300
+    log.retain(reading => not (from <= reading.time < from + (3 + length % 40) * 300))
+  }
+
+  expect days.summarize(usual_kit, log).all(day => charging(usual_kit, day) is not :weak)
+}
+
+test "use is heavy over the daily amount, or at a fast pace that a cutoff ends" {
+  expect use_with([lamps(240, 2_250), idle(125)]) is :normal
+  expect use_with([lamps(240, 2_251), idle(125)]) is :heavy
+  expect use_with([lamps(240, 2_250), idle(60)]) is :unknown
+  expect use_with([lamps(60, 5_000), idle(305)]) is :normal
+  expect use_with([lamps(55, 3_001), fading(3_001), resting(305)]) is :heavy
+  expect use_with([lamps(55, 3_000), fading(3_000), resting(305)]) is :normal
+  expect use_with([fading(5_000), resting(360)]) is :normal
+}
+
+test "an evening is dark from a cutoff, and not from bedtime" {
+  cut = evening_of([lamps(85, 2_000), fading(2_000), resting(300)])
+  expect evening(cut) is :dark
+  expect cut.tally.evening_dark == 210 * 60 and cut.tally.dark_from == 19 * 3_600 + 30 * 60
+
+  expect evening(evening_of([lamps(90, 2_000), resting(300)])) is :lit
+  expect evening(evening_of([lamps(295, 2_000), fading(2_000), resting(60)])) is :lit
+  expect evening(evening_of([lamps(90, 2_000), :silent(60), resting(300)])) is :unknown
+  expect evening(evening_of([idle(360)])) is :unknown
+}
+
+test "a cutoff lasts until the battery recovers, and missing time isn't counted as dark" {
+  log = log_of([fading(2_000), resting(1_135), :silent(55), resting(965), sun(60, 900), idle(660)])
+  [first, second] = days.summarize(usual_kit, log)[..] else panic("there are two days")
+  expect first.tally.evening_dark == 240 * 60 and first.tally.dark_from == 18 * 3_600
+  expect evening(second) is :unknown
+}

@@ -1,0 +1,58 @@
+// What was seen during one day's daylight and evening. Times are in seconds.
+import ./battery
+import ./calendar { day_length, hour, Second }
+import ./kit { Kit }
+import ./readings { Reading }
+
+data Hours { from: Int, until: Int }  // Counted from midnight.
+
+const daylight = Hours { from: 5 * hour, until: 19 * hour }  // This covers a Bangladeshi June.
+const evening = Hours { from: 18 * hour, until: 23 * hour }
+
+fn Hours.overlap(self, other: Hours) -> Size {
+  max(min(@until, other.until) - max(@from, other.from), 0)
+}
+
+// Time starts out as missing, and only a reading can make it known.
+pub data Tally {
+  daylight_missing: Size = daylight.until - daylight.from,
+  daylight_held_back: Size = 0,  // The voltage was so high that the controller may have limited it.
+  peak_panel_ma: Size = 0,
+  evening_missing: Size = evening.until - evening.from,
+  evening_lit: Size = 0,
+  evening_load: Size = 0,  // In milliamp-seconds, while lit.
+  evening_dark: Size = 0,  // The controller had cut the load off.
+  dark_from: Int? = none,  // Counted from midnight.
+}
+
+// A reading that stands for the time until the next one.
+pub data Held { reading: Reading, is_cut_off: Bool }
+
+// Whether the controller is keeping the load off, and not the household. The voltage recovers a
+// little after a cutoff, so one reading can't tell. A gap doesn't end a cutoff.
+pub fn is_cut_off(kit: Kit, before: Held?, reading: Reading) -> Bool {
+  if reading.has_load() or reading.battery_mv >= kit.reconnect_mv { return false }
+  if reading.battery_mv <= kit.cutoff_mv { return true }
+  before is some(held) and (held.is_cut_off or battery.is_cutoff(kit, held.reading, reading))
+}
+
+// Records a stretch of time that doesn't cross midnight.
+pub fn Tally.add(edit self, kit: Kit, held: Held, start: Second, seconds: Size) {
+  reading = held.reading
+  stretch = Hours { from: start % day_length, until: start % day_length + seconds }
+
+  in_daylight = stretch.overlap(daylight)
+  @daylight_missing -= in_daylight
+  if reading.battery_mv >= kit.float_mv { @daylight_held_back += in_daylight }
+  @peak_panel_ma = max(@peak_panel_ma, reading.panel_ma)
+
+  in_evening = stretch.overlap(evening)
+  @evening_missing -= in_evening
+  if reading.has_load() {
+    @evening_lit += in_evening
+    @evening_load += reading.load_ma * in_evening
+  } else if held.is_cut_off and in_evening > 0 {
+    @evening_dark += in_evening
+    @dark_from = @dark_from else max(stretch.from, evening.from)
+  }
+}
