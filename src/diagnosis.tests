@@ -1,0 +1,106 @@
+// These tests simulate a house with a known fault, and see whether its log points to that fault.
+import ./fixtures { log_of, new_year, Stretch, usual_kit }
+
+data House {
+  capacity_mah: Int = 30_000,
+  sun_percents: List<Int> = [100],  // For each day. The last one repeats.
+  lamps_ma: Int = 2_000,            // From 18:00 to 22:00.
+  day_count: Int = 30,
+}
+
+// The battery starts full, and keeps 85% of the charge that it takes.
+fn House.log(self) -> List<Reading> {
+  capacity = @capacity_mah * 3_600
+  var log = List<Reading>(), stored = capacity, is_cut = false
+  for elapsed in 0..@day_count * 86_400 by 300 {
+    clock = elapsed % 86_400
+    percent = @sun_percents[min(elapsed / 86_400, @sun_percents.size - 1)]
+    sun_ma = 2_800 * percent * max(18_000 - (clock - 43_200).abs(), 0) / 1_800_000
+    is_full = stored >= capacity and sun_ma > 0
+    panel_ma = if is_full { min(sun_ma, 300) } else { sun_ma }
+
+    if stored > capacity / 10 { is_cut = false }
+    load_ma = if 64_800 <= clock < 79_200 and not is_cut { @lamps_ma } else { 0 }
+    stored = (stored + (panel_ma * 85 / 100 - load_ma) * 300).clamp(0, capacity)
+    if stored == 0 { is_cut = true }
+
+    battery_mv = if is_full {
+      14_300
+    } else if load_ma > 0 {
+      if stored == 0 { 11_500 } else { 11_700 + 900 * stored / capacity }
+    } else {
+      if is_cut { 11_900 } else { 12_600 + 500 * stored / capacity }
+    }
+
+    log.push(Reading { time: new_year + elapsed, battery_mv, panel_ma, load_ma })
+  }
+
+  log
+}
+
+fn verdict_on(log: [Reading]) -> Text { diagnose(usual_kit, log, none).verdict() }
+
+fn days_of_january(first: Int, last: Int) -> Period {
+  Period { first: new_year / 86_400 + first - 1, last: new_year / 86_400 + last - 1 }
+}
+
+test "each fault is found, and nothing else is blamed" {
+  expect verdict_on(House {}.log()) == "none"
+  expect verdict_on(House { sun_percents: [100, 45] }.log()) == "panel"
+  expect verdict_on(House { sun_percents: [100, 0] }.log()) == "panel"
+  expect verdict_on(House { capacity_mah: 6_000 }.log()) == "battery"
+  expect verdict_on(House { lamps_ma: 4_500 }.log()) == "load"
+  expect verdict_on(House { capacity_mah: 9_000, lamps_ma: 4_500 }.log()) == "battery,load"
+}
+
+test "a worn battery that never fills isn't called worn" {
+  expect verdict_on(House { capacity_mah: 12_000, sun_percents: [30] }.log()[288..]) == "panel"
+}
+
+test "a fault with no dark evening isn't blamed" {
+  expect verdict_on(House { lamps_ma: 2_500 }.log()) == "none"
+  expect verdict_on(House { sun_percents: [100, 20, 100] }.log()) == "none"
+}
+
+test "one cloudy day doesn't share the blame with heavy use" {
+  sun_percents = List.filled(15, 100) + [20, 100]
+  expect verdict_on(House { lamps_ma: 4_500, sun_percents }.log()) == "load"
+}
+
+test "with the daytime readings missing, dark evenings don't point to the panel" {
+  log = House { sun_percents: [30] }.log()
+  expect verdict_on(log.filter(reading => reading.time % 86_400 >= 17 * 3_600)) == "unknown"
+  expect verdict_on([]) == "unknown" and verdict_on(log[..1]) == "unknown"
+}
+
+test "a diagnosis covers the last 30 days, or the period that's asked for" {
+  log = House { sun_percents: List.filled(8, 10) + [100], day_count: 45 }.log()
+  expect verdict_on(log) == "none" and diagnose(usual_kit, log, none).days.size == 30
+
+  early = diagnose(usual_kit, log, days_of_january(7, 8))
+  expect early.verdict() == "panel" and early.days.size == 2 and early.dark_count == 2
+  expect diagnose(usual_kit, log, each(days_of_january(-9, 0), days_of_january(46, 50))).days == []
+}
+
+test "a lead-up is three days long, and stops at a full charge" {
+  dull: List<Stretch> = [:steady(1_440, 12_400, 0, 0)]
+  bright: List<Stretch> = [:steady(1_440, 12_400, 500, 0)]
+  full: List<Stretch> = [:steady(720, 12_400, 0, 0), :steady(720, 14_200, 0, 0)]
+  dark: List<Stretch> = [:steady(1_080, 12_400, 600, 0), :steady(360, 11_500, 0, 0)]
+  expect verdict_on(log_of(dull + bright + dark)) == "panel"
+  expect verdict_on(log_of(dull + bright + bright + dark)) == "unknown"
+  expect verdict_on(log_of(dull + full + dark)) == "unknown"
+}
+
+type Percent = Int where 0 <= it <= 100
+type Lamps = Int where 0 <= it <= 12_000
+
+test "a good battery is never called worn, whatever the weather, load and gaps" (
+  sun_percents: List<Percent>,
+  lamps_ma: Lamps,
+  missing_hours: List<u8>,
+) {
+  house = House { capacity_mah: 21_000, sun_percents: sun_percents + [40], lamps_ma, day_count: 10 }
+  log = house.log().filter(reading => not missing_hours.has(u8((reading.time - new_year) / 3_600)))
+  expect days.summarize(usual_kit, log).all(day => day.run?.health(usual_kit) is not some(:worn))
+}
