@@ -1,6 +1,9 @@
 // These tests run the real main on a simulated network, disk and clock.
 import tasks
 import server/scenarios { power_loss, send_sigterm, set_disk_fault, start, write_bytes }
+import ./calendar
+import ./fixtures
+import ./units { format_milli }
 
 with scenarios
 
@@ -153,5 +156,63 @@ test "DAYS needs a known kit and real dates in order" {
     expect send("crew", "DAYS karim 2027-02-30 2027-03-01").starts_with("ERR bad write a date")
     expect send("crew", "DAYS karim 2027-01-02 2027-01-01")
       == "ERR bad the first date is after the last"
+  })
+}
+
+// ## Checks
+
+// The battery fills by 11:00, and is cut off after two hours of light.
+fn worn_day() -> List<Text> {
+  log = fixtures.log_of([
+    :steady(480, 11_900, 0, 0),
+    :steady(180, 13_200, 2_000, 0),
+    :steady(60, 14_200, 500, 0),
+    :steady(360, 12_900, 0, 0),
+    :steady(115, 12_200, 0, 2_000),
+    :steady(5, 11_500, 0, 2_000),
+    :steady(245, 11_900, 0, 0),
+  ])
+  log.map(reading => {
+    numbers = [reading.battery_mv, reading.panel_ma, reading.load_ma].map(n => format_milli(n))
+    "{calendar.format_time(reading.time)} {numbers.join(" ")}"
+  })
+}
+
+test "a dark evening after a full charge points to the battery" {
+  with_server(() => {
+    expect send("crew", new_kit) == "OK"
+    expect send("crew", "UPLOAD rahima\n{worn_day().join("\n")}\nEND").starts_with("OK added=289 ")
+    expect send("crew", "DAYS rahima 2027-01-01 2027-01-01") == """
+      OK 1
+      2027-01-01 readings=288 missing_min=0 open_ah=15.000 in_ah=6.500 out_ah=4.000 correction_ah=-17.500 at_full_ah=8.750 at_cutoff_ah=-26.000 at_limits_ah=-0.250 close_ah=0.000 estimate=counted charging=enough use=normal evening=dark dark_from=20:00 dark_min=180 full=yes battery=worn capacity_ah=4.000..4.000
+      """
+    expect send("crew", "CHECK rahima") == """
+      OK 5
+      verdict battery from=2027-01-01 to=2027-01-02
+      evenings lit=0 dark=1 unknown=1
+      panel enough=1 weak=0 unknown=1 dark_after_weak=0 peak_a=2.000
+      battery worn capacity_ah=4.000..4.000 full=2027-01-01T11:55:00+06:00 cutoff=2027-01-01T20:00:00+06:00
+      load normal=1 heavy=0 unknown=1 dark_after_heavy=0
+      """
+
+    // Corrected settings apply to the readings that are already saved.
+    expect send("crew", "KIT rahima usable_ah=5 panel_a=2.8 daily_ah=3 cutoff_v=11") == "OK"
+    expect send("crew", "CHECK rahima").starts_with("OK 5\nverdict none ")
+  })
+}
+
+test "a check of a period with no readings blames nothing" {
+  with_server(() => {
+    expect send("crew", "CHECK rahima").starts_with("ERR missing ")
+    expect send("crew", new_kit) == "OK"
+    expect upload("crew", [first]).starts_with("OK ")
+    expect send("crew", "CHECK rahima 2026-01-01 2026-12-31") == """
+      OK 5
+      verdict unknown
+      evenings lit=0 dark=0 unknown=0
+      panel enough=0 weak=0 unknown=0 dark_after_weak=0
+      battery unknown
+      load normal=0 heavy=0 unknown=0 dark_after_heavy=0
+      """
   })
 }

@@ -10,6 +10,7 @@ pub type Request =
   | list_kits
   | upload(name: Name, batch: Batch)
   | list_days(name: Name, period: Period?)
+  | check(name: Name, period: Period?)
 
 // Whether this line is followed by readings, up to one that ends the upload.
 pub fn begins_upload(line: Str) -> Bool { line.words().first() == "UPLOAD" }
@@ -28,6 +29,9 @@ pub fn parse(line: Str, take body: Upload = Upload()) -> Request {
     ["DAYS", name] => :list_days(parse_name(name), none)
     ["DAYS", name, first, last] => :list_days(parse_name(name), parse_period(first, last))
     ["DAYS", ..] => fail refuse(:bad, "write DAYS name, or DAYS name first-date last-date")
+    ["CHECK", name] => :check(parse_name(name), none)
+    ["CHECK", name, first, last] => :check(parse_name(name), parse_period(first, last))
+    ["CHECK", ..] => fail refuse(:bad, "write CHECK name, or CHECK name first-date last-date")
     else => fail refuse(:unknown, "there's no such command")
   }
 }

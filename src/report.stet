@@ -1,8 +1,9 @@
 // Writes the lines of replies.
 import ./battery { Run }
-import ./calendar { day_length, format_clock, format_day, minute }
+import ./calendar { day_length, format_clock, format_day, format_time, minute }
 import ./days { Day }
-import ./evidence
+import ./diagnosis { Diagnosis }
+import ./evidence { Charging, Evening, Use }
 import ./kit { Kit, Name }
 import ./state { Home }
 import ./units { format_milli }
@@ -67,11 +68,51 @@ pub fn day_line(kit: Kit, day: Day) -> Text {
   }
 
   if day.was_full { fields.push("full=yes") }
-  if day.run is some(run) { fields.push(run_fields(kit, run)) }
+  if day.run is some(run) {
+    fields.push("battery={run.health(kit).name} {capacity_field(run)}")
+  }
+
   fields.join(" ")
 }
 
-fn run_fields(kit: Kit, run: Run) -> Text {
-  capacity = "{format_milli(run.at_least_mah)}..{format_milli(run.at_most_mah)}"
-  "battery={run.health(kit).name} capacity_ah={capacity}"
+fn capacity_field(run: Run) -> Text {
+  "capacity_ah={format_milli(run.at_least_mah)}..{format_milli(run.at_most_mah)}"
+}
+
+// The verdict, and then the evidence about the evenings and each of the three causes.
+pub fn diagnosis_lines(kit: Kit, found: Diagnosis) -> List<Text> {
+  var verdict = "verdict {found.verdict()}"
+  if found.days.first() is some(first) and found.days.last() is some(last) {
+    verdict.add(" from={format_day(first.number)} to={format_day(last.number)}")
+  }
+
+  evenings = Evening.all.map(kind => {
+    "{kind.name}={found.days.count(day => evidence.evening(day) == kind)}"
+  })
+
+  charging = Charging.all.map(kind => {
+    "{kind.name}={found.days.count(day => evidence.charging(kit, day) == kind)}"
+  })
+
+  use = Use.all.map(kind => "{kind.name}={found.days.count(day => evidence.use(kit, day) == kind)}")
+  [
+    verdict,
+    "evenings {evenings.join(" ")}",
+    "panel {charging.join(" ")} dark_after_weak={found.dark_after_weak}{peak_field(found.days)}",
+    battery_line(kit, found.run),
+    "load {use.join(" ")} dark_after_heavy={found.dark_after_heavy}",
+  ]
+}
+
+// Only days whose daylight was all seen count, since the peak may have been in a gap.
+fn peak_field(covered: [Day]) -> Text {
+  seen = covered.filter(day => day.tally.daylight_missing == 0)
+  peak_ma = seen.map(day => day.tally.peak_panel_ma).max() else return ""
+  " peak_a={format_milli(peak_ma)}"
+}
+
+fn battery_line(kit: Kit, measured: Run?) -> Text {
+  run = measured else return "battery unknown"
+  times = "full={format_time(run.started)} cutoff={format_time(run.ended)}"
+  "battery {run.health(kit).name} {capacity_field(run)} {times}"
 }

@@ -6,6 +6,7 @@ import server/rules
 import server/store
 import ./calendar { Period }
 import ./days
+import ./diagnosis
 import ./kit { Name }
 import ./protocol { Request }
 import ./refusal { Refusal }
@@ -74,6 +75,7 @@ fn respond(request: Request) -> Text {
     })
     :list_days(name, period) =>
       store.read_state(database.state(), state => list_days(state, name, period))
+    :check(name, period) => store.read_state(database.state(), state => check(state, name, period))
   }
 }
 
@@ -81,6 +83,11 @@ fn list_days(state: State, name: Name, period: Period?) -> Text {
   kit = state.home(name).kit
   wanted = days.summarize(kit, state.log(name)).filter(day => period?.has(day.number) else true)
   report.listing(wanted.map(day => report.day_line(kit, day)))
+}
+
+fn check(state: State, name: Name, period: Period?) -> Text {
+  kit = state.home(name).kit
+  report.listing(report.diagnosis_lines(kit, diagnosis.diagnose(kit, state.log(name), period)))
 }
 
 type Outcome = saved(reply: Text) | refused(Refusal)
