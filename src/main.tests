@@ -124,6 +124,35 @@ test "whatever fails, an upload is saved whole or not at all, and a confirmed on
   })
 }
 
+test "a wrong log can be forgotten and replaced" {
+  with_server(() => {
+    expect send("crew", new_kit) == "OK"
+    expect upload("crew", [first, "2027-01-02T00:05:00+06:00 12 0 9"]).starts_with("OK added=2 ")
+    expect upload("crew", [first, second]).starts_with("ERR conflict ")
+    expect send("crew", "FORGET rahima") == "ERR bad write FORGET name first-date last-date"
+    expect send("crew", "FORGET rahima 2027-01-02 2027-01-09") == "OK removed=1"
+
+    power_loss()
+    start([])
+    expect upload("after", [first, second]) == "OK added=1 repeated=1 blank=0"
+  })
+}
+
+test "an upload and a FORGET at the same time take effect one after the other" {
+  with_server(() => {
+    expect send("crew", new_kit) == "OK"
+    (_, forgotten) = simulate(
+      only: [],
+      () => tasks.all(
+        () => upload("one", [first, second]),
+        () => send("other", "FORGET rahima 2027-01-01 2027-01-02"),
+      ),
+    )
+    outcome = (forgotten, saved_count())
+    expect outcome == ("OK removed=2", 0) or outcome == ("OK removed=0", 2)
+  })
+}
+
 // ## Days
 
 test "days come back the same whichever part of a log is sent first" {

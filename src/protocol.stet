@@ -11,6 +11,7 @@ pub type Request =
   | upload(name: Name, batch: Batch)
   | list_days(name: Name, period: Period?)
   | check(name: Name, period: Period?)
+  | forget(name: Name, period: Period)
 
 // Whether this line is followed by readings, up to one that ends the upload.
 pub fn begins_upload(line: Str) -> Bool { line.words().first() == "UPLOAD" }
@@ -32,6 +33,8 @@ pub fn parse(line: Str, take body: Upload = Upload()) -> Request {
     ["CHECK", name] => :check(parse_name(name), none)
     ["CHECK", name, first, last] => :check(parse_name(name), parse_period(first, last))
     ["CHECK", ..] => fail refuse(:bad, "write CHECK name, or CHECK name first-date last-date")
+    ["FORGET", name, first, last] => :forget(parse_name(name), parse_period(first, last))
+    ["FORGET", ..] => fail refuse(:bad, "write FORGET name first-date last-date")
     else => fail refuse(:unknown, "there's no such command")
   }
 }

@@ -2,7 +2,7 @@
 // request, so a late upload or a corrected setting can't leave a stale account behind.
 import server/saved_state
 import server/store
-import ./calendar { DayNumber }
+import ./calendar { DayNumber, Period }
 import ./kit { Kit, Name }
 import ./readings { Reading }
 import ./refusal { refuse }
@@ -58,7 +58,9 @@ pub fn State.add_readings(
   }
 
   reading_count = home.reading_count + added
-  if reading_count > room { fail refuse(:full, "a kit has room for {room} readings") }
+  if reading_count > room {
+    fail refuse(:full, "a kit has room for {room} readings, so FORGET some")
+  }
 
   @homes.put(name, Home { ..home, reading_count })
   added
@@ -76,6 +78,19 @@ fn State.add_to_day(edit self, name: Name, day: DayNumber, sent: [Reading]) -> I
   added = merged.size - saved.readings.size
   if added > 0 { @logs.put((name, day), DayLog { readings: merged }) }
   added
+}
+
+// Removes a period's readings, and returns how many there were.
+pub fn State.forget(edit self, name: Name, period: Period) -> Int {
+  home = @home(name)
+  var removed = 0
+  for key, day in @logs.all().from((name, period.first)).through((name, period.last)).to_map() {
+    removed += day.readings.size
+    @logs.remove(key)
+  }
+
+  @homes.put(name, Home { ..home, reading_count: home.reading_count - removed })
+  removed
 }
 
 // All of a kit's readings, in order.

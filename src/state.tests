@@ -35,6 +35,17 @@ test "repeats take none of a kit's room" {
   expect state.add_readings("a", [reading_in(2)], room: 2) fails refusal.Refusal { code: :full, .. }
 }
 
+test "forgetting a day frees its room, and leaves other days and kits alone" {
+  var state = two_kits()
+  log = List.filled_by(12, slot => reading_in(slot))
+  for name in ["a", "ab"] { _ = state.add_readings(name, log) }
+
+  middle = calendar.day_of(new_year) + 1
+  expect state.forget("a", Period { first: middle, last: middle }) == 4
+  expect state.log("a") == log[..4] + log[8..] and state.log("ab") == log
+  expect state.add_readings("a", log, room: 12) == 4
+}
+
 test "when there's no room for another kit, settings can still be changed" {
   var state = two_kits()
   for number in 2..max_kits { state.set_kit("{number}", usual_kit) }

@@ -76,6 +76,7 @@ fn respond(request: Request) -> Text {
     :list_days(name, period) =>
       store.read_state(database.state(), state => list_days(state, name, period))
     :check(name, period) => store.read_state(database.state(), state => check(state, name, period))
+    :forget(name, period) => change(state => "OK removed={state.forget(name, period)}")
   }
 }
 
