@@ -38,6 +38,13 @@ test "a line that isn't a command closes the connection, and the lines after it 
   })
 }
 
+test "QUIT closes the connection after the earlier replies" {
+  with_server(() => {
+    reply = write_bytes("crew", "KITS\nQUIT\nKITS\n", 1s)
+    expect reply.bytes() == "OK 0\nOK\n" and reply.is_closed()
+  })
+}
+
 test "a line that's too long is refused" {
   with_server(() => {
     expect send("crew", "x".repeat(1_025)) == "ERR bad a line has at most 1024 bytes"

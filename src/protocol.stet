@@ -18,6 +18,8 @@ pub fn begins_upload(line: Str) -> Bool { line.words().first() == "UPLOAD" }
 
 pub fn ends_upload(line: Str) -> Bool { line.trim() == "END" }
 
+pub fn ends_connection(line: Str) -> Bool { line.trim() == "QUIT" }
+
 pub fn parse(line: Str, take body: Upload = Upload()) -> Request {
   words = line.words().list()
   match words[..] {

@@ -23,8 +23,12 @@ pub fn handle_connection(edit connection: listener.Connection) {
     connection.mark_idle()
     line = connection.read_line(max_line_size).utf8_lossy()
     if line.is_blank() { continue }
+    if protocol.ends_connection(line) { return connection.send("OK\n") }
 
-    body = if protocol.begins_upload(line) { read_upload(edit connection) } else { Upload() }
+    body = read_body(edit connection, line) catch :closed {
+      return connection.send("ERR bad the upload had no END line, so nothing was saved\n")
+    }
+
     reply = respond(protocol.parse(line, body)) catch e {
       match e {
         // The client may be speaking another protocol, so its later lines mustn't run as commands.
@@ -41,9 +45,11 @@ pub fn handle_connection(edit connection: listener.Connection) {
   }
 }
 
-// Reads through END even after a mistake, so that the remaining readings aren't taken for commands.
-fn read_upload(edit connection: listener.Connection) -> Upload {
+// Only an UPLOAD has a body. It's read through END even after a mistake, so that the remaining
+// readings aren't taken for commands.
+fn read_body(edit connection: listener.Connection, command: Str) -> Upload {
   var body = Upload()
+  if not protocol.begins_upload(command) { return body }
   loop {
     line = connection.read_line(max_line_size).utf8_lossy()
     if protocol.ends_upload(line) { return body }
