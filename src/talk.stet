@@ -1,6 +1,7 @@
 // Handles one connection. A change gets its reply only once it's on disk.
 import error
 import net
+import tasks
 import server/listener
 import server/rules
 import server/store
@@ -16,7 +17,13 @@ import ./upload { Upload }
 
 const max_line_size = 1_024
 
-pub const options: listener.Options = listener.Options { idle_timeout: 10m, shutdown_timeout: 4s }
+// A connection holds up to 128 MB while the largest upload arrives, and twice that as it's saved.
+pub const options: listener.Options = listener.Options {
+  idle_timeout: 10m,
+  shutdown_timeout: 4s,
+  memory_per_connection: 128 << 20,
+  limits: tasks.Limits { cpu: :per_slice(30s), memory: 512 << 20 },
+}
 
 pub fn handle_connection(edit connection: listener.Connection) {
   loop {
