@@ -19,3 +19,29 @@ SPEC.md is a brief, so the numbers here were chosen, and haven't been tried on r
 4. A reading is counted once, however often and in whatever order it's sent.
 5. An upload is saved whole or not at all, and one that got `OK` survives a power cut.
 6. The panel, battery or load is never blamed for dark evenings without evidence against it.
+
+## Other rules
+- A reading's currents hold until the next reading. Nothing is counted in a gap, or after the last one.
+- A reading under 1 V comes from a loose logger. It's left out, and the reply counts it as `blank`.
+- Empty lines are skipped. Any other line that isn't a reading refuses the upload, even a CSV header.
+- A battery is clearly full after 30 minutes at `full_v` or more, taking at most `usable_ah` / 20 amps.
+- A load is on when it's over 30 mA. A cutoff is a load that's on at `cutoff_v` or less, and off at the
+  next reading.
+- A cutoff under a load of more than `usable_ah` / 5 amps may be voltage sag. It darkens the evening,
+  but doesn't reset the estimate or end a run.
+- The load counts as cut off from a cutoff, or from being off at `cutoff_v` or less, until it's on again
+  or the battery reaches `reconnect_v`. A gap doesn't end that, but isn't counted as dark time.
+- The estimate starts at half of `usable_ah`. A reset at full sets it to `usable_ah`, moved just far
+  enough to agree with each run since, including one that hasn't ended.
+- Daylight is 05:00 to 19:00. Time at `float_v` or more is credited with full sun, like a gap. A day with
+  over two hours of daylight missing is never `weak`.
+- Use is `normal` only if the whole day was seen. A fast pace needs 30 minutes of light to count.
+- An evening is `lit` only if all of it was seen, and something was switched on.
+- A day with two runs shows the later one.
+- CHECK blames the battery if the period has a dark evening, and its last run that wasn't `unclear` was
+  `worn`. After replacing a battery, check from that date. After changing a kit's size, use a new name.
+- CHECK blames the panel or the load if weak charging or heavy use led up to at least half of the dark
+  evenings. The lead-up is that day and the two before, but no further back than a day that was full.
+- `peak_a` covers only the days whose daylight was all seen.
+- The limits are 10,000 kits, 2,000,000 readings for a kit or an upload, the years 2000 to 2099, and
+  1,024 bytes in a line. A connection is closed after ten silent minutes.

@@ -1,3 +1,109 @@
 # Solar days
 
-A TCP server that turns home solar readings into daily energy accounts.
+A TCP server for a crew that installs household solar kits. Send it a kit's logged voltage and
+currents. It gives back an account of each day's charge, and says whether dark evenings point to the
+panel, the battery or the load.
+
+## Try it
+Build and start it. It listens on this machine only, and has no sign-in.
+
+    stet build
+    tmp/main --port 7070 --data data
+
+Then send it the made-up log in examples/, from bash or any other TCP client:
+
+    exec 3<>/dev/tcp/127.0.0.1/7070
+    { echo "KIT rahima usable_ah=30 panel_a=2.8 daily_ah=9 gap_min=30"
+      echo "UPLOAD rahima"; cat examples/rahima.csv; echo "END"
+      echo "DAYS rahima"; echo "CHECK rahima"; echo "QUIT"; } >&3
+    cat <&3
+
+It replies:
+
+    OK
+    OK added=96 repeated=0 blank=0
+    OK 3
+    2027-01-02 readings=48 missing_min=30 open_ah=15.000 in_ah=8.430 out_ah=5.250 correction_ah=-18.180 at_full_ah=8.320 at_cutoff_ah=-24.750 at_limits_ah=-1.750 close_ah=0.000 estimate=guess charging=enough use=unknown evening=dark dark_from=20:30 dark_min=150 full=yes battery=worn capacity_ah=5.250..5.250
+    2027-01-03 readings=0 missing_min=1440 open_ah=0.000 close_ah=0.000 estimate=guess charging=unknown use=unknown evening=unknown
+    2027-01-04 readings=48 missing_min=30 open_ah=0.000 in_ah=7.820 out_ah=4.200 correction_ah=-3.620 at_cutoff_ah=-1.050 at_limits_ah=-2.570 close_ah=0.000 estimate=counted charging=enough use=unknown evening=dark dark_from=20:00 dark_min=180 full=yes battery=worn capacity_ah=4.200..4.200
+    OK 5
+    verdict battery from=2027-01-02 to=2027-01-04
+    evenings lit=0 dark=2 unknown=1
+    panel enough=2 weak=0 unknown=1 dark_after_weak=0 peak_a=2.380
+    battery worn capacity_ah=4.200..4.200 full=2027-01-04T13:00:00+06:00 cutoff=2027-01-04T20:00:00+06:00
+    load normal=0 heavy=0 unknown=3 dark_after_heavy=0
+    OK
+
+This battery filled each day, and then gave about 5 of its 30 Ah. Nothing is assumed about 3 January.
+
+## Commands
+A request is one line. The reply is `OK …` or `ERR code advice`, and a listing is `OK n` and n lines.
+
+| Request | What it does |
+|-|-|
+| `KIT name setting=number …` | Adds a kit, or replaces all its settings, which then apply to its old readings too |
+| `KITS` | Lists the kits |
+| `UPLOAD name`, readings, `END` | Saves all the readings, or none. They may be in any order, and repeats are ignored |
+| `DAYS name [first last]` | Lists the days from the first reading to the last, or those between two dates |
+| `CHECK name [first last]` | Gives the verdict on the log's last 30 days, or on those between two dates |
+| `FORGET name first last` | Removes those days' readings, as after uploading the wrong log |
+| `QUIT` | Closes the connection |
+
+A reading is `TIME VOLTS PANEL_AMPS LOAD_AMPS`, with spaces or commas. The time is RFC 3339 in whole
+seconds, and the numbers are 0 to 100 with up to 3 decimals. Days and dates are Bangladesh's (UTC+6).
+
+The codes are `bad`, `missing` (no such kit), `conflict` (two different readings for one second),
+`full`, `unknown` (no such command), `busy` and `down` (the disk failed). The last three close the
+connection, and so does a line that's too long. After `down` or no reply, it's safe to send the
+request again.
+
+| Setting | Default | Meaning |
+|-|-|-|
+| `usable_ah` | | What the battery gave from full to cutoff when new. **That's less than its label says** |
+| `panel_a` | | The panel's current in full sun |
+| `daily_ah` | | The daily use that the kit was sized for |
+| `cutoff_v` | 11.6 | A little above where the controller cuts the load off, so that a reading catches it |
+| `reconnect_v` | 12.6 | Where it turns the load back on |
+| `float_v` | 13.4 | A little under its float voltage |
+| `full_v` | 14.1 | A little under the voltage at which it finishes a charge |
+| `gap_min` | 15 | Readings that are further apart have a gap between them |
+
+## Reading a day
+- **The account.** `open_ah + in_ah - out_ah + correction_ah = close_ah`, the estimate of usable charge
+  left. The correction is the sum of `at_full_ah` and `at_cutoff_ah`, from resets, and `at_limits_ah`,
+  where counting would have gone past full or empty. The estimate is a `guess` until a reset, and again
+  after a gap.
+- **`charging`** is `weak` if the battery didn't fill, and the panel brought in less than `daily_ah`
+  even if it's credited with full sun during gaps. Cloud looks the same as a bad panel, so compare
+  neighbors.
+- **`use`** is `heavy` over `daily_ah`, or if the lights were cut while on pace to use that in 3 hours.
+- **`evening`** is `dark` if the controller had the load off at any time from 18:00 to 23:00.
+- **`battery`** and `capacity_ah` appear when a run from full to cutoff ends. Charging during the run
+  makes the capacity a range. It's `worn` if all of that is under 70% of `usable_ah`, `sound` if none
+  is, and otherwise `unclear`.
+
+CHECK's verdict names one or more of `panel`, `battery` and `load`. It's `none` if evenings were seen
+lit and none dark, and otherwise `unknown`. The lines after it count days of each kind, and the dark
+evenings that followed weak charging or heavy use. NOTES.md has the finer rules and the open questions.
+
+## What's proved
+- Every run that a day or a verdict rests on is in the log: half an hour at full, no gap, and then a
+  cutoff. A battery is worn only if all that it gave in such a run is under 70% of `usable_ah`.
+- Each day's charge in, charge out and corrections equal the change in its estimate. No day is skipped,
+  and each opens with the estimate that the one before closed with.
+- Charging is weak only if at most two hours of daylight were missing, and full sun in that time
+  wouldn't have been enough. Counting the missing time is only tested.
+- Nothing is blamed without a dark evening. The panel or the load is blamed only if the log has a day
+  of weak charging or heavy use. Picking the period's days and each evening's lead-up is only tested.
+- Merging an upload into a day's readings loses none, makes up none, and keeps one for each second.
+
+The rest is only tested. That includes that charge is counted on the right day (against a model that
+counts each second), that runs and dark evenings are noticed, that simulated faults get the right
+verdict, parsing and printing, and that uploads are whole and survive crashes. None of it has been
+tried on a real kit's log.
+
+## The code
+talk.stet handles a connection, with protocol.stet and upload.stet to read and report.stet to write.
+state.stet saves the settings and readings. For each request, days.stet goes through the kit's whole
+log with account.stet, battery.stet and tally.stet. evidence.stet then judges each day, and
+diagnosis.stet a period. On the largest log, that takes under half a second.
