@@ -22,6 +22,7 @@ SPEC.md is a brief, so the numbers here were chosen, and haven't been tried on r
 
 ## Other rules
 - A reading's currents hold until the next reading. Nothing is counted in a gap, or after the last one.
+- A day that's all gap has no `in_ah` or `out_ah`, even if it has some lone readings.
 - A reading under 1 V comes from a loose logger. It's left out, and the reply counts it as `blank`.
 - Empty lines are skipped. Any other line that isn't a reading refuses the upload, even a CSV header.
 - A battery is clearly full after 30 minutes at `full_v` or more, taking at most `usable_ah` / 20 amps.

@@ -41,13 +41,14 @@ pub fn day_line(kit: Kit, day: Day) -> Text {
     "open_ah={format_milli(account.opening)}",
   ]
 
-  // A day with no readings has no `in_ah`, since a 0 would be read as a day without sun.
+  // A day that's all gap has no `in_ah`, since a 0 would be read as a day without sun.
+  if day.seen_seconds > 0 {
+    fields.push("in_ah={format_milli(account.charge_in)}")
+    fields.push("out_ah={format_milli(account.charge_out)}")
+  }
+
   if day.reading_count > 0 {
-    fields += [
-      "in_ah={format_milli(account.charge_in)}",
-      "out_ah={format_milli(account.charge_out)}",
-      "correction_ah={format_milli(account.correction())}",
-    ]
+    fields.push("correction_ah={format_milli(account.correction())}")
   }
 
   for (reason, amount) in [

@@ -33,6 +33,13 @@ test "the printed figures add up to the last digit" (kinds: List<(Kind, u8)>) {
 
     estimate += amount_in(line, "in_ah") - amount_in(line, "out_ah") + correction
     expect amount_in(line, "close_ah") == estimate
-    expect line.contains(" in_ah=") == not line.contains(" readings=0 ")
+    expect line.contains(" in_ah=") == not line.contains(" missing_min=1440 ")
   }
+}
+
+test "a day whose readings are all too far apart doesn't show zero sun" {
+  hourly = log_of([:steady(1_440, 13_000, 1_000, 0)]).filter(reading => reading.time % 3_600 == 0)
+  line = day_line(usual_kit, days.summarize(usual_kit, hourly)[0])
+  expect line.starts_with("2027-01-01 readings=24 missing_min=1440 open_ah=15.000 correction_ah=")
+  expect line.contains(" charging=unknown ")
 }
