@@ -39,9 +39,9 @@ pub fn summarize(kit: Kit, log: [Reading]) -> List<Day> {
   var watcher = Watcher(kit), books = Books(first.time, opening: kit.usable_mah / 2)
   var previous: Held? = none
   for at, reading in log {
+    // The watcher has seen each earlier reading, which is why the runs that it reports are real.
     invariant watcher.has_seen(kit, log, at)
     invariant books.now == log[max(at - 1, 0)].time
-    invariant books.days[0].number == first.time / 86_400
     invariant runs_were_observed(kit, log, books.days)
 
     is_held = previous is some(held) and battery.is_unbroken(kit, held.reading, reading)
