@@ -51,12 +51,15 @@ pub type Health = sound | worn | unclear
 
 pub fn Run.health(self, kit: Kit) -> Health {
   claim (result is :worn) == (@at_most_mah * 100 < kit.usable_mah * 70)
+  claim if @at_least_mah <= @at_most_mah {
+    (result is :sound) == (@at_least_mah * 100 >= kit.usable_mah * 70)
+  }
 
   if @at_most_mah * 100 < kit.usable_mah * worn_percent { return :worn }
   if @at_least_mah * 100 >= kit.usable_mah * worn_percent { :sound } else { :unclear }
 }
 
-// **Rule 1.** The log shows this run from full to cutoff, and `at_most_mah` leaves nothing out.
+// **Rule 1.** The log shows this run from full to cutoff, and both of its figures come from it.
 pub spec fn was_observed(kit: Kit, log: [Reading], run: Run) -> Bool {
   Span { topped, full, cutoff } = run.span
   topped < full < cutoff < log.size
@@ -69,7 +72,9 @@ pub spec fn was_observed(kit: Kit, log: [Reading], run: Run) -> Bool {
     and 30 < log[cutoff - 1].load_ma
     and log[cutoff - 1].load_ma * 5 <= kit.usable_mah
     and log[cutoff].load_ma <= 30
-    and run.at_most_mah * 3_600 >= discharge(log, full, cutoff)
+    and run.at_most_mah == discharge(log, full, cutoff).ceil_div(3_600)
+    and run.at_least_mah <= run.at_most_mah
+    and run.at_least_mah == deepest_fall(log, full, cutoff) / 3_600
 }
 
 spec fn held_full(kit: Kit, log: [Reading], first: Int, last: Int) -> Bool {
@@ -89,6 +94,28 @@ spec fn discharge(log: [Reading], first: Int, last: Int) -> Int {
   held = log[last - 1]
   discharge(log, first, last - 1)
     + max(held.load_ma - held.panel_ma, 0) * (log[last].time - held.time)
+}
+
+// The same, less all that went back in.
+spec fn fall(log: [Reading], first: Int, last: Int) -> Int {
+  if not (0 <= first < last < log.size) { return 0 }
+  held = log[last - 1]
+  fall(log, first, last - 1) + (held.load_ma - held.panel_ma) * (log[last].time - held.time)
+}
+
+// The largest fall that ends at `last`. A battery can't fall by more than it holds, so this is what
+// stands behind `sound`.
+spec fn deepest_fall(log: [Reading], first: Int, last: Int) -> Int {
+  claim if 0 <= first <= last < log.size {
+    any from in first..last + 1 { result == fall(log, from, last) }
+  }
+
+  claim if 0 <= first <= last < log.size {
+    every from in first..last + 1 { result >= fall(log, from, last) }
+  }
+
+  if not (0 <= first < last < log.size) { return 0 }
+  max(deepest_fall(log, first, last - 1) + fall(log, last - 1, last), 0)
 }
 
 // ## Watching a log
@@ -118,12 +145,14 @@ pub spec fn Watcher.has_seen(self, kit: Kit, log: [Reading], count: Int) -> Bool
         and log[run.full].time - log[run.topped].time >= 30 * 60
         and has_no_gap(kit, log, run.topped, count - 1)
         and run.gross == discharge(log, run.full, count - 1)
+        and run.net <= run.gross
+        and run.net == deepest_fall(log, run.full, count - 1)
     })
 }
 
 // Call this for each position in turn.
 pub fn Watcher.observe(edit self, kit: Kit, log: [Reading], at: Size) -> Event {
-  proved require at < log.size and @has_seen(kit, log, at)
+  proved require at < log.size and readings.in_order(log) and @has_seen(kit, log, at)
   claim @has_seen(kit, log, at + 1)
   claim if result is :empty(some(run)) { was_observed(kit, log, run) }
 

@@ -104,3 +104,13 @@ test "a good battery is never called worn, whatever the weather, load and gaps" 
   log = house.log().filter(reading => not missing_hours.has(u8((reading.time - new_year) / 3_600)))
   expect days.summarize(usual_kit, log).all(day => day.run?.health(usual_kit) is not some(:worn))
 }
+
+test "a worn battery is never called sound, whatever the weather, load and gaps" (
+  sun_percents: List<Percent>,
+  lamps_ma: Lamps,
+  missing_hours: List<u8>,
+) {
+  house = House { capacity_mah: 20_000, sun_percents: sun_percents + [40], lamps_ma, day_count: 10 }
+  log = house.log().filter(reading => not missing_hours.has(u8((reading.time - new_year) / 3_600)))
+  expect days.summarize(usual_kit, log).all(day => day.run?.health(usual_kit) is not some(:sound))
+}
