@@ -32,6 +32,35 @@ fn is_strained(kit: Kit, reading: Reading) -> Bool {
   reading.load_ma * strain_hours > kit.usable_mah
 }
 
+// The half hour up to this position was all at full voltage and a low current, with no gap.
+pub spec fn shows_full(kit: Kit, log: [Reading], at: Int) -> Bool {
+  any topped in 0..at { held_full(kit, log, topped, at) }
+}
+
+// A load that was too light to drag the voltage down was cut off just before this position.
+pub spec fn shows_empty(kit: Kit, log: [Reading], at: Int) -> Bool {
+  has_no_gap(kit, log, at - 1, at)
+    and log[at - 1].battery_mv <= kit.cutoff_mv
+    and 30 < log[at - 1].load_ma
+    and log[at - 1].load_ma * 5 <= kit.usable_mah
+    and log[at].load_ma <= 30
+}
+
+spec fn held_full(kit: Kit, log: [Reading], first: Int, last: Int) -> Bool {
+  stayed_topped_up(kit, log, first, last) and log[last].time - log[first].time >= 30 * 60
+}
+
+spec fn stayed_topped_up(kit: Kit, log: [Reading], first: Int, last: Int) -> Bool {
+  has_no_gap(kit, log, first, last) and every i in first..last + 1 {
+    log[i].battery_mv >= kit.full_mv and (log[i].panel_ma - log[i].load_ma) * 20 <= kit.usable_mah
+  }
+}
+
+spec fn has_no_gap(kit: Kit, log: [Reading], first: Int, last: Int) -> Bool {
+  0 <= first <= last < log.size
+    and every i in first + 1..last + 1 { log[i].time - log[i - 1].time <= kit.gap_minutes * 60 }
+}
+
 // ## Runs
 
 // Some of the charge that goes back in during a run is lost, and nobody knows how much. So a run
@@ -66,26 +95,11 @@ pub spec fn was_observed(kit: Kit, log: [Reading], run: Run) -> Bool {
     and run.started == log[full].time
     and run.ended == log[cutoff].time
     and held_full(kit, log, topped, full)
-    and log[full].time - log[topped].time >= 30 * 60
     and has_no_gap(kit, log, topped, cutoff)
-    and log[cutoff - 1].battery_mv <= kit.cutoff_mv
-    and 30 < log[cutoff - 1].load_ma
-    and log[cutoff - 1].load_ma * 5 <= kit.usable_mah
-    and log[cutoff].load_ma <= 30
+    and shows_empty(kit, log, cutoff)
     and run.at_most_mah == discharge(log, full, cutoff).ceil_div(3_600)
     and run.at_least_mah <= run.at_most_mah
     and run.at_least_mah == deepest_fall(log, full, cutoff) / 3_600
-}
-
-spec fn held_full(kit: Kit, log: [Reading], first: Int, last: Int) -> Bool {
-  0 <= first <= last < log.size and every i in first..last + 1 {
-    log[i].battery_mv >= kit.full_mv and (log[i].panel_ma - log[i].load_ma) * 20 <= kit.usable_mah
-  }
-}
-
-spec fn has_no_gap(kit: Kit, log: [Reading], first: Int, last: Int) -> Bool {
-  0 <= first <= last < log.size
-    and every i in first + 1..last + 1 { log[i].time - log[i - 1].time <= kit.gap_minutes * 60 }
 }
 
 // The milliamp-seconds that left the battery between two positions.
@@ -136,13 +150,14 @@ pub fn Watcher.new(kit: Kit) -> Watcher { Watcher { capacity_mah: kit.usable_mah
 
 // What the watcher remembers is true of the first `count` readings.
 pub spec fn Watcher.has_seen(self, kit: Kit, log: [Reading], count: Int) -> Bool {
-  (if @topped is some(topped) {
-    held_full(kit, log, topped, count - 1) and has_no_gap(kit, log, topped, count - 1)
+  (match @topped {
+    some(topped) => stayed_topped_up(kit, log, topped, count - 1)
+      and not stayed_topped_up(kit, log, topped - 1, topped)
+    none => not stayed_topped_up(kit, log, count - 1, count - 1)
   })
     and (if @run is some(run) {
       run.topped < run.full < count
         and held_full(kit, log, run.topped, run.full)
-        and log[run.full].time - log[run.topped].time >= 30 * 60
         and has_no_gap(kit, log, run.topped, count - 1)
         and run.gross == discharge(log, run.full, count - 1)
         and run.net <= run.gross
@@ -154,20 +169,23 @@ pub spec fn Watcher.has_seen(self, kit: Kit, log: [Reading], count: Int) -> Bool
 pub fn Watcher.observe(edit self, kit: Kit, log: [Reading], at: Size) -> Event {
   proved require at < log.size and readings.in_order(log) and @has_seen(kit, log, at)
   claim @has_seen(kit, log, at + 1)
-  claim if result is :empty(some(run)) { was_observed(kit, log, run) }
+  claim (result is :full) == shows_full(kit, log, at)
+  claim (result is :empty(_)) == shows_empty(kit, log, at)
+  claim if result is :empty(some(run)) { was_observed(kit, log, run) and run.span.cutoff == at }
 
   reading = log[at]
   if at > 0 and is_unbroken(kit, log[at - 1], reading) {
     @extend_run(log[at - 1], reading.time)
-    if is_cutoff(kit, log[at - 1], reading) and not is_strained(kit, log[at - 1]) {
-      return :empty(@end_run(log, at))
-    }
   } else {
     @topped = none
     @run = none
   }
 
   @topped = if is_topped_up(kit, reading) { @topped else at } else { none }
+  if at > 0 and is_cutoff(kit, log[at - 1], reading) and not is_strained(kit, log[at - 1]) {
+    return :empty(@end_run(log, at))
+  }
+
   if @topped is some(topped) and reading.time - log[topped].time >= full_hold {
     @run = OpenRun { topped, full: at }
     return :full
@@ -188,7 +206,6 @@ fn Watcher.extend_run(edit self, held: Reading, until: Second) {
 }
 
 fn Watcher.end_run(edit self, log: [Reading], cutoff: Size) -> Run? {
-  @topped = none
   OpenRun { topped, full, net, gross } = try @run.take()
   at_most_mah = gross.ceil_div(hour)
   @capacity_mah = min(@capacity_mah, at_most_mah)

@@ -40,6 +40,10 @@ test "a battery is clearly full after half an hour at full voltage and a low cur
   expect watch([half, each(Stretch.silent(15), :steady(5, 13_000, 100, 0)), half]).full_count == 0
 }
 
+test "the half hour can begin at the reading that shows a cutoff" {
+  expect watch([fading, topped_up]) == Seen { full_count: 1, empty_count: 1, capacity_mah: 30_000 }
+}
+
 test "a battery is worn under 70% of its capacity" {
   expect measure([topped_up, lit(410), fading, dark]) == [(20_750, 20_750, :worn)]
   expect measure([topped_up, lit(415), fading, dark]) == [(21_000, 21_000, :sound)]
