@@ -90,6 +90,7 @@ pub fn Run.health(self, kit: Kit) -> Health {
 
 // **Rule 1.** The log shows this run from full to cutoff, and both of its figures come from it.
 pub spec fn was_observed(kit: Kit, log: [Reading], run: Run) -> Bool {
+  opaque
   Span { topped, full, cutoff } = run.span
   topped < full < cutoff < log.size
     and run.started == log[full].time

@@ -4,6 +4,7 @@ import ./account { Account, Meter }
 import ./battery { Run, Watcher }
 import ./calendar { day_length, DayNumber, Second }
 import ./kit { Kit }
+import ./measures { is_steady, steady_total, total }
 import ./readings { Reading }
 import ./tally { Held, Tally }
 
@@ -16,6 +17,23 @@ pub data Day {
   was_full: Bool = false,
   run: Run? = none,  // The last one that ended on this day.
   tally: Tally = Tally {},
+}
+
+// **Rules 2 and 3.** The day's charge and missing time are the log's, up to `now`. Charge is
+// rounded down as a running total, so that no fraction is lost at midnight.
+spec fn Day.is_counted_to(self, kit: Kit, log: [Reading], now: Int) -> Bool {
+  opaque
+  midnight = @number * 86_400
+  @seen_seconds == total(kit, log, :seen, midnight, now)
+    and @account.charge_in
+      == total(kit, log, :panel, 0, now) / 3_600 - total(kit, log, :panel, 0, midnight) / 3_600
+    and @account.charge_out
+      == total(kit, log, :load, 0, now) / 3_600 - total(kit, log, :load, 0, midnight) / 3_600
+    and @tally.matches(kit, log, midnight, now)
+}
+
+pub spec fn Day.is_counted(self, kit: Kit, log: [Reading]) -> Bool {
+  @is_counted_to(kit, log, (@number + 1) * 86_400)
 }
 
 // Returns every day from the first reading's to the last one's, including those with no readings.
@@ -32,25 +50,41 @@ pub fn summarize(kit: Kit, log: [Reading]) -> List<Day> {
       and result[result.size - 1].number == log[log.size - 1].time / 86_400
   }
 
+  // **Rules 2 and 3.**
+  claim every day in result { day.is_counted(kit, log) }
+
   // **Rule 1.**
   claim runs_were_observed(kit, log, result)
 
   first = log.first() else return []
   var watcher = Watcher(kit), books = Books(first.time, opening: kit.usable_mah / 2)
   var previous: Held? = none
+  proof start_counting(books, kit, log)
   for at, reading in log {
     // The watcher has seen each earlier reading, which is why the runs that it reports are real.
     invariant watcher.has_seen(kit, log, at)
     invariant books.now == log[max(at - 1, 0)].time
     invariant runs_were_observed(kit, log, books.days)
+    invariant books.are_counted(kit, log)
+    invariant match previous {
+      some(held) => at > 0
+        and held.reading == log[at - 1]
+        and held.is_cut_off == measures.is_kept_off(kit, log, at - 1)
+      none => at == 0
+    }
 
+    proof measures.steady_between(kit, log, at)
+    proof measures.kept_off_follows_on(kit, log, at)
     is_held = previous is some(held) and battery.is_unbroken(kit, held.reading, reading)
-    books.pass_time(kit, reading.time, if is_held { previous } else { none }, watcher.capacity_mah)
+    known = if is_held { previous } else { none }
+    books.pass_time(kit, proof_only(log), reading.time, known, watcher.capacity_mah)
     event = watcher.observe(kit, log, at)
-    books.note(event, watcher.capacity_mah)
+    books.note(proof_only(kit), proof_only(log), event, watcher.capacity_mah)
     previous = Held { reading, is_cut_off: tally.is_cut_off(kit, previous, reading) }
   }
 
+  proof measures.nothing_outside(kit, log, books.now, books.today().end())
+  proof gap_adds_nothing(books.today(), kit, log, books.now, books.today().end())
   take books.days
 }
 
@@ -72,26 +106,57 @@ type Books { days: List<Day>, now: Second, panel: Meter = Meter(), load: Meter =
   claim @days.size > 0 and @days[@days.size - 1].number == @now / 86_400
   claim follow_on(@days)
 
+spec fn Books.today(self) -> Day { @days[@days.size - 1] }
+
+spec fn Day.end(self) -> Int { (@number + 1) * 86_400 }
+
+spec fn Books.are_counted(self, kit: Kit, log: [Reading]) -> Bool {
+  (every i in 0..@days.size - 1 { @days[i].is_counted(kit, log) })
+    and @today().is_counted_to(kit, log, @now)
+    and @panel.carry == total(kit, log, :panel, 0, @now) % 3_600
+    and @load.carry == total(kit, log, :load, 0, @now) % 3_600
+}
+
 fn Books.new(now: Second, opening: Size) -> Books {
   Books { days: [Day { number: calendar.day_of(now), account: Account(opening) }], now }
 }
 
 // `known` is the reading that stands for this time, or none in a gap.
-fn Books.pass_time(edit self, kit: Kit, until: Second, known: Held?, capacity: Size) {
+fn Books.pass_time(
+  edit self,
+  kit: Kit,
+  log: ProofOnly<[Reading]>,
+  until: Second,
+  known: Held?,
+  capacity: Size,
+) {
+  proved require @now <= until
+    and is_steady(kit, log, known, @now, until)
+    and @are_counted(kit, log)
+  proved require runs_were_observed(kit, log, @days)
+  claim @now == until and @are_counted(kit, log)
+  claim @days[0].number == old @days[0].number and runs_were_observed(kit, log, @days)
+
   while @now < until {
+    invariant @now <= until and is_steady(kit, log, known, @now, until) and @are_counted(kit, log)
+
     edit today = @days[@days.size - 1]
     midnight = (today.number + 1) * day_length
     end = min(until, midnight)
+    proof steady_total(kit, log, known, @now, end, 0, end)
     if known is some(held) {
       seconds = end - @now
       charge_in = @panel.count(held.reading.panel_ma, seconds)
       today.account.count(charge_in, @load.count(held.reading.load_ma, seconds), capacity)
       today.seen_seconds += seconds
-      today.tally.add(kit, held, @now, seconds)
+      today.tally.add(kit, log, held, @now, seconds)
+      proof steady_total(kit, log, known, @now, end, today.number * 86_400, end)
     } else {
+      proof gap_adds_nothing(today, kit, log, @now, end)
       today.is_anchored = false
     }
 
+    prove today.is_counted_to(kit, log, end)
     @now = end
     if end == midnight { @days.push(today.next()) }
   }
@@ -102,7 +167,16 @@ fn Day.next(self) -> Day {
 }
 
 // Records a reading that was taken just now, and what it showed.
-fn Books.note(edit self, event: battery.Event, capacity: Size) {
+fn Books.note(
+  edit self,
+  kit: ProofOnly<Kit>,
+  log: ProofOnly<[Reading]>,
+  event: battery.Event,
+  capacity: Size,
+) {
+  proved require @are_counted(kit, log)
+  claim @are_counted(kit, log)
+
   edit today = @days[@days.size - 1]
   today.reading_count += 1
   match event {
@@ -118,4 +192,26 @@ fn Books.note(edit self, event: battery.Event, capacity: Size) {
       today.run = run else today.run
     }
   }
+}
+
+// ## Lemmas
+
+proof fn gap_adds_nothing(day: Day, kit: Kit, log: [Reading], start: Int, end: Int) {
+  require start <= end, is_steady(kit, log, none, start, end), day.is_counted_to(kit, log, start)
+  claim day.is_counted_to(kit, log, end)
+
+  steady_total(kit, log, none, start, end, 0, end)
+  steady_total(kit, log, none, start, end, day.number * 86_400, end)
+  tally.gap_adds_nothing(day.tally, kit, log, day.number * 86_400, start, end)
+}
+
+proof fn start_counting(books: Books, kit: Kit, log: [Reading]) {
+  require readings.in_order(log), log.size > 0, books.now == log[0].time
+  require books.days.size == 1, books.panel.carry == 0, books.load.carry == 0
+  require books.today().is_counted_to(kit, log, books.today().number * 86_400)
+  claim books.are_counted(kit, log)
+
+  measures.nothing_outside(kit, log, 0, books.now)
+  steady_total(kit, log, none, 0, books.now, 0, books.now)
+  gap_adds_nothing(books.today(), kit, log, books.today().number * 86_400, books.now)
 }

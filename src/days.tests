@@ -1,4 +1,5 @@
 import ./fixtures { log_of, new_year, usual_kit }
+import ./kit { GapMinutes }
 
 test "a day with a full charge and a cutoff" {
   log = log_of([
@@ -38,15 +39,21 @@ test "a log may be empty, or span the whole century" {
 
 // ## A model that counts one second at a time
 
-type Wait = Int where 1 <= it <= 1_200
+type Seconds = Int where 1 <= it <= 1_200
+type Wait = lasting(Seconds) | longest_held | shortest_gap
 type Start = Int where 0 <= it <= 2_000
 type Level = empty | middling | full
 data Step { wait: Wait, level: Level, panel_ma: u16, load_ma: u16 }
 
-fn log_from(start: Int, steps: [Step]) -> List<Reading> {
+fn log_from(kit: Kit, start: Int, steps: [Step]) -> List<Reading> {
   var log = List<Reading>(), time = start
   for step in steps {
-    time += step.wait
+    time += match step.wait {
+      :lasting(seconds) => seconds
+      :longest_held => kit.gap_minutes * 60
+      :shortest_gap => kit.gap_minutes * 60 + 1
+    }
+
     battery_mv = [11_000, 12_500, 14_200][Int(step.level)]
     log.push(Reading { time, battery_mv, panel_ma: step.panel_ma, load_ma: step.load_ma })
   }
@@ -55,10 +62,10 @@ fn log_from(start: Int, steps: [Step]) -> List<Reading> {
 }
 
 // The reading that stands for each second that isn't in a gap.
-fn each_second(log: [Reading]) -> List<Reading> {
+fn each_second(kit: Kit, log: [Reading]) -> List<Reading> {
   var seconds = List<Reading>()
   for i in 1..log.size {
-    if log[i].time - log[i - 1].time > 900 { continue }
+    if log[i].time - log[i - 1].time > kit.gap_minutes * 60 { continue }
     for time in log[i - 1].time..log[i].time { seconds.push(Reading { ..log[i - 1], time }) }
   }
 
@@ -66,11 +73,16 @@ fn each_second(log: [Reading]) -> List<Reading> {
 }
 
 // The log starts just before midnight, or either end of daylight or of the evening.
-test "each day's charge and missing time match the model" (early: Start, steps: List<Step>) {
-  log = log_from(new_year + each(0, 5, 18, 19, 23) * 3_600 - early, steps)
-  seconds = each_second(log)
+test "each day's charge and missing time match the model" (
+  early: Start,
+  gap_minutes: GapMinutes,
+  steps: List<Step>,
+) {
+  kit = Kit { ..usual_kit, gap_minutes }
+  log = log_from(kit, new_year + each(0, 5, 18, 19, 23) * 3_600 - early, steps)
+  seconds = each_second(kit, log)
   var total_in = 0, total_out = 0
-  for day in summarize(usual_kit, log) {
+  for day in summarize(kit, log) {
     total_in += day.account.charge_in
     total_out += day.account.charge_out
     so_far = seconds.filter(second => second.time / 86_400 <= day.number)

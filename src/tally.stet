@@ -3,6 +3,7 @@ import ./battery
 import ./calendar { day_length, hour, Second }
 import ./kit { Kit }
 import ./readings { Reading }
+import ./measures { is_steady, steady_total, total }
 
 data Hours { from: Int, until: Int }  // Counted from midnight.
 
@@ -25,6 +26,19 @@ pub data Tally {
   dark_from: Int? = none,  // Counted from midnight.
 }
 
+// **Rule 3.** These are the log's own figures for the day that begins at `midnight`, up to `now`.
+pub spec fn Tally.matches(self, kit: Kit, log: [Reading], midnight: Int, now: Int) -> Bool {
+  opaque
+  (dawn, dusk) = (midnight + 5 * 3_600, min(now, midnight + 19 * 3_600))
+  (lamps_on, bedtime) = (midnight + 18 * 3_600, min(now, midnight + 23 * 3_600))
+  @daylight_missing == 14 * 3_600 - total(kit, log, :seen, dawn, dusk)
+    and @daylight_held_back == total(kit, log, :held_back, dawn, dusk)
+    and @evening_missing == 5 * 3_600 - total(kit, log, :seen, lamps_on, bedtime)
+    and @evening_lit == total(kit, log, :lit, lamps_on, bedtime)
+    and @evening_load == total(kit, log, :lit_load, lamps_on, bedtime)
+    and @evening_dark == total(kit, log, :dark, lamps_on, bedtime)
+}
+
 // A reading that stands for the time until the next one.
 pub data Held { reading: Reading, is_cut_off: Bool }
 
@@ -37,7 +51,23 @@ pub fn is_cut_off(kit: Kit, before: Held?, reading: Reading) -> Bool {
 }
 
 // Records a stretch of time that doesn't cross midnight.
-pub fn Tally.add(edit self, kit: Kit, held: Held, start: Second, seconds: Size) {
+pub fn Tally.add(
+  edit self,
+  kit: Kit,
+  log: ProofOnly<[Reading]>,
+  held: Held,
+  start: Second,
+  seconds: Size,
+) {
+  spec midnight = start / 86_400 * 86_400
+  proved require is_steady(kit, log, held, start, start + seconds)
+  proved require @matches(kit, log, midnight, start)
+  claim @matches(kit, log, midnight, start + seconds)
+
+  spec end = start + seconds
+  proof steady_total(kit, log, held, start, end, midnight + 5 * 3_600, midnight + 19 * 3_600)
+  proof steady_total(kit, log, held, start, end, midnight + 18 * 3_600, midnight + 23 * 3_600)
+
   reading = held.reading
   stretch = Hours { from: start % day_length, until: start % day_length + seconds }
 
@@ -55,4 +85,20 @@ pub fn Tally.add(edit self, kit: Kit, held: Held, start: Second, seconds: Size) 
     @evening_dark += in_evening
     @dark_from = @dark_from else max(stretch.from, evening.from)
   }
+}
+
+pub proof fn gap_adds_nothing(
+  tally: Tally,
+  kit: Kit,
+  log: [Reading],
+  midnight: Int,
+  start: Int,
+  end: Int,
+) {
+  require start <= end, is_steady(kit, log, none, start, end)
+  require tally.matches(kit, log, midnight, start)
+  claim tally.matches(kit, log, midnight, end)
+
+  steady_total(kit, log, none, start, end, midnight + 5 * 3_600, midnight + 19 * 3_600)
+  steady_total(kit, log, none, start, end, midnight + 18 * 3_600, midnight + 23 * 3_600)
 }

@@ -1,0 +1,119 @@
+// What a log says about each second, for claims to be measured against. It's written apart from the
+// code that counts, and shares none of its helpers or constants.
+import ./kit { Kit }
+import ./readings { Reading }
+import ./tally { Held }
+
+// What can be added up over the seconds that aren't in a gap.
+pub type Measure =
+  | seen       // The seconds themselves.
+  | held_back  // Those at the float voltage or more.
+  | lit        // Those with a load on.
+  | dark       // Those with the load cut off.
+  | panel      // This and the next two are in milliamp-seconds.
+  | load
+  | lit_load
+
+// Adds up a measure over `from..until`, one second at a time.
+pub spec fn total(kit: Kit, log: [Reading], measure: Measure, from: Int, until: Int) -> Int {
+  decreases until - from
+  claim result >= 0
+
+  if until <= from { return 0 }
+  total(kit, log, measure, from, until - 1) + rate(kit, measure, standing_for(kit, log, until - 1))
+}
+
+// The latest reading, unless there's a gap after it or it's the last.
+spec fn standing_for(kit: Kit, log: [Reading], second: Int) -> Held? {
+  next = log.find_where(reading => reading.time > second) else return none
+  held_until(kit, log, next)
+}
+
+pub spec fn held_until(kit: Kit, log: [Reading], next: Int) -> Held? {
+  if not (0 < next < log.size) { return none }
+  if log[next].time - log[next - 1].time > kit.gap_minutes * 60 { return none }
+  Held { reading: log[next - 1], is_cut_off: is_kept_off(kit, log, next - 1) }
+}
+
+// The load went off at a low voltage, and since then it's stayed off and the battery hasn't
+// recovered.
+pub spec fn is_kept_off(kit: Kit, log: [Reading], at: Int) -> Bool {
+  at < log.size and any start in 0..at + 1 {
+    (log[start].battery_mv <= kit.cutoff_mv or follows_a_low_load(kit, log, start))
+      and every i in start..at + 1 {
+        log[i].load_ma <= 30 and log[i].battery_mv < kit.reconnect_mv
+      }
+  }
+}
+
+spec fn follows_a_low_load(kit: Kit, log: [Reading], at: Int) -> Bool {
+  0 < at < log.size
+    and log[at].time - log[at - 1].time <= kit.gap_minutes * 60
+    and log[at - 1].battery_mv <= kit.cutoff_mv
+    and log[at - 1].load_ma > 30
+}
+
+// What one second adds to a measure.
+pub spec fn rate(kit: Kit, measure: Measure, known: Held?) -> Int {
+  claim result >= 0
+
+  Held { reading, is_cut_off } = known else return 0
+  match measure {
+    :seen => 1
+    :held_back => if reading.battery_mv >= kit.float_mv { 1 } else { 0 }
+    :lit => if reading.load_ma > 30 { 1 } else { 0 }
+    :dark => if reading.load_ma <= 30 and is_cut_off { 1 } else { 0 }
+    :panel => reading.panel_ma
+    :load => reading.load_ma
+    :lit_load => if reading.load_ma > 30 { reading.load_ma } else { 0 }
+  }
+}
+
+// One reading, or none, stands for all of `start..end`.
+pub spec fn is_steady(kit: Kit, log: [Reading], known: Held?, start: Int, end: Int) -> Bool {
+  every second in start..end { standing_for(kit, log, second) == known }
+}
+
+// ## Lemmas
+
+// A steady stretch adds to a total for as long as it overlaps the total's `from..until`.
+pub proof fn steady_total(
+  kit: Kit,
+  log: [Reading],
+  known: Held?,
+  start: Int,
+  end: Int,
+  from: Int,
+  until: Int,
+) {
+  decreases end - start
+  require start <= end, is_steady(kit, log, known, start, end)
+  claim every measure: Measure {
+    total(kit, log, measure, from, min(end, until))
+      == total(kit, log, measure, from, min(start, until))
+        + rate(kit, measure, known) * max(min(end, until) - max(start, from), 0)
+  }
+
+  if start < end { steady_total(kit, log, known, start, end - 1, from, until) }
+}
+
+pub proof fn steady_between(kit: Kit, log: [Reading], next: Int) {
+  require readings.in_order(log), 0 <= next < log.size
+  claim is_steady(kit, log, held_until(kit, log, next), log[max(next - 1, 0)].time, log[next].time)
+}
+
+pub proof fn nothing_outside(kit: Kit, log: [Reading], start: Int, end: Int) {
+  require readings.in_order(log), log.size > 0
+  require end <= log[0].time or log[log.size - 1].time <= start
+  claim is_steady(kit, log, none, start, end)
+}
+
+pub proof fn kept_off_follows_on(kit: Kit, log: [Reading], at: Int) {
+  require 0 <= at < log.size
+  claim is_kept_off(kit, log, at)
+    == (log[at].load_ma <= 30
+      and log[at].battery_mv < kit.reconnect_mv
+      and (log[at].battery_mv <= kit.cutoff_mv
+        or follows_a_low_load(kit, log, at)
+        or is_kept_off(kit, log, at - 1)))
+}
