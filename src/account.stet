@@ -31,6 +31,10 @@ pub type Account {
   // **Rule 2.** The account balances exactly.
   claim @estimate - @opening == @charge_in - @charge_out + @at_full + @at_cutoff + @at_limits
 
+  // A reset to full only adds, and one to empty only takes away. Reaching a limit can cancel charge
+  // that was counted this day, and no more.
+  claim @at_full >= 0 and @at_cutoff <= 0 and -@charge_in <= @at_limits <= @charge_out
+
 pub fn Account.new(opening: Size) -> Account { Account { opening, estimate: opening } }
 
 pub fn Account.correction(self) -> Int {
@@ -40,6 +44,7 @@ pub fn Account.correction(self) -> Int {
 }
 
 pub fn Account.count(edit self, charge_in: Size, charge_out: Size, capacity: Size) {
+  proved require @estimate <= capacity
   claim @charge_in == old @charge_in + charge_in and @charge_out == old @charge_out + charge_out
   claim @estimate <= capacity
 
@@ -55,11 +60,16 @@ pub fn Account.count(edit self, charge_in: Size, charge_out: Size, capacity: Siz
 }
 
 pub fn Account.reset_to_full(edit self, capacity: Size) {
+  proved require @estimate <= capacity
+  claim @estimate == capacity
+
   @at_full += capacity - @estimate
   @estimate = capacity
 }
 
 pub fn Account.reset_to_empty(edit self) {
+  claim @estimate == 0
+
   @at_cutoff -= @estimate
   @estimate = 0
 }

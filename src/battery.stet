@@ -34,11 +34,13 @@ fn is_strained(kit: Kit, reading: Reading) -> Bool {
 
 // The half hour up to this position was all at full voltage and a low current, with no gap.
 pub spec fn shows_full(kit: Kit, log: [Reading], at: Int) -> Bool {
+  opaque
   any topped in 0..at { held_full(kit, log, topped, at) }
 }
 
 // A load that was too light to drag the voltage down was cut off just before this position.
 pub spec fn shows_empty(kit: Kit, log: [Reading], at: Int) -> Bool {
+  opaque
   has_no_gap(kit, log, at - 1, at)
     and log[at - 1].battery_mv <= kit.cutoff_mv
     and 30 < log[at - 1].load_ma
@@ -137,6 +139,13 @@ spec fn deepest_fall(log: [Reading], first: Int, last: Int) -> Int {
 
 pub type Event = nothing | full | empty(Run?)
 
+pub spec fn Event.is_shown_at(self, kit: Kit, log: [Reading], at: Int) -> Bool {
+  0 <= at < log.size
+    and (self is :full) == shows_full(kit, log, at)
+    and (self is :empty(_)) == shows_empty(kit, log, at)
+    and if self is :empty(some(run)) { was_observed(kit, log, run) and run.ended == log[at].time }
+}
+
 // A run that hasn't reached cutoff yet. Its amounts are in milliamp-seconds.
 data OpenRun { topped: Size, full: Size, net: Size = 0, gross: Size = 0 }
 
@@ -170,9 +179,8 @@ pub spec fn Watcher.has_seen(self, kit: Kit, log: [Reading], count: Int) -> Bool
 pub fn Watcher.observe(edit self, kit: Kit, log: [Reading], at: Size) -> Event {
   proved require at < log.size and readings.in_order(log) and @has_seen(kit, log, at)
   claim @has_seen(kit, log, at + 1)
-  claim (result is :full) == shows_full(kit, log, at)
-  claim (result is :empty(_)) == shows_empty(kit, log, at)
-  claim if result is :empty(some(run)) { was_observed(kit, log, run) and run.span.cutoff == at }
+  claim @capacity_mah >= old @capacity_mah or result is :empty(_)
+  claim result.is_shown_at(kit, log, at)
 
   reading = log[at]
   if at > 0 and is_unbroken(kit, log[at - 1], reading) {

@@ -36,6 +36,29 @@ pub spec fn Day.is_counted(self, kit: Kit, log: [Reading]) -> Bool {
   @is_counted_to(kit, log, (@number + 1) * 86_400)
 }
 
+// **Rule 2.** The day has a reset only if one of its own readings, among the first `count`, showed
+// a full or an empty battery.
+pub spec fn Day.has_its_events(self, kit: Kit, log: [Reading], count: Int) -> Bool {
+  opaque
+  0 <= count <= log.size
+    and @was_full == has_full(kit, log, @number, count)
+    and (@account.at_full == 0 or @was_full)
+    and (@account.at_cutoff == 0 or has_empty(kit, log, @number, count))
+    and (if @run is some(run) { run.ended / 86_400 == @number })
+}
+
+spec fn has_full(kit: Kit, log: [Reading], number: Int, count: Int) -> Bool {
+  any at in 0..min(count, log.size) {
+    log[at].time / 86_400 == number and battery.shows_full(kit, log, at)
+  }
+}
+
+spec fn has_empty(kit: Kit, log: [Reading], number: Int, count: Int) -> Bool {
+  any at in 0..min(count, log.size) {
+    log[at].time / 86_400 == number and battery.shows_empty(kit, log, at)
+  }
+}
+
 // Returns every day from the first reading's to the last one's, including those with no readings.
 pub fn summarize(kit: Kit, log: [Reading]) -> List<Day> {
   require every i in 1..log.size { log[i - 1].time < log[i].time }
@@ -52,6 +75,7 @@ pub fn summarize(kit: Kit, log: [Reading]) -> List<Day> {
 
   // **Rules 2 and 3.**
   claim every day in result { day.is_counted(kit, log) }
+  claim every day in result { day.has_its_events(kit, log, log.size) }
 
   // **Rule 1.**
   claim runs_were_observed(kit, log, result)
@@ -64,8 +88,8 @@ pub fn summarize(kit: Kit, log: [Reading]) -> List<Day> {
     // The watcher has seen each earlier reading, which is why the runs that it reports are real.
     invariant watcher.has_seen(kit, log, at)
     invariant books.now == log[max(at - 1, 0)].time
-    invariant runs_were_observed(kit, log, books.days)
-    invariant books.are_counted(kit, log)
+    invariant books.are_counted(kit, log) and books.have_noted(kit, log, at)
+    invariant books.today().account.estimate <= watcher.capacity_mah
     invariant match previous {
       some(held) => at > 0
         and held.reading == log[at - 1]
@@ -77,9 +101,9 @@ pub fn summarize(kit: Kit, log: [Reading]) -> List<Day> {
     proof measures.kept_off_follows_on(kit, log, at)
     is_held = previous is some(held) and battery.is_unbroken(kit, held.reading, reading)
     known = if is_held { previous } else { none }
-    books.pass_time(kit, proof_only(log), reading.time, known, watcher.capacity_mah)
+    books.pass_time(kit, proof_only(log), proof_only(at), reading.time, known, watcher.capacity_mah)
     event = watcher.observe(kit, log, at)
-    books.note(proof_only(kit), proof_only(log), event, watcher.capacity_mah)
+    books.note(proof_only(kit), proof_only(log), proof_only(at), event, watcher.capacity_mah)
     previous = Held { reading, is_cut_off: tally.is_cut_off(kit, previous, reading) }
   }
 
@@ -117,6 +141,13 @@ spec fn Books.are_counted(self, kit: Kit, log: [Reading]) -> Bool {
     and @load.carry == total(kit, log, :load, 0, @now) % 3_600
 }
 
+spec fn Books.have_noted(self, kit: Kit, log: [Reading], count: Int) -> Bool {
+  0 <= count <= log.size
+    and (every at in 0..count { log[at].time <= @now })
+    and runs_were_observed(kit, log, @days)
+    and every day in @days { day.has_its_events(kit, log, count) }
+}
+
 fn Books.new(now: Second, opening: Size) -> Books {
   Books { days: [Day { number: calendar.day_of(now), account: Account(opening) }], now }
 }
@@ -126,6 +157,7 @@ fn Books.pass_time(
   edit self,
   kit: Kit,
   log: ProofOnly<[Reading]>,
+  count: ProofOnly<Int>,
   until: Second,
   known: Held?,
   capacity: Size,
@@ -133,12 +165,14 @@ fn Books.pass_time(
   proved require @now <= until
     and is_steady(kit, log, known, @now, until)
     and @are_counted(kit, log)
-  proved require runs_were_observed(kit, log, @days)
+  proved require @have_noted(kit, log, count) and @today().account.estimate <= capacity
   claim @now == until and @are_counted(kit, log)
-  claim @days[0].number == old @days[0].number and runs_were_observed(kit, log, @days)
+  claim @have_noted(kit, log, count) and @today().account.estimate <= capacity
+  claim @days[0].number == old @days[0].number
 
   while @now < until {
     invariant @now <= until and is_steady(kit, log, known, @now, until) and @are_counted(kit, log)
+    invariant @have_noted(kit, log, count) and @today().account.estimate <= capacity
 
     edit today = @days[@days.size - 1]
     midnight = (today.number + 1) * day_length
@@ -171,11 +205,15 @@ fn Books.note(
   edit self,
   kit: ProofOnly<Kit>,
   log: ProofOnly<[Reading]>,
+  at: ProofOnly<Int>,
   event: battery.Event,
   capacity: Size,
 ) {
-  proved require @are_counted(kit, log)
-  claim @are_counted(kit, log)
+  proved require @are_counted(kit, log) and @have_noted(kit, log, at)
+  proved require event.is_shown_at(kit, log, at) and @now == log[at].time
+  proved require event is :empty(_) or @today().account.estimate <= capacity
+  claim @are_counted(kit, log) and @have_noted(kit, log, at + 1)
+  claim @today().account.estimate <= capacity
 
   edit today = @days[@days.size - 1]
   today.reading_count += 1
