@@ -32,13 +32,13 @@ spec fn Day.is_counted_to(self, kit: Kit, log: [Reading], now: Int) -> Bool {
     and @tally.matches(kit, log, midnight, now)
 }
 
-pub spec fn Day.is_counted(self, kit: Kit, log: [Reading]) -> Bool {
+spec fn Day.is_counted(self, kit: Kit, log: [Reading]) -> Bool {
   @is_counted_to(kit, log, (@number + 1) * 86_400)
 }
 
 // **Rule 2.** The day has a reset only if one of its own readings, among the first `count`, showed
 // a full or an empty battery.
-pub spec fn Day.has_its_events(self, kit: Kit, log: [Reading], count: Int) -> Bool {
+spec fn Day.has_its_events(self, kit: Kit, log: [Reading], count: Int) -> Bool {
   opaque
   0 <= count <= log.size
     and @was_full == has_full(kit, log, @number, count)
@@ -47,7 +47,7 @@ pub spec fn Day.has_its_events(self, kit: Kit, log: [Reading], count: Int) -> Bo
     and (if @run is some(run) { run.ended / 86_400 == @number })
 }
 
-spec fn has_full(kit: Kit, log: [Reading], number: Int, count: Int) -> Bool {
+pub spec fn has_full(kit: Kit, log: [Reading], number: Int, count: Int) -> Bool {
   any at in 0..min(count, log.size) {
     log[at].time / 86_400 == number and battery.shows_full(kit, log, at)
   }
@@ -57,6 +57,10 @@ spec fn has_empty(kit: Kit, log: [Reading], number: Int, count: Int) -> Bool {
   any at in 0..min(count, log.size) {
     log[at].time / 86_400 == number and battery.shows_empty(kit, log, at)
   }
+}
+
+pub spec fn Day.comes_from(self, kit: Kit, log: [Reading]) -> Bool {
+  @is_counted(kit, log) and @has_its_events(kit, log, log.size)
 }
 
 // Returns every day from the first reading's to the last one's, including those with no readings.
@@ -74,8 +78,7 @@ pub fn summarize(kit: Kit, log: [Reading]) -> List<Day> {
   }
 
   // **Rules 2 and 3.**
-  claim every day in result { day.is_counted(kit, log) }
-  claim every day in result { day.has_its_events(kit, log, log.size) }
+  claim every day in result { day.comes_from(kit, log) }
 
   // **Rule 1.**
   claim runs_were_observed(kit, log, result)

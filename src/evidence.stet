@@ -2,6 +2,8 @@
 import ./calendar { day_length, hour, minute }
 import ./days { Day }
 import ./kit { Kit }
+import ./measures { Measure, total }
+import ./readings { Reading }
 
 const max_missing_daylight = 2 * hour
 const fast_hours = 3  // Kits are sized for about four hours of light.
@@ -27,6 +29,9 @@ pub fn charging(kit: Kit, day: Day) -> Charging {
     (result is :weak) == (day.account.charge_in < kit.daily_mah)
   }
 
+  claim (result is :weak) == is_weak(kit, day)
+  claim (result is :enough) == (day.was_full or day.account.charge_in >= kit.daily_mah)
+
   tally = day.tally
   if day.was_full or day.account.charge_in >= kit.daily_mah { return :enough }
   if tally.daylight_missing > max_missing_daylight { return :unknown }
@@ -38,6 +43,9 @@ pub fn charging(kit: Kit, day: Day) -> Charging {
 }
 
 pub fn use(kit: Kit, day: Day) -> Use {
+  claim (result is :heavy) == is_heavy(kit, day)
+  claim (result is :normal) == (not is_heavy(kit, day) and day.seen_seconds == 86_400)
+
   if day.account.charge_out > kit.daily_mah or was_cut_short_at_a_fast_pace(kit, day) {
     return :heavy
   }
@@ -55,6 +63,83 @@ fn was_cut_short_at_a_fast_pace(kit: Kit, day: Day) -> Bool {
 
 // An evening in which nothing was switched on doesn't show that the lights work.
 pub fn evening(day: Day) -> Evening {
+  claim (result is :dark) == is_dark(day)
+  claim (result is :lit) == is_lit(day)
+
   if day.tally.evening_dark > 0 { return :dark }
   if day.tally.evening_missing == 0 and day.tally.evening_lit > 0 { :lit } else { :unknown }
+}
+
+// ## The rules, for claims
+
+pub spec fn is_weak(kit: Kit, day: Day) -> Bool {
+  opaque
+  tally = day.tally
+  credit =
+    (tally.daylight_missing + tally.daylight_held_back) * max(kit.panel_ma, tally.peak_panel_ma)
+  not day.was_full
+    and tally.daylight_missing <= 2 * 3_600
+    and day.account.charge_in + credit.ceil_div(3_600) < kit.daily_mah
+}
+
+pub spec fn is_heavy(kit: Kit, day: Day) -> Bool {
+  opaque
+  lit = day.tally.evening_lit
+  day.account.charge_out > kit.daily_mah
+    or (is_dark(day) and lit >= 30 * 60 and day.tally.evening_load * 3 > kit.daily_mah * lit)
+}
+
+pub spec fn is_dark(day: Day) -> Bool { day.tally.evening_dark > 0 }
+
+pub spec fn is_lit(day: Day) -> Bool {
+  not is_dark(day) and day.tally.evening_missing == 0 and day.tally.evening_lit > 0
+}
+
+// ## What they mean in the log
+
+// **Rule 3.** The battery didn't fill, and the day would have fallen short even with full sun in
+// every second of daylight that the log doesn't cover.
+pub spec fn fell_short(kit: Kit, log: [Reading], number: Int) -> Bool {
+  opaque
+  missing = 14 * 3_600 - in_hours(kit, log, :seen, number, 5, 19)
+  untested = missing + in_hours(kit, log, :held_back, number, 5, 19)
+  not days.has_full(kit, log, number, log.size)
+    and missing <= 2 * 3_600
+    and in_hours(kit, log, :panel, number, 0, 24) + untested * kit.panel_ma < kit.daily_mah * 3_600
+}
+
+pub spec fn used_too_much(kit: Kit, log: [Reading], number: Int) -> Bool {
+  opaque
+  lit = in_hours(kit, log, :lit, number, 18, 23)
+  was_fast =
+    lit >= 30 * 60 and in_hours(kit, log, :lit_load, number, 18, 23) * 3 > kit.daily_mah * lit
+  in_hours(kit, log, :load, number, 0, 24) > kit.daily_mah * 3_600
+    or (went_dark(kit, log, number) and was_fast)
+}
+
+pub spec fn went_dark(kit: Kit, log: [Reading], number: Int) -> Bool {
+  opaque
+  in_hours(kit, log, :dark, number, 18, 23) > 0
+}
+
+spec fn in_hours(
+  kit: Kit,
+  log: [Reading],
+  measure: Measure,
+  number: Int,
+  from: Int,
+  until: Int,
+) -> Int {
+  total(kit, log, measure, number * 86_400 + from * 3_600, number * 86_400 + until * 3_600)
+}
+
+pub proof fn judgments_rest_on_the_log(kit: Kit, log: [Reading], day: Day) {
+  require day.comes_from(kit, log)
+  claim if is_weak(kit, day) { fell_short(kit, log, day.number) }
+  claim if is_heavy(kit, day) { used_too_much(kit, log, day.number) }
+  claim is_dark(day) == went_dark(kit, log, day.number)
+
+  midnight = day.number * 86_400
+  measures.total_splits(kit, log, :panel, 0, midnight, midnight + 86_400)
+  measures.total_splits(kit, log, :load, 0, midnight, midnight + 86_400)
 }

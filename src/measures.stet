@@ -117,3 +117,17 @@ pub proof fn kept_off_follows_on(kit: Kit, log: [Reading], at: Int) {
         or follows_a_low_load(kit, log, at)
         or is_kept_off(kit, log, at - 1)))
 }
+
+pub proof fn total_splits(
+  kit: Kit,
+  log: [Reading],
+  measure: Measure,
+  from: Int,
+  middle: Int,
+  until: Int,
+) {
+  decreases until - middle
+  require from <= middle <= until
+  claim total(kit, log, measure, from, until)
+    == total(kit, log, measure, from, middle) + total(kit, log, measure, middle, until)
+}
