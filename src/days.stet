@@ -15,7 +15,7 @@ pub data Day {
   seen_seconds: Int = 0,
   is_anchored: Bool = false,  // The estimate was counted from full or empty, with no gap since.
   was_full: Bool = false,
-  run: Run? = none,  // The last one that ended on this day.
+  runs: List<Run> = [],  // Those that ended on this day, in order.
   tally: Tally = Tally {},
 }
 
@@ -44,7 +44,7 @@ spec fn Day.has_its_events(self, kit: Kit, log: [Reading], count: Int) -> Bool {
     and @was_full == has_full(kit, log, @number, count)
     and (@account.at_full == 0 or @was_full)
     and (@account.at_cutoff == 0 or has_empty(kit, log, @number, count))
-    and (if @run is some(run) { run.ended / 86_400 == @number })
+    and every run in @runs { run.ended / 86_400 == @number }
 }
 
 pub spec fn has_full(kit: Kit, log: [Reading], number: Int, count: Int) -> Bool {
@@ -124,7 +124,7 @@ spec fn follow_on(days: [Day]) -> Bool {
 
 pub spec fn runs_were_observed(kit: Kit, log: [Reading], days: [Day]) -> Bool {
   every day in days {
-    if day.run is some(run) { battery.was_observed(kit, log, run) }
+    every run in day.runs { battery.was_observed(kit, log, run) }
   }
 }
 
@@ -227,10 +227,10 @@ fn Books.note(
       today.is_anchored = true
       today.was_full = true
     }
-    :empty(run) => {
+    :empty(measured) => {
       today.account.reset_to_empty()
       today.is_anchored = true
-      today.run = run else today.run
+      if measured is some(run) { today.runs.push(run) }
     }
   }
 }

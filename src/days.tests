@@ -14,7 +14,7 @@ test "a day with a full charge and a cutoff" {
   account = day.account
   expect (account.opening, account.charge_in, account.charge_out) == (15_000, 12_600, 6_000)
   expect (account.at_full, account.at_cutoff, account.at_limits) == (2_700, -24_000, -300)
-  expect day.was_full and day.is_anchored and day.run?.at_most_mah == 6_000
+  expect day.was_full and day.is_anchored and day.runs.map(run => run.at_most_mah) == [6_000]
   expect next.account.opening == 0 and next.is_anchored and next.seen_seconds == 0
 }
 

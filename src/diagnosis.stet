@@ -41,7 +41,7 @@ pub fn diagnose(kit: Kit, log: [Reading], period: Period?) -> Diagnosis {
 // Covers the days from position `first` on. The earlier ones can be in an evening's lead-up.
 fn weigh(kit: Kit, history: [Day], first: Size) -> Diagnosis {
   claim if result.run is some(run) {
-    any day in history { day.run == some(run) }
+    any day in history { day.runs.has(run) }
   }
 
   // **Rule 6.** Nothing is blamed without a dark evening, and evidence against it.
@@ -62,7 +62,10 @@ fn weigh(kit: Kit, history: [Day], first: Size) -> Diagnosis {
   var dark_count = 0, dark_after_weak = 0, dark_after_heavy = 0
   var run: Run? = none
   for at in first..history.size {
-    if history[at].run is some(ended) and ended.health(kit) is not :unclear { run = ended }
+    if history[at].runs.last_where(ended => ended.health(kit) is not :unclear) is some(clear) {
+      run = clear
+    }
+
     if evidence.evening(history[at]) is not :dark { continue }
 
     dark_count += 1

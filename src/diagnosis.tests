@@ -92,6 +92,32 @@ test "a lead-up is three days long, and stops at a full charge" {
   expect verdict_on(log_of(dull + full + dark)) == "unknown"
 }
 
+// The battery fills in 35 minutes, goes through these stretches, and is cut off 10 minutes later.
+fn run_of(stretches: List<Stretch>) -> List<Stretch> {
+  [:steady(35, 14_200, 500, 0)]
+    + stretches
+    + [:steady(5, 11_500, 0, 6_000), :steady(5, 11_900, 0, 0)]
+}
+
+fn draining(minutes: Int) -> Stretch { :steady(minutes, 12_200, 0, 6_000) }
+
+test "an unclear run doesn't hide a clear one from earlier in its day" {
+  worn = run_of([draining(60)])
+  sound = run_of([draining(240)])
+  unclear = run_of([draining(120), :steady(240, 12_800, 2_800, 0), draining(120)])
+  off: List<Stretch> = [:steady(1_335, 11_900, 0, 0)]
+  expect diagnose(usual_kit, log_of(worn + unclear + off), none).blames_battery
+  expect healths_in(log_of(worn + unclear + off)) == [:worn, :unclear]
+
+  // The battery is replaced on the second morning.
+  replaced = diagnose(usual_kit, log_of(worn + off + sound + unclear + off), none)
+  expect not replaced.blames_battery and replaced.run?.health(usual_kit) is some(:sound)
+}
+
+fn healths_in(log: [Reading]) -> List<battery.Health> {
+  days.summarize(usual_kit, log).flat_map(day => day.runs.map(run => run.health(usual_kit)))
+}
+
 type Percent = Int where 0 <= it <= 100
 type Lamps = Int where 0 <= it <= 12_000
 
@@ -102,7 +128,7 @@ test "a good battery is never called worn, whatever the weather, load and gaps" 
 ) {
   house = House { capacity_mah: 21_000, sun_percents: sun_percents + [40], lamps_ma, day_count: 10 }
   log = house.log().filter(reading => not missing_hours.has(u8((reading.time - new_year) / 3_600)))
-  expect days.summarize(usual_kit, log).all(day => day.run?.health(usual_kit) is not some(:worn))
+  expect not healths_in(log).has(:worn)
 }
 
 test "a worn battery is never called sound, whatever the weather, load and gaps" (
@@ -112,5 +138,5 @@ test "a worn battery is never called sound, whatever the weather, load and gaps"
 ) {
   house = House { capacity_mah: 20_000, sun_percents: sun_percents + [40], lamps_ma, day_count: 10 }
   log = house.log().filter(reading => not missing_hours.has(u8((reading.time - new_year) / 3_600)))
-  expect days.summarize(usual_kit, log).all(day => day.run?.health(usual_kit) is not some(:sound))
+  expect not healths_in(log).has(:sound)
 }

@@ -69,7 +69,7 @@ pub fn day_line(kit: Kit, day: Day) -> Text {
   }
 
   if day.was_full { fields.push("full=yes") }
-  if day.run is some(run) {
+  if day.runs.last() is some(run) {
     fields.push("battery={run.health(kit).name} {capacity_field(run)}")
   }
 

@@ -43,3 +43,10 @@ test "a day whose readings are all too far apart doesn't show zero sun" {
   expect line.starts_with("2027-01-01 readings=24 missing_min=1440 open_ah=15.000 correction_ah=")
   expect line.contains(" charging=unknown ")
 }
+
+test "a day with two runs shows the later one" {
+  run = [Kind.topped_up, :lit, :fading, :dark].map(kind => stretch_of(kind, 0))
+  log = log_of(run + run[..2] + run[1..])
+  expect day_line(usual_kit, days.summarize(usual_kit, log)[0])
+    .ends_with(" capacity_ah=13.500..13.501")
+}
