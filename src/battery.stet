@@ -82,9 +82,7 @@ pub type Health = sound | worn | unclear
 
 pub fn Run.health(self, kit: Kit) -> Health {
   claim (result is :worn) == (@at_most_mah * 100 < kit.usable_mah * 70)
-  claim if @at_least_mah <= @at_most_mah {
-    (result is :sound) == (@at_least_mah * 100 >= kit.usable_mah * 70)
-  }
+  claim (result is :sound) == (min(@at_least_mah, @at_most_mah) * 100 >= kit.usable_mah * 70)
 
   if @at_most_mah * 100 < kit.usable_mah * worn_percent { return :worn }
   if @at_least_mah * 100 >= kit.usable_mah * worn_percent { :sound } else { :unclear }

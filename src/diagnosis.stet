@@ -28,40 +28,57 @@ pub fn diagnose(kit: Kit, log: [Reading], period: Period?) -> Diagnosis {
     result.run is some(run) and run.at_most_mah * 100 < kit.usable_mah * 70
   }
 
-  all = days.summarize(kit, log)
-  (first, end) = match period {
-    some(wanted) =>
-      (all.count(day => day.number < wanted.first), all.count(day => day.number <= wanted.last))
-    none => (max(all.size - usual_day_count, 0), all.size)
+  // **Rule 6.** The counts and the blame are those of the period's days and their lead-ups.
+  spec every_day = days.summarize(kit, log)
+  spec covered = positions(every_day, period)
+  claim result.weighs(kit, every_day, covered.0, covered.1)
+
+  // Nothing is blamed unless the log itself shows a dark evening in the period, and evidence
+  // from that time.
+  claim result.rests_on(kit, log)
+  claim if period is some(wanted) {
+    every day in result.days { wanted.first <= day.number <= wanted.last }
   }
 
-  weigh(kit, all[..end], first)
+  all = days.summarize(kit, log)
+  (first, end) = positions(all, period)
+  found = weigh(kit, all, first, end)
+  proof blame_rests_on_the_log(kit, log, all, first, end, found)
+  found
 }
 
-// Covers the days from position `first` on. The earlier ones can be in an evening's lead-up.
-fn weigh(kit: Kit, history: [Day], first: Size) -> Diagnosis {
-  claim if result.run is some(run) {
-    any day in history { day.runs.has(run) }
+// Where the period's days begin and end in a list of consecutive days.
+fn positions(all: [Day], period: Period?) -> (Size, Size) {
+  proved require every at in 0..all.size { all[at].number == all[0].number + at }
+  claim result.0 <= result.1 <= all.size
+  claim every at in 0..all.size {
+    (result.0 <= at < result.1) == match period {
+      some(wanted) => wanted.first <= all[at].number <= wanted.last
+      none => all[at].number > all[all.size - 1].number - 30
+    }
   }
 
-  // **Rule 6.** Nothing is blamed without a dark evening, and evidence against it.
-  claim if result.blames_panel or result.blames_battery or result.blames_load {
-    any at in first..history.size { history[at].tally.evening_dark > 0 }
+  match period {
+    some(wanted) => (count_before(all, wanted.first), count_before(all, wanted.last + 1))
+    none => (max(all.size - usual_day_count, 0), all.size)
   }
+}
 
-  claim if result.blames_panel {
-    any day in history { evidence.charging(kit, day) is :weak }
-  }
+fn count_before(all: [Day], number: Int) -> Size { all.partition_point(day => day.number < number) }
 
-  claim if result.blames_load {
-    any day in history { evidence.use(kit, day) is :heavy }
-  }
-
-  claim if result.blames_battery { result.run is some(run) and run.health(kit) is :worn }
+// Covers the days at `first..end`. The earlier ones can be in an evening's lead-up.
+fn weigh(kit: Kit, history: [Day], first: Size, end: Size) -> Diagnosis {
+  proved require first <= end <= history.size
+  claim result.weighs(kit, history, first, end)
 
   var dark_count = 0, dark_after_weak = 0, dark_after_heavy = 0
   var run: Run? = none
-  for at in first..history.size {
+  for at in first..end {
+    invariant dark_count == count_dark(history, first, at)
+    invariant dark_after_weak == count_dark_after(:weak, kit, history, first, at)
+    invariant dark_after_heavy == count_dark_after(:heavy, kit, history, first, at)
+    invariant run == last_clear_run(kit, history, first, at)
+
     if history[at].runs.last_where(ended => ended.health(kit) is not :unclear) is some(clear) {
       run = clear
     }
@@ -75,7 +92,7 @@ fn weigh(kit: Kit, history: [Day], first: Size) -> Diagnosis {
   }
 
   Diagnosis {
-    days: history[first..],
+    days: history[first..end],
     dark_count,
     dark_after_weak,
     dark_after_heavy,
@@ -88,6 +105,10 @@ fn weigh(kit: Kit, history: [Day], first: Size) -> Diagnosis {
 
 // A full charge makes up for whatever came before it.
 fn lead_up_start(history: [Day], dark: Size) -> Size {
+  proved require dark < history.size
+  claim result <= dark
+    and every at in 0..dark + 1 { (result <= at) == leads_up_to(history, at, dark) }
+
   var start = dark
   while start > 0 and dark - start + 1 < lead_up_days and not history[start].was_full { start -= 1 }
   start
@@ -106,4 +127,141 @@ pub fn Diagnosis.verdict(self) -> Text {
 
   was_lit = @days.any(day => evidence.evening(day) is :lit)
   if @dark_count == 0 and was_lit { "none" } else { "unknown" }
+}
+
+// ## Rule 6, for claims
+
+type Fault = weak | heavy
+
+spec fn Diagnosis.weighs(self, kit: Kit, history: [Day], first: Int, end: Int) -> Bool {
+  0 <= first <= end <= history.size
+    and @days == history[first..end]
+    and @dark_count == count_dark(history, first, end)
+    and @dark_after_weak == count_dark_after(:weak, kit, history, first, end)
+    and @dark_after_heavy == count_dark_after(:heavy, kit, history, first, end)
+    and @run == last_clear_run(kit, history, first, end)
+    and @blames_panel == (0 < @dark_count <= 2 * @dark_after_weak)
+    and @blames_load == (0 < @dark_count <= 2 * @dark_after_heavy)
+    and @blames_battery
+      == (@dark_count > 0 and @run is some(run) and run.at_most_mah * 100 < kit.usable_mah * 70)
+}
+
+spec fn count_dark(history: [Day], first: Int, end: Int) -> Int {
+  range_list(first, end).count(at => history.get(at) is some(day) and evidence.is_dark(day))
+}
+
+spec fn count_dark_after(fault: Fault, kit: Kit, history: [Day], first: Int, end: Int) -> Int {
+  range_list(first, end).count(at => is_dark_after(fault, kit, history, at))
+}
+
+spec fn is_dark_after(fault: Fault, kit: Kit, history: [Day], dark: Int) -> Bool {
+  opaque
+  0 <= dark < history.size and evidence.is_dark(history[dark]) and any at in 0..dark + 1 {
+    leads_up_to(history, at, dark) and match fault {
+      :weak => evidence.is_weak(kit, history[at])
+      :heavy => evidence.is_heavy(kit, history[at])
+    }
+  }
+}
+
+spec fn leads_up_to(history: [Day], at: Int, dark: Int) -> Bool {
+  0 <= at <= dark < history.size
+    and dark - at <= 2
+    and every later in at + 1..dark + 1 { not history[later].was_full }
+}
+
+spec fn last_clear_run(kit: Kit, history: [Day], first: Int, end: Int) -> Run? {
+  decreases end - first
+  claim if result is some(run) {
+    0 <= first and end <= history.size and any at in first..end { history[at].runs.has(run) }
+  }
+
+  if not (0 <= first < end <= history.size) { return none }
+  clear = history[end - 1].runs.last_where(
+    run => run.at_most_mah * 100 < kit.usable_mah * 70
+      or run.at_least_mah * 100 >= kit.usable_mah * 70
+  )
+  if clear is some(run) { some(run) } else { last_clear_run(kit, history, first, end - 1) }
+}
+
+spec fn Diagnosis.rests_on(self, kit: Kit, log: [Reading]) -> Bool {
+  (if @blames_panel {
+    any day in @days { went_dark_after(:weak, kit, log, day.number) }
+  })
+    and (if @blames_load {
+      any day in @days { went_dark_after(:heavy, kit, log, day.number) }
+    })
+    and (if @blames_battery {
+      any day in @days { evidence.went_dark(kit, log, day.number) }
+    })
+    and (if @run is some(run) {
+      any day in @days { run.ended / 86_400 == day.number }
+    })
+}
+
+// The log shows a dark evening on this day, and the fault on it or one of the two before, with no
+// full charge on a day since.
+spec fn went_dark_after(fault: Fault, kit: Kit, log: [Reading], dark: Int) -> Bool {
+  opaque
+  evidence.went_dark(kit, log, dark) and any number in dark - 2..dark + 1 {
+    (every later in number + 1..dark + 1 { not days.has_full(kit, log, later, log.size) })
+      and match fault {
+        :weak => evidence.fell_short(kit, log, number)
+        :heavy => evidence.used_too_much(kit, log, number)
+      }
+  }
+}
+
+// ## Lemmas
+
+proof fn fault_is_in_the_log(fault: Fault, kit: Kit, log: [Reading], all: [Day], dark: Int) {
+  require every at in 0..all.size {
+    all[at].number == all[0].number + at and all[at].comes_from(kit, log)
+  }
+
+  require is_dark_after(fault, kit, all, dark)
+  claim went_dark_after(fault, kit, log, all[dark].number)
+
+  evidence.judgments_rest_on_the_log(kit, log, all[dark])
+  if dark >= 1 { evidence.judgments_rest_on_the_log(kit, log, all[dark - 1]) }
+  if dark >= 2 { evidence.judgments_rest_on_the_log(kit, log, all[dark - 2]) }
+}
+
+proof fn blame_rests_on_the_log(
+  kit: Kit,
+  log: [Reading],
+  all: [Day],
+  first: Int,
+  end: Int,
+  found: Diagnosis,
+) {
+  require every at in 0..all.size {
+    all[at].number == all[0].number + at and all[at].comes_from(kit, log)
+  }
+
+  require found.weighs(kit, all, first, end)
+  claim found.rests_on(kit, log)
+
+  prove every at in first..end { found.days[at - first] == all[at] }
+  prove every at in first..end {
+    every run in all[at].runs { run.ended / 86_400 == all[at].number }
+  }
+
+  prove every at in first..end {
+    if is_dark_after(:weak, kit, all, at) { went_dark_after(:weak, kit, log, all[at].number) }
+  } by {
+    fault_is_in_the_log(:weak, kit, log, all, at)
+  }
+
+  prove every at in first..end {
+    if is_dark_after(:heavy, kit, all, at) { went_dark_after(:heavy, kit, log, all[at].number) }
+  } by {
+    fault_is_in_the_log(:heavy, kit, log, all, at)
+  }
+
+  prove every at in first..end {
+    evidence.is_dark(all[at]) == evidence.went_dark(kit, log, all[at].number)
+  } by {
+    evidence.judgments_rest_on_the_log(kit, log, all[at])
+  }
 }
