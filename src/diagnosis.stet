@@ -119,6 +119,22 @@ fn is_a_pattern(count: Size, dark_count: Size) -> Bool { count > 0 and 2 * count
 
 // The causes, or "none" if the lights were seen to stay on, or else "unknown".
 pub fn Diagnosis.verdict(self) -> Text {
+  // **Rule 6.** The words name all that's blamed, and nothing else.
+  claim match (@blames_panel, @blames_battery, @blames_load) {
+    (true, false, false) => result == "panel"
+    (false, true, false) => result == "battery"
+    (false, false, true) => result == "load"
+    (true, true, false) => result == "panel,battery"
+    (true, false, true) => result == "panel,load"
+    (false, true, true) => result == "battery,load"
+    (true, true, true) => result == "panel,battery,load"
+    (false, false, false) => result == "none" or result == "unknown"
+  }
+
+  claim if not (@blames_panel or @blames_battery or @blames_load) {
+    (result == "none") == (@dark_count == 0 and any day in @days { evidence.is_lit(day) })
+  }
+
   var causes = List<Text>()
   if @blames_panel { causes.push("panel") }
   if @blames_battery { causes.push("battery") }

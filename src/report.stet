@@ -82,6 +82,11 @@ fn capacity_field(run: Run) -> Text {
 
 // The verdict, and then the evidence about the evenings and each of the three causes.
 pub fn diagnosis_lines(kit: Kit, found: Diagnosis) -> List<Text> {
+  // **Rule 6.** The verdict is printed whole, and nothing runs on from it.
+  spec opening = "verdict {found.verdict()}"
+  claim result.size == 5 and (result[0] == opening or result[0].starts_with(opening + " from="))
+  claim result[3] == battery_line(kit, found.run)
+
   var verdict = "verdict {found.verdict()}"
   if found.days.first() is some(first) and found.days.last() is some(last) {
     verdict.add(" from={format_day(first.number)} to={format_day(last.number)}")
@@ -113,6 +118,12 @@ fn peak_field(covered: [Day]) -> Text {
 }
 
 fn battery_line(kit: Kit, measured: Run?) -> Text {
+  // **Rule 1.**
+  claim match measured {
+    some(run) => result.starts_with("battery {run.health(kit).name} ")
+    none => result == "battery unknown"
+  }
+
   run = measured else return "battery unknown"
   times = "full={format_time(run.started)} cutoff={format_time(run.ended)}"
   "battery {run.health(kit).name} {capacity_field(run)} {times}"
