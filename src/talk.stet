@@ -104,19 +104,7 @@ fn check(state: State, name: Name, period: Period?) -> Text {
   report.listing(report.diagnosis_lines(kit, diagnosis.diagnose(kit, state.log(name), period)))
 }
 
-type Outcome = saved(reply: Text) | refused(Refusal)
-
 // Saves all of `apply`'s edits and returns its reply, or saves none of them if it's refused.
 fn change(apply: fn(edit State) -> Text fails Refusal) -> Text {
-  outcome = database.change(rules.no_caller(), (state, tx) => {
-    Outcome.saved(apply(edit state)) catch refusal {
-      tx.rollback()
-      Outcome.refused(refusal)
-    }
-  })
-
-  match outcome {
-    :saved(reply) => reply
-    :refused(refusal) => fail refusal
-  }
+  database.change(rules.no_caller(), (state, _) => apply(edit state))
 }
