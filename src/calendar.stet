@@ -13,6 +13,8 @@ const last_day = 47_481   // 2099-12-31
 pub type DayNumber = Int where first_day <= it <= last_day
 pub type Second = Int where first_day * day_length <= it < (last_day + 1) * day_length
 
+pub const end_of_days = last_day + 1
+
 // Both ends are included.
 pub data Period { first: DayNumber, last: DayNumber } where first <= last
 

@@ -22,15 +22,78 @@ pub type State {
 pub State is store.Tables
 
 pub State is saved_state.Stored {
-  fn rules(_before: State, _after: State, edit _tx: saved_state.Tx) {}
+  fn rules(before: State, after: State, edit tx: saved_state.Tx) {
+    // **Rule 4.** This covers every command, including any that's added later.
+    if not tx.skips_proof {
+      proved require if before.is_valid() { after.is_valid() }
+    }
+  }
 }
 
 pub const database = saved_state.Database<State>.new()
+
+// ## What's saved, for claims
+
+type Logs = store.Table<(Name, DayNumber), DayLog, store.OnDisk>
+
+// **Rule 4.** Each day's readings are its own and in order, and each kit's count is right.
+pub spec fn State.is_valid(self) -> Bool {
+  are_filed(@logs) and every name: Name {
+    (@homes.row(name)?.reading_count else 0) == whole_log(@logs, name).size
+  }
+}
+
+pub proof fn new_state_is_valid() {
+  claim State {}.is_valid()
+  prove every name: Name { whole_log(State {}.logs, name).size == 0 } by {
+    skip_empty_days(State {}.logs, name, 0, calendar.end_of_days)
+  }
+}
+
+spec fn are_filed(logs: Logs) -> Bool {
+  every key: (Name, DayNumber) {
+    if logs.row(key) is some(row) { is_filed(row.readings, key.1) }
+  }
+}
+
+spec fn is_filed(log: [Reading], day: Int) -> Bool {
+  opaque
+  readings.in_order(log) and every reading in log { reading.time / 86_400 == day }
+}
+
+spec fn whole_log(logs: Logs, name: Name) -> [Reading] {
+  log_before(logs, name, calendar.end_of_days)
+}
+
+spec fn log_before(logs: Logs, name: Name, day: Int) -> [Reading] {
+  decreases day
+
+  if day <= 0 { return [] }
+  log_before(logs, name, day - 1) + log_on(logs, name, day - 1)
+}
+
+spec fn log_on(logs: Logs, name: Name, day: Int) -> [Reading] {
+  if DayNumber.of(day) is some(number) and logs.row((name, number)) is some(row) {
+    row.readings
+  } else {
+    []
+  }
+}
+
+// Only this kit's count of readings has changed, and by this much.
+spec fn grew_by(logs: Logs, was: Logs, name: Name, change: Int) -> Bool {
+  every other: Name {
+    whole_log(logs, other).size
+      == whole_log(was, other).size + if other == name { change } else { 0 }
+  }
+}
 
 // ## Kits
 
 // Adds a kit, or replaces its settings and keeps its readings.
 pub fn State.set_kit(edit self, name: Name, kit: Kit) {
+  claim if (old self).is_valid() { @is_valid() }
+
   if @homes.update(name, home => { home.kit = kit }) { return }
   if @homes.size() >= max_kits { fail refuse(:full, "there's room for {max_kits} kits") }
   @homes.insert(name, Home { kit })
@@ -51,9 +114,14 @@ pub fn State.add_readings(
   sent: [Reading],
   room: Size = upload.max_readings,
 ) -> Int {
+  claim if succeeds and (old self).is_valid() { @is_valid() }
+
   home = @home(name)
   var added = 0
   for day, of_day in sent.group_by(reading => calendar.day_of(reading.time)) {
+    invariant identical(@homes, old @homes) and grew_by(@logs, old @logs, name, added)
+    invariant if are_filed(old @logs) { are_filed(@logs) }
+
     added += @add_to_day(name, day, of_day)
   }
 
@@ -67,6 +135,11 @@ pub fn State.add_readings(
 }
 
 fn State.add_to_day(edit self, name: Name, day: DayNumber, sent: [Reading]) -> Int {
+  proved require every reading in sent { reading.time / 86_400 == day }
+  claim identical(@homes, old @homes)
+  claim if succeeds { grew_by(@logs, old @logs, name, result) }
+  claim if succeeds and are_filed(old @logs) { are_filed(@logs) }
+
   saved = @logs.get((name, day)) else DayLog { readings: [] }
   merged = readings.merge(saved.readings, sent) catch conflict {
     fail refuse(
@@ -76,17 +149,26 @@ fn State.add_to_day(edit self, name: Name, day: DayNumber, sent: [Reading]) -> I
   }
 
   added = merged.size - saved.readings.size
-  if added > 0 { @logs.put((name, day), DayLog { readings: merged }) }
+  if merged != saved.readings { @logs.put((name, day), DayLog { readings: merged }) }
+  proof one_day_changes(@logs, old @logs, name, day)
   added
 }
 
 // Removes a period's readings, and returns how many there were.
 pub fn State.forget(edit self, name: Name, period: Period) -> Int {
+  claim if (old self).is_valid() { @is_valid() }
+
   home = @home(name)
   var removed = 0
-  for key, day in @logs.all().from((name, period.first)).through((name, period.last)).to_map() {
-    removed += day.readings.size
+  for key in @logs.all().from((name, period.first)).through((name, period.last)).keys() {
+    invariant identical(@homes, old @homes) and grew_by(@logs, old @logs, name, -removed)
+    invariant if are_filed(old @logs) { are_filed(@logs) }
+
+    prove key.0 == name
+    spec was = @logs
+    removed += @logs.read(key, day => day.readings.size) else panic("the key was just listed")
     @logs.remove(key)
+    proof one_day_changes(@logs, was, name, key.1)
   }
 
   @homes.put(name, Home { ..home, reading_count: home.reading_count - removed })
@@ -98,4 +180,38 @@ pub fn State.log(self, name: Name) -> List<Reading> {
   var log = List<Reading>()
   for row in @logs.all().under(name) { log.extend(row.value().readings) }
   log
+}
+
+// ## Lemmas
+
+proof fn skip_empty_days(logs: Logs, name: Name, from: Int, until: Int) {
+  decreases until - from
+  require from <= until, every day in from..until { log_on(logs, name, day).size == 0 }
+  claim log_before(logs, name, until) == log_before(logs, name, from)
+}
+
+proof fn one_day_changes(logs: Logs, was: Logs, name: Name, day: DayNumber) {
+  require identical(logs, was) or logs.differs_only_at(was, (name, day))
+  claim grew_by(logs, was, name, log_on(logs, name, day).size - log_on(was, name, day).size)
+
+  prove every other: Name {
+    whole_log(logs, other).size
+      == whole_log(was, other).size
+        + if other == name { log_on(logs, name, day).size - log_on(was, name, day).size } else { 0 }
+  } by {
+    size_changes_once(logs, was, (name, day), other, calendar.end_of_days)
+  }
+}
+
+proof fn size_changes_once(logs: Logs, was: Logs, key: (Name, DayNumber), name: Name, until: Int) {
+  decreases until
+  require identical(logs, was) or logs.differs_only_at(was, key)
+  claim log_before(logs, name, until).size - log_before(was, name, until).size
+    == if name == key.0 and key.1 < until {
+      log_on(logs, name, key.1).size - log_on(was, name, key.1).size
+    } else {
+      0
+    }
+
+  if until > 0 { size_changes_once(logs, was, key, name, until - 1) }
 }
