@@ -15,10 +15,16 @@ pub spec fn in_order(log: [Reading]) -> Bool {
   every i in 1..log.size { log[i - 1].time < log[i].time }
 }
 
+pub spec fn has_conflict(log: [Reading]) -> Bool {
+  any one in log {
+    any other in log { one.time == other.time and one != other }
+  }
+}
+
 // Returns the readings of both lists, in order and without repeats.
 pub fn merge(saved: [Reading], sent: [Reading]) -> List<Reading> fails Conflict {
   // No second is counted twice, and no reading is lost or made up.
-  claim if succeeds { in_order(result) }
+  claim if succeeds { in_order(result) and result.size <= saved.size + sent.size }
   claim if succeeds {
     every reading in saved + sent { result.has(reading) }
   }
@@ -26,6 +32,9 @@ pub fn merge(saved: [Reading], sent: [Reading]) -> List<Reading> fails Conflict 
   claim if succeeds {
     every reading in result { (saved + sent).has(reading) }
   }
+
+  // Only a real conflict is refused.
+  claim if fails { has_conflict(saved + sent) }
 
   all = (saved + sent).sorted_by(reading => reading.time)
   var merged = List<Reading>()

@@ -80,6 +80,16 @@ spec fn log_on(logs: Logs, name: Name, day: Int) -> [Reading] {
   }
 }
 
+spec fn holds(logs: Logs, name: Name, reading: Reading) -> Bool {
+  log_on(logs, name, reading.time / 86_400).has(reading)
+}
+
+// One of these readings has the same second as a different one, which is saved or was sent too.
+spec fn clashes(logs: Logs, name: Name, sent: [Reading]) -> Bool {
+  opaque
+  any day in 0..calendar.end_of_days { readings.has_conflict(log_on(logs, name, day) + sent) }
+}
+
 // Only this kit's count of readings has changed, and by this much.
 spec fn grew_by(logs: Logs, was: Logs, name: Name, change: Int) -> Bool {
   every other: Name {
@@ -93,6 +103,8 @@ spec fn grew_by(logs: Logs, was: Logs, name: Name, change: Int) -> Bool {
 // Adds a kit, or replaces its settings and keeps its readings.
 pub fn State.set_kit(edit self, name: Name, kit: Kit) {
   claim if (old self).is_valid() { @is_valid() }
+  claim identical(@logs, old @logs)
+  claim if succeeds { @homes.row(name) is some(home) and home.kit == kit }
 
   if @homes.update(name, home => { home.kit = kit }) { return }
   if @homes.size() >= max_kits { fail refuse(:full, "there's room for {max_kits} kits") }
@@ -116,11 +128,46 @@ pub fn State.add_readings(
 ) -> Int {
   claim if succeeds and (old self).is_valid() { @is_valid() }
 
+  // **Rules 4 and 5.** The kit gains all that was sent and nothing else, and no kit loses anything.
+  claim if succeeds and (old self).is_valid() {
+    every other: Name {
+      every reading: Reading {
+        holds(@logs, other, reading)
+          == (holds(old @logs, other, reading) or (other == name and sent.has(reading)))
+      }
+    }
+  }
+
+  claim if succeeds { grew_by(@logs, old @logs, name, result) }
+
+  // An upload that fits and agrees with what's saved isn't refused.
+  claim if (old @homes).row(name) is some(home) and home.reading_count + sent.size <= room {
+    succeeds or clashes(old @logs, name, sent)
+  }
+
   home = @home(name)
   var added = 0
-  for day, of_day in sent.group_by(reading => calendar.day_of(reading.time)) {
+  by_day = sent.group_by(reading => calendar.day_of(reading.time))
+  proof sum_by_groups(sent, reading => calendar.day_of(reading.time), by_day, _ => 1)
+  for day, of_day in by_day {
+    invariant added + _rest.entry_list().sum(entry => entry.value.sum(_ => 1)) <= sent.size
     invariant identical(@homes, old @homes) and grew_by(@logs, old @logs, name, added)
     invariant if are_filed(old @logs) { are_filed(@logs) }
+    invariant every key: (Name, DayNumber) {
+      if key.0 != name or _rest.has(key.1) { identical(@logs.row(key), (old @logs).row(key)) }
+    }
+
+    invariant every reading: Reading {
+      holds(@logs, name, reading)
+        == (holds(old @logs, name, reading)
+          or (sent.has(reading) and not _rest.has(calendar.day_of(reading.time))))
+    }
+
+    prove if readings.has_conflict(log_on(@logs, name, day) + of_day) {
+      clashes(old @logs, name, sent)
+    } by {
+      conflict_is_a_clash(old @logs, name, day, of_day, sent)
+    }
 
     added += @add_to_day(name, day, of_day)
   }
@@ -137,8 +184,20 @@ pub fn State.add_readings(
 fn State.add_to_day(edit self, name: Name, day: DayNumber, sent: [Reading]) -> Int {
   proved require every reading in sent { reading.time / 86_400 == day }
   claim identical(@homes, old @homes)
-  claim if succeeds { grew_by(@logs, old @logs, name, result) }
+  claim if succeeds {
+    result <= sent.size and grew_by(@logs, old @logs, name, result)
+  }
+
   claim if succeeds and are_filed(old @logs) { are_filed(@logs) }
+  claim identical(@logs, old @logs) or @logs.differs_only_at(old @logs, (name, day))
+  claim if succeeds {
+    every reading: Reading {
+      log_on(@logs, name, day).has(reading)
+        == (log_on(old @logs, name, day).has(reading) or sent.has(reading))
+    }
+  }
+
+  claim if fails { readings.has_conflict(log_on(old @logs, name, day) + sent) }
 
   saved = @logs.get((name, day)) else DayLog { readings: [] }
   merged = readings.merge(saved.readings, sent) catch conflict {
@@ -157,10 +216,31 @@ fn State.add_to_day(edit self, name: Name, day: DayNumber, sent: [Reading]) -> I
 // Removes a period's readings, and returns how many there were.
 pub fn State.forget(edit self, name: Name, period: Period) -> Int {
   claim if (old self).is_valid() { @is_valid() }
+  claim succeeds == ((old @homes).row(name) is not none)
+
+  // All of the period's days go, and no other day or kit is touched.
+  claim if succeeds {
+    grew_by(@logs, old @logs, name, -result) and every key: (Name, DayNumber) {
+      if key.0 == name and period.first <= key.1 <= period.last {
+        @logs.row(key) is none
+      } else {
+        identical(@logs.row(key), (old @logs).row(key))
+      }
+    }
+  }
 
   home = @home(name)
   var removed = 0
-  for key in @logs.all().from((name, period.first)).through((name, period.last)).keys() {
+  keys = @logs.all().from((name, period.first)).through((name, period.last)).keys()
+  for done, key in keys {
+    invariant every other: (Name, DayNumber) {
+      if keys[..done].has(other) {
+        @logs.row(other) is none
+      } else {
+        identical(@logs.row(other), (old @logs).row(other))
+      }
+    }
+
     invariant identical(@homes, old @homes) and grew_by(@logs, old @logs, name, -removed)
     invariant if are_filed(old @logs) { are_filed(@logs) }
 
@@ -214,4 +294,20 @@ proof fn size_changes_once(logs: Logs, was: Logs, key: (Name, DayNumber), name: 
     }
 
   if until > 0 { size_changes_once(logs, was, key, name, until - 1) }
+}
+
+proof fn conflict_is_a_clash(
+  logs: Logs,
+  name: Name,
+  day: DayNumber,
+  part: [Reading],
+  sent: [Reading],
+) {
+  require readings.has_conflict(log_on(logs, name, day) + part),
+    every reading in part { sent.has(reading) }
+  claim clashes(logs, name, sent)
+
+  saved = log_on(logs, name, day)
+  prove every reading in saved + part { (saved + sent).has(reading) }
+  prove readings.has_conflict(saved + sent)
 }
