@@ -257,8 +257,33 @@ pub fn State.forget(edit self, name: Name, period: Period) -> Int {
 
 // All of a kit's readings, in order.
 pub fn State.log(self, name: Name) -> List<Reading> {
+  // **Rule 4.** DAYS and CHECK get each saved reading once, and as many as KITS shows.
+  claim result == whole_log(@logs, name)
+  claim if @is_valid() {
+    readings.in_order(result)
+      and result.size == (@homes.row(name)?.reading_count else 0)
+      and every reading: Reading { result.has(reading) == holds(@logs, name, reading) }
+  }
+
   var log = List<Reading>()
-  for row in @logs.all().under(name) { log.extend(row.value().readings) }
+  spec var next_day = 0
+  for row in @logs.all().under(name) {
+    invariant 0 <= next_day <= calendar.end_of_days and log == log_before(@logs, name, next_day)
+    invariant every key: (Name, DayNumber) {
+      if key.0 == name and key.1 >= next_day {
+        identical(_rest.rows_left().get(key), @logs.row(key))
+      } else {
+        _rest.rows_left().get(key) is none
+      }
+    }
+
+    proof skip_empty_days(@logs, name, next_day, row.key().1)
+    log.extend(row.value().readings)
+    spec next_day = row.key().1 + 1
+  }
+
+  proof skip_empty_days(@logs, name, next_day, calendar.end_of_days)
+  proof filed_days_join_in_order(@logs, name, calendar.end_of_days)
   log
 }
 
@@ -310,4 +335,21 @@ proof fn conflict_is_a_clash(
   saved = log_on(logs, name, day)
   prove every reading in saved + part { (saved + sent).has(reading) }
   prove readings.has_conflict(saved + sent)
+}
+
+proof fn filed_days_join_in_order(logs: Logs, name: Name, until: Int) {
+  decreases until
+
+  spec log = log_before(logs, name, until)
+  claim if are_filed(logs) {
+    readings.in_order(log) and every reading in log { reading.time / 86_400 < until }
+  }
+
+  claim if are_filed(logs) {
+    every reading: Reading {
+      log.has(reading) == (reading.time / 86_400 < until and holds(logs, name, reading))
+    }
+  }
+
+  if until > 0 { filed_days_join_in_order(logs, name, until - 1) }
 }
