@@ -1,4 +1,4 @@
-import ./fixtures { log_of, new_year, usual_kit }
+import ./fixtures { log_of, new_year, Stretch, usual_kit }
 import ./kit { GapMinutes }
 
 test "a day with a full charge and a cutoff" {
@@ -98,4 +98,116 @@ test "each day's charge and missing time match the model" (
     expect day.tally.evening_missing == 5 * 3_600 - hours.count(hour => 18 <= hour < 23)
     expect day.reading_count == log.count(reading => reading.time / 86_400 == day.number)
   }
+}
+
+// ## A model of the runs and the estimate, which looks back through the log at each reading
+
+type Phase = fill | nearly_fill | charge | light | cut_off | sag | idle | gap
+type Phases = List<Phase> where it.size <= 24
+
+// Five minutes at any of these currents is a whole number of milliamp-hours.
+fn Phase.stretches(self) -> List<Stretch> {
+  match self {
+    :fill => [:steady(40, 14_200, 600, 0)]
+    :nearly_fill => [:steady(20, 14_200, 600, 0)]
+    :charge => [:steady(120, 13_000, 3_600, 120)]
+    :light => [:steady(180, 12_200, 0, 4_800)]
+    :cut_off => [:steady(5, 11_500, 0, 2_400), :steady(5, 11_900, 0, 0)]
+    :sag => [:steady(5, 11_500, 0, 7_200), :steady(5, 11_900, 0, 0)]
+    :idle => [:steady(600, 12_400, 0, 12)]
+    :gap => [:silent(30)]
+  }
+}
+
+fn follows_gap(log: [Reading], at: Int) -> Bool { at == 0 or log[at].time - log[at - 1].time > 300 }
+
+fn is_full_at(log: [Reading], at: Int) -> Bool {
+  at >= 6
+    and log[at].time - log[at - 6].time == 1_800
+    and log[at - 6..at + 1].all(reading => reading.battery_mv == 14_200)
+}
+
+fn is_empty_at(log: [Reading], at: Int) -> Bool {
+  not follows_gap(log, at) and log[at - 1].load_ma == 2_400 and log[at].load_ma == 0
+}
+
+// Where the battery was last full, if there's been no gap or cutoff since.
+fn run_start(log: [Reading], at: Int) -> Int? {
+  for start in reverse 0..at {
+    if follows_gap(log, start + 1) or is_empty_at(log, start) { return none }
+    if is_full_at(log, start) { return start }
+  }
+
+  none
+}
+
+// The least and the most that the battery can hold, going by these readings.
+fn capacity_range(run: [Reading]) -> (Int, Int) {
+  var fall = 0, deepest = 0
+  for _, reading in reverse run {
+    fall += (reading.load_ma - reading.panel_ma) / 12
+    deepest = max(deepest, fall)
+  }
+
+  (deepest, run.sum(reading => max(reading.load_ma - reading.panel_ma, 0) / 12))
+}
+
+data Model {
+  capacity: Int = 30_000,
+  estimate: Int = 15_000,
+  is_anchored: Bool = false,
+  runs: List<(Second, Second, Size, Size)> = [],  // Each one's start, end and range.
+}
+
+fn Model.pass_five_minutes(edit self, held: Reading) {
+  @estimate = (@estimate + (held.panel_ma - held.load_ma) / 12).clamp(0, @capacity)
+}
+
+fn Model.read(edit self, log: [Reading], at: Int) {
+  if run_start(log, at) is some(start) {
+    (at_least, at_most) = capacity_range(log[start..at])
+    @capacity = max(@capacity, at_least)
+    if is_empty_at(log, at) {
+      @capacity = min(@capacity, at_most)
+      @runs.push((log[start].time, log[at].time, at_least, at_most))
+    }
+  }
+
+  if is_full_at(log, at) { @estimate = @capacity }
+  if is_empty_at(log, at) { @estimate = 0 }
+  if is_full_at(log, at) or is_empty_at(log, at) { @is_anchored = true }
+}
+
+fn expect_the_models_days(phases: [Phase]) {
+  log = log_of(phases.flat_map(phase => phase.stretches()))
+  var model = Model {}
+  for day in summarize(usual_kit, log) {
+    model.runs.clear()
+    for at, reading in log {
+      if reading.time / 86_400 != day.number { continue }
+      model.read(log, at)
+      if at + 1 == log.size { break }
+      if follows_gap(log, at + 1) {
+        model.is_anchored = false
+      } else {
+        model.pass_five_minutes(reading)
+      }
+    }
+
+    expect (day.account.estimate, day.is_anchored) == (model.estimate, model.is_anchored)
+    expect day.runs.map(run => (run.started, run.ended, run.at_least_mah, run.at_most_mah))
+      == model.runs
+  }
+}
+
+test "each day's runs and closing estimate match the model" (phases: Phases) {
+  expect_the_models_days(phases)
+}
+
+test "runs that span midnight and recharge on the way move the capacity as the model does" {
+  first: List<Phase> = [:fill, :idle, :light, :charge, :idle, :light, :cut_off]
+  second: List<Phase> = [:fill, :light, :charge, :light, :charge, :light, :idle]
+  expect_the_models_days(
+    first + [Phase.fill, :idle, :idle] + second + [Phase.fill, :idle, :idle, :idle]
+  )
 }

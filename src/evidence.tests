@@ -75,6 +75,19 @@ test "an evening is dark from a cutoff, and not from bedtime" {
   expect evening(evening_of([idle(360)])) is :unknown
 }
 
+test "an evening that was cut off in the afternoon is dark from its start" {
+  afternoon = log_of([
+    idle(1_000),
+    :steady(5, 11_500, 0, 2_000),
+    :steady(10, 11_900, 0, 0),
+    :silent(55),
+    resting(5),
+    :silent(10),
+    resting(360),
+  ])
+  expect first_day(afternoon).tally.dark_from == 18 * 3_600
+}
+
 test "a cutoff lasts until the battery recovers, and missing time isn't counted as dark" {
   log = log_of([fading(2_000), resting(1_135), :silent(55), resting(965), sun(60, 900), idle(660)])
   [first, second] = days.summarize(usual_kit, log)[..] else panic("there are two days")
