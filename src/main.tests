@@ -89,6 +89,15 @@ test "a refused upload saves nothing, and gets one reply" {
   })
 }
 
+test "a loose logger's readings are counted as blank, and not saved" {
+  with_server(() => {
+    expect send("crew", new_kit) == "OK"
+    expect upload("crew", [first, "2027-01-02T12:00:00+06:00 0 0 0"])
+      == "OK added=1 repeated=0 blank=1"
+    expect saved_count() == 1
+  })
+}
+
 test "an upload that's cut off saves nothing" {
   with_server(() => {
     expect send("crew", new_kit) == "OK"

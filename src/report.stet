@@ -33,6 +33,9 @@ pub fn kit_line(name: Name, home: Home) -> Text {
 }
 
 pub fn day_line(kit: Kit, day: Day) -> Text {
+  // **Rule 1.** The word for the battery is that of the day's last run.
+  claim if day.runs.last() is some(run) { result.ends_with(run_fields(kit, run)) }
+
   account = day.account
   var fields: List<Text> = [
     format_day(day.number),
@@ -69,11 +72,15 @@ pub fn day_line(kit: Kit, day: Day) -> Text {
   }
 
   if day.was_full { fields.push("full=yes") }
-  if day.runs.last() is some(run) {
-    fields.push("battery={run.health(kit).name} {capacity_field(run)}")
-  }
+  if day.runs.last() is some(run) { fields.push(run_fields(kit, run)) }
 
   fields.join(" ")
+}
+
+fn run_fields(kit: Kit, run: Run) -> Text {
+  claim result.starts_with("battery={run.health(kit).name} ")
+
+  "battery={run.health(kit).name} {capacity_field(run)}"
 }
 
 fn capacity_field(run: Run) -> Text {

@@ -18,8 +18,8 @@ test "fields are separated by spaces or commas" {
 }
 
 test "a reading from a loose logger is counted and left out" {
-  batch = collect(["{noon} 0 0 0", "{noon} 0.999 0 0", "{noon} 1 0 0"])
-  expect batch.blank_count == 2 and batch.readings.size == 1
+  batch = collect(["{noon} 0 0 0", "{noon} 0.999 0 0", "{noon} 0 1 1", "{noon} 1 0 0"])
+  expect batch.blank_count == 3 and batch.readings.size == 1
 }
 
 test "the first bad line is named" {
