@@ -90,6 +90,10 @@ spec fn clashes(logs: Logs, name: Name, sent: [Reading]) -> Bool {
   any day in 0..calendar.end_of_days { readings.has_conflict(log_on(logs, name, day) + sent) }
 }
 
+spec fn State.has_settings_of(self, was: State) -> Bool {
+  every name: Name { @homes.row(name)?.kit == was.homes.row(name)?.kit }
+}
+
 // Only this kit's count of readings has changed, and by this much.
 spec fn grew_by(logs: Logs, was: Logs, name: Name, change: Int) -> Bool {
   every other: Name {
@@ -105,6 +109,9 @@ pub fn State.set_kit(edit self, name: Name, kit: Kit) {
   claim if (old self).is_valid() { @is_valid() }
   claim identical(@logs, old @logs)
   claim if succeeds { @homes.row(name) is some(home) and home.kit == kit }
+  claim every other: Name {
+    other == name or @homes.row(other) == (old @homes).row(other)
+  }
 
   if @homes.update(name, home => { home.kit = kit }) { return }
   if @homes.size() >= max_kits { fail refuse(:full, "there's room for {max_kits} kits") }
@@ -127,6 +134,7 @@ pub fn State.add_readings(
   room: Size = upload.max_readings,
 ) -> Int {
   claim if succeeds and (old self).is_valid() { @is_valid() }
+  claim @has_settings_of(old self)
 
   // **Rules 4 and 5.** The kit gains all that was sent and nothing else, and no kit loses anything.
   claim if succeeds and (old self).is_valid() {
@@ -216,6 +224,7 @@ fn State.add_to_day(edit self, name: Name, day: DayNumber, sent: [Reading]) -> I
 // Removes a period's readings, and returns how many there were.
 pub fn State.forget(edit self, name: Name, period: Period) -> Int {
   claim if (old self).is_valid() { @is_valid() }
+  claim @has_settings_of(old self)
   claim succeeds == ((old @homes).row(name) is not none)
 
   // All of the period's days go, and no other day or kit is touched.
