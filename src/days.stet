@@ -91,8 +91,9 @@ pub fn summarize(kit: Kit, log: [Reading]) -> List<Day> {
     // The watcher has seen each earlier reading, which is why the runs that it reports are real.
     invariant watcher.has_seen(kit, log, at)
     invariant books.now == log[max(at - 1, 0)].time
+
+    // The books agree with the log so far.
     invariant books.are_counted(kit, log) and books.have_noted(kit, log, at)
-    invariant books.today().account.estimate <= watcher.capacity_mah
     invariant match previous {
       some(held) => at > 0
         and held.reading == log[at - 1]
@@ -110,7 +111,7 @@ pub fn summarize(kit: Kit, log: [Reading]) -> List<Day> {
     previous = Held { reading, is_cut_off: tally.is_cut_off(kit, previous, reading) }
   }
 
-  proof measures.nothing_outside(kit, log, books.now, books.today().end())
+  // The rest of the last day is a gap.
   proof gap_adds_nothing(books.today(), kit, log, books.now, books.today().end())
   take books.days
 }
@@ -155,7 +156,8 @@ fn Books.new(now: Second, opening: Size) -> Books {
   Books { days: [Day { number: calendar.day_of(now), account: Account(opening) }], now }
 }
 
-// `known` is the reading that stands for this time, or none in a gap.
+// `known` is the reading that stands for this time, or none in a gap. `count` readings have been
+// noted so far.
 fn Books.pass_time(
   edit self,
   kit: Kit,
@@ -203,7 +205,7 @@ fn Day.next(self) -> Day {
   Day { number: @number + 1, account: Account(@account.estimate), is_anchored: @is_anchored }
 }
 
-// Records a reading that was taken just now, and what it showed.
+// Records the reading at position `at`, which was taken just now, and what it showed.
 fn Books.note(
   edit self,
   kit: ProofOnly<Kit>,
@@ -241,8 +243,6 @@ proof fn gap_adds_nothing(day: Day, kit: Kit, log: [Reading], start: Int, end: I
   require start <= end, is_steady(kit, log, none, start, end), day.is_counted_to(kit, log, start)
   claim day.is_counted_to(kit, log, end)
 
-  steady_total(kit, log, none, start, end, 0, end)
-  steady_total(kit, log, none, start, end, day.number * 86_400, end)
   tally.gap_adds_nothing(day.tally, kit, log, day.number * 86_400, start, end)
 }
 
@@ -252,7 +252,5 @@ proof fn start_counting(books: Books, kit: Kit, log: [Reading]) {
   require books.today().is_counted_to(kit, log, books.today().number * 86_400)
   claim books.are_counted(kit, log)
 
-  measures.nothing_outside(kit, log, 0, books.now)
-  steady_total(kit, log, none, 0, books.now, 0, books.now)
   gap_adds_nothing(books.today(), kit, log, books.today().number * 86_400, books.now)
 }

@@ -272,12 +272,14 @@ proof fn blame_rests_on_the_log(
   prove every at in first..end {
     if is_dark_after(:heavy, kit, all, at) { went_dark_after(:heavy, kit, log, all[at].number) }
   } by {
+    // This is the same argument as for weak charging.
     fault_is_in_the_log(:heavy, kit, log, all, at)
   }
 
   prove every at in first..end {
     evidence.is_dark(all[at]) == evidence.went_dark(kit, log, all[at].number)
   } by {
+    // A day's tally of dark time is the log's.
     evidence.judgments_rest_on_the_log(kit, log, all[at])
   }
 }

@@ -141,5 +141,7 @@ pub proof fn judgments_rest_on_the_log(kit: Kit, log: [Reading], day: Day) {
 
   midnight = day.number * 86_400
   measures.total_splits(kit, log, :panel, 0, midnight, midnight + 86_400)
+
+  // A day's charge is the difference of two running totals, for the load as for the panel.
   measures.total_splits(kit, log, :load, 0, midnight, midnight + 86_400)
 }

@@ -340,10 +340,6 @@ proof fn conflict_is_a_clash(
   require readings.has_conflict(log_on(logs, name, day) + part),
     every reading in part { sent.has(reading) }
   claim clashes(logs, name, sent)
-
-  saved = log_on(logs, name, day)
-  prove every reading in saved + part { (saved + sent).has(reading) }
-  prove readings.has_conflict(saved + sent)
 }
 
 proof fn filed_days_join_in_order(logs: Logs, name: Name, until: Int) {

@@ -99,6 +99,7 @@ pub proof fn gap_adds_nothing(
   require tally.matches(kit, log, midnight, start)
   claim tally.matches(kit, log, midnight, end)
 
+  // Neither daylight nor the evening gains anything.
   steady_total(kit, log, none, start, end, midnight + 5 * 3_600, midnight + 19 * 3_600)
   steady_total(kit, log, none, start, end, midnight + 18 * 3_600, midnight + 23 * 3_600)
 }
