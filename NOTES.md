@@ -38,7 +38,7 @@ SPEC.md is a brief, so the numbers here were chosen, and haven't been tried on r
   over two hours of daylight missing is never `weak`.
 - Use is `normal` only if the whole day was seen. A fast pace needs 30 minutes of light to count.
 - An evening is `lit` only if all of it was seen, and something was switched on.
-- A day with two runs shows the later one.
+- A day with two runs shows the later one in DAYS. CHECK weighs both.
 - CHECK blames the battery if the period has a dark evening, and its last run that wasn't `unclear` was
   `worn`. After replacing a battery, check from that date. After changing a kit's size, use a new name.
 - CHECK blames the panel or the load if weak charging or heavy use led up to at least half of the dark

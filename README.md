@@ -87,23 +87,60 @@ lit and none dark, and otherwise `unknown`. The lines after it count days of eac
 evenings that followed weak charging or heavy use. NOTES.md has the finer rules and the open questions.
 
 ## What's proved
+These hold for any log and settings, in every request that gets an answer. That no request panics is
+only tested.
+
+**The battery**
 - Every run that a day or a verdict rests on is in the log: half an hour at full, no gap, and then a
-  cutoff. A battery is worn only if all that it gave in such a run is under 70% of `usable_ah`.
+  cutoff. It's `worn` only if all that it gave in such a run is under 70% of `usable_ah`, and `sound`
+  only if it fell by at least that much before the cutoff, even after all that went back in.
+- That no run is missed, and that each begins at the last full reading, is only tested.
+
+**The accounts**
 - Each day's charge in, charge out and corrections equal the change in its estimate. No day is skipped,
   and each opens with the estimate that the one before closed with.
-- Charging is weak only if at most two hours of daylight were missing, and full sun in that time
-  wouldn't have been enough. Counting the missing time is only tested.
-- Nothing is blamed without a dark evening. The panel or the load is blamed only if the log has a day
-  of weak charging or heavy use. Picking the period's days and each evening's lead-up is only tested.
-- Merging an upload into a day's readings loses none, makes up none, and keeps one for each second.
+- Its charge in and out are its own seconds' currents added up, with none in a gap. Less than 1 mAh of
+  each is carried over midnight.
+- A day is full exactly when one of its readings ends half an hour at full. `at_full_ah` appears only on
+  such a day, and only adds. `at_cutoff_ah` appears only on a day with a cutoff, and only takes away.
+  `at_limits_ah` cancels no more than the day's charge in or out.
+- The size of each correction, the capacity that a reset goes to, and `counted` or `guess` are only
+  tested, against a model.
 
-The rest is only tested. That includes that charge is counted on the right day (against a model that
-counts each second), that runs and dark evenings are noticed, that simulated faults get the right
-verdict, parsing and printing, and that uploads are whole and survive crashes. None of it has been
-tried on a real kit's log.
+**Missing readings**
+- A day's missing, lit and dark time are what the log shows, second by second.
+- Charging is weak only if the battery didn't fill, at most two hours of daylight fell in the log's
+  gaps, and full sun in all of that time wouldn't have been enough.
+
+**The verdict**
+- The panel or the load is blamed exactly when weak charging or heavy use led up to at least half of the
+  period's dark evenings, and to at least one. The log shows that fault on the evening's day or one of
+  the two before, with no full charge on a later one of those days.
+- The battery is blamed exactly when the period has a dark evening, and of the runs that were found in
+  it, the last that wasn't `unclear` was `worn`.
+- The verdict's words name just what's blamed, and are `none` only if an evening was lit and none dark.
+  The word that DAYS or CHECK prints for a run is that run's.
+
+**Saved readings**
+- After any mix of commands, a kit's log is in order with one reading for a second at most, each is saved
+  under its own day, and the kit's count for KITS is their number. Reading the log back gives
+  just those readings.
+- An upload adds all of its readings to its own kit, and changes no other reading. It's accepted if the
+  kit exists, has room for all of its lines, and there's no conflict. FORGET removes just its kit's days
+  in the period, and only KIT changes settings.
+- This starts from an empty data folder, and takes the store's word for what its tables do. A folder
+  isn't checked when it's opened, but DAYS and CHECK test that the log is in order on every call.
+
+**Only tested** are parsing, that each command passes on the right kit, period and readings, and the
+printing of every figure. So is that a refused or interrupted upload saves nothing, and that one which
+got `OK` survives a power cut. So are a day's `readings=` and `dark_from`, `peak_a`, and that simulated
+faults get the right verdict. None of it has been tried on a real kit's log.
 
 ## The code
 talk.stet handles a connection, with protocol.stet and upload.stet to read and report.stet to write.
 state.stet saves the settings and readings. For each request, days.stet goes through the kit's whole
 log with account.stet, battery.stet and tally.stet. evidence.stet then judges each day, and
 diagnosis.stet a period. On the largest log, that takes under half a second.
+
+measures.stet says what a log shows for each second, which is what the claims about days are measured
+against. It and the lemmas in src/proofs/ are never run.
