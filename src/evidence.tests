@@ -75,6 +75,16 @@ test "an evening is dark from a cutoff, and not from bedtime" {
   expect evening(evening_of([idle(360)])) is :unknown
 }
 
+test "a cutoff darkens the evening, even if the voltage springs back or the log stops" {
+  rebound: Stretch = :steady(305, 12_600, 0, 0)
+  after: List<Stretch> = each([rebound], [resting(5)], [resting(5), :silent(300), resting(5)])
+  load_ma = each(2_000, 7_000)  // The second may be sag.
+  day = evening_of([lamps(55, load_ma), fading(load_ma)] + after)
+  expect evening(day) is :dark
+  expect day.tally.dark_from == 19 * 3_600 and day.tally.evening_dark == 0
+  expect (use(usual_kit, day) is :heavy) == (load_ma == 7_000)
+}
+
 test "an evening that was cut off in the afternoon is dark from its start" {
   afternoon = log_of([
     idle(1_000),

@@ -80,6 +80,18 @@ test "a sound battery is printed as sound" {
   expect line.ends_with(" full=yes battery=sound capacity_ah=24.000..24.000")
 }
 
+test "a worn battery is blamed when its voltage springs back after the cutoff" {
+  log = log_of([
+    :steady(1_080, 14_200, 500, 0),
+    :steady(55, 12_200, 0, 2_000),
+    :steady(5, 11_500, 0, 2_000),
+    :steady(305, 12_700, 0, 0),
+  ])
+  found = diagnosis.diagnose(usual_kit, log, none)
+  expect diagnosis_lines(usual_kit, found)[0] == "verdict battery from=2027-01-01 to=2027-01-02"
+  expect day_line(usual_kit, found.days[0]).contains(" evening=dark dark_from=19:00 dark_min=0 ")
+}
+
 test "a check prints each cause's own evidence, and no peak from a day with a gap in its daylight" {
   dull_day: List<Stretch> = [:steady(1_440, 11_900, 200, 0)]
   with_gap: List<Stretch> = [:steady(720, 11_900, 300, 0), :silent(30), :steady(695, 11_900, 0, 0)]
