@@ -19,6 +19,7 @@ SPEC.md is a brief, so the numbers here were chosen, and haven't been tried on r
 4. A reading is counted once, however often and in whatever order it's sent.
 5. An upload is saved whole or not at all, and one that got `OK` survives a power cut.
 6. The panel, battery or load is never blamed for dark evenings without evidence against it.
+7. An evening in which the log shows the load cut off is dark, however briefly it shows that.
 
 ## Other rules
 - A reading's currents hold until the next reading. Nothing is counted in a gap, or after the last one.

@@ -117,9 +117,11 @@ pub spec fn used_too_much(kit: Kit, log: [Reading], number: Int) -> Bool {
     or (went_dark(kit, log, number) and was_fast)
 }
 
+// **Rule 7.** The log shows the load cut off in the evening, for any time or at any reading.
 pub spec fn went_dark(kit: Kit, log: [Reading], number: Int) -> Bool {
   opaque
   in_hours(kit, log, :dark, number, 18, 23) > 0
+    or measures.has_evening_cut(kit, log, number, log.size)
 }
 
 spec fn in_hours(

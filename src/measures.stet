@@ -46,6 +46,20 @@ pub spec fn is_kept_off(kit: Kit, log: [Reading], at: Int) -> Bool {
   }
 }
 
+// One of the first `count` readings was taken in this day's evening, and shows the load cut off.
+// That may be a cutoff with no dark second after it.
+pub spec fn has_evening_cut(kit: Kit, log: [Reading], number: Int, count: Int) -> Bool {
+  any at in 0..min(count, log.size) {
+    number * 86_400 + 18 * 3_600 <= log[at].time < number * 86_400 + 23 * 3_600
+      and shows_cut_off(kit, log, at)
+  }
+}
+
+pub spec fn shows_cut_off(kit: Kit, log: [Reading], at: Int) -> Bool {
+  opaque
+  is_kept_off(kit, log, at) or (follows_a_low_load(kit, log, at) and log[at].load_ma <= 30)
+}
+
 spec fn follows_a_low_load(kit: Kit, log: [Reading], at: Int) -> Bool {
   0 < at < log.size
     and log[at].time - log[at - 1].time <= kit.gap_minutes * 60
