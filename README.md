@@ -78,6 +78,7 @@ request again.
   neighbors.
 - **`use`** is `heavy` over `daily_ah`, or if the lights were cut while on pace to use that in 3 hours.
 - **`evening`** is `dark` if the controller had the load off at any time from 18:00 to 23:00.
+  `dark_min` can be 0, if the voltage sprang back or the readings stopped right after the cutoff.
 - **`battery`** and `capacity_ah` appear when a run from full to cutoff ends. Charging during the run
   makes the capacity a range. It's `worn` if all of that is under 70% of `usable_ah`, `sound` if none
   is, and otherwise `unclear`.
@@ -113,6 +114,7 @@ only tested.
   gaps, and full sun in all of that time wouldn't have been enough.
 
 **The verdict**
+- An evening is dark exactly when the log shows the load cut off in it, even at just one reading.
 - The panel or the load is blamed exactly when weak charging or heavy use led up to at least half of the
   period's dark evenings, and to at least one. The log shows that fault on the evening's day or one of
   the two before, with no full charge on a later one of those days.

@@ -39,13 +39,14 @@ spec fn Day.is_counted(self, kit: Kit, log: [Reading]) -> Bool {
 }
 
 // **Rule 2.** The day has a reset only if one of its own readings, among the first `count`, showed
-// a full or an empty battery.
+// a full or an empty battery. **Rule 7.** None that shows the load cut off is overlooked.
 spec fn Day.has_its_events(self, kit: Kit, log: [Reading], count: Int) -> Bool {
   opaque
   0 <= count <= log.size
     and @was_full == has_full(kit, log, @number, count)
     and (@account.at_full == 0 or @was_full)
     and (@account.at_cutoff == 0 or has_empty(kit, log, @number, count))
+    and @tally.evening_cut == measures.has_evening_cut(kit, log, @number, count)
     and every run in @runs { run.ended / 86_400 == @number }
 }
 
@@ -109,7 +110,15 @@ pub fn summarize(kit: Kit, log: [Reading]) -> List<Day> {
     known = if is_held { previous } else { none }
     books.pass_time(kit, proof_only(log), proof_only(at), reading.time, known, watcher.capacity_mah)
     event = watcher.observe(kit, log, at)
-    books.note(proof_only(kit), proof_only(log), proof_only(at), event, watcher.capacity_mah)
+    is_cut = tally.shows_cut_off(kit, previous, reading)
+    books.note(
+      proof_only(kit),
+      proof_only(log),
+      proof_only(at),
+      event,
+      is_cut,
+      watcher.capacity_mah,
+    )
     previous = Held { reading, is_cut_off: tally.is_cut_off(kit, previous, reading) }
   }
 
@@ -214,16 +223,19 @@ fn Books.note(
   log: ProofOnly<[Reading]>,
   at: ProofOnly<Int>,
   event: battery.Event,
+  shows_cut_off: Bool,
   capacity: Size,
 ) {
   proved require @are_counted(kit, log) and @have_noted(kit, log, at)
   proved require event.is_shown_at(kit, log, at) and @now == log[at].time
+  proved require shows_cut_off == measures.shows_cut_off(kit, log, at)
   proved require event is :empty(_) or @today().account.estimate <= capacity
   claim @are_counted(kit, log) and @have_noted(kit, log, at + 1)
   claim @today().account.estimate <= capacity
 
   edit today = @days[@days.size - 1]
   today.reading_count += 1
+  if shows_cut_off { today.tally.note_cut_off(@now) }
   match event {
     :nothing => {}
     :full => {

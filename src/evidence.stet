@@ -56,7 +56,7 @@ pub fn use(kit: Kit, day: Day) -> Use {
 // A cutoff caps what a household can use, so on a dark evening its pace counts too.
 fn was_cut_short_at_a_fast_pace(kit: Kit, day: Day) -> Bool {
   tally = day.tally
-  tally.evening_dark > 0
+  evening(day) is :dark
     and tally.evening_lit >= min_lit_for_pace
     and tally.evening_load * fast_hours > kit.daily_mah * tally.evening_lit
 }
@@ -66,7 +66,7 @@ pub fn evening(day: Day) -> Evening {
   claim (result is :dark) == is_dark(day)
   claim (result is :lit) == is_lit(day)
 
-  if day.tally.evening_dark > 0 { return :dark }
+  if day.tally.evening_cut or day.tally.evening_dark > 0 { return :dark }
   if day.tally.evening_missing == 0 and day.tally.evening_lit > 0 { :lit } else { :unknown }
 }
 
@@ -89,7 +89,7 @@ pub spec fn is_heavy(kit: Kit, day: Day) -> Bool {
     or (is_dark(day) and lit >= 30 * 60 and day.tally.evening_load * 3 > kit.daily_mah * lit)
 }
 
-pub spec fn is_dark(day: Day) -> Bool { day.tally.evening_dark > 0 }
+pub spec fn is_dark(day: Day) -> Bool { day.tally.evening_cut or day.tally.evening_dark > 0 }
 
 pub spec fn is_lit(day: Day) -> Bool {
   not is_dark(day) and day.tally.evening_missing == 0 and day.tally.evening_lit > 0

@@ -21,9 +21,10 @@ pub data Tally {
   peak_panel_ma: Size = 0,
   evening_missing: Size = evening.until - evening.from,
   evening_lit: Size = 0,
-  evening_load: Size = 0,  // In milliamp-seconds, while lit.
-  evening_dark: Size = 0,  // The controller had cut the load off.
-  dark_from: Int? = none,  // Counted from midnight.
+  evening_load: Size = 0,     // In milliamp-seconds, while lit.
+  evening_dark: Size = 0,     // The controller had cut the load off.
+  evening_cut: Bool = false,  // A reading showed that, even if no dark time followed it.
+  dark_from: Int? = none,     // Counted from midnight.
 }
 
 // **Rule 3.** These are the log's own figures for the day that begins at `midnight`, up to `now`.
@@ -48,6 +49,20 @@ pub fn is_cut_off(kit: Kit, before: Held?, reading: Reading) -> Bool {
   if reading.has_load() or reading.battery_mv >= kit.reconnect_mv { return false }
   if reading.battery_mv <= kit.cutoff_mv { return true }
   before is some(held) and (held.is_cut_off or battery.is_cutoff(kit, held.reading, reading))
+}
+
+// A cutoff counts even if the voltage has already sprung back, as a worn battery's does.
+pub fn shows_cut_off(kit: Kit, before: Held?, reading: Reading) -> Bool {
+  is_cut_off(kit, before, reading)
+    or (before is some(held) and battery.is_cutoff(kit, held.reading, reading))
+}
+
+// Records a reading that shows the load cut off.
+pub fn Tally.note_cut_off(edit self, time: Second) {
+  clock = time % day_length
+  if not (evening.from <= clock < evening.until) { return }
+  @evening_cut = true
+  @dark_from = @dark_from else clock
 }
 
 // Records a stretch of time that doesn't cross midnight.
