@@ -73,6 +73,18 @@ test "with the daytime readings missing, dark evenings don't point to the panel"
   expect verdict_on([]) == "unknown" and verdict_on(log[..1]) == "unknown"
 }
 
+test "a cutoff before ten missing days doesn't get the load blamed after them" {
+  log = log_of([
+    :steady(5, 11_500, 0, 2_000),
+    :steady(5, 11_900, 0, 0),
+    :silent(10 * 1_440 + 1_070),
+    :steady(30, 12_500, 0, 0),
+    :steady(120, 12_300, 0, 3_200),
+    :steady(215, 12_400, 0, 0),
+  ])
+  expect verdict_on(log) == "none"
+}
+
 test "a diagnosis covers the last 30 days, or the period that's asked for" {
   log = House { sun_percents: List.filled(8, 10) + [100], day_count: 45 }.log()
   expect verdict_on(log) == "none" and diagnose(usual_kit, log, none).days.size == 30

@@ -104,3 +104,21 @@ test "a cutoff lasts until the battery recovers, and missing time isn't counted 
   expect first.tally.evening_dark == 240 * 60 and first.tally.dark_from == 18 * 3_600
   expect evening(second) is :unknown
 }
+
+// The load is cut off at 20:00. Then the next evening's lamps go on at 18:30, and stay on.
+fn evening_after_a_cutoff(until_18: List<Stretch>) -> Evening {
+  cut = [idle(1_195), fading(2_000), resting(240)]
+  log = log_of(cut + until_18 + [idle(30), lamps(120, 2_000), idle(215)])
+  evening(days.summarize(usual_kit, log)[1])
+}
+
+test "a cutoff doesn't outlast a missing day, whose sun may have ended it" {
+  expect evening_after_a_cutoff([resting(600), sun(420, 2_000), idle(60)]) is :lit
+  expect evening_after_a_cutoff([:silent(1_080)]) is :lit
+  expect evening_after_a_cutoff([resting(600), :silent(120), idle(360)]) is :lit
+
+  // It does outlast a shorter gap, or one that's mostly at night.
+  expect evening_after_a_cutoff([resting(600), :silent(115), idle(365)]) is :dark
+  expect evening_after_a_cutoff([:silent(420), resting(660)]) is :dark
+  expect evening_after_a_cutoff([:silent(425), resting(655)]) is :lit
+}
