@@ -122,3 +122,37 @@ test "a cutoff doesn't outlast a missing day, whose sun may have ended it" {
   expect evening_after_a_cutoff([:silent(420), resting(660)]) is :dark
   expect evening_after_a_cutoff([:silent(425), resting(655)]) is :lit
 }
+
+type Lamps = unused | lit | cut
+
+// The logger may miss a little over two hours from 10:00, and some slots before and after those.
+data HomeDay { has_sun: Bool, lamps: Lamps, hole: (Slot, Slot)? }
+type HomeDays = List<HomeDay> where it.size <= 6
+
+fn HomeDay.stretches(self) -> List<Stretch> {
+  noon = if @has_sun { sun(120, 2_000) } else { resting(120) }
+  after_dusk = match @lamps {
+    :unused => resting(5)
+    :lit => lamps(5, 2_000)
+    :cut => fading(2_000)
+  }
+
+  [resting(600), noon, resting(390), after_dusk, resting(325)]
+}
+
+fn dark_days(log: [Reading]) -> List<Int> {
+  days.summarize(usual_kit, log).filter(day => evening(day) is :dark).map(day => day.number)
+}
+
+test "a long gap in the daylight never makes an evening dark" (home_days: HomeDays) {
+  whole = log_of(home_days.flat_map(day => day.stretches()))
+  var log = copy whole
+  for number, day in home_days {
+    (before, after) = day.hole else continue
+    ten = new_year + number * 86_400 + 10 * 3_600
+    log.retain(reading => not (-before * 300 <= reading.time - ten <= 7_200 + after * 300))
+  }
+
+  really_dark = dark_days(whole)
+  expect dark_days(log).all(number => really_dark.has(number))
+}

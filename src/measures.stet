@@ -36,14 +36,27 @@ pub spec fn held_until(kit: Kit, log: [Reading], next: Int) -> Held? {
 }
 
 // The load went off at a low voltage, and since then it's stayed off and the battery hasn't
-// recovered.
+// recovered. **Rule 3.** Nor can it have recovered unseen, in a long stretch of missing daylight.
 pub spec fn is_kept_off(kit: Kit, log: [Reading], at: Int) -> Bool {
   at < log.size and any start in 0..at + 1 {
     (log[start].battery_mv <= kit.cutoff_mv or follows_a_low_load(kit, log, start))
-      and every i in start..at + 1 {
+      and (every i in start..at + 1 {
         log[i].load_ma <= 30 and log[i].battery_mv < kit.reconnect_mv
-      }
+      })
+      and every i in start + 1..at + 1 { not follows_missing_daylight(log, i) }
   }
+}
+
+pub spec fn follows_missing_daylight(log: [Reading], at: Int) -> Bool {
+  opaque
+  0 < at < log.size and daylight_between(log[at - 1].time, log[at].time) > 2 * 3_600
+}
+
+pub spec fn daylight_between(from: Int, until: Int) -> Int {
+  decreases until - from
+
+  if until <= from { return 0 }
+  daylight_between(from, until - 1) + if 5 * 3_600 <= (until - 1) % 86_400 < 19 * 3_600 { 1 } else { 0 }
 }
 
 // One of the first `count` readings was taken in this day's evening, and shows the load cut off.
@@ -129,7 +142,7 @@ pub proof fn kept_off_follows_on(kit: Kit, log: [Reading], at: Int) {
       and log[at].battery_mv < kit.reconnect_mv
       and (log[at].battery_mv <= kit.cutoff_mv
         or follows_a_low_load(kit, log, at)
-        or is_kept_off(kit, log, at - 1)))
+        or (is_kept_off(kit, log, at - 1) and not follows_missing_daylight(log, at))))
 }
 
 pub proof fn total_splits(
