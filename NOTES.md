@@ -32,7 +32,8 @@ SPEC.md is a brief, so the numbers here were chosen, and haven't been tried on r
 - A cutoff under a load of more than `usable_ah` / 5 amps may be voltage sag. It darkens the evening,
   but doesn't reset the estimate or end a run.
 - The load counts as cut off from a cutoff, or from being off at `cutoff_v` or less, until it's on again
-  or the battery reaches `reconnect_v`. A gap doesn't end that, but isn't counted as dark time.
+  or the battery reaches `reconnect_v`. A gap isn't counted as dark time. It ends a cutoff only if it
+  holds over two hours of daylight.
 - The estimate starts at half of `usable_ah`. A reset at full sets it to `usable_ah`, moved just far
   enough to agree with each run since, including one that hasn't ended.
 - Daylight is 05:00 to 19:00. Time at `float_v` or more is credited with full sun, like a gap. A day with

@@ -110,6 +110,7 @@ only tested.
 
 **Missing readings**
 - A day's missing, lit and dark time are what the log shows, second by second.
+- A cutoff is never taken to last through a gap with over two hours of daylight in it.
 - Charging is weak only if the battery didn't fill, at most two hours of daylight fell in the log's
   gaps, and full sun in all of that time wouldn't have been enough.
 

@@ -4,8 +4,8 @@ import ./days { Day }
 import ./kit { Kit }
 import ./measures { Measure, total }
 import ./readings { Reading }
+import ./tally { max_missing_daylight }
 
-const max_missing_daylight = 2 * hour
 const fast_hours = 3  // Kits are sized for about four hours of light.
 const min_lit_for_pace = 30 * minute
 

@@ -56,7 +56,8 @@ pub spec fn daylight_between(from: Int, until: Int) -> Int {
   decreases until - from
 
   if until <= from { return 0 }
-  daylight_between(from, until - 1) + if 5 * 3_600 <= (until - 1) % 86_400 < 19 * 3_600 { 1 } else { 0 }
+  daylight_between(from, until - 1)
+    + if 5 * 3_600 <= (until - 1) % 86_400 < 19 * 3_600 { 1 } else { 0 }
 }
 
 // One of the first `count` readings was taken in this day's evening, and shows the load cut off.
