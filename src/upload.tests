@@ -17,6 +17,12 @@ test "fields are separated by spaces or commas" {
     == [Reading { time, battery_mv: 12_500, panel_ma: 2_250, load_ma: 0 }]
 }
 
+test "an empty cell doesn't let the later columns move up" {
+  expect problem_with(["{noon},12.5,,1.2,25"])
+    == "ERR bad line 1: write TIME VOLTS PANEL_AMPS LOAD_AMPS"
+  expect problem_with(["{noon},12.5,2,1.2,"]) == "none"
+}
+
 test "a reading from a loose logger is counted and left out" {
   batch = collect(["{noon} 0 0 0", "{noon} 0.999 0 0", "{noon} 0 1 1", "{noon} 1 0 0"])
   expect batch.blank_count == 3 and batch.readings.size == 1
