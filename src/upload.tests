@@ -23,6 +23,29 @@ test "an empty cell doesn't let the later columns move up" {
   expect problem_with(["{noon},12.5,2,1.2,"]) == "none"
 }
 
+type Cell = number | padded | empty | spaces
+type Cells = List<Cell> where it.size <= 6
+
+test "a row with commas is a reading only if its numbers are in their own columns" (cells: Cells) {
+  var line: Text = noon, filled = List<Int>()
+  for column, cell in cells {
+    if cell is :number | :padded { filled.push(column) }
+    line.add(match cell {
+      :number => ",{column + 1}"
+      :padded => ", {column + 1}\t"
+      :empty => ","
+      :spaces => ",  "
+    })
+  }
+
+  if filled == [0, 1, 2] {
+    reading = collect([line]).readings[0]
+    expect (reading.battery_mv, reading.panel_ma, reading.load_ma) == (1_000, 2_000, 3_000)
+  } else {
+    expect problem_with([line]) == "ERR bad line 1: write TIME VOLTS PANEL_AMPS LOAD_AMPS"
+  }
+}
+
 test "a reading from a loose logger is counted and left out" {
   batch = collect(["{noon} 0 0 0", "{noon} 0.999 0 0", "{noon} 0 1 1", "{noon} 1 0 0"])
   expect batch.blank_count == 3 and batch.readings.size == 1
