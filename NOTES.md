@@ -25,7 +25,8 @@ SPEC.md is a brief, so the numbers here were chosen, and haven't been tried on r
 - A reading's currents hold until the next reading. Nothing is counted in a gap, or after the last one.
 - A day that's all gap has no `in_ah` or `out_ah`, even if it has some lone readings.
 - A reading under 1 V comes from a loose logger. It's left out, and the reply counts it as `blank`.
-- Empty lines are skipped. Any other line that isn't a reading refuses the upload, even a CSV header.
+- Empty lines are skipped. Any other line that isn't a reading refuses the upload, even a CSV header
+  or a row with an empty cell between its fields.
 - A battery is clearly full after 30 minutes at `full_v` or more, taking at most `usable_ah` / 20 amps.
 - A load is on when it's over 30 mA. A cutoff is a load that's on at `cutoff_v` or less, and off at the
   next reading.

@@ -47,8 +47,8 @@ fn Upload.add_reading(edit self, line: Str) {
 // Returns none for a blank reading. No battery shows under a volt, so the logger had come loose,
 // and its zero currents say nothing about the sun.
 fn parse_reading(line: Str) -> Reading? {
-  [stamp, volts, panel, load] = line.split_in(separators).filter(word => not word.is_empty())[..]
-    else fail refuse(:bad, "write TIME VOLTS PANEL_AMPS LOAD_AMPS")
+  [stamp, volts, panel, load] =
+    fields_of(line)[..] else fail refuse(:bad, "write TIME VOLTS PANEL_AMPS LOAD_AMPS")
   time = calendar.parse_time(stamp)
     else fail refuse(:bad, "write a time like 2027-01-31T18:05:00+06:00, in 2000 to 2099")
   (panel_ma, load_ma) = (parse_amps(panel), parse_amps(load))
@@ -57,6 +57,12 @@ fn parse_reading(line: Str) -> Reading? {
   if 0 <= millivolts < 1_000 { return none }
   battery_mv = Millivolts.of(millivolts) else fail refuse(:bad, "volts must be 0 to 100")
   Reading { time, battery_mv, panel_ma, load_ma }
+}
+
+// Returns no fields if a cell between two others is empty, or the later columns would move up.
+fn fields_of(line: Str) -> List<Str> {
+  if line.trim_chars(separators).split(',').any(cell => cell.is_blank()) { return [] }
+  line.split_in(separators).filter(word => not word.is_empty())
 }
 
 fn parse_amps(word: Str) -> Milliamps {
