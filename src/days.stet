@@ -89,7 +89,6 @@ pub fn summarize(kit: Kit, log: [Reading]) -> List<Day> {
   first = log.first() else return []
   var watcher = Watcher(kit), books = Books(first.time, opening: kit.usable_mah / 2)
   var previous: Held? = none
-  proof start_counting(books, kit, log)
   for at, reading in log {
     // The watcher has seen each earlier reading, which is why the runs that it reports are real.
     invariant watcher.has_seen(kit, log, at)
