@@ -10,6 +10,23 @@ SPEC.md is a brief, so the numbers here were chosen, and haven't been tried on r
   shade, dirt, wiring and cloud alike.
 - **Will anyone connect from another device?** The server assumes not. It has no sign-in, and listens
   on the laptop alone.
+- **Can a faulty logger read between 1 V and `cutoff_v`?** Such readings are believed, since a dead
+  battery gives them too. One reading of 5 V just before bedtime makes a good battery `worn`, and a day
+  at 1.2 V blames the panel. A higher floor for `blank` would stop that, but hide a dead battery.
+- **Will a reading catch each cutoff?** If the last one before it is over `cutoff_v`, or the controller
+  still draws over 30 mA after it, it looks like bedtime and the verdict can be `none`. The idle current
+  could be a setting.
+- **How often do the loggers read?** The last reading before a cutoff counts in full, so hourly readings
+  can make a capacity a fifth of `usable_ah` too high, and a worn battery `sound`. The range could be
+  widened by that much, which would make more runs `unclear`.
+- **Should a new battery clear the old one's verdict?** It does only once it has run to cutoff. Until
+  then CHECK says `battery` while the old run is in its period, however much the new one has given.
+- **Should a full charge excuse heavy use earlier that day?** It doesn't, so a fan that ran before dawn
+  shares the blame with a worn battery that filled at noon.
+- **Should readings that look out of place be refused?** Another kit's log is mixed in if no seconds
+  clash, and one reading from 2072 becomes the end of CHECK's 30 days. FORGET undoes either.
+- **Should a day with its daylight missing show `in_ah=0.000`?** It does if some of its night was seen,
+  and its estimate falls with no sun counted. It's marked `charging=unknown` and `estimate=guess`.
 
 ## Rules that must always hold
 1. A battery is called worn only after an observed run from full to cutoff, with no gap in it.
@@ -37,6 +54,8 @@ SPEC.md is a brief, so the numbers here were chosen, and haven't been tried on r
   holds over two hours of daylight.
 - The estimate starts at half of `usable_ah`. A reset at full sets it to `usable_ah`, moved just far
   enough to agree with each run since, including one that hasn't ended.
+- The log's last day closes at its last reading, so it can be `counted` although the rest is missing.
+- Full sun is `panel_a`, or the day's highest panel current if that's more.
 - Daylight is 05:00 to 19:00. Time at `float_v` or more is credited with full sun, like a gap. A day with
   over two hours of daylight missing is never `weak`.
 - Use is `normal` only if the whole day was seen. A fast pace needs 30 minutes of light to count.

@@ -14,7 +14,7 @@ Then send it the made-up log in examples/, from bash or any other TCP client:
 
     exec 3<>/dev/tcp/127.0.0.1/7070
     { echo "KIT rahima usable_ah=30 panel_a=2.8 daily_ah=9 gap_min=30"
-      echo "UPLOAD rahima"; cat examples/rahima.csv; echo "END"
+      echo "UPLOAD rahima"; cat examples/rahima.csv; echo; echo "END"
       echo "DAYS rahima"; echo "CHECK rahima"; echo "QUIT"; } >&3
     cat <&3
 
@@ -35,6 +35,7 @@ It replies:
     OK
 
 This battery filled each day, and then gave about 5 of its 30 Ah. Nothing is assumed about 3 January.
+The bare `echo` keeps `END` on its own line, even if a log has no newline at its end.
 
 ## Commands
 A request is one line. The reply is `OK …` or `ERR code advice`, and a listing is `OK n` and n lines.
@@ -89,7 +90,8 @@ evenings that followed weak charging or heavy use. NOTES.md has the finer rules 
 
 ## What's proved
 These hold for any log and settings, in every request that gets an answer. That no request panics is
-only tested.
+only tested. They're about what the log shows: each reading is believed, and taken to hold until the
+next one unless there's a gap. So a faulty or slow logger can still give a wrong verdict (see NOTES.md).
 
 **The battery**
 - Every run that a day or a verdict rests on is in the log: half an hour at full, no gap, and then a
