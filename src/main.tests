@@ -2,7 +2,8 @@
 import tasks
 import server/scenarios { power_loss, send_sigterm, set_disk_fault, start, write_bytes }
 import ./calendar
-import ./fixtures
+import ./fixtures { new_year, Stretch }
+import ./readings { Reading }
 import ./units { format_milli }
 
 with scenarios
@@ -313,9 +314,18 @@ test "DAYS needs a known kit and real dates in order" {
 
 // ## Checks
 
+fn upload_log(log: [Reading]) -> Text {
+  lines = log.map(reading => {
+    numbers = [reading.battery_mv, reading.panel_ma, reading.load_ma].map(n => format_milli(n))
+    "{calendar.format_time(reading.time)} {numbers.join(" ")}"
+  })
+
+  send("crew", "UPLOAD rahima\n{lines.join("\n")}\nEND")
+}
+
 // The battery fills by 11:00, and is cut off after two hours of light.
-fn worn_day() -> List<Text> {
-  log = fixtures.log_of([
+fn worn_day() -> List<Reading> {
+  fixtures.log_of([
     :steady(480, 11_900, 0, 0),
     :steady(180, 13_200, 2_000, 0),
     :steady(60, 14_200, 500, 0),
@@ -324,16 +334,12 @@ fn worn_day() -> List<Text> {
     :steady(5, 11_500, 0, 2_000),
     :steady(245, 11_900, 0, 0),
   ])
-  log.map(reading => {
-    numbers = [reading.battery_mv, reading.panel_ma, reading.load_ma].map(n => format_milli(n))
-    "{calendar.format_time(reading.time)} {numbers.join(" ")}"
-  })
 }
 
 test "a dark evening after a full charge points to the battery" {
   with_server(() => {
     expect send("crew", new_kit) == "OK"
-    expect send("crew", "UPLOAD rahima\n{worn_day().join("\n")}\nEND").starts_with("OK added=289 ")
+    expect upload_log(worn_day()).starts_with("OK added=289 ")
     expect send("crew", "DAYS rahima 2027-01-01 2027-01-01") == """
       OK 1
       2027-01-01 readings=288 missing_min=0 open_ah=15.000 in_ah=6.500 out_ah=4.000 correction_ah=-17.500 at_full_ah=8.750 at_cutoff_ah=-26.000 at_limits_ah=-0.250 close_ah=0.000 estimate=counted charging=enough use=normal evening=dark dark_from=20:00 dark_min=180 full=yes battery=worn capacity_ah=4.000..4.000
@@ -366,5 +372,72 @@ test "a check of a period with no readings blames nothing" {
       battery unknown
       load normal=0 heavy=0 unknown=0 dark_after_heavy=0
       """
+  })
+}
+
+// ## Doubted readings
+
+const until_evening: List<Stretch> = [
+  :steady(480, 12_400, 0, 0),
+  :steady(240, 13_000, 2_000, 0),
+  :steady(120, 14_400, 500, 0),
+  :steady(180, 13_600, 100, 0),
+  :steady(60, 12_800, 0, 0),
+]
+
+const good_evening: List<Stretch> = [:steady(180, 12_500, 0, 2_000), :steady(180, 12_500, 0, 0)]
+
+fn three_days_with(evening: List<Stretch>) -> List<Reading> {
+  day = until_evening + evening
+  fixtures.log_of(day + day + day)
+}
+
+// Three good days, but for the last reading before bedtime on the second.
+fn log_with_glitch(battery_mv: Int) -> List<Reading> {
+  glitch = new_year + 86_400 + 20 * 3_600 + 55 * 60
+  three_days_with(good_evening).map(reading => {
+    if reading.time == glitch { Reading { ..reading, battery_mv } } else { reading }
+  })
+}
+
+fn add_kit_with(log: [Reading]) {
+  expect send("crew", new_kit) == "OK"
+  expect upload_log(log) == "OK added={log.size} repeated=0 blank=0"
+}
+
+fn second_day() -> Text {
+  send("crew", "DAYS rahima 2027-01-02 2027-01-02").trim_prefix("OK 1\n")
+}
+
+test "one impossible voltage at bedtime doesn't condemn a good battery" {
+  log = log_with_glitch(each(5_000, 8_699))
+  with_server(() => {
+    add_kit_with(log)
+    expect send("crew", "CHECK rahima").lines()[1..6] == [
+      "verdict none from=2027-01-01 to=2027-01-03",
+      "evenings lit=3 dark=0 unknown=0",
+      "panel enough=3 weak=0 unknown=0 dark_after_weak=0 peak_a=2.000",
+      "battery unknown",
+      "load normal=2 heavy=0 unknown=1 dark_after_heavy=0",
+    ]
+
+    day = second_day()
+    expect day.starts_with("2027-01-02 readings=287 missing_min=0 ")
+    expect day.contains(" out_ah=6.000 ") and day.contains(" evening=lit ")
+  })
+}
+
+test "a day of impossible voltages is a missing day, and doesn't get the panel blamed" {
+  log = three_days_with(good_evening).map(reading => {
+    faulty = Reading { time: reading.time, battery_mv: 1_200, panel_ma: 0, load_ma: 0 }
+    if (reading.time - new_year) / 86_400 == 1 { faulty } else { reading }
+  })
+
+  with_server(() => {
+    add_kit_with(log)
+    expect send("crew", "CHECK rahima").contains("\nverdict none ")
+    expect second_day()
+      == "2027-01-02 readings=0 missing_min=1440 open_ah=24.000 close_ah=24.000 estimate=guess "
+        + "charging=unknown use=unknown evening=unknown"
   })
 }
