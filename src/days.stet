@@ -70,6 +70,9 @@ pub spec fn Day.comes_from(self, kit: Kit, log: [Reading]) -> Bool {
 pub fn summarize(kit: Kit, log: [Reading]) -> List<Day> {
   require every i in 1..log.size { log[i - 1].time < log[i].time }
 
+  // **Rule 8.** Every day and verdict comes from here, so none can rest on a doubted reading.
+  proved require every reading in log { measures.is_believed(kit, reading) }
+
   // **Rule 2.** No charge appears or vanishes at midnight, or over a missing day.
   claim follow_on(result)
   claim if log.is_empty() {

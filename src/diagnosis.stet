@@ -6,6 +6,7 @@ import ./calendar { Period }
 import ./days { Day }
 import ./evidence
 import ./kit { Kit }
+import ./measures
 import ./readings { Reading }
 
 const usual_day_count = 30
@@ -24,6 +25,8 @@ pub data Diagnosis {
 
 // With no period, this covers the log's last 30 days.
 pub fn diagnose(kit: Kit, log: [Reading], period: Period?) -> Diagnosis {
+  proved require every reading in log { measures.is_believed(kit, reading) }
+
   // **Rule 1.** The run that's reported is in the log, and the battery isn't blamed without one.
   claim if result.run is some(run) { battery.was_observed(kit, log, run) }
   claim if result.blames_battery {

@@ -441,3 +441,54 @@ test "a day of impossible voltages is a missing day, and doesn't get the panel b
         + "charging=unknown use=unknown evening=unknown"
   })
 }
+
+type Phase = fill | charge | light | cut_off | idle | gap
+type Phases = List<Phase> where it.size <= 8
+
+fn Phase.stretches(self) -> List<Stretch> {
+  match self {
+    :fill => [:steady(40, 14_200, 600, 0)]
+    :charge => [:steady(120, 13_000, 2_000, 0)]
+    :light => [:steady(60, 12_200, 0, 2_000)]
+    :cut_off => [:steady(5, 11_000, 0, 2_000), :steady(30, 11_900, 0, 0)]
+    :idle => [:steady(180, 12_400, 0, 0)]
+    :gap => [:silent(30)]
+  }
+}
+
+type Cutoff = Int where 11_000 <= it <= 12_000
+type Slot = Int where 160 <= it <= 320  // Five minutes each, from 13:20 until after midnight.
+type Shortfall = Int where 1 <= it <= 7_250
+
+// It's in the last second of its slot, and this far under three quarters of `cutoff_v`.
+data Glitch { slot: Slot, shortfall_mv: Shortfall, panel_ma: u16, load_ma: u16 }
+
+fn Glitch.reading(self, cutoff_mv: Cutoff) -> Reading {
+  Reading {
+    time: new_year + @slot * 300 + 299,
+    battery_mv: (cutoff_mv * 3).ceil_div(4) - @shortfall_mv,
+    panel_ma: @panel_ma,
+    load_ma: @load_ma,
+  }
+}
+
+// The log begins at 15:00, so a glitch can come before it, in it or after it.
+test "DAYS and CHECK answer as if doubted readings had never been sent" (
+  cutoff_mv: Cutoff,
+  phases: Phases,
+  glitches: List<Glitch>,
+  is_one_day: Bool,
+) {
+  log = fixtures.log_of([Stretch.silent(900)] + phases.flat_map(phase => phase.stretches()))
+  doubted = Map.of(glitches, glitch => (glitch.slot, glitch.reading(cutoff_mv))).values()
+  asked = if is_one_day { "rahima 2027-01-01 2027-01-01" } else { "rahima" }
+  with_server(() => {
+    add_kit_with(log)
+    expect send("crew", "{new_kit} cutoff_v={format_milli(cutoff_mv)}") == "OK"
+    (days, verdict) = (send("crew", "DAYS {asked}"), send("crew", "CHECK {asked}"))
+
+    expect upload_log(doubted) == "OK added={doubted.size} repeated=0 blank=0"
+    expect send("crew", "DAYS {asked}") == days
+    expect send("crew", "CHECK {asked}").lines()[1..6] == verdict.lines()[1..]
+  })
+}

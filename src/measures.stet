@@ -4,6 +4,11 @@ import ./kit { Kit }
 import ./readings { Reading }
 import ./tally { Held }
 
+// **Rule 8.** The reading is at three quarters of the kit's cutoff voltage, or more.
+pub spec fn is_believed(kit: Kit, reading: Reading) -> Bool {
+  4 * reading.battery_mv >= 3 * kit.cutoff_mv
+}
+
 // What can be added up over the seconds that aren't in a gap.
 pub type Measure =
   | seen       // The seconds themselves.
