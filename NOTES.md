@@ -10,9 +10,6 @@ SPEC.md is a brief, so the numbers here were chosen, and haven't been tried on r
   shade, dirt, wiring and cloud alike.
 - **Will anyone connect from another device?** The server assumes not. It has no sign-in, and listens
   on the laptop alone.
-- **Can a faulty logger read between 1 V and `cutoff_v`?** Such readings are believed, since a dead
-  battery gives them too. One reading of 5 V just before bedtime makes a good battery `worn`, and a day
-  at 1.2 V blames the panel. A higher floor for `blank` would stop that, but hide a dead battery.
 - **Will a reading catch each cutoff?** If the last one before it is over `cutoff_v`, or the controller
   still draws over 30 mA after it, it looks like bedtime and the verdict can be `none`. The idle current
   could be a setting.
@@ -37,6 +34,8 @@ SPEC.md is a brief, so the numbers here were chosen, and haven't been tried on r
 5. An upload is saved whole or not at all, and one that got `OK` survives a power cut.
 6. The panel, battery or load is never blamed for dark evenings without evidence against it.
 7. An evening in which the log shows the load cut off is dark, however briefly it shows that.
+8. A doubted reading, which is one under three quarters of the kit's present `cutoff_v`, changes nothing
+   in DAYS or CHECK. So the log that rules 1, 2, 3, 6 and 7 speak of is the one without them.
 
 ## Other rules
 - A reading's currents hold until the next reading. Nothing is counted in a gap, or after the last one.

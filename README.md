@@ -88,6 +88,11 @@ CHECK's verdict names one or more of `panel`, `battery` and `load`. It's `none` 
 lit and none dark, and otherwise `unknown`. The lines after it count days of each kind, and the dark
 evenings that followed weak charging or heavy use. NOTES.md has the finer rules and the open questions.
 
+## Doubted readings
+A reading under three quarters of the kit's `cutoff_v` (8.7 V by default) is **doubted**. DAYS and CHECK
+answer as if it had never been sent, going by the kit's present settings. It's still saved, so UPLOAD,
+conflicts, FORGET and the count in KITS treat it like any other. One under 1 V is `blank`, and isn't saved.
+
 ## What's proved
 These hold for any log and settings, in every request that gets an answer. That no request panics is
 only tested. They're about what the log shows: each reading is believed, and taken to hold until the

@@ -427,6 +427,17 @@ test "one impossible voltage at bedtime doesn't condemn a good battery" {
   })
 }
 
+test "a reading is believed from three quarters of the kit's present cutoff_v" {
+  (battery_mv, later_settings) = each((8_700, ""), (8_699, "cutoff_v=11.5"))
+  with_server(() => {
+    add_kit_with(log_with_glitch(battery_mv))
+    expect send("crew", "{new_kit} {later_settings}") == "OK"
+    reply = send("crew", "CHECK rahima")
+    expect reply.starts_with("OK 5\nverdict battery ")
+    expect reply.contains(" capacity_ah=6.000..6.000 ")
+  })
+}
+
 test "a day of impossible voltages is a missing day, and doesn't get the panel blamed" {
   log = three_days_with(good_evening).map(reading => {
     faulty = Reading { time: reading.time, battery_mv: 1_200, panel_ma: 0, load_ma: 0 }

@@ -8,6 +8,7 @@ import server/store
 import ./calendar { Period }
 import ./days
 import ./diagnosis
+import ./doubt
 import ./kit { Name }
 import ./protocol { Request }
 import ./refusal { Refusal }
@@ -95,13 +96,15 @@ fn respond(request: Request) -> Text {
 
 fn list_days(state: State, name: Name, period: Period?) -> Text {
   kit = state.home(name).kit
-  wanted = days.summarize(kit, state.log(name)).filter(day => period?.has(day.number) else true)
+  log = doubt.believed(kit, state.log(name))
+  wanted = days.summarize(kit, log).filter(day => period?.has(day.number) else true)
   report.listing(wanted.map(day => report.day_line(kit, day)))
 }
 
 fn check(state: State, name: Name, period: Period?) -> Text {
   kit = state.home(name).kit
-  report.listing(report.diagnosis_lines(kit, diagnosis.diagnose(kit, state.log(name), period)))
+  found = diagnosis.diagnose(kit, doubt.believed(kit, state.log(name)), period)
+  report.listing(report.diagnosis_lines(kit, found))
 }
 
 // Saves all of `apply`'s edits and returns its reply, or saves none of them if it's refused.
