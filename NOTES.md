@@ -35,7 +35,7 @@ SPEC.md is a brief, so the numbers here were chosen, and haven't been tried on r
 6. The panel, battery or load is never blamed for dark evenings without evidence against it.
 7. An evening in which the log shows the load cut off is dark, however briefly it shows that.
 8. A doubted reading, which is one under three quarters of the kit's present `cutoff_v`, changes nothing
-   in DAYS or CHECK. So the log that rules 1, 2, 3, 6 and 7 speak of is the one without them.
+   in DAYS or CHECK but the `doubted` line. So in rules 1, 2, 3, 6 and 7, the log is without them.
 
 ## Other rules
 - A reading's currents hold until the next reading. Nothing is counted in a gap, or after the last one.

@@ -93,6 +93,11 @@ A reading under three quarters of the kit's `cutoff_v` (8.7 V by default) is **d
 answer as if it had never been sent, going by the kit's present settings. It's still saved, so UPLOAD,
 conflicts, FORGET and the count in KITS treat it like any other. One under 1 V is `blank`, and isn't saved.
 
+A dead battery gives such readings too. So if a kit has any, CHECK ends with a sixth line, whatever the
+period. It counts them over the whole log, and gives the latest one's time. Put a meter on that battery.
+
+    doubted readings=288 last=2027-01-02T23:55:00+06:00
+
 ## What's proved
 These hold for any log and settings, in every request that gets an answer. That no request panics is
 only tested. They're about what the log shows: each reading is believed, and taken to hold until the

@@ -1,5 +1,6 @@
 // Readings can't tell a faulty logger from a dead battery, so those with an impossible voltage are
 // set aside. They stay saved, since whether one is doubted depends on the kit's present settings.
+import ./calendar { Second }
 import ./kit { Kit }
 import ./measures { is_believed }
 import ./readings { Reading }
@@ -13,4 +14,22 @@ pub fn believed(kit: Kit, take log: List<Reading>) -> List<Reading> {
 
   log.retain(reading => not is_doubted(kit, reading))
   log
+}
+
+pub data Doubted { count: Size, last: Second }
+
+// What `believed` leaves out, if anything.
+pub fn doubted(kit: Kit, log: [Reading]) -> Doubted? {
+  // A dead battery isn't hidden: each reading that's set aside is counted.
+  claim (result?.count else 0) == log.count(reading => not is_believed(kit, reading))
+  claim if result is some(found) {
+    any reading in log { not is_believed(kit, reading) and reading.time == found.last }
+  }
+
+  claim if result is some(found) and readings.in_order(log) {
+    every reading in log { is_believed(kit, reading) or reading.time <= found.last }
+  }
+
+  last = try log.last_where(reading => is_doubted(kit, reading))
+  Doubted { count: log.count(reading => is_doubted(kit, reading)), last: last.time }
 }

@@ -413,13 +413,17 @@ test "one impossible voltage at bedtime doesn't condemn a good battery" {
   log = log_with_glitch(each(5_000, 8_699))
   with_server(() => {
     add_kit_with(log)
-    expect send("crew", "CHECK rahima").lines()[1..6] == [
-      "verdict none from=2027-01-01 to=2027-01-03",
-      "evenings lit=3 dark=0 unknown=0",
-      "panel enough=3 weak=0 unknown=0 dark_after_weak=0 peak_a=2.000",
-      "battery unknown",
-      "load normal=2 heavy=0 unknown=1 dark_after_heavy=0",
-    ]
+    expect send("crew", "CHECK rahima") == """
+      OK 6
+      verdict none from=2027-01-01 to=2027-01-03
+      evenings lit=3 dark=0 unknown=0
+      panel enough=3 weak=0 unknown=0 dark_after_weak=0 peak_a=2.000
+      battery unknown
+      load normal=2 heavy=0 unknown=1 dark_after_heavy=0
+      doubted readings=1 last=2027-01-02T20:55:00+06:00
+      """
+    expect send("crew", "CHECK rahima 2027-01-03 2027-01-03")
+      .ends_with("\ndoubted readings=1 last=2027-01-02T20:55:00+06:00")
 
     day = second_day()
     expect day.starts_with("2027-01-02 readings=287 missing_min=0 ")
@@ -446,10 +450,29 @@ test "a day of impossible voltages is a missing day, and doesn't get the panel b
 
   with_server(() => {
     add_kit_with(log)
-    expect send("crew", "CHECK rahima").contains("\nverdict none ")
+    reply = send("crew", "CHECK rahima")
+    expect reply.starts_with("OK 6\nverdict none ")
+    expect reply.ends_with("\ndoubted readings=288 last=2027-01-02T23:55:00+06:00")
     expect second_day()
       == "2027-01-02 readings=0 missing_min=1440 open_ah=24.000 close_ah=24.000 estimate=guess "
         + "charging=unknown use=unknown evening=unknown"
+
+    expect send("crew", "FORGET rahima 2027-01-02 2027-01-02") == "OK removed=288"
+    expect send("crew", "CHECK rahima").starts_with("OK 5\n")
+  })
+}
+
+test "a kit's only reading is saved although it's doubted, and CHECK says so" {
+  dead = "2027-01-01T12:00:00+06:00 5 0 0"
+  with_server(() => {
+    expect send("crew", new_kit) == "OK"
+    with_no_readings = send("crew", "CHECK rahima").trim_prefix("OK 5\n")
+    expect upload("crew", [dead, dead]) == "OK added=1 repeated=1 blank=0"
+    expect upload("crew", ["2027-01-01T12:00:00+06:00 12.5 0 0"]).starts_with("ERR conflict ")
+    expect saved_count() == 1
+    expect send("crew", "DAYS rahima") == "OK 0"
+    expect send("crew", "CHECK rahima")
+      == "OK 6\n{with_no_readings}\ndoubted readings=1 last=2027-01-01T12:00:00+06:00"
   })
 }
 
@@ -500,6 +523,10 @@ test "DAYS and CHECK answer as if doubted readings had never been sent" (
 
     expect upload_log(doubted) == "OK added={doubted.size} repeated=0 blank=0"
     expect send("crew", "DAYS {asked}") == days
-    expect send("crew", "CHECK {asked}").lines()[1..6] == verdict.lines()[1..]
+    expect send("crew", "CHECK {asked}") == match doubted.map(reading => reading.time).max() {
+      some(last) => verdict.replace("OK 5", "OK 6")
+        + "\ndoubted readings={doubted.size} last={calendar.format_time(last)}"
+      none => verdict
+    }
   })
 }

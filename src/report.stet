@@ -3,6 +3,7 @@ import ./battery { Run }
 import ./calendar { day_length, format_clock, format_day, format_time, minute }
 import ./days { Day }
 import ./diagnosis { Diagnosis }
+import ./doubt { Doubted }
 import ./evidence { Charging, Evening, Use }
 import ./kit { Kit, Name }
 import ./state { Home }
@@ -134,4 +135,8 @@ fn battery_line(kit: Kit, measured: Run?) -> Text {
   run = measured else return "battery unknown"
   times = "full={format_time(run.started)} cutoff={format_time(run.ended)}"
   "battery {run.health(kit).name} {capacity_field(run)} {times}"
+}
+
+pub fn doubted_line(doubted: Doubted) -> Text {
+  "doubted readings={doubted.count} last={format_time(doubted.last)}"
 }

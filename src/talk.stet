@@ -103,8 +103,13 @@ fn list_days(state: State, name: Name, period: Period?) -> Text {
 
 fn check(state: State, name: Name, period: Period?) -> Text {
   kit = state.home(name).kit
-  found = diagnosis.diagnose(kit, doubt.believed(kit, state.log(name)), period)
-  report.listing(report.diagnosis_lines(kit, found))
+  log = state.log(name)
+  doubted = doubt.doubted(kit, log)
+  found = diagnosis.diagnose(kit, doubt.believed(kit, log), period)
+
+  var lines = report.diagnosis_lines(kit, found)
+  if doubted is some(set_aside) { lines.push(report.doubted_line(set_aside)) }
+  report.listing(lines)
 }
 
 // Saves all of `apply`'s edits and returns its reply, or saves none of them if it's refused.
