@@ -530,3 +530,34 @@ test "DAYS and CHECK answer as if doubted readings had never been sent" (
     }
   })
 }
+
+// ## A standby draw
+
+const worn_evening: List<Stretch> = [
+  :steady(115, 12_500, 0, 2_000),
+  :steady(5, 11_500, 0, 2_000),
+  :steady(240, 11_900, 0, 0),
+]
+
+// The controller draws 40 mA when nothing is switched on.
+fn with_standby(log: [Reading]) -> List<Reading> {
+  log.map(reading => Reading { ..reading, load_ma: max(reading.load_ma, 40) })
+}
+
+test "a worn battery isn't cleared when a standby draw hides its cutoffs" {
+  with_server(() => {
+    add_kit_with(with_standby(three_days_with(worn_evening)))
+    reply = send("crew", "CHECK rahima")
+    expect reply.starts_with("OK 5\nverdict unknown ")
+    expect reply.contains("\nevenings lit=3 dark=0 unknown=0\n")
+    expect reply.ends_with("\nload normal=2 heavy=0 unknown=1 dark_after_heavy=0 least_a=0.040")
+  })
+}
+
+test "a standby draw doesn't matter if the battery never gets low" {
+  with_server(() => {
+    add_kit_with(with_standby(three_days_with(good_evening)))
+    reply = send("crew", "CHECK rahima")
+    expect reply.starts_with("OK 5\nverdict none ") and not reply.contains("least_a")
+  })
+}
