@@ -45,6 +45,9 @@ pub fn diagnose(kit: Kit, log: [Reading], period: Period?) -> Diagnosis {
     every day in result.days { wanted.first <= day.number <= wanted.last }
   }
 
+  // **Rule 9.** A kit isn't cleared by a log that couldn't have shown its cutoffs.
+  claim if could_hide_cutoffs(kit, log, result.days) { result.verdict() != "none" }
+
   all = days.summarize(kit, log)
   (first, end) = positions(all, period)
   found = weigh(kit, all, first, end)
@@ -231,4 +234,21 @@ spec fn went_dark_after(fault: Fault, kit: Kit, log: [Reading], dark: Int) -> Bo
         :heavy => evidence.used_too_much(kit, log, number)
       }
   }
+}
+
+// ## Rule 9, for claims
+
+// On these days, the battery got as low as cutoff, and yet the load was never seen to be off.
+spec fn could_hide_cutoffs(kit: Kit, log: [Reading], covered: [Day]) -> Bool {
+  (any reading in log {
+    is_from(reading, covered) and reading.battery_mv <= kit.cutoff_mv
+  })
+    and every reading in log {
+      if is_from(reading, covered) { reading.load_ma > 30 }
+    }
+}
+
+spec fn is_from(reading: Reading, covered: [Day]) -> Bool {
+  covered.size > 0
+    and covered[0].number <= reading.time / 86_400 <= covered[covered.size - 1].number
 }

@@ -5,6 +5,7 @@ data House {
   capacity_mah: Int = 30_000,
   sun_percents: List<Int> = [100],  // For each day. The last one repeats.
   lamps_ma: Int = 2_000,            // From 18:00 to 22:00.
+  standby_ma: Int = 0,              // What the controller draws whenever the lamps are off.
   day_count: Int = 30,
 }
 
@@ -20,14 +21,17 @@ fn House.log(self) -> List<Reading> {
     panel_ma = if is_full { min(sun_ma, 300) } else { sun_ma }
 
     if stored > capacity / 10 { is_cut = false }
-    load_ma = if 64_800 <= clock < 79_200 and not is_cut { @lamps_ma } else { 0 }
+    lamps_ma = if 64_800 <= clock < 79_200 and not is_cut { @lamps_ma } else { 0 }
+    load_ma = max(lamps_ma, @standby_ma)
     stored = (stored + (panel_ma * 85 / 100 - load_ma) * 300).clamp(0, capacity)
     if stored == 0 { is_cut = true }
 
     battery_mv = if is_full {
       14_300
-    } else if load_ma > 0 {
-      if stored == 0 { 11_500 } else { 11_700 + 900 * stored / capacity }
+    } else if stored == 0 and load_ma > 0 {
+      11_500
+    } else if lamps_ma > 0 {
+      11_700 + 900 * stored / capacity
     } else {
       if is_cut { 11_900 } else { 12_600 + 500 * stored / capacity }
     }
@@ -151,4 +155,16 @@ test "a worn battery is never called sound, whatever the weather, load and gaps"
   house = House { capacity_mah: 20_000, sun_percents: sun_percents + [40], lamps_ma, day_count: 10 }
   log = house.log().filter(reading => not missing_hours.has(u8((reading.time - new_year) / 3_600)))
   expect not healths_in(log).has(:sound)
+}
+
+type Standby = Int where 0 <= it <= 1_000
+type Worn = Int where 1_000 <= it <= 7_000  // An evening's light takes 8 Ah.
+
+test "a home that goes dark is never cleared, whatever its controller draws" (
+  standby_ma: Standby,
+  capacity_mah: Worn,
+  sun_percents: List<Percent>,
+) {
+  house = House { capacity_mah, standby_ma, sun_percents: [100] + sun_percents, day_count: 4 }
+  expect verdict_on(house.log()) != "none"
 }
