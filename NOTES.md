@@ -36,6 +36,8 @@ SPEC.md is a brief, so the numbers here were chosen, and haven't been tried on r
 7. An evening in which the log shows the load cut off is dark, however briefly it shows that.
 8. A doubted reading, which is one under three quarters of the kit's present `cutoff_v`, changes nothing
    in DAYS or CHECK but the `doubted` line. So in rules 1, 2, 3, 6 and 7, the log is without them.
+9. The verdict is never `none` if the period has a reading at `cutoff_v` or less, and no reading with the
+   load off.
 
 ## Other rules
 - A reading's currents hold until the next reading. Nothing is counted in a gap, or after the last one.

@@ -88,6 +88,10 @@ CHECK's verdict names one or more of `panel`, `battery` and `load`. It's `none` 
 lit and none dark, and otherwise `unknown`. The lines after it count days of each kind, and the dark
 evenings that followed weak charging or heavy use. NOTES.md has the finer rules and the open questions.
 
+If the period has a reading at `cutoff_v` or less, but no reading with the load off, a cutoff couldn't
+have been seen. Then the verdict is `unknown`, even though evenings look `lit`, and the load line ends
+with `least_a=`, the period's lowest load current.
+
 ## Doubted readings
 A reading under three quarters of the kit's `cutoff_v` (8.7 V by default) is **doubted**. DAYS and CHECK
 answer as if it had never been sent, going by the kit's present settings. It's still saved, so UPLOAD,

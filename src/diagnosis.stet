@@ -8,6 +8,7 @@ import ./evidence
 import ./kit { Kit }
 import ./measures
 import ./readings { Reading }
+import ./units { Milliamps }
 
 const usual_day_count = 30
 const lead_up_days = 3  // About as long as a battery can cover a shortfall.
@@ -21,6 +22,7 @@ pub data Diagnosis {
   blames_panel: Bool,
   blames_battery: Bool,
   blames_load: Bool,
+  least_load_ma: Milliamps? = none,  // Only if a standby draw may be hiding cutoffs.
 }
 
 // With no period, this covers the log's last 30 days.
@@ -47,12 +49,32 @@ pub fn diagnose(kit: Kit, log: [Reading], period: Period?) -> Diagnosis {
 
   // **Rule 9.** A kit isn't cleared by a log that couldn't have shown its cutoffs.
   claim if could_hide_cutoffs(kit, log, result.days) { result.verdict() != "none" }
+  claim (result.least_load_ma is not none) == could_hide_cutoffs(kit, log, result.days)
+  claim if result.least_load_ma is some(least) { is_least_load(least, log, result.days) }
 
   all = days.summarize(kit, log)
   (first, end) = positions(all, period)
   found = weigh(kit, all, first, end)
   proof blame_rests_on_the_log(kit, log, all, first, end, found)
-  found
+  Diagnosis { ..found, least_load_ma: load_hiding_cutoffs(kit, log, found.days) }
+}
+
+// The lowest load on these days, if the battery got as low as cutoff and the load was never off.
+fn load_hiding_cutoffs(kit: Kit, log: [Reading], covered: [Day]) -> Milliamps? {
+  claim (result is not none) == could_hide_cutoffs(kit, log, covered)
+  claim if result is some(least) { is_least_load(least, log, covered) }
+
+  (first, last) = ((try covered.first()).number, (try covered.last()).number)
+  var least: Milliamps? = none, got_low = false
+  for reading in log {
+    if not (first <= calendar.day_of(reading.time) <= last) { continue }
+    if not reading.has_load() { return none }
+
+    least = min(least else reading.load_ma, reading.load_ma)
+    if reading.battery_mv <= kit.cutoff_mv { got_low = true }
+  }
+
+  if got_low { least } else { none }
 }
 
 // Where the period's days begin and end in a list of consecutive days.
@@ -140,7 +162,8 @@ pub fn Diagnosis.verdict(self) -> Text {
   }
 
   claim if not (@blames_panel or @blames_battery or @blames_load) {
-    (result == "none") == (@dark_count == 0 and any day in @days { evidence.is_lit(day) })
+    (result == "none")
+      == (@dark_count == 0 and @least_load_ma is none and any day in @days { evidence.is_lit(day) })
   }
 
   var causes = List<Text>()
@@ -150,7 +173,7 @@ pub fn Diagnosis.verdict(self) -> Text {
   if not causes.is_empty() { return causes.join(",") }
 
   was_lit = @days.any(day => evidence.evening(day) is :lit)
-  if @dark_count == 0 and was_lit { "none" } else { "unknown" }
+  if @dark_count == 0 and was_lit and @least_load_ma is none { "none" } else { "unknown" }
 }
 
 // ## Rule 6, for claims
@@ -245,6 +268,13 @@ spec fn could_hide_cutoffs(kit: Kit, log: [Reading], covered: [Day]) -> Bool {
   })
     and every reading in log {
       if is_from(reading, covered) { reading.load_ma > 30 }
+    }
+}
+
+spec fn is_least_load(least: Int, log: [Reading], covered: [Day]) -> Bool {
+  (any reading in log { is_from(reading, covered) and reading.load_ma == least })
+    and every reading in log {
+      if is_from(reading, covered) { reading.load_ma >= least }
     }
 }
 

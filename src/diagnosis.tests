@@ -168,3 +168,26 @@ test "a home that goes dark is never cleared, whatever its controller draws" (
   house = House { capacity_mah, standby_ma, sun_percents: [100] + sun_percents, day_count: 4 }
   expect verdict_on(house.log()) != "none"
 }
+
+// Each day's lights stay on all evening. The load at midnight is the day's lowest.
+fn least_load_in(period: Period?, home_days: [(Int, Int)]) -> Int? {
+  log = log_of(home_days.flat_map(((battery_mv, load_ma)) => {
+    [Stretch.steady(5, battery_mv, 0, load_ma), :silent(60), :steady(1_375, 12_400, 0, 2_000)]
+  }))
+
+  found = diagnose(usual_kit, log, period)
+  expect found.verdict() == if found.least_load_ma is none { "none" } else { "unknown" }
+  found.least_load_ma
+}
+
+test "only the period's own readings say whether a cutoff could have been seen, even lone ones" {
+  home_days = [(12_700, 30), (11_600, 50), (11_601, 31), (12_700, 0)]
+  expect least_load_in(days_of_january(2, 2), home_days) == 50
+  expect least_load_in(days_of_january(2, 3), home_days) == 31
+  expect least_load_in(each(days_of_january(1, 3), days_of_january(2, 4)), home_days) is none
+  expect least_load_in(days_of_january(3, 3), home_days) is none
+
+  month = List.filled(29, (12_400, 60))
+  expect least_load_in(none, home_days[..2] + month) == 50
+  expect least_load_in(none, home_days[..3] + month) is none
+}

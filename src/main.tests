@@ -554,6 +554,18 @@ test "a worn battery isn't cleared when a standby draw hides its cutoffs" {
   })
 }
 
+test "a doubted reading is neither a low battery nor a load that's off" {
+  (evening, verdict) = each((good_evening, "none"), (worn_evening, "unknown"))
+  load = each("0", "0.035", "2")
+  with_server(() => {
+    add_kit_with(with_standby(three_days_with(evening)))
+    before = send("crew", "CHECK rahima").lines()
+    expect before[1].starts_with("verdict {verdict} ")
+    expect upload("crew", ["2027-01-02T22:01:00+06:00 5 0 {load}"]).starts_with("OK added=1 ")
+    expect send("crew", "CHECK rahima").lines()[1..6] == before[1..]
+  })
+}
+
 test "a standby draw doesn't matter if the battery never gets low" {
   with_server(() => {
     add_kit_with(with_standby(three_days_with(good_evening)))

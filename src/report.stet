@@ -109,12 +109,13 @@ pub fn diagnosis_lines(kit: Kit, found: Diagnosis) -> List<Text> {
   })
 
   use = Use.all.map(kind => "{kind.name}={found.days.count(day => evidence.use(kit, day) == kind)}")
+  least = found.least_load_ma.map(load_ma => " least_a={format_milli(load_ma)}") else ""
   [
     verdict,
     "evenings {evenings.join(" ")}",
     "panel {charging.join(" ")} dark_after_weak={found.dark_after_weak}{peak_field(found.days)}",
     battery_line(kit, found.run),
-    "load {use.join(" ")} dark_after_heavy={found.dark_after_heavy}",
+    "load {use.join(" ")} dark_after_heavy={found.dark_after_heavy}{least}",
   ]
 }
 
