@@ -10,9 +10,8 @@ SPEC.md is a brief, so the numbers here were chosen, and haven't been tried on r
   shade, dirt, wiring and cloud alike.
 - **Will anyone connect from another device?** The server assumes not. It has no sign-in, and listens
   on the laptop alone.
-- **Will a reading catch each cutoff?** If the last one before it is over `cutoff_v`, or the controller
-  still draws over 30 mA after it, it looks like bedtime and the verdict can be `none`. The idle current
-  could be a setting.
+- **Will a reading catch each cutoff?** If the last one before it is over `cutoff_v`, it looks like
+  bedtime and the verdict can be `none`.
 - **How often do the loggers read?** The last reading before a cutoff counts in full, so hourly readings
   can make a capacity a fifth of `usable_ah` too high, and a worn battery `sound`. The range could be
   widened by that much, which would make more runs `unclear`.
@@ -46,8 +45,7 @@ SPEC.md is a brief, so the numbers here were chosen, and haven't been tried on r
 - Empty lines are skipped. Any other line that isn't a reading refuses the upload, even a CSV header
   or a row with an empty cell between its fields.
 - A battery is clearly full after 30 minutes at `full_v` or more, taking at most `usable_ah` / 20 amps.
-- A load is on when it's over 30 mA. A cutoff is a load that's on at `cutoff_v` or less, and off at the
-  next reading.
+- A cutoff is a load that's on at `cutoff_v` or less, and off at the next reading.
 - A cutoff under a load of more than `usable_ah` / 5 amps may be voltage sag. It darkens the evening,
   but doesn't reset the estimate or end a run.
 - The load counts as cut off from a cutoff, or from being off at `cutoff_v` or less, until it's on again

@@ -68,6 +68,7 @@ request again.
 | `float_v` | 13.4 | A little under its float voltage |
 | `full_v` | 14.1 | A little under the voltage at which it finishes a charge |
 | `gap_min` | 15 | Readings that are further apart have a gap between them |
+| `idle_a` | 0.030 | A load is on when it's over this, from 0 to 1. Set it at or over the controller's standby draw, and under the smallest lamp's. That draw still counts as charge out |
 
 ## Reading a day
 - **The account.** `open_ah + in_ah - out_ah + correction_ah = close_ah`, the estimate of usable charge
@@ -90,7 +91,8 @@ evenings that followed weak charging or heavy use. NOTES.md has the finer rules 
 
 If the period has a reading at `cutoff_v` or less, but no reading with the load off, a cutoff couldn't
 have been seen. Then the verdict is `unknown`, even though evenings look `lit`, and the load line ends
-with `least_a=`, the period's lowest load current.
+with `least_a=`, the period's lowest load current. If that's the controller's standby draw, send KIT
+again with `idle_a` a little over it, and check again.
 
 ## Doubted readings
 A reading under three quarters of the kit's `cutoff_v` (8.7 V by default) is **doubted**. DAYS and CHECK

@@ -24,8 +24,8 @@ fn is_topped_up(kit: Kit, reading: Reading) -> Bool {
 pub fn is_cutoff(kit: Kit, before: Reading, after: Reading) -> Bool {
   is_unbroken(kit, before, after)
     and before.battery_mv <= kit.cutoff_mv
-    and before.has_load()
-    and not after.has_load()
+    and before.has_load(kit)
+    and not after.has_load(kit)
 }
 
 fn is_strained(kit: Kit, reading: Reading) -> Bool {
@@ -43,9 +43,9 @@ pub spec fn shows_empty(kit: Kit, log: [Reading], at: Int) -> Bool {
   opaque
   has_no_gap(kit, log, at - 1, at)
     and log[at - 1].battery_mv <= kit.cutoff_mv
-    and 30 < log[at - 1].load_ma
+    and kit.idle_ma < log[at - 1].load_ma
     and log[at - 1].load_ma * 5 <= kit.usable_mah
-    and log[at].load_ma <= 30
+    and log[at].load_ma <= kit.idle_ma
 }
 
 spec fn held_full(kit: Kit, log: [Reading], first: Int, last: Int) -> Bool {

@@ -68,7 +68,7 @@ fn load_hiding_cutoffs(kit: Kit, log: [Reading], covered: [Day]) -> Milliamps? {
   var least: Milliamps? = none, got_low = false
   for reading in log {
     if not (first <= calendar.day_of(reading.time) <= last) { continue }
-    if not reading.has_load() { return none }
+    if not reading.has_load(kit) { return none }
 
     least = min(least else reading.load_ma, reading.load_ma)
     if reading.battery_mv <= kit.cutoff_mv { got_low = true }
@@ -267,7 +267,7 @@ spec fn could_hide_cutoffs(kit: Kit, log: [Reading], covered: [Day]) -> Bool {
     is_from(reading, covered) and reading.battery_mv <= kit.cutoff_mv
   })
     and every reading in log {
-      if is_from(reading, covered) { reading.load_ma > 30 }
+      if is_from(reading, covered) { reading.load_ma > kit.idle_ma }
     }
 }
 

@@ -169,6 +169,24 @@ test "a home that goes dark is never cleared, whatever its controller draws" (
   expect verdict_on(house.log()) != "none"
 }
 
+test "with idle_a at the standby draw, the same evenings are dark as with no draw" (
+  standby_ma: Standby,
+  capacity_mah: Worn,
+  sun_percents: List<Percent>,
+) {
+  plain = House { capacity_mah, sun_percents: [100] + sun_percents, day_count: 4 }.log()
+  drawing = plain.map(reading => Reading { ..reading, load_ma: max(reading.load_ma, standby_ma) })
+  found = diagnose(Kit { ..usual_kit, idle_ma: standby_ma }, drawing, none)
+  expect evenings_in(found) == evenings_in(diagnose(usual_kit, plain, none))
+  expect found.blames_battery and found.least_load_ma is none
+}
+
+fn evenings_in(found: Diagnosis) -> List<(evidence.Evening, Int?, Int, Int)> {
+  found.days.map(day => {
+    (evidence.evening(day), day.tally.dark_from, day.tally.evening_dark, day.tally.evening_load)
+  })
+}
+
 // Each day's lights stay on all evening. The load at midnight is the day's lowest.
 fn least_load_in(period: Period?, home_days: [(Int, Int)]) -> Int? {
   log = log_of(home_days.flat_map(((battery_mv, load_ma)) => {

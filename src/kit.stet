@@ -9,6 +9,7 @@ fn is_name(text: Str) -> Bool {
 }
 
 pub type GapMinutes = Int where 1 <= it <= 60
+pub type IdleMilliamps = Int where 0 <= it <= 1_000
 
 pub data Kit {
   usable_mah: MilliampHours,  // What the battery gave between full and cutoff when it was new.
@@ -19,6 +20,9 @@ pub data Kit {
   float_mv: Millivolts,       // From here up, it may be holding the panel back.
   full_mv: Millivolts,        // It holds the battery here or higher to finish a charge.
   gap_minutes: GapMinutes,    // Readings that are further apart have a gap between them.
+
+  // A load is on when it's over this. Kits that were saved without one are read with the default.
+  idle_ma: IdleMilliamps = 30,
 }
   where usable_mah > 0
     and panel_ma > 0

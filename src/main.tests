@@ -27,7 +27,7 @@ test "a kit's latest settings survive a power cut" {
     start([])
     expect send("after", "KITS")
       == "OK 1\nrahima usable_ah=30.000 panel_a=2.800 daily_ah=9.000 cutoff_v=11.500 "
-        + "reconnect_v=12.600 float_v=13.400 full_v=14.100 gap_min=30 readings=0"
+        + "reconnect_v=12.600 float_v=13.400 full_v=14.100 gap_min=30 idle_a=0.030 readings=0"
   })
 }
 
@@ -545,8 +545,10 @@ fn with_standby(log: [Reading]) -> List<Reading> {
 }
 
 test "a worn battery isn't cleared when a standby draw hides its cutoffs" {
+  later_settings = each("", "idle_a=0.039")
   with_server(() => {
     add_kit_with(with_standby(three_days_with(worn_evening)))
+    expect send("crew", "{new_kit} {later_settings}") == "OK"
     reply = send("crew", "CHECK rahima")
     expect reply.starts_with("OK 5\nverdict unknown ")
     expect reply.contains("\nevenings lit=3 dark=0 unknown=0\n")
@@ -571,5 +573,35 @@ test "a standby draw doesn't matter if the battery never gets low" {
     add_kit_with(with_standby(three_days_with(good_evening)))
     reply = send("crew", "CHECK rahima")
     expect reply.starts_with("OK 5\nverdict none ") and not reply.contains("least_a")
+  })
+}
+
+test "with idle_a at the standby draw, the cutoffs are seen and the draw is still counted" {
+  with_server(() => {
+    add_kit_with(with_standby(three_days_with(worn_evening)))
+    expect send("crew", "{new_kit} idle_a=0.04") == "OK"
+    day = second_day()
+    expect day.contains(" out_ah=4.880 ")
+    expect day.contains(" evening=dark dark_from=20:00 dark_min=180 ")
+
+    reply = send("crew", "CHECK rahima")
+    expect reply.starts_with("OK 5\nverdict battery ")
+    expect reply.contains("\nevenings lit=0 dark=3 unknown=0\n")
+    expect reply.contains(" capacity_ah=4.040..4.040 ") and not reply.contains("least_a")
+
+    power_loss()
+    start([])
+    expect send("after", "KITS").ends_with(" gap_min=15 idle_a=0.040 readings=864")
+  })
+}
+
+test "idle_a is from 0 to 1, and goes back to its default if KIT leaves it out" {
+  (given, shown) = each(("0", "0.000"), ("1", "1.000"))
+  with_server(() => {
+    expect send("crew", "{new_kit} idle_a={given}") == "OK"
+    expect send("crew", "{new_kit} gap_min=30 idle_a=1.001").starts_with("ERR bad ")
+    expect send("crew", "KITS").ends_with(" gap_min=15 idle_a={shown} readings=0")
+    expect send("crew", new_kit) == "OK"
+    expect send("crew", "KITS").ends_with(" idle_a=0.030 readings=0")
   })
 }

@@ -46,7 +46,7 @@ pub spec fn is_kept_off(kit: Kit, log: [Reading], at: Int) -> Bool {
   at < log.size and any start in 0..at + 1 {
     (log[start].battery_mv <= kit.cutoff_mv or follows_a_low_load(kit, log, start))
       and (every i in start..at + 1 {
-        log[i].load_ma <= 30 and log[i].battery_mv < kit.reconnect_mv
+        log[i].load_ma <= kit.idle_ma and log[i].battery_mv < kit.reconnect_mv
       })
       and every i in start + 1..at + 1 { not follows_missing_daylight(log, i) }
   }
@@ -76,14 +76,14 @@ pub spec fn has_evening_cut(kit: Kit, log: [Reading], number: Int, count: Int) -
 
 pub spec fn shows_cut_off(kit: Kit, log: [Reading], at: Int) -> Bool {
   opaque
-  is_kept_off(kit, log, at) or (follows_a_low_load(kit, log, at) and log[at].load_ma <= 30)
+  is_kept_off(kit, log, at) or (follows_a_low_load(kit, log, at) and log[at].load_ma <= kit.idle_ma)
 }
 
 spec fn follows_a_low_load(kit: Kit, log: [Reading], at: Int) -> Bool {
   0 < at < log.size
     and log[at].time - log[at - 1].time <= kit.gap_minutes * 60
     and log[at - 1].battery_mv <= kit.cutoff_mv
-    and log[at - 1].load_ma > 30
+    and log[at - 1].load_ma > kit.idle_ma
 }
 
 // What one second adds to a measure.
@@ -94,11 +94,11 @@ pub spec fn rate(kit: Kit, measure: Measure, known: Held?) -> Int {
   match measure {
     :seen => 1
     :held_back => if reading.battery_mv >= kit.float_mv { 1 } else { 0 }
-    :lit => if reading.load_ma > 30 { 1 } else { 0 }
-    :dark => if reading.load_ma <= 30 and is_cut_off { 1 } else { 0 }
+    :lit => if reading.load_ma > kit.idle_ma { 1 } else { 0 }
+    :dark => if reading.load_ma <= kit.idle_ma and is_cut_off { 1 } else { 0 }
     :panel => reading.panel_ma
     :load => reading.load_ma
-    :lit_load => if reading.load_ma > 30 { reading.load_ma } else { 0 }
+    :lit_load => if reading.load_ma > kit.idle_ma { reading.load_ma } else { 0 }
   }
 }
 
@@ -144,7 +144,7 @@ pub proof fn nothing_outside(kit: Kit, log: [Reading], start: Int, end: Int) {
 pub proof fn kept_off_follows_on(kit: Kit, log: [Reading], at: Int) {
   require 0 <= at < log.size
   claim is_kept_off(kit, log, at)
-    == (log[at].load_ma <= 30
+    == (log[at].load_ma <= kit.idle_ma
       and log[at].battery_mv < kit.reconnect_mv
       and (log[at].battery_mv <= kit.cutoff_mv
         or follows_a_low_load(kit, log, at)

@@ -1,6 +1,6 @@
 // Parses a line into a request. README.md lists the commands.
 import ./calendar { DayNumber, Period }
-import ./kit { GapMinutes, Kit, Name }
+import ./kit { GapMinutes, IdleMilliamps, Kit, Name }
 import ./refusal { refuse }
 import ./units { MilliampHours, Milliamps, Millivolts }
 import ./upload { Batch, Upload }
@@ -67,6 +67,7 @@ table Setting | default: Str? {
   float_v     | "13.4"
   full_v      | "14.1"
   gap_min     | "15"
+  idle_a      | "0.030"
 }
 
 type Settings { given: Map<Setting, Text> = Map() }
@@ -89,7 +90,19 @@ fn parse_kit(words: [Str]) -> Kit {
   }
 
   gap_minutes = settings.minutes(:gap_min)
-  Kit { usable_mah, panel_ma, daily_mah, cutoff_mv, reconnect_mv, float_mv, full_mv, gap_minutes }
+  idle_ma =
+    IdleMilliamps.of(settings.milli(:idle_a)) else fail refuse(:bad, "idle_a must be 0 to 1")
+  Kit {
+    usable_mah,
+    panel_ma,
+    daily_mah,
+    cutoff_mv,
+    reconnect_mv,
+    float_mv,
+    full_mv,
+    gap_minutes,
+    idle_ma,
+  }
 }
 
 fn Settings.add(edit self, word: Str) {

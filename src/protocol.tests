@@ -23,6 +23,7 @@ test "a bad kit is told what to mend" {
   expect advice_for("{good} full_v=101") == "full_v must be 1 to 100"
   expect advice_for("{good} cutoff_v=12.6").starts_with("the voltages must rise")
   expect advice_for("{good} gap_min=61") == "gap_min must be a whole number from 1 to 60"
+  expect advice_for("{good} idle_a={each("-0.001", "1.001")}") == "idle_a must be 0 to 1"
 }
 
 test "no setting makes the parser panic" (setting: Setting, value: Text) {

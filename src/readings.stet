@@ -1,12 +1,11 @@
 // A kit's readings, kept in order of time with one for each second at most.
 import ./calendar { Second }
+import ./kit { Kit }
 import ./units { Milliamps, Millivolts }
 
 pub data Reading { time: Second, battery_mv: Millivolts, panel_ma: Milliamps, load_ma: Milliamps }
 
-const idle_ma = 30  // A controller's own draw, and less than the smallest lamp's.
-
-pub fn Reading.has_load(self) -> Bool { @load_ma > idle_ma }
+pub fn Reading.has_load(self, kit: Kit) -> Bool { @load_ma > kit.idle_ma }
 
 // Two different readings claim the same second.
 pub data Conflict { time: Second }

@@ -28,6 +28,7 @@ pub fn kit_line(name: Name, home: Home) -> Text {
     "float_v={format_milli(kit.float_mv)}",
     "full_v={format_milli(kit.full_mv)}",
     "gap_min={kit.gap_minutes}",
+    "idle_a={format_milli(kit.idle_ma)}",
     "readings={home.reading_count}",
   ]
   fields.join(" ")

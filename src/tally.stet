@@ -74,7 +74,7 @@ pub data Held { reading: Reading, is_cut_off: Bool }
 // little after a cutoff, so one reading can't tell. A gap doesn't end a cutoff, unless it hides
 // so much daylight that the sun may have.
 pub fn is_cut_off(kit: Kit, before: Held?, reading: Reading) -> Bool {
-  if reading.has_load() or reading.battery_mv >= kit.reconnect_mv { return false }
+  if reading.has_load(kit) or reading.battery_mv >= kit.reconnect_mv { return false }
   if reading.battery_mv <= kit.cutoff_mv { return true }
   held = before else return false
   battery.is_cutoff(kit, held.reading, reading)
@@ -123,7 +123,7 @@ pub fn Tally.add(
 
   in_evening = stretch.overlap(evening)
   @evening_missing -= in_evening
-  if reading.has_load() {
+  if reading.has_load(kit) {
     @evening_lit += in_evening
     @evening_load += reading.load_ma * in_evening
   } else if held.is_cut_off and in_evening > 0 {
