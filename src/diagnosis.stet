@@ -66,7 +66,12 @@ fn load_hiding_cutoffs(kit: Kit, log: [Reading], covered: [Day]) -> Milliamps? {
 
   (first, last) = ((try covered.first()).number, (try covered.last()).number)
   var least: Milliamps? = none, got_low = false
-  for reading in log {
+  for at, reading in log {
+    invariant match least {
+      some(lowest) => is_least_load(lowest, log[..at], covered)
+      none => every earlier in log[..at] { not is_from(earlier, covered) }
+    }
+
     if not (first <= calendar.day_of(reading.time) <= last) { continue }
     if not reading.has_load(kit) { return none }
 
