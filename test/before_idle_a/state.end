@@ -1,0 +1,2 @@
+
+1779772510 3432 12 2 2953
