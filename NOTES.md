@@ -1,28 +1,9 @@
 # Notes
 
 ## Open questions
-SPEC.md is a brief, so the numbers here were chosen, and haven't been tried on real kits.
-- **Do the crew's loggers record panel and load current apart?** The server assumes so. With one net
-  battery current, daytime use would look like weak charging.
-- **Is "worn" under 70% of the usable capacity when new?** Warranties often say 80%. The lower figure
-  leaves room for sensor error, since a wrong verdict costs a household a battery.
-- **Should weak charging be told from bad weather?** One kit's readings can't do it, so "panel" covers
-  shade, dirt, wiring and cloud alike.
-- **Will anyone connect from another device?** The server assumes not. It has no sign-in, and listens
-  on the laptop alone.
-- **Will a reading catch each cutoff?** If the last one before it is over `cutoff_v`, it looks like
-  bedtime and the verdict can be `none`.
-- **How often do the loggers read?** The last reading before a cutoff counts in full, so hourly readings
-  can make a capacity a fifth of `usable_ah` too high, and a worn battery `sound`. The range could be
-  widened by that much, which would make more runs `unclear`.
-- **Should a new battery clear the old one's verdict?** It does only once it has run to cutoff. Until
-  then CHECK says `battery` while the old run is in its period, however much the new one has given.
-- **Should a full charge excuse heavy use earlier that day?** It doesn't, so a fan that ran before dawn
-  shares the blame with a worn battery that filled at noon.
-- **Should readings that look out of place be refused?** Another kit's log is mixed in if no seconds
-  clash, and one reading from 2072 becomes the end of CHECK's 30 days. FORGET undoes either.
-- **Should a day with its daylight missing show `in_ah=0.000`?** It does if some of its night was seen,
-  and its estimate falls with no sun counted. It's marked `charging=unknown` and `estimate=guess`.
+- **Should one reading with the load off be enough to drop `least_a`?** It is. So if a controller draws
+  40 mA after each cutoff, but reads 30 mA once in the period, a worn battery gets `verdict none` with no
+  hint. Looking only at what follows each low reading would catch that, but change other kits' verdicts.
 
 ## Rules that must always hold
 1. A battery is called worn only after an observed run from full to cutoff, with no gap in it.
@@ -41,6 +22,7 @@ SPEC.md is a brief, so the numbers here were chosen, and haven't been tried on r
 ## Other rules
 - A reading's currents hold until the next reading. Nothing is counted in a gap, or after the last one.
 - A day that's all gap has no `in_ah` or `out_ah`, even if it has some lone readings.
+- A day that was seen only at night shows `in_ah=0.000`, with `charging=unknown` and `estimate=guess`.
 - A reading under 1 V comes from a loose logger. It's left out, and the reply counts it as `blank`.
 - Empty lines are skipped. Any other line that isn't a reading refuses the upload, even a CSV header
   or a row with an empty cell between its fields.
@@ -61,9 +43,10 @@ SPEC.md is a brief, so the numbers here were chosen, and haven't been tried on r
 - An evening is `lit` only if all of it was seen, and something was switched on.
 - A day with two runs shows the later one in DAYS. CHECK weighs both.
 - CHECK blames the battery if the period has a dark evening, and its last run that wasn't `unclear` was
-  `worn`. After replacing a battery, check from that date. After changing a kit's size, use a new name.
+  `worn`. After changing a kit's size, use a new name.
 - CHECK blames the panel or the load if weak charging or heavy use led up to at least half of the dark
   evenings. The lead-up is that day and the two before, but no further back than a day that was full.
+  Heavy use before that day's full charge still shares the blame.
 - `peak_a` covers only the days whose daylight was all seen.
 - The limits are 10,000 kits, 2,000,000 readings for a kit or an upload, the years 2000 to 2099, and
   1,024 bytes in a line. A connection is closed after ten silent minutes.

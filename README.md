@@ -52,6 +52,7 @@ A request is one line. The reply is `OK …` or `ERR code advice`, and a listing
 
 A reading is `TIME VOLTS PANEL_AMPS LOAD_AMPS`, with spaces or commas. The time is RFC 3339 in whole
 seconds, and the numbers are 0 to 100 with up to 3 decimals. Days and dates are Bangladesh's (UTC+6).
+The panel's current and the load's have to be logged apart, and not as one net current.
 
 The codes are `bad`, `missing` (no such kit), `conflict` (two different readings for one second),
 `full`, `unknown` (no such command), `busy` and `down` (the disk failed). The last three close the
@@ -76,8 +77,7 @@ request again.
   where counting would have gone past full or empty. The estimate is a `guess` until a reset, and again
   after a gap.
 - **`charging`** is `weak` if the battery didn't fill, and the panel brought in less than `daily_ah`
-  even if it's credited with full sun during gaps. Cloud looks the same as a bad panel, so compare
-  neighbors.
+  even if it's credited with full sun during gaps.
 - **`use`** is `heavy` over `daily_ah`, or if the lights were cut while on pace to use that in 3 hours.
 - **`evening`** is `dark` if the controller had the load off at any time from 18:00 to 23:00.
   `dark_min` can be 0, if the voltage sprang back or the readings stopped right after the cutoff.
@@ -103,6 +103,17 @@ A dead battery gives such readings too. So if a kit has any, CHECK ends with a s
 period. It counts them over the whole log, and gives the latest one's time. Put a meter on that battery.
 
     doubted readings=288 last=2027-01-02T23:55:00+06:00
+
+## Limits
+| Limit | What the crew can do |
+|-|-|
+| A glitch from three quarters of `cutoff_v` up is believed. One at bedtime can make a good battery `worn` | Before replacing a battery, look in DAYS for more than one `worn` run, or at the log just before CHECK's `cutoff=` time |
+| A cutoff between two readings can look like bedtime. With a battery worn to 6 Ah, 1-minute readings found all dark evenings, 5-minute ones two thirds, and 15-minute ones a quarter | Log every minute, and keep `cutoff_v` a little above where the controller cuts off |
+| Hourly readings can make a worn battery `sound`, since the last one before a cutoff counts in full | Log more often before trusting `sound` |
+| A replaced battery is still blamed while its run is in the period, until the new one has run to cutoff | After replacing a battery, check from that date |
+| Another kit's log and future dates are accepted. A future date moves CHECK's 30 days | FORGET those days, and upload the kit's own readings for them again |
+| Cloud looks like a bad panel | Compare neighbors' kits on the same days |
+| One reading at `idle_a` or less is enough to drop `least_a`, though a standby draw may hide every cutoff | If a home complains and the verdict is `none`, look at the load current after its lights went out |
 
 ## What's proved
 These hold for any log and settings, in every request that gets an answer. That no request panics is
