@@ -117,8 +117,14 @@ period. It counts them over the whole log, and gives the latest one's time. Put 
 
 ## What's proved
 These hold for any log and settings, in every request that gets an answer. That no request panics is
-only tested. They're about what the log shows: each reading is believed, and taken to hold until the
-next one unless there's a gap. So a faulty or slow logger can still give a wrong verdict (see NOTES.md).
+only tested. They're about what the log shows: each reading that isn't doubted is believed, and taken to
+hold until the next one unless there's a gap. So a faulty or slow logger can still give a wrong verdict
+(see Limits).
+
+**Doubted readings**
+- No day or verdict is worked out from a doubted reading, and setting those aside drops no other.
+- The figures for the `doubted` line are the number of such readings and the latest one's time.
+- That DAYS and CHECK are otherwise the same to the letter, and that the line is printed, is only tested.
 
 **The battery**
 - Every run that a day or a verdict rests on is in the log: half an hour at full, no gap, and then a
@@ -152,6 +158,8 @@ next one unless there's a gap. So a faulty or slow logger can still give a wrong
   it, the last that wasn't `unclear` was `worn`.
 - The verdict's words name just what's blamed, and are `none` only if an evening was lit and none dark.
   The word that DAYS or CHECK prints for a run is that run's.
+- The verdict is never `none` if the period has a reading at `cutoff_v` or less, and no reading with the
+  load off. Exactly then there's a figure for `least_a`, and it's the period's lowest load current.
 
 **Saved readings**
 - After any mix of commands, a kit's log is in order with one reading for a second at most, each is saved
@@ -166,13 +174,15 @@ next one unless there's a gap. So a faulty or slow logger can still give a wrong
 **Only tested** are parsing, that each command passes on the right kit, period and readings, and the
 printing of every figure. So is that a refused or interrupted upload saves nothing, and that one which
 got `OK` survives a power cut. So are a day's `readings=` and `dark_from`, `peak_a`, and that simulated
-faults get the right verdict. None of it has been tried on a real kit's log.
+faults get the right verdict, and that a data folder from before `idle_a` opens. None of it has been
+tried on a real kit's log.
 
 ## The code
 talk.stet handles a connection, with protocol.stet and upload.stet to read and report.stet to write.
-state.stet saves the settings and readings. For each request, days.stet goes through the kit's whole
-log with account.stet, battery.stet and tally.stet. evidence.stet then judges each day, and
-diagnosis.stet a period. On the largest log, that takes under half a second.
+state.stet saves the settings and readings. For each request, doubt.stet sets the doubted readings
+aside, and days.stet goes through all the rest with account.stet, battery.stet and tally.stet.
+evidence.stet then judges each day, and diagnosis.stet a period. On the largest log, that takes under
+half a second.
 
 measures.stet says what a log shows for each second, which is what the claims about days are measured
 against. It and the lemmas in src/proofs/ are never run.
