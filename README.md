@@ -92,7 +92,7 @@ evenings that followed weak charging or heavy use. NOTES.md has the finer rules 
 If the period has a reading at `cutoff_v` or less, but no reading with the load off, a cutoff couldn't
 have been seen. Then the verdict is `unknown`, even though evenings look `lit`, and the load line ends
 with `least_a=`, the period's lowest load current. If that's the controller's standby draw, send KIT
-again with `idle_a` a little over it, and check again.
+again with all of the kit's settings and an `idle_a` a little over it, and check again.
 
 ## Doubted readings
 A reading under three quarters of the kit's `cutoff_v` (8.7 V by default) is **doubted**. DAYS and CHECK
