@@ -1,9 +1,10 @@
 # Notes
 
 ## Open questions
-- **Should one reading with the load off be enough to drop `least_a`?** It is. So if a controller draws
-  40 mA after each cutoff, but reads 30 mA once in the period, a worn battery gets `verdict none` with no
-  hint. Looking only at what follows each low reading would catch that, but change other kits' verdicts.
+- **Should a gap in a witness's log be able to excuse a panel?** It can. The ticket credits only the kit
+  itself with full sun, so a witness that misses a midday hour has a lower `in_ah`, and is harder to lag.
+  The gap never makes that witness `weak`. Leaving out witnesses with missing daylight would close this,
+  but make more days `unchecked`.
 
 ## Rules that must always hold
 1. A battery is called worn only after an observed run from full to cutoff, with no gap in it.
@@ -18,6 +19,11 @@
    in DAYS or CHECK but the `doubted` line. So in rules 1, 2, 3, 6 and 7, the log is without them.
 9. The verdict is never `none` if the period has a reading at `cutoff_v` or less, and no reading with the
    load off.
+10. The weather is blamed only on the evidence of at least three other kits in the same village, on the
+    same days. Missing or doubted readings are never evidence of cloud.
+11. A village changes no account, and no verdict except from `panel` to `weather`. A kit in no village
+    gets answers that depend on no other kit, with no fields about the weather.
+12. SURVEY lists each of the village's kits once, with the verdict that CHECK gives it.
 
 ## Other rules
 - A reading's currents hold until the next reading. Nothing is counted in a gap, or after the last one.
@@ -47,6 +53,11 @@
 - CHECK blames the panel or the load if weak charging or heavy use led up to at least half of the dark
   evenings. The lead-up is that day and the two before, but no further back than a day that was full.
   Heavy use before that day's full charge still shares the blame.
+- To see whether a kit lags, its credit of full sun is rounded up to a whole mAh, as it is for `weak`.
+  Nothing else is rounded, and exactly two thirds isn't lagging.
+- `weather` takes the place of `panel` if, for more than half of the evenings in `dark_after_weak`, every
+  weak day in the lead-up was `weather`. Days before the period count, and `unchecked` isn't `weather`.
+- A village exists while it has a kit. It may have the same name as a kit.
 - `peak_a` covers only the days whose daylight was all seen.
-- The limits are 10,000 kits, 2,000,000 readings for a kit or an upload, the years 2000 to 2099, and
-  1,024 bytes in a line. A connection is closed after ten silent minutes.
+- The limits are 10,000 kits, 500 in a village, 2,000,000 readings for a kit or an upload, the years
+  2000 to 2099, and 1,024 bytes in a line. A connection is closed after ten silent minutes.
