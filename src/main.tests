@@ -605,3 +605,87 @@ test "idle_a is from 0 to 1, and goes back to its default if KIT leaves it out" 
     expect send("crew", "KITS").ends_with(" idle_a=0.030 readings=0")
   })
 }
+
+// ## Villages
+
+fn add_kit(name: Str) { expect send("crew", new_kit.replace("rahima", name)) == "OK" }
+
+// What each line of KITS has after the kit's settings.
+fn villages_in_kits(connection: Str) -> List<Text> {
+  send(connection, "KITS").lines()[1..].map(line => line.cut_text(" idle_a=0.030 ").1 else "")
+}
+
+test "a kit is in one village at most, which KIT, UPLOAD, FORGET and a power cut leave alone" {
+  with_server(() => {
+    for name in ["a", "rahima"] { add_kit(name) }
+    expect send("crew", "JOIN a char") == "OK kits=1"
+    for _ in 0..2 { expect send("crew", "JOIN rahima char") == "OK kits=2" }
+    add_kit("rahima")
+    expect upload("crew", [first, second]).starts_with("OK added=2 ")
+    expect send("crew", "FORGET rahima 2027-01-01 2027-01-01") == "OK removed=1"
+
+    power_loss()
+    start([])
+    expect villages_in_kits("after") == ["village=char readings=0", "village=char readings=1"]
+    expect send("after", "JOIN rahima a") == "OK kits=1"
+    expect send("after", "JOIN a char") == "OK kits=1"
+    for _ in 0..2 { expect send("after", "LEAVE a") == "OK" }
+
+    power_loss()
+    start([])
+    expect villages_in_kits("later") == ["readings=0", "village=a readings=1"]
+  })
+}
+
+test "JOIN and LEAVE need a known kit and good names" {
+  with_server(() => {
+    add_kit("a")
+    for request in ["JOIN zz char", "LEAVE zz"] {
+      expect send("crew", request).starts_with("ERR missing ")
+    }
+
+    for request in ["JOIN a", "JOIN a x/y", "JOIN a char haor", "LEAVE", "LEAVE a char"] {
+      expect send("crew", request).starts_with("ERR bad ")
+    }
+
+    expect villages_in_kits("crew") == ["readings=0"]
+  })
+}
+
+test "of two kits that ask for a village's last place, one gets it and the other stays put" {
+  with_server(() => {
+    for number in 1..500 {
+      add_kit("k{number}")
+      expect send("crew", "JOIN k{number} char") == "OK kits={number}"
+    }
+
+    names = ["a", "b"]
+    for name in names {
+      add_kit(name)
+      expect send("crew", "JOIN {name} haor").starts_with("OK ")
+    }
+
+    replies = tasks.map(names, name => send(name, "JOIN {name} char"))
+    expect replies.sorted() == ["ERR full a village has room for 500 kits", "OK kits=500"]
+    for at, reply in replies {
+      village = if reply.starts_with("OK") { "char" } else { "haor" }
+      expect villages_in_kits("crew")[at] == "village={village} readings=0"
+    }
+
+    expect send("crew", "JOIN k1 char") == "OK kits=500"
+  })
+}
+
+test "whatever fails, a kit that's moving is in one village, and a confirmed move lasts" {
+  with_server(() => {
+    add_kit("a")
+    expect send("crew", "JOIN a char") == "OK kits=1"
+    reply = simulate(() => send("crew", "JOIN a haor"))
+
+    power_loss()
+    start([])
+    villages = villages_in_kits("after")
+    expect villages == ["village=haor readings=0"]
+      or (villages == ["village=char readings=0"] and not reply.starts_with("OK"))
+  })
+}

@@ -12,6 +12,8 @@ pub type Request =
   | list_days(name: Name, period: Period?)
   | check(name: Name, period: Period?)
   | forget(name: Name, period: Period)
+  | join(name: Name, village: Name)
+  | leave(name: Name)
 
 // Whether this line is followed by readings, up to one that ends the upload.
 pub fn begins_upload(line: Str) -> Bool { line.words().first() == "UPLOAD" }
@@ -37,6 +39,10 @@ pub fn parse(line: Str, take body: Upload = Upload()) -> Request {
     ["CHECK", ..] => fail refuse(:bad, "write CHECK name, or CHECK name first-date last-date")
     ["FORGET", name, first, last] => :forget(parse_name(name), parse_period(first, last))
     ["FORGET", ..] => fail refuse(:bad, "write FORGET name first-date last-date")
+    ["JOIN", name, village] => :join(parse_name(name), parse_name(village))
+    ["JOIN", ..] => fail refuse(:bad, "write JOIN name village")
+    ["LEAVE", name] => :leave(parse_name(name))
+    ["LEAVE", ..] => fail refuse(:bad, "write LEAVE name")
     else => fail refuse(:unknown, "there's no such command")
   }
 }

@@ -18,7 +18,7 @@ pub fn listing(lines: [Text]) -> Text {
 
 pub fn kit_line(name: Name, home: Home) -> Text {
   kit = home.kit
-  fields: List<Text> = [
+  var fields: List<Text> = [
     name,
     "usable_ah={format_milli(kit.usable_mah)}",
     "panel_a={format_milli(kit.panel_ma)}",
@@ -29,8 +29,9 @@ pub fn kit_line(name: Name, home: Home) -> Text {
     "full_v={format_milli(kit.full_mv)}",
     "gap_min={kit.gap_minutes}",
     "idle_a={format_milli(kit.idle_ma)}",
-    "readings={home.reading_count}",
   ]
+  if home.village is some(village) { fields.push("village={village}") }
+  fields.push("readings={home.reading_count}")
   fields.join(" ")
 }
 

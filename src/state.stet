@@ -1,5 +1,5 @@
-// The saved data. Only settings and readings are saved. Everything else is worked out from them on
-// request, so a late upload or a corrected setting can't leave a stale account behind.
+// The saved data. Only settings, villages and readings are saved. Everything else is worked out
+// from them on request, so a late upload or a corrected setting can't leave a stale account behind.
 part proofs/state
 
 import server/saved_state
@@ -11,13 +11,22 @@ import ./refusal { refuse }
 import ./upload
 
 const max_kits = 10_000
+const max_village_size = 500
 
-pub data Home { kit: Kit, reading_count: Size = 0 }
+pub data Home { kit: Kit, reading_count: Size = 0, village: Name? = none }
+
+data HomeIndexes { village: store.Index<Name> }
+
+HomeIndexes is store.Indexes<Name, Home> {
+  fn add_keys(edit self, _name: Name, home: Home) {
+    if home.village is some(village) { @village.add(village) }
+  }
+}
 
 data DayLog { readings: List<Reading> }
 
 pub type State {
-  homes: store.Table<Name, Home> = store.Table(max_rows: max_kits),
+  homes: store.Table<Name, Home, store.InMemory, HomeIndexes> = store.Table(max_rows: max_kits),
   logs: store.Table<(Name, DayNumber), DayLog, store.OnDisk> = store.Table(),
 }
 
@@ -106,7 +115,7 @@ spec fn grew_by(logs: Logs, was: Logs, name: Name, change: Int) -> Bool {
 
 // ## Kits
 
-// Adds a kit, or replaces its settings and keeps its readings.
+// Adds a kit, or replaces its settings and keeps its readings and its village.
 pub fn State.set_kit(edit self, name: Name, kit: Kit) {
   claim if (old self).is_valid() { @is_valid() }
   claim identical(@logs, old @logs)
@@ -125,6 +134,25 @@ pub fn State.home(self, name: Name) -> Home {
 }
 
 pub fn State.all_homes(self) -> List<(Name, Home)> { @homes.all().to_list() }
+
+// ## Villages
+
+// Moves a kit into a village, and returns how many kits that then has.
+pub fn State.join(edit self, name: Name, village: Name) -> Int {
+  home = @home(name)
+  size = @homes.count_by(it => it.village, village)
+  if home.village == village { return size }
+  if size >= max_village_size {
+    fail refuse(:full, "a village has room for {max_village_size} kits")
+  }
+
+  @homes.put(name, Home { ..home, village })
+  size + 1
+}
+
+pub fn State.leave(edit self, name: Name) {
+  @homes.put(name, Home { ..@home(name), village: none })
+}
 
 // ## Readings
 

@@ -91,6 +91,11 @@ fn respond(request: Request) -> Text {
       store.read_state(database.state(), state => list_days(state, name, period))
     :check(name, period) => store.read_state(database.state(), state => check(state, name, period))
     :forget(name, period) => change(state => "OK removed={state.forget(name, period)}")
+    :join(name, village) => change(state => "OK kits={state.join(name, village)}")
+    :leave(name) => change(state => {
+      state.leave(name)
+      "OK"
+    })
   }
 }
 
