@@ -32,14 +32,17 @@ pub fn charging(kit: Kit, day: Day) -> Charging {
   claim (result is :weak) == is_weak(kit, day)
   claim (result is :enough) == (day.was_full or day.account.charge_in >= kit.daily_mah)
 
-  tally = day.tally
   if day.was_full or day.account.charge_in >= kit.daily_mah { return :enough }
-  if tally.daylight_missing > max_missing_daylight { return :unknown }
+  if day.tally.daylight_missing > max_missing_daylight { return :unknown }
+  if best_case_mah(kit, day) < kit.daily_mah { :weak } else { :unknown }
+}
 
+// The day's charge in, with that credit of full sun.
+pub fn best_case_mah(kit: Kit, day: Day) -> Int {
+  tally = day.tally
   untested = tally.daylight_missing + tally.daylight_held_back
   full_sun_ma = max(kit.panel_ma, tally.peak_panel_ma)
-  best_case_mah = day.account.charge_in + (untested * full_sun_ma).ceil_div(hour)
-  if best_case_mah < kit.daily_mah { :weak } else { :unknown }
+  day.account.charge_in + (untested * full_sun_ma).ceil_div(hour)
 }
 
 pub fn use(kit: Kit, day: Day) -> Use {

@@ -39,3 +39,15 @@ pub fn log_of(stretches: [Stretch]) -> List<Reading> {
 
   log
 }
+
+// The panel gives this for six hours, and the lights go out at 20:00.
+pub fn dull_day(panel_ma: Int = 600) -> List<Stretch> {
+  [
+    :steady(540, 12_000, 0, 0),
+    :steady(360, 12_200, panel_ma, 0),
+    :steady(180, 12_100, 0, 0),
+    :steady(115, 11_900, 0, 1_000),
+    :steady(5, 11_500, 0, 1_000),
+    :steady(240, 11_900, 0, 0),
+  ]
+}

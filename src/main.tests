@@ -2,7 +2,7 @@
 import tasks
 import server/scenarios { power_loss, send_sigterm, set_disk_fault, start, write_bytes }
 import ./calendar
-import ./fixtures { new_year, Stretch }
+import ./fixtures { dull_day, new_year, Stretch }
 import ./readings { Reading }
 import ./units { format_milli }
 
@@ -314,13 +314,13 @@ test "DAYS needs a known kit and real dates in order" {
 
 // ## Checks
 
-fn upload_log(log: [Reading]) -> Text {
+fn upload_log(log: [Reading], name: Str = "rahima") -> Text {
   lines = log.map(reading => {
     numbers = [reading.battery_mv, reading.panel_ma, reading.load_ma].map(n => format_milli(n))
     "{calendar.format_time(reading.time)} {numbers.join(" ")}"
   })
 
-  send("crew", "UPLOAD rahima\n{lines.join("\n")}\nEND")
+  send("crew", "UPLOAD {name}\n{lines.join("\n")}\nEND")
 }
 
 // The battery fills by 11:00, and is cut off after two hours of light.
@@ -687,5 +687,121 @@ test "whatever fails, a kit that's moving is in one village, and a confirmed mov
     villages = villages_in_kits("after")
     expect villages == ["village=haor readings=0"]
       or (villages == ["village=char readings=0"] and not reply.starts_with("OK"))
+  })
+}
+
+// ## Weak days in a village
+
+fn dull_days(panel_ma: Int = 600) -> List<Reading> {
+  fixtures.log_of(dull_day(panel_ma) + dull_day(panel_ma) + dull_day(panel_ma))
+}
+
+fn add_home(name: Str, log: [Reading]) {
+  add_kit(name)
+  expect upload_log(log, name) == "OK added={log.size} repeated=0 blank=0"
+}
+
+fn add_to_char(name: Str, log: [Reading]) {
+  add_home(name, log)
+  expect send("crew", "JOIN {name} char").starts_with("OK kits=")
+}
+
+// Kits a, b, c and d are in char, and each has three dull days.
+fn with_foggy_village(scenario: fn()) {
+  with_server(() => {
+    for name in ["a", "b", "c", "d"] { add_to_char(name, dull_days()) }
+    scenario()
+  })
+}
+
+// What follows `cause=` on each line of DAYS, or "-" if it has none.
+fn causes_of(name: Str) -> Text {
+  send("crew", "DAYS {name}")
+    .lines()[1..]
+    .map(line => line.cut_text(" cause=").1 else "-")
+    .join(" ")
+}
+
+test "a weak day is unchecked until three others in its village saw it, and is then the weather's" {
+  with_server(() => {
+    for name in ["a", "b", "c"] { add_to_char(name, dull_days()) }
+    for name in ["d", "far"] { add_home(name, dull_days()) }
+    expect send("crew", "JOIN far haor") == "OK kits=1"
+    expect causes_of("a") == "unchecked unchecked unchecked"
+    alone = send("crew", "DAYS d")
+
+    expect send("crew", "JOIN d char") == "OK kits=4"
+    expect send("crew", "DAYS a")
+      .lines()[1..]
+      .all(line => line.ends_with(" dark_min=180 cause=weather"))
+    expect send("crew", "DAYS d") == alone.replace(" dark_min=180", " dark_min=180 cause=weather")
+  })
+}
+
+test "a panel that gives under two thirds of its neighbors', for its size, isn't excused" {
+  (panel_ma, panel_a, cause) =
+    each((399, "2.8", "panel"), (400, "2.8", "weather"), (300, "1.4", "weather"))
+  with_foggy_village(() => {
+    add_to_char("e", dull_days(panel_ma))
+    expect send("crew", "KIT e usable_ah=30 panel_a={panel_a} daily_ah=9") == "OK"
+    expect causes_of("e") == "{cause} {cause} {cause}"
+    expect causes_of("a") == "weather weather weather"
+  })
+}
+
+test "a kit is credited with full sun in its gaps before it's said to lag" {
+  with_foggy_village(() => {
+    add_to_char("e", dull_days(399).filter(reading => reading.time % 86_400 / 3_600 != 12))
+    day = send("crew", "DAYS e 2027-01-02 2027-01-02")
+    for field in [" missing_min=65 ", " in_ah=1.962 ", " charging=weak "] {
+      expect day.contains(field)
+    }
+
+    expect day.ends_with(" cause=weather")
+  })
+}
+
+test "the weather is blamed only while more than half of the witnesses were weak" {
+  with_foggy_village(() => {
+    for name in ["f", "g"] { add_to_char(name, three_days_with(good_evening)) }
+    expect causes_of("f") == "- - -" and causes_of("g") == "- - -"
+    expect causes_of("a") == "weather weather weather"
+
+    add_to_char("h", three_days_with(good_evening))
+    expect causes_of("a") == "panel panel panel"
+  })
+}
+
+// Takes away d's 2 January, and may send it again with an impossible voltage.
+fn lose_a_day_of_d(is_doubted: Bool) {
+  expect send("crew", "FORGET d 2027-01-02 2027-01-02") == "OK removed=288"
+  if is_doubted {
+    faulty = fixtures.log_of([:silent(1_440), :steady(1_440, 1_200, 0, 0)])
+    expect upload_log(faulty, "d") == "OK added=288 repeated=0 blank=0"
+  }
+}
+
+test "a neighbor's missing or doubted day isn't evidence of cloud" {
+  is_doubted = each(false, true)
+  with_foggy_village(() => {
+    lose_a_day_of_d(is_doubted)
+    expect causes_of("a") == "weather unchecked weather"
+  })
+}
+
+test "a witness is judged by its own present settings" {
+  (settings, cause) = each(
+    ("panel_a=2.8 daily_ah=3.6", "panel"),  // Its charging was enough.
+    ("panel_a=1.866 daily_ah=9", "panel"),  // It did half as well again, for its size.
+    ("panel_a=1.867 daily_ah=9", "weather"),
+    ("panel_a=2.8 daily_ah=9 gap_min=4", "unchecked"),
+    ("panel_a=2.8 daily_ah=9 cutoff_v=23 reconnect_v=25 float_v=27 full_v=28", "unchecked"),
+  )
+  with_foggy_village(() => {
+    for name in ["b", "c"] {
+      expect send("crew", "KIT {name} usable_ah=30 {settings}") == "OK"
+    }
+
+    expect causes_of("a") == "{cause} {cause} {cause}"
   })
 }

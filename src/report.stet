@@ -8,6 +8,7 @@ import ./evidence { Charging, Evening, Use }
 import ./kit { Kit, Name }
 import ./state { Home }
 import ./units { format_milli }
+import ./weather { Cause }
 
 // "OK n", and then the n lines.
 pub fn listing(lines: [Text]) -> Text {
@@ -35,9 +36,11 @@ pub fn kit_line(name: Name, home: Home) -> Text {
   fields.join(" ")
 }
 
-pub fn day_line(kit: Kit, day: Day) -> Text {
+pub fn day_line(kit: Kit, day: Day, cause: Cause? = none) -> Text {
   // **Rule 1.** The word for the battery is that of the day's last run.
-  claim if day.runs.last() is some(run) { result.ends_with(run_fields(kit, run)) }
+  claim if day.runs.last() is some(run) {
+    result.ends_with(run_fields(kit, run) + cause_field(cause))
+  }
 
   account = day.account
   var fields: List<Text> = [
@@ -77,8 +80,10 @@ pub fn day_line(kit: Kit, day: Day) -> Text {
   if day.was_full { fields.push("full=yes") }
   if day.runs.last() is some(run) { fields.push(run_fields(kit, run)) }
 
-  fields.join(" ")
+  fields.join(" ") + cause_field(cause)
 }
+
+fn cause_field(cause: Cause?) -> Text { cause.map(known => " cause={known.name}") else "" }
 
 fn run_fields(kit: Kit, run: Run) -> Text {
   claim result.starts_with("battery={run.health(kit).name} ")

@@ -154,6 +154,11 @@ pub fn State.leave(edit self, name: Name) {
   @homes.put(name, Home { ..@home(name), village: none })
 }
 
+// The village's kits, in the order of KITS.
+pub fn State.members(self, village: Name) -> List<Name> {
+  @homes.all_with_key(it => it.village, village).keys()
+}
+
 // ## Readings
 
 // Returns how many of the readings were new. If this fails, discard the State.

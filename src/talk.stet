@@ -15,6 +15,8 @@ import ./refusal { Refusal }
 import ./report
 import ./state { database, State }
 import ./upload { Upload }
+import ./village
+import ./weather
 
 const max_line_size = 1_024
 
@@ -91,7 +93,7 @@ fn respond(request: Request) -> Text {
       store.read_state(database.state(), state => list_days(state, name, period))
     :check(name, period) => store.read_state(database.state(), state => check(state, name, period))
     :forget(name, period) => change(state => "OK removed={state.forget(name, period)}")
-    :join(name, village) => change(state => "OK kits={state.join(name, village)}")
+    :join(name, village_name) => change(state => "OK kits={state.join(name, village_name)}")
     :leave(name) => change(state => {
       state.leave(name)
       "OK"
@@ -103,7 +105,11 @@ fn list_days(state: State, name: Name, period: Period?) -> Text {
   kit = state.home(name).kit
   log = doubt.believed(kit, state.log(name))
   wanted = days.summarize(kit, log).filter(day => period?.has(day.number) else true)
-  report.listing(wanted.map(day => report.day_line(kit, day)))
+  neighbors = village.neighbors_of(state, name)
+  report.listing(wanted.map(day => {
+    cause = if neighbors is some(others) { weather.cause(kit, day, others) } else { none }
+    report.day_line(kit, day, cause)
+  }))
 }
 
 fn check(state: State, name: Name, period: Period?) -> Text {
