@@ -1,4 +1,4 @@
-// Says whether a period's dark evenings point to the panel, the battery or the load.
+// Says whether a period's dark evenings point to the panel, the weather, the battery or the load.
 part proofs/diagnosis
 
 import ./battery { Run }
@@ -9,6 +9,7 @@ import ./kit { Kit }
 import ./measures
 import ./readings { Reading }
 import ./units { Milliamps }
+import ./weather { Neighbors }
 
 const usual_day_count = 30
 const lead_up_days = 3  // About as long as a battery can cover a shortfall.
@@ -19,14 +20,27 @@ pub data Diagnosis {
   dark_after_weak: Size,   // Dark evenings with weak charging in their lead-up.
   dark_after_heavy: Size,  // Those with heavy use in it.
   run: Run?,               // The last one that showed the battery to be worn or sound.
-  blames_panel: Bool,
+  blames_charging: Bool,   // That's the panel, unless the weather explains it.
   blames_battery: Bool,
   blames_load: Bool,
   least_load_ma: Milliamps? = none,  // Only if a standby draw may be hiding cutoffs.
+  comparison: Comparison? = none,    // Only for a kit in a village.
+}
+
+// What the neighbors showed about the kit's weak days.
+pub data Comparison {
+  weather_count: Size,
+  unchecked_count: Size,
+  dark_after_weather: Size,  // Those of `dark_after_weak` whose weak days were all the weather's.
 }
 
 // With no period, this covers the log's last 30 days.
-pub fn diagnose(kit: Kit, log: [Reading], period: Period?) -> Diagnosis {
+pub fn diagnose(
+  kit: Kit,
+  log: [Reading],
+  period: Period?,
+  neighbors: Neighbors? = none,
+) -> Diagnosis {
   proved require every reading in log { measures.is_believed(kit, reading) }
 
   // **Rule 1.** The run that's reported is in the log, and the battery isn't blamed without one.
@@ -56,7 +70,11 @@ pub fn diagnose(kit: Kit, log: [Reading], period: Period?) -> Diagnosis {
   (first, end) = positions(all, period)
   found = weigh(kit, all, first, end)
   proof blame_rests_on_the_log(kit, log, all, first, end, found)
-  Diagnosis { ..found, least_load_ma: load_hiding_cutoffs(kit, log, found.days) }
+  Diagnosis {
+    ..found,
+    least_load_ma: load_hiding_cutoffs(kit, log, found.days),
+    comparison: neighbors.map(others => compare(kit, all, first, end, others)),
+  }
 }
 
 // The lowest load on these days, if the battery got as low as cutoff and the load was never off.
@@ -132,9 +150,31 @@ fn weigh(kit: Kit, history: [Day], first: Size, end: Size) -> Diagnosis {
     dark_after_weak,
     dark_after_heavy,
     run,
-    blames_panel: is_a_pattern(dark_after_weak, dark_count),
+    blames_charging: is_a_pattern(dark_after_weak, dark_count),
     blames_battery: dark_count > 0 and run?.health(kit) is some(:worn),
     blames_load: is_a_pattern(dark_after_heavy, dark_count),
+  }
+}
+
+// Covers the same days as `weigh`.
+fn compare(kit: Kit, history: [Day], first: Size, end: Size, neighbors: Neighbors) -> Comparison {
+  proved require first <= end <= history.size
+
+  causes = history.map(day => weather.cause(kit, day, neighbors))
+  var dark_after_weather = 0
+  for at in first..end {
+    if evidence.evening(history[at]) is not :dark { continue }
+
+    lead_up = causes[lead_up_start(history, at)..at + 1]
+    if lead_up.has(:weather) and lead_up.all(cause => cause is none | some(:weather)) {
+      dark_after_weather += 1
+    }
+  }
+
+  Comparison {
+    weather_count: causes[first..end].count(cause => cause == :weather),
+    unchecked_count: causes[first..end].count(cause => cause == :unchecked),
+    dark_after_weather,
   }
 }
 
@@ -152,10 +192,20 @@ fn lead_up_start(history: [Day], dark: Size) -> Size {
 // Every home has the odd cloudy day or long night, so a cause has to fit half of the dark evenings.
 fn is_a_pattern(count: Size, dark_count: Size) -> Bool { count > 0 and 2 * count >= dark_count }
 
+pub fn Diagnosis.blames_weather(self) -> Bool {
+  @blames_charging
+    and @comparison is some(found)
+    and 2 * found.dark_after_weather > @dark_after_weak
+}
+
 // The causes, or "none" if the lights were seen to stay on, or else "unknown".
 pub fn Diagnosis.verdict(self) -> Text {
   // **Rule 6.** The words name all that's blamed, and nothing else.
-  claim match (@blames_panel, @blames_battery, @blames_load) {
+  claim match (@blames_charging, @blames_battery, @blames_load) {
+    (true, false, false) if @blames_weather() => result == "weather"
+    (true, true, false) if @blames_weather() => result == "weather,battery"
+    (true, false, true) if @blames_weather() => result == "weather,load"
+    (true, true, true) if @blames_weather() => result == "weather,battery,load"
     (true, false, false) => result == "panel"
     (false, true, false) => result == "battery"
     (false, false, true) => result == "load"
@@ -166,13 +216,16 @@ pub fn Diagnosis.verdict(self) -> Text {
     (false, false, false) => result == "none" or result == "unknown"
   }
 
-  claim if not (@blames_panel or @blames_battery or @blames_load) {
+  claim if not (@blames_charging or @blames_battery or @blames_load) {
     (result == "none")
       == (@dark_count == 0 and @least_load_ma is none and any day in @days { evidence.is_lit(day) })
   }
 
   var causes = List<Text>()
-  if @blames_panel { causes.push("panel") }
+  if @blames_charging {
+    causes.push(if @blames_weather() { "weather" } else { "panel" })
+  }
+
   if @blames_battery { causes.push("battery") }
   if @blames_load { causes.push("load") }
   if not causes.is_empty() { return causes.join(",") }
@@ -192,7 +245,7 @@ spec fn Diagnosis.weighs(self, kit: Kit, history: [Day], first: Int, end: Int) -
     and @dark_after_weak == count_dark_after(:weak, kit, history, first, end)
     and @dark_after_heavy == count_dark_after(:heavy, kit, history, first, end)
     and @run == last_clear_run(kit, history, first, end)
-    and @blames_panel == (0 < @dark_count <= 2 * @dark_after_weak)
+    and @blames_charging == (0 < @dark_count <= 2 * @dark_after_weak)
     and @blames_load == (0 < @dark_count <= 2 * @dark_after_heavy)
     and @blames_battery
       == (@dark_count > 0 and @run is some(run) and run.at_most_mah * 100 < kit.usable_mah * 70)
@@ -237,7 +290,7 @@ spec fn last_clear_run(kit: Kit, history: [Day], first: Int, end: Int) -> Run? {
 }
 
 spec fn Diagnosis.rests_on(self, kit: Kit, log: [Reading]) -> Bool {
-  (if @blames_panel {
+  (if @blames_charging {
     any day in @days { went_dark_after(:weak, kit, log, day.number) }
   })
     and (if @blames_load {

@@ -209,3 +209,24 @@ test "only the period's own readings say whether a cutoff could have been seen, 
   expect least_load_in(none, home_days[..2] + month) == 50
   expect least_load_in(none, home_days[..3] + month) is none
 }
+
+// The house is in a village with three sound ones, which get this sun.
+fn verdict_in_village(house: House, sun_percents: List<Int>) -> Text {
+  neighbor = weather.Neighbor("other", usual_kit, House { sun_percents }.log())
+  diagnose(usual_kit, house.log(), none, List.filled(3, Frozen.of(neighbor))).verdict()
+}
+
+test "nine days of fog are blamed on the weather, and don't hide a house's own faults" {
+  fog = List.filled(10, 100) + List.filled(9, 20) + [100]
+  expect verdict_on(House { sun_percents: fog }.log()) == "panel"
+  expect verdict_in_village(House { sun_percents: fog }, fog) == "weather"
+  expect verdict_in_village(House { sun_percents: fog.map(sun => sun / 2) }, fog) == "panel"
+  expect verdict_in_village(House { sun_percents: fog, capacity_mah: 12_000 }, fog)
+    == "weather,battery"
+  expect verdict_in_village(House { sun_percents: fog }, [100]) == "panel"
+}
+
+test "a few foggy evenings aren't named when the panel wouldn't have been" {
+  fog = List.filled(15, 100) + [20, 100]
+  expect verdict_in_village(House { lamps_ma: 4_500, sun_percents: fog }, fog) == "load"
+}

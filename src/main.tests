@@ -722,12 +722,22 @@ fn causes_of(name: Str) -> Text {
     .join(" ")
 }
 
+// `asked` is a kit's name, with or without dates.
+fn verdict_of(asked: Str) -> Text { send("crew", "CHECK {asked}").lines()[1].words().list()[1] }
+
+// The last three fields of CHECK's panel line.
+fn weather_of(asked: Str) -> Text {
+  send("crew", "CHECK {asked}").lines()[3].words().list().last_items(3).join(" ")
+}
+
 test "a weak day is unchecked until three others in its village saw it, and is then the weather's" {
   with_server(() => {
     for name in ["a", "b", "c"] { add_to_char(name, dull_days()) }
     for name in ["d", "far"] { add_home(name, dull_days()) }
     expect send("crew", "JOIN far haor") == "OK kits=1"
     expect causes_of("a") == "unchecked unchecked unchecked"
+    expect verdict_of("a") == "panel" and verdict_of("d") == "panel"
+    expect weather_of("a") == "weather=0 unchecked=3 dark_after_weather=0"
     alone = send("crew", "DAYS d")
 
     expect send("crew", "JOIN d char") == "OK kits=4"
@@ -735,6 +745,14 @@ test "a weak day is unchecked until three others in its village saw it, and is t
       .lines()[1..]
       .all(line => line.ends_with(" dark_min=180 cause=weather"))
     expect send("crew", "DAYS d") == alone.replace(" dark_min=180", " dark_min=180 cause=weather")
+    expect send("crew", "CHECK a") == """
+      OK 5
+      verdict weather from=2027-01-01 to=2027-01-03
+      evenings lit=0 dark=3 unknown=0
+      panel enough=0 weak=3 unknown=0 dark_after_weak=3 peak_a=0.600 weather=3 unchecked=0 dark_after_weather=3
+      battery unknown
+      load normal=2 heavy=0 unknown=1 dark_after_heavy=0
+      """
   })
 }
 
@@ -744,8 +762,8 @@ test "a panel that gives under two thirds of its neighbors', for its size, isn't
   with_foggy_village(() => {
     add_to_char("e", dull_days(panel_ma))
     expect send("crew", "KIT e usable_ah=30 panel_a={panel_a} daily_ah=9") == "OK"
-    expect causes_of("e") == "{cause} {cause} {cause}"
-    expect causes_of("a") == "weather weather weather"
+    expect causes_of("e") == "{cause} {cause} {cause}" and verdict_of("e") == cause
+    expect causes_of("a") == "weather weather weather" and verdict_of("a") == "weather"
   })
 }
 
@@ -757,7 +775,7 @@ test "a kit is credited with full sun in its gaps before it's said to lag" {
       expect day.contains(field)
     }
 
-    expect day.ends_with(" cause=weather")
+    expect day.ends_with(" cause=weather") and verdict_of("e") == "weather"
   })
 }
 
@@ -765,10 +783,11 @@ test "the weather is blamed only while more than half of the witnesses were weak
   with_foggy_village(() => {
     for name in ["f", "g"] { add_to_char(name, three_days_with(good_evening)) }
     expect causes_of("f") == "- - -" and causes_of("g") == "- - -"
-    expect causes_of("a") == "weather weather weather"
+    expect verdict_of("f") == "none" and verdict_of("g") == "none"
+    expect causes_of("a") == "weather weather weather" and verdict_of("a") == "weather"
 
     add_to_char("h", three_days_with(good_evening))
-    expect causes_of("a") == "panel panel panel"
+    expect causes_of("a") == "panel panel panel" and verdict_of("a") == "panel"
   })
 }
 
@@ -786,6 +805,16 @@ test "a neighbor's missing or doubted day isn't evidence of cloud" {
   with_foggy_village(() => {
     lose_a_day_of_d(is_doubted)
     expect causes_of("a") == "weather unchecked weather"
+    expect verdict_of("a") == "panel"
+    expect weather_of("a") == "weather=2 unchecked=1 dark_after_weather=1"
+    expect verdict_of("a 2027-01-01 2027-01-01") == "weather"
+
+    // The unchecked day is before this period, but in its evening's lead-up.
+    expect verdict_of("a 2027-01-03 2027-01-03") == "panel"
+    expect weather_of("a 2027-01-03 2027-01-03") == "weather=1 unchecked=0 dark_after_weather=0"
+
+    // Half of the evenings isn't enough.
+    expect verdict_of("a 2027-01-01 2027-01-02") == "panel"
   })
 }
 
@@ -803,5 +832,30 @@ test "a witness is judged by its own present settings" {
     }
 
     expect causes_of("a") == "{cause} {cause} {cause}"
+  })
+}
+
+fn own_answers(name: Str) -> List<Text> {
+  listed = send("crew", "KITS").lines().filter(line => line.starts_with("{name} ")).join("")
+  [listed, send("crew", "DAYS {name}"), send("crew", "CHECK {name}")]
+}
+
+test "verdicts follow the present villages, and a kit that leaves gets its old answers" {
+  with_server(() => {
+    for name in ["a", "b", "c"] { add_to_char(name, dull_days()) }
+    add_home("d", dull_days())
+    alone = own_answers("d")
+    for _ in 0..2 { expect send("crew", "JOIN d char") == "OK kits=4" }
+    add_kit("d")
+
+    scenarios.close("crew")
+    power_loss()
+    start([])
+    expect own_answers("d")[0].ends_with(" idle_a=0.030 village=char readings=864")
+    expect verdict_of("a") == "weather"
+    expect send("crew", "JOIN d haor") == "OK kits=1"
+    expect verdict_of("a") == "panel"
+    for _ in 0..2 { expect send("crew", "LEAVE d") == "OK" }
+    expect own_answers("d") == alone
   })
 }

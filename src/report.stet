@@ -2,7 +2,7 @@
 import ./battery { Run }
 import ./calendar { day_length, format_clock, format_day, format_time, minute }
 import ./days { Day }
-import ./diagnosis { Diagnosis }
+import ./diagnosis { Comparison, Diagnosis }
 import ./doubt { Doubted }
 import ./evidence { Charging, Evening, Use }
 import ./kit { Kit, Name }
@@ -120,7 +120,8 @@ pub fn diagnosis_lines(kit: Kit, found: Diagnosis) -> List<Text> {
   [
     verdict,
     "evenings {evenings.join(" ")}",
-    "panel {charging.join(" ")} dark_after_weak={found.dark_after_weak}{peak_field(found.days)}",
+    "panel {charging.join(" ")} dark_after_weak={found.dark_after_weak}{peak_field(found.days)}"
+      + weather_fields(found.comparison),
     battery_line(kit, found.run),
     "load {use.join(" ")} dark_after_heavy={found.dark_after_heavy}{least}",
   ]
@@ -131,6 +132,11 @@ fn peak_field(covered: [Day]) -> Text {
   seen = covered.filter(day => day.tally.daylight_missing == 0)
   peak_ma = seen.map(day => day.tally.peak_panel_ma).max() else return ""
   " peak_a={format_milli(peak_ma)}"
+}
+
+fn weather_fields(comparison: Comparison?) -> Text {
+  Comparison { weather_count, unchecked_count, dark_after_weather } = comparison else return ""
+  " weather={weather_count} unchecked={unchecked_count} dark_after_weather={dark_after_weather}"
 }
 
 fn battery_line(kit: Kit, measured: Run?) -> Text {

@@ -116,7 +116,8 @@ fn check(state: State, name: Name, period: Period?) -> Text {
   kit = state.home(name).kit
   log = state.log(name)
   doubted = doubt.doubted(kit, log)
-  found = diagnosis.diagnose(kit, doubt.believed(kit, log), period)
+  neighbors = village.neighbors_of(state, name)
+  found = diagnosis.diagnose(kit, doubt.believed(kit, log), period, neighbors)
 
   var lines = report.diagnosis_lines(kit, found)
   if doubted is some(set_aside) { lines.push(report.doubted_line(set_aside)) }
