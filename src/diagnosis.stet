@@ -2,7 +2,7 @@
 part proofs/diagnosis
 
 import ./battery { Run }
-import ./calendar { Period }
+import ./calendar { DayNumber, Period }
 import ./days { Day }
 import ./evidence
 import ./kit { Kit }
@@ -191,6 +191,11 @@ fn lead_up_start(history: [Day], dark: Size) -> Size {
 
 // Every home has the odd cloudy day or long night, so a cause has to fit half of the dark evenings.
 fn is_a_pattern(count: Size, dark_count: Size) -> Bool { count > 0 and 2 * count >= dark_count }
+
+// The first and last of its days, if it has any.
+pub fn Diagnosis.covered(self) -> (DayNumber, DayNumber)? {
+  ((try @days.first()).number, (try @days.last()).number)
+}
 
 pub fn Diagnosis.blames_weather(self) -> Bool {
   @blames_charging

@@ -14,6 +14,7 @@ pub type Request =
   | forget(name: Name, period: Period)
   | join(name: Name, village: Name)
   | leave(name: Name)
+  | survey(village: Name, period: Period?)
 
 // Whether this line is followed by readings, up to one that ends the upload.
 pub fn begins_upload(line: Str) -> Bool { line.words().first() == "UPLOAD" }
@@ -43,6 +44,10 @@ pub fn parse(line: Str, take body: Upload = Upload()) -> Request {
     ["JOIN", ..] => fail refuse(:bad, "write JOIN name village")
     ["LEAVE", name] => :leave(parse_name(name))
     ["LEAVE", ..] => fail refuse(:bad, "write LEAVE name")
+    ["SURVEY", village] => :survey(parse_name(village), none)
+    ["SURVEY", village, first, last] => :survey(parse_name(village), parse_period(first, last))
+    ["SURVEY", ..] =>
+      fail refuse(:bad, "write SURVEY village, or SURVEY village first-date last-date")
     else => fail refuse(:unknown, "there's no such command")
   }
 }

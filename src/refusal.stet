@@ -3,7 +3,7 @@
 pub type Code =
   | unknown   // There's no such command.
   | bad       // An argument is missing, malformed or out of range.
-  | missing   // There's no such kit.
+  | missing   // There's no such kit or village.
   | conflict  // Two different readings have the same time.
   | full      // There's no room for more.
 

@@ -1,13 +1,14 @@
 // Writes the lines of replies.
 import ./battery { Run }
-import ./calendar { day_length, format_clock, format_day, format_time, minute }
+import ./calendar { day_length, DayNumber, format_clock, format_day, format_time, minute }
 import ./days { Day }
 import ./diagnosis { Comparison, Diagnosis }
 import ./doubt { Doubted }
 import ./evidence { Charging, Evening, Use }
 import ./kit { Kit, Name }
 import ./state { Home }
-import ./units { format_milli }
+import ./survey { Row }
+import ./units { format_milli, Milliamps }
 import ./weather { Cause }
 
 // "OK n", and then the n lines.
@@ -102,11 +103,7 @@ pub fn diagnosis_lines(kit: Kit, found: Diagnosis) -> List<Text> {
   claim result.size == 5 and (result[0] == opening or result[0].starts_with(opening + " from="))
   claim result[3] == battery_line(kit, found.run)
 
-  var verdict = "verdict {found.verdict()}"
-  if found.days.first() is some(first) and found.days.last() is some(last) {
-    verdict.add(" from={format_day(first.number)} to={format_day(last.number)}")
-  }
-
+  verdict = "verdict {found.verdict()}" + period_fields(found.covered())
   evenings = Evening.all.map(kind => {
     "{kind.name}={found.days.count(day => evidence.evening(day) == kind)}"
   })
@@ -116,7 +113,7 @@ pub fn diagnosis_lines(kit: Kit, found: Diagnosis) -> List<Text> {
   })
 
   use = Use.all.map(kind => "{kind.name}={found.days.count(day => evidence.use(kit, day) == kind)}")
-  least = found.least_load_ma.map(load_ma => " least_a={format_milli(load_ma)}") else ""
+  least = least_field(found.least_load_ma)
   [
     verdict,
     "evenings {evenings.join(" ")}",
@@ -125,6 +122,15 @@ pub fn diagnosis_lines(kit: Kit, found: Diagnosis) -> List<Text> {
     battery_line(kit, found.run),
     "load {use.join(" ")} dark_after_heavy={found.dark_after_heavy}{least}",
   ]
+}
+
+fn period_fields(covered: (DayNumber, DayNumber)?) -> Text {
+  (first, last) = covered else return ""
+  " from={format_day(first)} to={format_day(last)}"
+}
+
+fn least_field(least_load_ma: Milliamps?) -> Text {
+  least_load_ma.map(load_ma => " least_a={format_milli(load_ma)}") else ""
 }
 
 // Only days whose daylight was all seen count, since the peak may have been in a gap.
@@ -153,4 +159,12 @@ fn battery_line(kit: Kit, measured: Run?) -> Text {
 
 pub fn doubted_line(doubted: Doubted) -> Text {
   "doubted readings={doubted.count} last={format_time(doubted.last)}"
+}
+
+pub fn survey_line(row: Row) -> Text {
+  "{row.name} verdict={row.verdict} dark={row.dark_count} lit={row.lit_count} "
+    + "full={row.full_count} unchecked={row.unchecked_count}"
+    + period_fields(row.covered)
+    + least_field(row.least_load_ma)
+    + (row.doubted_count.map(count => " doubted={count}") else "")
 }

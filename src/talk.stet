@@ -7,13 +7,13 @@ import server/rules
 import server/store
 import ./calendar { Period }
 import ./days
-import ./diagnosis
 import ./doubt
 import ./kit { Name }
 import ./protocol { Request }
 import ./refusal { Refusal }
 import ./report
 import ./state { database, State }
+import ./survey
 import ./upload { Upload }
 import ./village
 import ./weather
@@ -98,6 +98,10 @@ fn respond(request: Request) -> Text {
       state.leave(name)
       "OK"
     })
+    :survey(village_name, period) => {
+      rows = store.read_state(database.state(), state => survey.survey(state, village_name, period))
+      report.listing(rows.map(row => report.survey_line(row)))
+    }
   }
 }
 
@@ -113,13 +117,8 @@ fn list_days(state: State, name: Name, period: Period?) -> Text {
 }
 
 fn check(state: State, name: Name, period: Period?) -> Text {
-  kit = state.home(name).kit
-  log = state.log(name)
-  doubted = doubt.doubted(kit, log)
-  neighbors = village.neighbors_of(state, name)
-  found = diagnosis.diagnose(kit, doubt.believed(kit, log), period, neighbors)
-
-  var lines = report.diagnosis_lines(kit, found)
+  (found, doubted) = village.examine(state, name, period, village.neighbors_of(state, name))
+  var lines = report.diagnosis_lines(state.home(name).kit, found)
   if doubted is some(set_aside) { lines.push(report.doubted_line(set_aside)) }
   report.listing(lines)
 }

@@ -1,0 +1,64 @@
+// Checks each of a village's kits, and lists first those that most need a visit.
+import ./calendar { DayNumber, Period }
+import ./diagnosis { Diagnosis }
+import ./evidence
+import ./kit { Name }
+import ./refusal { refuse }
+import ./state { State }
+import ./units { Milliamps }
+import ./village
+import ./weather { Neighbors }
+
+// In the order that they're listed.
+pub type Group = faulty | unknown | weather | fine
+
+// A diagnosis without its days, which for a whole village wouldn't fit in memory.
+pub data Row {
+  name: Name,
+  verdict: Text,
+  group: Group,
+  dark_count: Size,
+  lit_count: Size,
+  full_count: Size,
+  unchecked_count: Size,
+  covered: (DayNumber, DayNumber)?,
+  least_load_ma: Milliamps?,
+  doubted_count: Size?,
+}
+
+// Each log is read twice, as a neighbor's and then as the kit's own, so that only one is held.
+pub fn survey(state: State, village_name: Name, period: Period?) -> List<Row> {
+  everyone = village.read_all(state, village_name)
+  if everyone.is_empty() {
+    fail refuse(:missing, "there's no kit in {village_name}, so add one with JOIN")
+  }
+
+  rows =
+    everyone.map(home => row_for(state, home.name, period, village.without(everyone, home.name)))
+  rows.sorted_by(row => (Int(row.group), -row.dark_count))
+}
+
+fn row_for(state: State, name: Name, period: Period?, neighbors: Neighbors) -> Row {
+  (found, doubted) = village.examine(state, name, period, neighbors)
+  Row {
+    name,
+    verdict: found.verdict(),
+    group: group_of(found),
+    dark_count: found.dark_count,
+    lit_count: found.days.count(day => evidence.evening(day) is :lit),
+    full_count: found.days.count(day => day.was_full),
+    unchecked_count: found.comparison?.unchecked_count else panic("the kit is in a village"),
+    covered: found.covered(),
+    least_load_ma: found.least_load_ma,
+    doubted_count: doubted?.count,
+  }
+}
+
+fn group_of(found: Diagnosis) -> Group {
+  match found.verdict() {
+    "unknown" => :unknown
+    "weather" => :weather
+    "none" => :fine
+    else => :faulty
+  }
+}
