@@ -1,0 +1,68 @@
+// Has the built server survey 200 kits with a year of readings each, and 500 that span a century.
+//
+// `TIMED=1 stet test --thorough --scripts` also holds each answer to ten seconds. Without
+// --thorough, the server is a development build, which is four times slower.
+import exec
+import net
+import settings
+import time
+
+const start_of_2027 = 1_798_740_000  // In Bangladesh.
+const time_limit = 10s
+
+// Sends text on a new connection, and returns all that comes back.
+fn ask(port: net.Port, requests: Str) -> Text {
+  client = net.connect("127.0.0.1", port)
+  client.add("{requests}\nQUIT\n".bytes)
+  var reply = List<u8>()
+  while client.next() is some(piece) { reply.extend(piece) }
+  reply.utf8_lossy()
+}
+
+// The reply has to have `part` in it `count` times.
+fn check(port: net.Port, request: Str, part: Str, count: Int) {
+  began = Clock.monotonic()
+  reply = ask(port, request)
+  took = Clock.monotonic() - began
+  if reply.count(part) != count { panic("{request} got {reply.first_bytes(300)}") }
+  if Env.get("TIMED") is not none and took > time_limit { panic("{request} took {took}") }
+}
+
+fn fill_village(port: net.Port, village: Str, size: Int, log: Str) {
+  for number in 1..=size {
+    name = "{village}{number}"
+    kit = "KIT {name} usable_ah=30 panel_a=2.8 daily_ah=9"
+    reply = ask(port, "{kit}\nUPLOAD {name}\n{log}END\nJOIN {name} {village}")
+    if not reply.ends_with(" blank=0\nOK kits={number}\nOK\n") { panic("{name} got {reply}") }
+  }
+}
+
+// Every day is weak and every evening is dark, so that every day is compared with every neighbor.
+fn foggy_year() -> Text {
+  var text = ""
+  for i in 0..365 * 288 {
+    text.add("{time.format(Moment.from_seconds(start_of_2027 + i * 300))} 11.5 0.1 0\n")
+  }
+
+  text
+}
+
+fn main() {
+  program = Env.get("PROGRAM") else panic("PROGRAM isn't set")
+  port = settings.port("PORT") else panic("PORT isn't set")
+  command = exec.any_program(program, ["--port", "{port}"])
+  :started(server) = exec.start(command, exec.Start { output: :pipe, error: :inherit })
+    else panic("the server didn't start")
+  if Exec.stream(server, :output)?.next() is none { panic("the server didn't start") }
+
+  fill_village(port, "char", 200, foggy_year())
+  check(port, "SURVEY char 2027-01-01 2027-12-31", " verdict=weather dark=365 ", 200)
+  check(port, "CHECK char1", " weather=30 unchecked=0 dark_after_weather=30\n", 1)
+  check(port, "DAYS char1", " cause=weather\n", 365)
+
+  // Two stray dates give each kit 36,525 days, which mustn't all be held at once.
+  fill_village(port, "haor", 500, "2000-01-01T00:00:00Z 12 0 0\n2099-12-31T00:00:00Z 12 0 0\n")
+  check(port, "SURVEY haor 2000-01-01 2099-12-31", " from=2000-01-01 to=2099-12-31\n", 500)
+
+  if exec.stop(server, :term, 10s) is not :exited(0) { panic("the server didn't stop cleanly") }
+}
