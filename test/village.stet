@@ -1,7 +1,7 @@
 // Has the built server survey 200 kits with a year of readings each, and 500 that span a century.
 //
-// `TIMED=1 stet test --thorough --scripts` also holds each answer to ten seconds. Without
-// --thorough, the server is a development build, which is four times slower.
+// slow/timed.sh runs this with a time limit too. A plain `stet test --scripts` can't, since its
+// server is a development build, which is four times slower.
 import exec
 import net
 import settings
