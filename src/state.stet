@@ -102,7 +102,25 @@ spec fn clashes(logs: Logs, name: Name, sent: [Reading]) -> Bool {
 }
 
 spec fn State.has_settings_of(self, was: State) -> Bool {
-  every name: Name { @homes.row(name)?.kit == was.homes.row(name)?.kit }
+  every name: Name {
+    @kit_of(name) == was.kit_of(name) and @village_of(name) == was.village_of(name)
+  }
+}
+
+pub spec fn State.kit_of(self, name: Name) -> Kit? { @homes.row(name)?.kit }
+
+pub spec fn State.village_of(self, name: Name) -> Name? { @homes.row(name)?.village }
+
+spec fn State.size_of(self, village: Name) -> Int {
+  @homes.rows_with(it => it.village, village).size()
+}
+
+// **Rule 11.** Nothing has changed but this kit's village.
+spec fn State.has_moved(self, was: State, name: Name, village: Name?) -> Bool {
+  identical(@logs, was.logs)
+    and was.homes.row(name) is some(home)
+    and @homes.row(name) == Home { ..home, village }
+    and every other: Name { other == name or @homes.row(other) == was.homes.row(other) }
 }
 
 // Only this kit's count of readings has changed, and by this much.
@@ -120,6 +138,7 @@ pub fn State.set_kit(edit self, name: Name, kit: Kit) {
   claim if (old self).is_valid() { @is_valid() }
   claim identical(@logs, old @logs)
   claim if succeeds { @homes.row(name) is some(home) and home.kit == kit }
+  claim @village_of(name) == (old self).village_of(name)
   claim every other: Name {
     other == name or @homes.row(other) == (old @homes).row(other)
   }
@@ -139,23 +158,40 @@ pub fn State.all_homes(self) -> List<(Name, Home)> { @homes.all().to_list() }
 
 // Moves a kit into a village, and returns how many kits that then has.
 pub fn State.join(edit self, name: Name, village: Name) -> Int {
+  claim if (old self).is_valid() { @is_valid() }
+  claim if succeeds { @has_moved(old self, name, village) } else { identical(self, old self) }
+
+  // A village never grows past 500, and a kit is refused only if it would.
+  claim succeeds
+    == (@kit_of(name) is not none
+      and ((old self).village_of(name) == village or (old self).size_of(village) < 500))
+  claim if succeeds and (old self).size_of(village) <= 500 {
+    result == @size_of(village) and result <= 500
+  }
+
   home = @home(name)
-  size = @homes.count_by(it => it.village, village)
-  if home.village == village { return size }
-  if size >= max_village_size {
+  if home.village != village and @homes.count_by(it => it.village, village) >= max_village_size {
     fail refuse(:full, "a village has room for {max_village_size} kits")
   }
 
   @homes.put(name, Home { ..home, village })
-  size + 1
+  @homes.count_by(it => it.village, village)
 }
 
 pub fn State.leave(edit self, name: Name) {
+  claim if (old self).is_valid() { @is_valid() }
+  claim if succeeds { @has_moved(old self, name, none) } else { @kit_of(name) is none }
+
   @homes.put(name, Home { ..@home(name), village: none })
 }
 
 // The village's kits, in the order of KITS.
 pub fn State.members(self, village: Name) -> List<Name> {
+  claim every name: Name { result.has(name) == (@village_of(name) == village) }
+  claim every later in 0..result.size {
+    every at in 0..later { result[at] < result[later] }
+  }
+
   @homes.all_with_key(it => it.village, village).keys()
 }
 

@@ -2,6 +2,7 @@
 import ./days { Day }
 import ./evidence
 import ./kit { Kit, Name }
+import ./measures
 import ./readings { Reading }
 import ./units { Milliamps }
 
@@ -23,6 +24,8 @@ pub type Neighbor {
 pub type Neighbors = List<Frozen<Neighbor>>
 
 pub fn Neighbor.new(take name: Name, kit: Kit, log: [Reading]) -> Neighbor {
+  proved require every reading in log { measures.is_believed(kit, reading) }
+
   history = days.summarize(kit, log)
   Neighbor {
     name,
