@@ -66,6 +66,17 @@ pub fn diagnose(
   claim (result.least_load_ma is not none) == could_hide_cutoffs(kit, log, result.days)
   claim if result.least_load_ma is some(least) { is_least_load(least, log, result.days) }
 
+  // **Rule 10.** The weather is blamed only if the neighbors saw cloud before a dark evening.
+  claim match neighbors {
+    some(others) => result.comparison is some(found)
+      and found.compares(kit, every_day, covered.0, covered.1, others)
+    none => result.comparison is none
+  }
+
+  claim if result.blames_weather() {
+    neighbors is some(others) and any day in result.days { went_dark_after_cloud(day, others) }
+  }
+
   all = days.summarize(kit, log)
   (first, end) = positions(all, period)
   found = weigh(kit, all, first, end)
@@ -159,10 +170,20 @@ fn weigh(kit: Kit, history: [Day], first: Size, end: Size) -> Diagnosis {
 // Covers the same days as `weigh`.
 fn compare(kit: Kit, history: [Day], first: Size, end: Size, neighbors: Neighbors) -> Comparison {
   proved require first <= end <= history.size
+  proved require every at in 0..history.size { history[at].number == history[0].number + at }
+  claim result.compares(kit, history, first, end, neighbors)
+  claim if result.dark_after_weather > 0 {
+    any day in history[first..end] { went_dark_after_cloud(day, neighbors) }
+  }
 
   causes = history.map(day => weather.cause(kit, day, neighbors))
   var dark_after_weather = 0
   for at in first..end {
+    invariant dark_after_weather == count_dark_after_weather(kit, history, first, at, neighbors)
+    invariant if dark_after_weather > 0 {
+      any dark in first..at { went_dark_after_cloud(history[dark], neighbors) }
+    }
+
     if evidence.evening(history[at]) is not :dark { continue }
 
     lead_up = causes[lead_up_start(history, at)..at + 1]
@@ -198,9 +219,35 @@ pub fn Diagnosis.covered(self) -> (DayNumber, DayNumber)? {
 }
 
 pub fn Diagnosis.blames_weather(self) -> Bool {
+  claim result
+    == (@blames_charging and (@comparison?.dark_after_weather else 0) > @dark_after_weak / 2)
+
   @blames_charging
     and @comparison is some(found)
     and 2 * found.dark_after_weather > @dark_after_weak
+}
+
+// **Rule 11.** Whatever the neighbors show, they can only turn `panel` into `weather`.
+pub proof fn a_village_only_excuses_the_panel(
+  kit: Kit,
+  log: [Reading],
+  period: Period?,
+  neighbors: Neighbors,
+) {
+  require readings.in_order(log), every reading in log { measures.is_believed(kit, reading) }
+
+  claim if diagnose(kit, log, period, none) returns alone
+      and diagnose(kit, log, period, neighbors) returns joined {
+    alone == Diagnosis { ..joined, comparison: none }
+      and (joined.verdict() == alone.verdict() or is_excused(alone.verdict(), joined.verdict()))
+  }
+}
+
+spec fn is_excused(alone: Str, joined: Str) -> Bool {
+  (alone, joined) is ("panel", "weather")
+    | ("panel,battery", "weather,battery")
+    | ("panel,load", "weather,load")
+    | ("panel,battery,load", "weather,battery,load")
 }
 
 // The causes, or "none" if the lights were seen to stay on, or else "unknown".
@@ -344,4 +391,46 @@ spec fn is_least_load(least: Int, log: [Reading], covered: [Day]) -> Bool {
 spec fn is_from(reading: Reading, covered: [Day]) -> Bool {
   covered.size > 0
     and covered[0].number <= reading.time / 86_400 <= covered[covered.size - 1].number
+}
+
+// ## Rule 10, for claims
+
+spec fn Comparison.compares(
+  self,
+  kit: Kit,
+  history: [Day],
+  first: Int,
+  end: Int,
+  neighbors: Neighbors,
+) -> Bool {
+  0 <= first <= end <= history.size
+    and @weather_count
+      == history[first..end].count(day => weather.cause_by_rule(kit, day, neighbors) == :weather)
+    and @unchecked_count
+      == history[first..end].count(day => weather.cause_by_rule(kit, day, neighbors) == :unchecked)
+    and @dark_after_weather == count_dark_after_weather(kit, history, first, end, neighbors)
+}
+
+spec fn count_dark_after_weather(
+  kit: Kit,
+  history: [Day],
+  first: Int,
+  end: Int,
+  neighbors: Neighbors,
+) -> Int {
+  range_list(first, end).count(at => is_dark_after_weather(kit, history, at, neighbors))
+}
+
+spec fn is_dark_after_weather(kit: Kit, history: [Day], dark: Int, neighbors: Neighbors) -> Bool {
+  opaque
+  is_dark_after(:weak, kit, history, dark) and every at in 0..dark + 1 {
+    if leads_up_to(history, at, dark) and evidence.is_weak(kit, history[at]) {
+      weather.cause_by_rule(kit, history[at], neighbors) == :weather
+    }
+  }
+}
+
+spec fn went_dark_after_cloud(day: Day, neighbors: Neighbors) -> Bool {
+  evidence.is_dark(day)
+    and any number in day.number - 2..day.number + 1 { weather.saw_cloud(neighbors, number) }
 }

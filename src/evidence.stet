@@ -39,6 +39,8 @@ pub fn charging(kit: Kit, day: Day) -> Charging {
 
 // The day's charge in, with that credit of full sun.
 pub fn best_case_mah(kit: Kit, day: Day) -> Int {
+  claim result == credited(kit, day)
+
   tally = day.tally
   untested = tally.daylight_missing + tally.daylight_held_back
   full_sun_ma = max(kit.panel_ma, tally.peak_panel_ma)
@@ -77,12 +79,16 @@ pub fn evening(day: Day) -> Evening {
 
 pub spec fn is_weak(kit: Kit, day: Day) -> Bool {
   opaque
+  not day.was_full
+    and day.tally.daylight_missing <= 2 * 3_600
+    and credited(kit, day) < kit.daily_mah
+}
+
+pub spec fn credited(kit: Kit, day: Day) -> Int {
   tally = day.tally
   credit =
     (tally.daylight_missing + tally.daylight_held_back) * max(kit.panel_ma, tally.peak_panel_ma)
-  not day.was_full
-    and tally.daylight_missing <= 2 * 3_600
-    and day.account.charge_in + credit.ceil_div(3_600) < kit.daily_mah
+  day.account.charge_in + credit.ceil_div(3_600)
 }
 
 pub spec fn is_heavy(kit: Kit, day: Day) -> Bool {

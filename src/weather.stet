@@ -25,8 +25,17 @@ pub type Neighbors = List<Frozen<Neighbor>>
 
 pub fn Neighbor.new(take name: Name, kit: Kit, log: [Reading]) -> Neighbor {
   proved require every reading in log { measures.is_believed(kit, reading) }
+  claim result.name == name and result.records(kit, days.summarize(kit, log))
+  claim result.rests_on(kit, log)
 
   history = days.summarize(kit, log)
+  prove every at in 0..history.size { history[at].number == history[0].number + at }
+  prove every day in history {
+    if evidence.is_weak(kit, day) { evidence.fell_short(kit, log, day.number) }
+  } by {
+    evidence.judgments_rest_on_the_log(kit, log, day)
+  }
+
   Neighbor {
     name,
     panel_ma: kit.panel_ma,
@@ -36,6 +45,8 @@ pub fn Neighbor.new(take name: Name, kit: Kit, log: [Reading]) -> Neighbor {
 }
 
 fn harvest_of(kit: Kit, day: Day) -> Harvest? {
+  claim is_harvest_of(result, kit, day)
+
   charging = evidence.charging(kit, day)
   if charging is :unknown { return none }
   Harvest { charge_in: u32(day.account.charge_in), is_weak: charging is :weak }
@@ -48,11 +59,29 @@ pub type Cause = weather | panel | unchecked
 
 // Why the day's charging was weak, or none if it wasn't.
 pub fn cause(kit: Kit, day: Day, neighbors: Neighbors) -> Cause? {
+  claim result == cause_by_rule(kit, day, neighbors)
+
+  // **Rule 10.**
+  claim if result == :weather { saw_cloud(neighbors, day.number) }
+
+  // A panel isn't blamed on a day when all of its neighbors fell short, and none did better.
+  claim if result == :panel {
+    any other in neighbors {
+      other.value.witnessed(day.number) is some(harvest)
+        and (not harvest.is_weak
+          or harvest.charge_in * kit.panel_ma > day.account.charge_in * other.panel_ma)
+    }
+  }
+
   if evidence.charging(kit, day) is not :weak { return none }
 
   best_case_mah = evidence.best_case_mah(kit, day)
   var witnesses = 0, weak = 0, lagged = 0
-  for neighbor in neighbors {
+  for at, neighbor in neighbors {
+    invariant witnesses == count_witnesses(neighbors[..at], day.number)
+    invariant weak == count_weak(neighbors[..at], day.number)
+    invariant lagged == count_lagged(kit, day, neighbors[..at])
+
     harvest = neighbor.value.harvest_on(day.number) else continue
     witnesses += 1
     if harvest.is_weak { weak += 1 }
@@ -65,4 +94,73 @@ pub fn cause(kit: Kit, day: Day, neighbors: Neighbors) -> Cause? {
 
   if witnesses < min_witnesses { return :unchecked }
   if 2 * weak > witnesses and 2 * lagged <= witnesses { :weather } else { :panel }
+}
+
+// ## Rule 10, for claims
+
+spec fn Neighbor.witnessed(self, number: Int) -> Harvest? {
+  at = number - @first_day
+  if 0 <= at < @harvests.size { @harvests[at] } else { none }
+}
+
+// It's a witness for just those of these days whose charging was `enough` or `weak`.
+spec fn Neighbor.records(self, kit: Kit, history: [Day]) -> Bool {
+  @panel_ma == kit.panel_ma and @harvests.size == history.size and every at in 0..history.size {
+    history[at].number == @first_day + at and is_harvest_of(@harvests[at], kit, history[at])
+  }
+}
+
+spec fn is_harvest_of(found: Harvest?, kit: Kit, day: Day) -> Bool {
+  is_weak = evidence.is_weak(kit, day)
+  is_witness = is_weak or day.was_full or day.account.charge_in >= kit.daily_mah
+  harvest = found else return not is_witness
+  is_witness and harvest.is_weak == is_weak and harvest.charge_in == day.account.charge_in
+}
+
+// Each day that it calls weak would have fallen short even with full sun in the log's gaps.
+pub spec fn Neighbor.rests_on(self, kit: Kit, log: [Reading]) -> Bool {
+  opaque
+  every number: Int {
+    if @was_weak(number) { evidence.fell_short(kit, log, number) }
+  }
+}
+
+spec fn Neighbor.was_weak(self, number: Int) -> Bool {
+  @witnessed(number) is some(harvest) and harvest.is_weak
+}
+
+// At least three neighbors are witnesses for this day, and most of those were weak.
+pub spec fn saw_cloud(neighbors: [Frozen<Neighbor>], number: Int) -> Bool {
+  3 <= count_witnesses(neighbors, number) < 2 * count_weak(neighbors, number)
+}
+
+pub spec fn cause_by_rule(kit: Kit, day: Day, neighbors: [Frozen<Neighbor>]) -> Cause? {
+  opaque
+
+  claim (result is not none) == evidence.is_weak(kit, day)
+  claim if result == :weather { saw_cloud(neighbors, day.number) }
+
+  if not evidence.is_weak(kit, day) { return none }
+
+  witnesses = count_witnesses(neighbors, day.number)
+  if witnesses < 3 { return :unchecked }
+  if count_weak(neighbors, day.number) <= witnesses / 2 { return :panel }
+  if count_lagged(kit, day, neighbors) > witnesses / 2 { :panel } else { :weather }
+}
+
+spec fn count_witnesses(neighbors: [Frozen<Neighbor>], number: Int) -> Int {
+  neighbors.count(other => other.value.witnessed(number) is not none)
+}
+
+spec fn count_weak(neighbors: [Frozen<Neighbor>], number: Int) -> Int {
+  neighbors.count(other => other.value.was_weak(number))
+}
+
+spec fn count_lagged(kit: Kit, day: Day, neighbors: [Frozen<Neighbor>]) -> Int {
+  neighbors.count(other => lags(kit, day, other.value))
+}
+
+spec fn lags(kit: Kit, day: Day, other: Neighbor) -> Bool {
+  other.witnessed(day.number) is some(harvest)
+    and 3 * evidence.credited(kit, day) * other.panel_ma < 2 * Int(harvest.charge_in) * kit.panel_ma
 }
