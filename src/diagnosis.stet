@@ -430,7 +430,7 @@ spec fn is_dark_after_weather(kit: Kit, history: [Day], dark: Int, neighbors: Ne
   }
 }
 
-spec fn went_dark_after_cloud(day: Day, neighbors: Neighbors) -> Bool {
+pub spec fn went_dark_after_cloud(day: Day, neighbors: Neighbors) -> Bool {
   evidence.is_dark(day)
     and any number in day.number - 2..day.number + 1 { weather.saw_cloud(neighbors, number) }
 }

@@ -111,6 +111,8 @@ pub spec fn State.kit_of(self, name: Name) -> Kit? { @homes.row(name)?.kit }
 
 pub spec fn State.village_of(self, name: Name) -> Name? { @homes.row(name)?.village }
 
+pub spec fn State.log_of(self, name: Name) -> [Reading] { whole_log(@logs, name) }
+
 spec fn State.size_of(self, village: Name) -> Int {
   @homes.rows_with(it => it.village, village).size()
 }

@@ -28,17 +28,44 @@ pub data Row {
 
 // Each log is read twice, as a neighbor's and then as the kit's own, so that only one is held.
 pub fn survey(state: State, village_name: Name, period: Period?) -> List<Row> {
+  // **Rule 12.** Each of the village's kits is listed once, and no other.
+  claim if succeeds {
+    every name: Name {
+      (any row in result { row.name == name }) == (state.village_of(name) == village_name)
+    }
+  }
+
+  claim if succeeds {
+    every later in 0..result.size {
+      every at in 0..later {
+        result[at].name != result[later].name and comes_before(result[at], result[later])
+      }
+    }
+  }
+
+  claim if fails {
+    every name: Name { state.village_of(name) != village_name }
+  }
+
   everyone = village.read_all(state, village_name)
   if everyone.is_empty() {
     fail refuse(:missing, "there's no kit in {village_name}, so add one with JOIN")
   }
 
-  rows =
-    everyone.map(home => row_for(state, home.name, period, village.without(everyone, home.name)))
+  var rows = List<Row>()
+  for done, home in everyone {
+    invariant rows.size == done and every at in 0..done { rows[at].name == everyone[at].name }
+
+    rows.push(row_for(state, home.name, period, village.without(everyone, home.name)))
+  }
+
   rows.sorted_by(row => (Int(row.group), -row.dark_count))
 }
 
 fn row_for(state: State, name: Name, period: Period?, neighbors: Neighbors) -> Row {
+  proved require village.are_neighbors(state, name, neighbors)
+  claim if succeeds { result.name == name } else { state.kit_of(name) is none }
+
   (found, doubted) = village.examine(state, name, period, neighbors)
   Row {
     name,
@@ -55,10 +82,25 @@ fn row_for(state: State, name: Name, period: Period?, neighbors: Neighbors) -> R
 }
 
 fn group_of(found: Diagnosis) -> Group {
+  // A fault is never listed with the weather, or with the homes that are fine.
+  claim (result is :faulty)
+    == ((found.blames_charging and not found.blames_weather())
+      or found.blames_battery
+      or found.blames_load)
+
   match found.verdict() {
     "unknown" => :unknown
     "weather" => :weather
     "none" => :fine
     else => :faulty
+  }
+}
+
+spec fn comes_before(row: Row, next: Row) -> Bool {
+  if row.group != next.group { return Int(row.group) < Int(next.group) }
+  if row.dark_count != next.dark_count {
+    row.dark_count > next.dark_count
+  } else {
+    row.name < next.name
   }
 }
