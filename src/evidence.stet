@@ -150,6 +150,7 @@ pub proof fn judgments_rest_on_the_log(kit: Kit, log: [Reading], day: Day) {
   claim if is_heavy(kit, day) { used_too_much(kit, log, day.number) }
   claim is_dark(day) == went_dark(kit, log, day.number)
 
+  // The panel's total for the day is what's left once the earlier days' is taken away.
   midnight = day.number * 86_400
   measures.total_splits(kit, log, :panel, 0, midnight, midnight + 86_400)
 

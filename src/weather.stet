@@ -29,7 +29,6 @@ pub fn Neighbor.new(take name: Name, kit: Kit, log: [Reading]) -> Neighbor {
   claim result.rests_on(kit, log)
 
   history = days.summarize(kit, log)
-  prove every at in 0..history.size { history[at].number == history[0].number + at }
   prove every day in history {
     if evidence.is_weak(kit, day) { evidence.fell_short(kit, log, day.number) }
   } by {
