@@ -732,8 +732,15 @@ fn weather_of(asked: Str) -> Text {
 
 test "a weak day is unchecked until three others in its village saw it, and is then the weather's" {
   with_server(() => {
-    for name in ["a", "b", "c"] { add_to_char(name, dull_days()) }
-    for name in ["d", "far"] { add_home(name, dull_days()) }
+    for name in ["a", "b", "c", "d", "far"] {
+      add_home(name, dull_days())
+      expect verdict_of(name) == "panel"
+    }
+
+    for at, name in ["a", "b", "c"] {
+      expect send("crew", "JOIN {name} char") == "OK kits={at + 1}"
+    }
+
     expect send("crew", "JOIN far haor") == "OK kits=1"
     expect causes_of("a") == "unchecked unchecked unchecked"
     expect verdict_of("a") == "panel" and verdict_of("d") == "panel"

@@ -31,3 +31,10 @@ test "time at the float voltage is credited to the kit, and not to its witnesses
   expect cause_among(log_of(floating), List.filled(3, dull_day())) == :weather
   expect cause_among(log_of(dull_day(200)), List.filled(3, floating)) == :weather
 }
+
+// NOTES.md has this as an open question.
+test "a gap in the witnesses' logs lowers what a kit is compared with" {
+  with_gap = dull_day()[..1] + [Stretch.silent(60), :steady(300, 12_200, 600, 0)] + dull_day()[2..]
+  expect cause_among(log_of(dull_day(399)), List.filled(3, dull_day())) == :panel
+  expect cause_among(log_of(dull_day(399)), List.filled(3, with_gap)) == :weather
+}
