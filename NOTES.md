@@ -16,7 +16,8 @@
 6. The panel, battery or load is never blamed for dark evenings without evidence against it.
 7. An evening in which the log shows the load cut off is dark, however briefly it shows that.
 8. A doubted reading, which is one under three quarters of the kit's present `cutoff_v`, changes nothing
-   in DAYS or CHECK but the `doubted` line. So in rules 1, 2, 3, 6 and 7, the log is without them.
+   in DAYS, CHECK or SURVEY but that kit's `doubted` figures. So in rules 1, 2, 3, 6 and 7, the log is
+   without them.
 9. The verdict is never `none` if the period has a reading at `cutoff_v` or less, and no reading with the
    load off.
 10. The weather is blamed only on the evidence of at least three other kits in the same village, on the

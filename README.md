@@ -2,7 +2,8 @@
 
 A TCP server for a crew that installs household solar kits. Send it a kit's logged voltage and
 currents. It gives back an account of each day's charge, and says whether dark evenings point to the
-panel, the battery or the load.
+panel, the battery or the load. In a village, it also tells bad weather from a bad panel, and lists the
+homes to visit.
 
 ## Try it
 Build and start it. It listens on this machine only, and has no sign-in.
@@ -43,20 +44,23 @@ A request is one line. The reply is `OK …` or `ERR code advice`, and a listing
 | Request | What it does |
 |-|-|
 | `KIT name setting=number …` | Adds a kit, or replaces all its settings, which then apply to its old readings too |
-| `KITS` | Lists the kits |
+| `KITS` | Lists the kits, with `village=` for those in one |
 | `UPLOAD name`, readings, `END` | Saves all the readings, or none. They may be in any order, and repeats are ignored |
 | `DAYS name [first last]` | Lists the days from the first reading to the last, or those between two dates |
 | `CHECK name [first last]` | Gives the verdict on the log's last 30 days, or on those between two dates |
 | `FORGET name first last` | Removes those days' readings, as after uploading the wrong log |
+| `JOIN name village` | Puts a kit in a village, and takes it out of any other. Replies `OK kits=N`, the village's size |
+| `LEAVE name` | Takes a kit out of its village, if it has one |
+| `SURVEY village [first last]` | Lists CHECK's verdict on each of the village's kits, with those to visit first |
 | `QUIT` | Closes the connection |
 
 A reading is `TIME VOLTS PANEL_AMPS LOAD_AMPS`, with spaces or commas. The time is RFC 3339 in whole
 seconds, and the numbers are 0 to 100 with up to 3 decimals. Days and dates are Bangladesh's (UTC+6).
 The panel's current and the load's have to be logged apart, and not as one net current.
 
-The codes are `bad`, `missing` (no such kit), `conflict` (two different readings for one second),
-`full`, `unknown` (no such command), `busy` and `down` (the disk failed). The last three close the
-connection, and so does a line that's too long. After `down` or no reply, it's safe to send the
+The codes are `bad`, `missing` (no such kit or village), `conflict` (two different readings for one
+second), `full`, `unknown` (no such command), `busy` and `down` (the disk failed). The last three close
+the connection, and so does a line that's too long. After `down` or no reply, it's safe to send the
 request again.
 
 | Setting | Default | Meaning |
@@ -85,19 +89,63 @@ request again.
   makes the capacity a range. It's `worn` if all of that is under 70% of `usable_ah`, `sound` if none
   is, and otherwise `unclear`.
 
-CHECK's verdict names one or more of `panel`, `battery` and `load`. It's `none` if evenings were seen
-lit and none dark, and otherwise `unknown`. The lines after it count days of each kind, and the dark
-evenings that followed weak charging or heavy use. NOTES.md has the finer rules and the open questions.
+CHECK's verdict names one or more of `panel` (or in a village, `weather`), `battery` and `load`. It's
+`none` if evenings were seen lit and none dark, and otherwise `unknown`. The lines after it count days of
+each kind, and the dark evenings that followed weak charging or heavy use. NOTES.md has the finer rules
+and the open questions.
 
 If the period has a reading at `cutoff_v` or less, but no reading with the load off, a cutoff couldn't
 have been seen. Then the verdict is `unknown`, even though evenings look `lit`, and the load line ends
 with `least_a=`, the period's lowest load current. If that's the controller's standby draw, send KIT
 again with all of the kit's settings and an `idle_a` a little over it, and check again.
 
+## Surveying a village
+JOIN each kit to its village, which is named like a kit and holds 500 at most. KIT and FORGET leave that
+alone. Upload everyone's logs, and then `SURVEY char` gives a list like this:
+
+    OK 8
+    e verdict=panel dark=3 lit=0 full=0 unchecked=0 from=2027-01-01 to=2027-01-03
+    w verdict=weather,battery dark=2 lit=1 full=1 unchecked=0 from=2027-01-01 to=2027-01-03
+    n verdict=unknown dark=0 lit=0 full=0 unchecked=0
+    a verdict=weather dark=3 lit=0 full=0 unchecked=0 from=2027-01-01 to=2027-01-03
+    b verdict=weather dark=3 lit=0 full=0 unchecked=0 from=2027-01-01 to=2027-01-03
+    c verdict=weather dark=3 lit=0 full=0 unchecked=0 from=2027-01-01 to=2027-01-03
+    d verdict=weather dark=3 lit=0 full=0 unchecked=0 from=2027-01-01 to=2027-01-03
+    f verdict=none dark=0 lit=3 full=3 unchecked=0 from=2027-01-01 to=2027-01-03
+
+Faults come first, then `unknown`, `weather` alone and `none`, with the most dark evenings first in each.
+`full` counts the days on which the battery filled, and the rest is what CHECK gives that kit. Without
+dates, that's each kit's own last 30 days, so look at `to=` for a log that's out of date.
+
+| The line shows | What to do |
+|-|-|
+| `panel` | Visit. Clean the panel, and look for shade or a loose wire |
+| `battery` | Visit. Look in DAYS for more than one `worn` run, and then replace the battery |
+| `load` | Visit. See what's plugged in, and whether the home needs a larger kit |
+| `weather` alone | No visit, since the neighbors fell short too. Survey again after some sunny days |
+| `unknown` | Upload more of the kit's log. If it has dark evenings, read its DAYS and ask the household |
+| `none` | Nothing |
+| `unchecked` over 0 | Upload the neighbors' logs for those days, and survey again before a visit for `panel` |
+| Dark evenings with `full=0` | `full_v` may be too high, and then a worn battery can't be found. Compare it with the log's voltage on a sunny day |
+| `least_a` | A standby draw may be hiding cutoffs. Set `idle_a`, as above |
+| `doubted` | Put a meter on the battery |
+
+A kit's **witnesses** for a day are the others in its village whose `charging` was `enough` or `weak`. It
+**lags** one if its charge in, for each amp of `panel_a`, is under two thirds of the witness's. The kit
+alone is credited with full sun for that, as it is for `weak`. In DAYS, each weak day then ends with:
+- `cause=unchecked` if it has fewer than three witnesses
+- `cause=weather` if more than half of them were weak, and it lags at most half of them
+- `cause=panel` otherwise.
+
+CHECK's panel line ends with the period's `weather=` and `unchecked=` days, and `dark_after_weather=`,
+the dark evenings after weak days that were all the weather's. If that's more than half of
+`dark_after_weak`, the verdict names `weather` where it would have named `panel`.
+
 ## Doubted readings
-A reading under three quarters of the kit's `cutoff_v` (8.7 V by default) is **doubted**. DAYS and CHECK
-answer as if it had never been sent, going by the kit's present settings. It's still saved, so UPLOAD,
-conflicts, FORGET and the count in KITS treat it like any other. One under 1 V is `blank`, and isn't saved.
+A reading under three quarters of the kit's `cutoff_v` (8.7 V by default) is **doubted**. DAYS, CHECK and
+SURVEY answer as if it had never been sent, going by the kit's present settings. It's still saved, so
+UPLOAD, conflicts, FORGET and the count in KITS treat it like any other. One under 1 V is `blank`, and
+isn't saved.
 
 A dead battery gives such readings too. So if a kit has any, CHECK ends with a sixth line, whatever the
 period. It counts them over the whole log, and gives the latest one's time. Put a meter on that battery.
@@ -112,7 +160,10 @@ period. It counts them over the whole log, and gives the latest one's time. Put 
 | Hourly readings can make a worn battery `sound`, since the last one before a cutoff counts in full | Log more often before trusting `sound` |
 | A replaced battery is still blamed while its run is in the period, until the new one has run to cutoff | After replacing a battery, check from that date |
 | Another kit's log and future dates are accepted. A future date moves CHECK's 30 days | FORGET those days, and upload the kit's own readings for them again |
-| Cloud looks like a bad panel | Compare neighbors' kits on the same days |
+| Cloud looks like a bad panel, for a kit with fewer than three witnesses | JOIN it and its neighbors to a village, and upload their logs |
+| Dust on most of a village's panels looks like weather | If `weather` goes on through clear days, clean a few panels and compare |
+| A panel that's only a little worse than its neighbors is excused with them | If a home stays dark after the others recover, survey just the sunny days |
+| A gap in a kit's log or its witnesses' can keep it from lagging, and so excuse a bad panel | If a weak day has `missing_min`, upload the rest of those logs |
 | One reading at `idle_a` or less is enough to drop `least_a`, though a standby draw may hide every cutoff | If a home complains and the verdict is `none`, look at the load current after its lights went out |
 
 ## What's proved
@@ -151,15 +202,30 @@ hold until the next one unless there's a gap. So a faulty or slow logger can sti
 
 **The verdict**
 - An evening is dark exactly when the log shows the load cut off in it, even at just one reading.
-- The panel or the load is blamed exactly when weak charging or heavy use led up to at least half of the
-  period's dark evenings, and to at least one. The log shows that fault on the evening's day or one of
-  the two before, with no full charge on a later one of those days.
+- The panel (or the weather) or the load is blamed exactly when weak charging or heavy use led up to at
+  least half of the period's dark evenings, and to at least one. The log shows that fault on the
+  evening's day or one of the two before, with no full charge on a later one of those days.
 - The battery is blamed exactly when the period has a dark evening, and of the runs that were found in
   it, the last that wasn't `unclear` was `worn`.
 - The verdict's words name just what's blamed, and are `none` only if an evening was lit and none dark.
   The word that DAYS or CHECK prints for a run is that run's.
 - The verdict is never `none` if the period has a reading at `cutoff_v` or less, and no reading with the
   load off. Exactly then there's a figure for `least_a`, and it's the period's lowest load current.
+
+**Villages**
+- A kit is compared with each other kit in its village once, and with no others.
+- The weather is blamed only if, on a dark evening's day or one of the two before, at least three of
+  those were witnesses and more than half of the witnesses were weak. A witness is weak only if its own
+  log, less doubted readings, would have fallen short even with full sun in its gaps.
+- A weak day's cause, the three counts on the panel line and the choice of `weather` or `panel` are
+  exactly those of the rules above, given the witnesses' days.
+- Whatever the neighbors show, a kit's days and the rest of its diagnosis are the same, and its verdict
+  changes only from `panel` to `weather`. That the replies are the same to the letter is only tested.
+- A survey has each of the village's kits once and no other, and is refused only if there are none.
+  Kits with a fault come first. The order of the other groups is only tested.
+- That a survey's verdicts and figures are CHECK's is only tested, though one function gives both.
+- JOIN and LEAVE change only their own kit's village, and KIT, UPLOAD and FORGET change no kit's. JOIN
+  takes no village past 500 kits, and refuses a known kit only if it would.
 
 **Saved readings**
 - After any mix of commands, a kit's log is in order with one reading for a second at most, each is saved
@@ -174,15 +240,20 @@ hold until the next one unless there's a gap. So a faulty or slow logger can sti
 **Only tested** are parsing, that each command passes on the right kit, period and readings, and the
 printing of every figure. So is that a refused or interrupted upload saves nothing, and that one which
 got `OK` survives a power cut. So are a day's `readings=` and `dark_from`, `peak_a`, and that simulated
-faults get the right verdict, and that a data folder from before `idle_a` opens. None of it has been
-tried on a real kit's log.
+faults get the right verdict, and that data folders from before `idle_a` and before villages open. None
+of it has been tried on a real kit's log.
 
 ## The code
 talk.stet handles a connection, with protocol.stet and upload.stet to read and report.stet to write.
-state.stet saves the settings and readings. For each request, doubt.stet sets the doubted readings
-aside, and days.stet goes through all the rest with account.stet, battery.stet and tally.stet.
+state.stet saves the settings, villages and readings. For each request, doubt.stet sets the doubted
+readings aside, and days.stet goes through all the rest with account.stet, battery.stet and tally.stet.
 evidence.stet then judges each day, and diagnosis.stet a period. On the largest log, that takes under
 half a second.
+
+For a kit in a village, village.stet reads the others' logs too, and weather.stet compares the days.
+survey.stet checks each kit in that way. For 200 kits with a year of 5-minute readings, DAYS and CHECK
+take about 2 seconds and SURVEY about 4, which slow/timed.sh holds to 10. The time grows with the
+village's readings, so a survey of 340 million takes about a minute.
 
 measures.stet says what a log shows for each second, which is what the claims about days are measured
 against. It and the lemmas in src/proofs/ are never run.
