@@ -222,8 +222,8 @@ hold until the next one unless there's a gap. So a faulty or slow logger can sti
 - Whatever the neighbors show, a kit's days and the rest of its diagnosis are the same, and its verdict
   changes only from `panel` to `weather`. That the replies are the same to the letter is only tested.
 - A survey has each of the village's kits once and no other, and is refused only if there are none.
-  Kits with a fault come first. The order of the other groups is only tested.
-- That a survey's verdicts and figures are CHECK's is only tested, though one function gives both.
+  Within a group, they're in order of dark evenings and then of names. The order of the groups is only
+  tested. So is that its verdicts and figures are CHECK's, though one function gives both.
 - JOIN and LEAVE change only their own kit's village, and KIT, UPLOAD and FORGET change no kit's. JOIN
   takes no village past 500 kits, and refuses a known kit only if it would.
 
