@@ -939,6 +939,20 @@ test "a survey during a LEAVE and a FORGET shows the village at one moment" {
   })
 }
 
+test "kits that join at the same time are each counted once, and each survey sees its own JOIN" {
+  with_server(() => {
+    names = ["a", "b", "c"]
+    for name in names { add_kit(name) }
+    replies = simulate(only: [], () => tasks.map(names, name => {
+      joined = send(name, "JOIN {name} char")
+      expect send(name, "SURVEY char").count("\n{name} verdict=unknown ") == 1
+      joined
+    }))
+
+    expect replies.sorted() == ["OK kits=1", "OK kits=2", "OK kits=3"]
+  })
+}
+
 // ## Any village, against a plain model
 
 type Sky = black | dim | dull | fair | bright | full | gappy | lost | doubted
