@@ -1,13 +1,11 @@
 # Notes
 
 ## Open questions
-- **Should a gap in a witness's log be able to excuse a panel?** It can. The ticket credits only the kit
-  itself with full sun, so a witness that misses a midday hour has a lower `in_ah`, and is harder to lag.
-  The gap never makes that witness `weak`. Leaving out witnesses with missing daylight would close this,
-  but make more days `unchecked`.
+- **Should a lead-up stop at a swap?** It doesn't, since the ticket leaves lead-ups alone. So weak charging
+  or heavy use in the two days before a swap can share the blame for a dark evening on the new battery.
 
 ## Rules that must always hold
-1. A battery is called worn only after an observed run from full to cutoff, with no gap in it.
+1. A battery is called worn only after an observed run from full to cutoff, with no gap or swap in it.
 2. Each day's charge in, charge out and stated correction account exactly for the change in its
    estimate, as printed, and each day opens where the day before closed.
 3. Missing readings are never treated as a day without sun.
@@ -25,6 +23,9 @@
 11. A village changes no account, and no verdict except from `panel` to `weather`. A kit in no village
     gets answers that depend on no other kit, with no fields about the weather.
 12. SURVEY lists each of the village's kits once, with the verdict that CHECK gives it.
+13. A swap changes no day before its own in DAYS, and no day's `in_ah` or `out_ah`.
+14. Removing a swap brings back the answers that there would have been without it.
+15. A panel is never excused by charge that its witnesses' logs may have missed.
 
 ## Other rules
 - A reading's currents hold until the next reading. Nothing is counted in a gap, or after the last one.
@@ -42,6 +43,10 @@
   holds over two hours of daylight.
 - The estimate starts at half of `usable_ah`. A reset at full sets it to `usable_ah`, moved just far
   enough to agree with each run since, including one that hasn't ended.
+- At the first reading after a swap that isn't doubted, the estimate and what a full charge is worth start
+  again in the same way. A reading at the swap's own second is the old battery's.
+- A run, a half hour at full or a reset at cutoff needs all of its readings from one battery. So a run
+  that's under way at a swap is dropped. A swap doesn't end a cutoff, or change which evenings are dark.
 - The log's last day closes at its last reading, so it can be `counted` although the rest is missing.
 - Full sun is `panel_a`, or the day's highest panel current if that's more.
 - Daylight is 05:00 to 19:00. Time at `float_v` or more is credited with full sun, like a gap. A day with
@@ -51,11 +56,14 @@
 - A day with two runs shows the later one in DAYS. CHECK weighs both.
 - CHECK blames the battery if the period has a dark evening, and its last run that wasn't `unclear` was
   `worn`. After changing a kit's size, use a new name.
+- CHECK leaves out the old battery's runs unless the last date that it's given is before the swap's day,
+  even if the log ends sooner. The swap's day counts whole, including an evening before the swap.
 - CHECK blames the panel or the load if weak charging or heavy use led up to at least half of the dark
   evenings. The lead-up is that day and the two before, but no further back than a day that was full.
   Heavy use before that day's full charge still shares the blame.
 - To see whether a kit lags, its credit of full sun is rounded up to a whole mAh, as it is for `weak`.
-  Nothing else is rounded, and exactly two thirds isn't lagging.
+  So is a witness's, which is by its own full sun, and only for missing daylight. Nothing else is rounded,
+  and exactly two thirds isn't lagging.
 - `weather` takes the place of `panel` if, for more than half of the evenings in `dark_after_weak`, every
   weak day in the lead-up was `weather`. Days before the period count, and `unchecked` isn't `weather`.
 - A village exists while it has a kit. It may have the same name as a kit.
