@@ -137,6 +137,9 @@ alone is credited with full sun for that, as it is for `weak`. In DAYS, each wea
 - `cause=weather` if more than half of them were weak, and it lags at most half of them
 - `cause=panel` otherwise.
 
+A day that would be `weather` is `unchecked` instead if the kit would lag more than half of its witnesses,
+once each is credited with full sun for its missing daylight. They get no credit for time at `float_v`.
+
 CHECK's panel line ends with the period's `weather=` and `unchecked=` days, and `dark_after_weather=`,
 the dark evenings after weak days that were all the weather's. If that's more than half of
 `dark_after_weak`, the verdict names `weather` where it would have named `panel`.
@@ -163,7 +166,8 @@ period. It counts them over the whole log, and gives the latest one's time. Put 
 | Cloud looks like a bad panel, for a kit with fewer than three witnesses | JOIN it and its neighbors to a village, and upload their logs |
 | Dust on most of a village's panels looks like weather | If `weather` goes on through clear days, clean a few panels and compare |
 | A panel that's only a little worse than its neighbors is excused with them | If a home stays dark after the others recover, survey just the sunny days |
-| A gap in a kit's log or its witnesses' can keep it from lagging, and so excuse a bad panel | If a weak day has `missing_min`, upload the rest of those logs |
+| Gaps in the neighbors' logs can leave a good panel `unchecked`, and its verdict `panel` | Upload the rest of their logs, and survey again before a visit |
+| A gap in a kit's own log can keep it from lagging, and so excuse a bad panel | If a `weather` day has `missing_min`, upload the rest of that log |
 | One reading at `idle_a` or less is enough to drop `least_a`, though a standby draw may hide every cutoff | If a home complains and the verdict is `none`, look at the load current after its lights went out |
 
 ## What's proved

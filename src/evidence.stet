@@ -41,10 +41,19 @@ pub fn charging(kit: Kit, day: Day) -> Charging {
 pub fn best_case_mah(kit: Kit, day: Day) -> Int {
   claim result == credited(kit, day)
 
-  tally = day.tally
-  untested = tally.daylight_missing + tally.daylight_held_back
-  full_sun_ma = max(kit.panel_ma, tally.peak_panel_ma)
-  day.account.charge_in + (untested * full_sun_ma).ceil_div(hour)
+  with_full_sun(kit, day, day.tally.daylight_missing + day.tally.daylight_held_back)
+}
+
+// The day's charge in, with that credit for its missing daylight alone.
+pub fn with_gaps_filled_mah(kit: Kit, day: Day) -> Int {
+  claim result == credited_for_gaps(kit, day)
+
+  with_full_sun(kit, day, day.tally.daylight_missing)
+}
+
+fn with_full_sun(kit: Kit, day: Day, seconds: Size) -> Int {
+  full_sun_ma = max(kit.panel_ma, day.tally.peak_panel_ma)
+  day.account.charge_in + (seconds * full_sun_ma).ceil_div(hour)
 }
 
 pub fn use(kit: Kit, day: Day) -> Use {
@@ -88,6 +97,11 @@ pub spec fn credited(kit: Kit, day: Day) -> Int {
   tally = day.tally
   credit =
     (tally.daylight_missing + tally.daylight_held_back) * max(kit.panel_ma, tally.peak_panel_ma)
+  day.account.charge_in + credit.ceil_div(3_600)
+}
+
+pub spec fn credited_for_gaps(kit: Kit, day: Day) -> Int {
+  credit = day.tally.daylight_missing * max(kit.panel_ma, day.tally.peak_panel_ma)
   day.account.charge_in + credit.ceil_div(3_600)
 }
 

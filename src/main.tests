@@ -786,6 +786,27 @@ test "a kit is credited with full sun in its gaps before it's said to lag" {
   })
 }
 
+test "gaps in the witnesses' logs leave a panel unchecked until the rest is uploaded" {
+  (panel_ma, cause, unchecked) = each((399, "unchecked", 3), (300, "panel", 0))
+  with_server(() => {
+    names = ["a", "b", "c", "d"]
+    for name in names {
+      add_to_char(name, dull_days().filter(reading => reading.time % 86_400 / 3_600 != 12))
+    }
+
+    add_to_char("e", dull_days(panel_ma))
+    expect causes_of("e") == "{cause} {cause} {cause}"
+    expect verdict_of("e") == "panel" and verdict_of("a") == "weather"
+    expect weather_of("e") == "weather=0 unchecked={unchecked} dark_after_weather=0"
+
+    for name in names {
+      expect upload_log(dull_days(), name) == "OK added=36 repeated=828 blank=0"
+    }
+
+    expect causes_of("e") == "panel panel panel"
+  })
+}
+
 test "the weather is blamed only while more than half of the witnesses were weak" {
   with_foggy_village(() => {
     for name in ["f", "g"] { add_to_char(name, three_days_with(good_evening)) }
@@ -988,25 +1009,31 @@ fn charge_in(line: Str) -> Int {
   units.parse_milli(field_in(line, "in_ah")) else panic("no in_ah")
 }
 
+// Only a gappy day has daylight missing, which is 35 minutes.
+fn credit_for(line: Str, panel_ma: Int) -> Int {
+  if field_in(line, "missing_min") is "35" | "40" { (35 * panel_ma).ceil_div(60) } else { 0 }
+}
+
 fn modeled_cause(home: Modeled, line: Str, everyone: [Modeled]) -> Text {
   if field_in(line, "charging") != "weak" { return "" }
 
-  // Only a gappy day has daylight missing, which is 35 minutes.
-  has_gap = field_in(line, "missing_min") is "35" | "40"
-  credited = charge_in(line) + if has_gap { (35 * home.panel_ma).ceil_div(60) } else { 0 }
+  credited = charge_in(line) + credit_for(line, home.panel_ma)
   witnesses = everyone.filter(other => other.name != home.name).flat_map(other => {
     other.lines
       .filter(each => each[..10] == line[..10] and field_in(each, "charging") != "unknown")
-      .map(each => (field_in(each, "charging"), charge_in(each), other.panel_ma))
+      .map(each => (Text(each), other.panel_ma))
   })
 
-  weak = witnesses.count(witness => witness.0 == "weak")
-  lagged = witnesses.count(((_, charge, panel_ma)) => {
+  weak = witnesses.count(witness => field_in(witness.0, "charging") == "weak")
+  [lagged, would_lag] = [false, true].map(credits_them => witnesses.count(((day, panel_ma)) => {
+    charge = charge_in(day) + if credits_them { credit_for(day, panel_ma) } else { 0 }
     credited * (2_800 / home.panel_ma) * 3 < charge * (2_800 / panel_ma) * 2
-  })
+  }))[..] else panic("there are two counts")
 
   if witnesses.size < 3 { return "unchecked" }
-  if weak > witnesses.size / 2 and lagged <= witnesses.size / 2 { "weather" } else { "panel" }
+  would_be_weather = weak > witnesses.size / 2 and lagged <= witnesses.size / 2
+  if would_be_weather and would_lag > witnesses.size / 2 { return "unchecked" }
+  if would_be_weather { "weather" } else { "panel" }
 }
 
 // What CHECK should say from `since` on, given what it says in no village.

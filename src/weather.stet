@@ -10,7 +10,7 @@ const min_witnesses = 3
 
 // A day whose charging was `enough` or `weak`. It's kept small, since a request holds these for
 // a whole village.
-data Harvest { charge_in: u32, is_weak: Bool }
+data Harvest { charge_in: u32, with_gaps_filled: u32, is_weak: Bool }
 
 // What one kit's log says about the sun, with an entry for each day from its first.
 pub type Neighbor {
@@ -48,7 +48,11 @@ fn harvest_of(kit: Kit, day: Day) -> Harvest? {
 
   charging = evidence.charging(kit, day)
   if charging is :unknown { return none }
-  Harvest { charge_in: u32(day.account.charge_in), is_weak: charging is :weak }
+  Harvest {
+    charge_in: u32(day.account.charge_in),
+    with_gaps_filled: u32(evidence.with_gaps_filled_mah(kit, day)),
+    is_weak: charging is :weak,
+  }
 }
 
 // This is none unless the neighbor is a witness for that day.
@@ -75,24 +79,28 @@ pub fn cause(kit: Kit, day: Day, neighbors: Neighbors) -> Cause? {
   if evidence.charging(kit, day) is not :weak { return none }
 
   best_case_mah = evidence.best_case_mah(kit, day)
-  var witnesses = 0, weak = 0, lagged = 0
+  var witnesses = 0, weak = 0, lagged = 0, maybe_lagged = 0
   for at, neighbor in neighbors {
     invariant witnesses == count_witnesses(neighbors[..at], day.number)
     invariant weak == count_weak(neighbors[..at], day.number)
     invariant lagged == count_lagged(kit, day, neighbors[..at])
+    invariant maybe_lagged == count_maybe_lagged(kit, day, neighbors[..at])
 
     harvest = neighbor.value.harvest_on(day.number) else continue
     witnesses += 1
     if harvest.is_weak { weak += 1 }
-
-    // The kit's charge for each amp of its panel is under two thirds of the witness's.
-    if 3 * best_case_mah * neighbor.panel_ma < 2 * Int(harvest.charge_in) * kit.panel_ma {
-      lagged += 1
-    }
+    if neighbor.value.outdoes(harvest.charge_in, kit, best_case_mah) { lagged += 1 }
+    if neighbor.value.outdoes(harvest.with_gaps_filled, kit, best_case_mah) { maybe_lagged += 1 }
   }
 
   if witnesses < min_witnesses { return :unchecked }
-  if 2 * weak > witnesses and 2 * lagged <= witnesses { :weather } else { :panel }
+  if 2 * weak <= witnesses or 2 * lagged > witnesses { return :panel }
+  if 2 * maybe_lagged > witnesses { :unchecked } else { :weather }
+}
+
+// The kit's charge for each amp of its panel is under two thirds of the neighbor's.
+fn Neighbor.outdoes(self, own_mah: Int, kit: Kit, kit_mah: Int) -> Bool {
+  3 * kit_mah * @panel_ma < 2 * own_mah * kit.panel_ma
 }
 
 // ## Rule 10, for claims
@@ -113,7 +121,10 @@ spec fn is_harvest_of(found: Harvest?, kit: Kit, day: Day) -> Bool {
   is_weak = evidence.is_weak(kit, day)
   is_witness = is_weak or day.was_full or day.account.charge_in >= kit.daily_mah
   harvest = found else return not is_witness
-  is_witness and harvest.is_weak == is_weak and harvest.charge_in == day.account.charge_in
+  is_witness
+    and harvest.is_weak == is_weak
+    and harvest.charge_in == day.account.charge_in
+    and harvest.with_gaps_filled == evidence.credited_for_gaps(kit, day)
 }
 
 // Each day that it calls weak would have fallen short even with full sun in the log's gaps.
@@ -144,7 +155,8 @@ pub spec fn cause_by_rule(kit: Kit, day: Day, neighbors: [Frozen<Neighbor>]) -> 
   witnesses = count_witnesses(neighbors, day.number)
   if witnesses < 3 { return :unchecked }
   if count_weak(neighbors, day.number) <= witnesses / 2 { return :panel }
-  if count_lagged(kit, day, neighbors) > witnesses / 2 { :panel } else { :weather }
+  if count_lagged(kit, day, neighbors) > witnesses / 2 { return :panel }
+  if count_maybe_lagged(kit, day, neighbors) > witnesses / 2 { :unchecked } else { :weather }
 }
 
 spec fn count_witnesses(neighbors: [Frozen<Neighbor>], number: Int) -> Int {
@@ -162,4 +174,14 @@ spec fn count_lagged(kit: Kit, day: Day, neighbors: [Frozen<Neighbor>]) -> Int {
 spec fn lags(kit: Kit, day: Day, other: Neighbor) -> Bool {
   other.witnessed(day.number) is some(harvest)
     and 3 * evidence.credited(kit, day) * other.panel_ma < 2 * Int(harvest.charge_in) * kit.panel_ma
+}
+
+spec fn count_maybe_lagged(kit: Kit, day: Day, neighbors: [Frozen<Neighbor>]) -> Int {
+  neighbors.count(other => may_lag(kit, day, other.value))
+}
+
+spec fn may_lag(kit: Kit, day: Day, other: Neighbor) -> Bool {
+  other.witnessed(day.number) is some(harvest)
+    and 3 * evidence.credited(kit, day) * other.panel_ma
+      < 2 * Int(harvest.with_gaps_filled) * kit.panel_ma
 }

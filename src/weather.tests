@@ -32,9 +32,56 @@ test "time at the float voltage is credited to the kit, and not to its witnesses
   expect cause_among(log_of(dull_day(200)), List.filled(3, floating)) == :weather
 }
 
-// NOTES.md has this as an open question.
-test "a gap in the witnesses' logs lowers what a kit is compared with" {
-  with_gap = dull_day()[..1] + [Stretch.silent(60), :steady(300, 12_200, 600, 0)] + dull_day()[2..]
-  expect cause_among(log_of(dull_day(399)), List.filled(3, dull_day())) == :panel
-  expect cause_among(log_of(dull_day(399)), List.filled(3, with_gap)) == :weather
+// A dull day, but for these stretches from 09:00 to 15:00.
+fn with_daytime(stretches: List<Stretch>) -> List<Stretch> {
+  dull_day()[..1] + stretches + dull_day()[2..]
+}
+
+test "a day is unchecked if the kit may lag more than half of its witnesses, for their gaps" {
+  own = log_of(dull_day(399))
+  (alike, with_gap) = (dull_day(399), with_daytime([:silent(60), :steady(300, 12_200, 600, 0)]))
+  expect cause_among(own, List.filled(3, dull_day())) == :panel
+  expect cause_among(own, List.filled(3, with_gap)) == :unchecked
+  expect cause_among(own, [alike, alike, with_gap, with_gap]) == :weather
+  expect cause_among(own, [alike, dull_day(), with_gap]) == :unchecked
+  expect cause_among(own, [dull_day(), dull_day(), with_gap]) == :panel
+}
+
+// Each witness misses 35 minutes. That's 1,633.3 mAh at panel_a, and 2,100 at 3.6 A.
+test "a witness's credit is rounded up, and goes by its highest current if that's over panel_a" {
+  (peak_ma, own_mah, expected) = each(
+    (2_000, 1_200, Cause.weather),  // 166 + 1,634 is 1,800.
+    (2_004, 1_200, Cause.unchecked),
+    (3_600, 1_600, Cause.weather),  // 300 + 2,100 is 2,400.
+    (3_600, 1_599, Cause.unchecked),
+  )
+  own = with_daytime([:steady(60, 12_200, own_mah, 0), :steady(300, 12_200, 0, 0)])
+  witness = with_daytime([:silent(30), :steady(5, 12_200, peak_ma, 0), :steady(325, 12_200, 0, 0)])
+  expect cause_among(log_of(own), List.filled(3, witness)) == expected
+}
+
+test "a witness gets no credit for a gap at night" {
+  late = [Stretch.silent(300), :steady(240, 12_000, 0, 0)] + dull_day()[1..]
+  expect cause_among(log_of(dull_day(400)), List.filled(3, late)) == :weather
+}
+
+type Current = Int where 0 <= it <= 700
+type Slot = Int where 0 <= it <= 72
+type Lost = Int where 3 <= it <= 18  // That's a gap, but too short to stop a kit being a witness.
+data Witness { panel_ma: Current, hole: (Slot, Lost)? }
+
+test "no gap in its witnesses' logs excuses a panel" (own_ma: Current, witnesses: List<Witness>) {
+  whole = witnesses.map(witness => dull_day(witness.panel_ma))
+  holed = witnesses.map(witness => {
+    (slot, lost) = witness.hole else return dull_day(witness.panel_ma)
+    before = min(slot, 72 - lost)
+    with_daytime([
+      :steady(before * 5, 12_200, witness.panel_ma, 0),
+      :silent(lost * 5),
+      :steady((72 - before - lost) * 5, 12_200, witness.panel_ma, 0),
+    ])
+  })
+
+  own = log_of(dull_day(own_ma))
+  if cause_among(own, holed) == :weather { expect cause_among(own, whole) == :weather }
 }
