@@ -1,4 +1,5 @@
-// What the crew knows about a kit when they install it.
+// What the crew knows about a kit: its settings, and when it got a new battery.
+import ./calendar { Second }
 import ./units { MilliampHours, Milliamps, Millivolts }
 
 pub type Name = Text where is_name(it)
@@ -23,6 +24,9 @@ pub data Kit {
 
   // A load is on when it's over this. Kits that were saved without one are read with the default.
   idle_ma: IdleMilliamps = 30,
+
+  // Readings after this second are from a new battery. It's set by SWAP, and not by KIT.
+  swapped: Second? = none,
 }
   where usable_mah > 0
     and panel_ma > 0

@@ -1133,3 +1133,82 @@ test "DAYS, CHECK and SURVEY match a model, in any village" (
       == "OK {homes.size}\n{rows.sorted().map(row => row.2).join("\n")}"
   })
 }
+
+// ## Swaps
+
+const swap_time = "2027-01-03T11:30:00+06:00"
+
+test "a kit keeps one swap, which only SWAP changes, and which survives a power cut" {
+  with_server(() => {
+    for name in ["a", "rahima"] { add_kit(name) }
+    expect send("crew", "SWAP rahima 2027-02-01T09:00:00+06:00") == "OK"
+    expect send("crew", "SWAP rahima 2027-01-03T05:30:00Z") == "OK"
+    expect send("crew", "JOIN rahima haor") == "OK kits=1"
+    add_kit("rahima")
+    expect upload("crew", [first, second]).starts_with("OK added=2 ")
+
+    power_loss()
+    start([])
+    expect villages_in_kits("after")
+      == ["readings=0", "village=haor swapped={swap_time} readings=2"]
+    expect send("after", "LEAVE rahima") == "OK"
+    expect send("after", "FORGET rahima 2027-01-01 2027-01-04") == "OK removed=2"
+    expect villages_in_kits("after") == ["readings=0", "swapped={swap_time} readings=0"]
+    for _ in 0..2 { expect send("after", "SWAP rahima none") == "OK" }
+
+    power_loss()
+    start([])
+    expect villages_in_kits("later") == ["readings=0", "readings=0"]
+  })
+}
+
+test "SWAP needs a known kit and a time like a reading's" {
+  with_server(() => {
+    add_kit("r")
+    expect send("crew", "SWAP r {swap_time}") == "OK"
+    for asked in ["zz none", "zz {swap_time}"] {
+      expect send("crew", "SWAP {asked}").starts_with("ERR missing ")
+    }
+
+    for asked in [
+      "",
+      "r",
+      "r 2027-01-03",
+      "r 2027-02-30T11:30:00+06:00",
+      "r 1999-06-01T11:30:00+06:00",
+      "r 2027-01-03T11:30:00",
+      "r 2027-01-03T11:30:00.5Z",
+      "r none none",
+      "x/y none",
+    ] {
+      expect send("crew", "SWAP {asked}").starts_with("ERR bad ")
+    }
+
+    expect villages_in_kits("crew") == ["swapped={swap_time} readings=0"]
+  })
+}
+
+test "whatever fails, a kit has its old swap or its new one, and a confirmed one lasts" {
+  with_server(() => {
+    add_kit("a")
+    expect send("crew", "SWAP a 2026-12-01T09:00:00+06:00") == "OK"
+    reply = simulate(() => send("crew", "SWAP a {swap_time}"))
+
+    power_loss()
+    start([])
+    kept = villages_in_kits("after")
+    expect kept == ["swapped={swap_time} readings=0"]
+      or (kept == ["swapped=2026-12-01T09:00:00+06:00 readings=0"] and not reply.starts_with("OK"))
+  })
+}
+
+test "a SWAP, a KIT and a JOIN at the same time all take effect" {
+  with_server(() => {
+    add_kit("rahima")
+    requests: List<Text> = ["SWAP rahima {swap_time}", "{new_kit} gap_min=30", "JOIN rahima char"]
+    replies = simulate(only: [], () => tasks.map_index(3, i => send("crew-{i}", requests[i])))
+    expect replies == ["OK", "OK", "OK kits=1"]
+    expect send("crew", "KITS")
+      .ends_with(" gap_min=30 idle_a=0.030 village=char swapped={swap_time} readings=0")
+  })
+}

@@ -1,5 +1,5 @@
 // Parses a line into a request. README.md lists the commands.
-import ./calendar { DayNumber, Period }
+import ./calendar { DayNumber, Period, Second }
 import ./kit { GapMinutes, IdleMilliamps, Kit, Name }
 import ./refusal { refuse }
 import ./units { MilliampHours, Milliamps, Millivolts }
@@ -12,6 +12,7 @@ pub type Request =
   | list_days(name: Name, period: Period?)
   | check(name: Name, period: Period?)
   | forget(name: Name, period: Period)
+  | swap(name: Name, time: Second?)
   | join(name: Name, village: Name)
   | leave(name: Name)
   | survey(village: Name, period: Period?)
@@ -40,6 +41,9 @@ pub fn parse(line: Str, take body: Upload = Upload()) -> Request {
     ["CHECK", ..] => fail refuse(:bad, "write CHECK name, or CHECK name first-date last-date")
     ["FORGET", name, first, last] => :forget(parse_name(name), parse_period(first, last))
     ["FORGET", ..] => fail refuse(:bad, "write FORGET name first-date last-date")
+    ["SWAP", name, "none"] => :swap(parse_name(name), none)
+    ["SWAP", name, time] => :swap(parse_name(name), upload.parse_time(time))
+    ["SWAP", ..] => fail refuse(:bad, "write SWAP name time, or SWAP name none")
     ["JOIN", name, village] => :join(parse_name(name), parse_name(village))
     ["JOIN", ..] => fail refuse(:bad, "write JOIN name village")
     ["LEAVE", name] => :leave(parse_name(name))

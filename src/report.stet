@@ -33,6 +33,7 @@ pub fn kit_line(name: Name, home: Home) -> Text {
     "idle_a={format_milli(kit.idle_ma)}",
   ]
   if home.village is some(village) { fields.push("village={village}") }
+  if kit.swapped is some(time) { fields.push("swapped={format_time(time)}") }
   fields.push("readings={home.reading_count}")
   fields.join(" ")
 }

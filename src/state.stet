@@ -1,10 +1,10 @@
-// The saved data. Only settings, villages and readings are saved. Everything else is worked out
+// The saved data. Only settings, swaps, villages and readings are saved. All else is worked out
 // from them on request, so a late upload or a corrected setting can't leave a stale account behind.
 part proofs/state
 
 import server/saved_state
 import server/store
-import ./calendar { DayNumber, Period }
+import ./calendar { DayNumber, Period, Second }
 import ./kit { Kit, Name }
 import ./readings { Reading }
 import ./refusal { refuse }
@@ -109,6 +109,8 @@ spec fn State.has_settings_of(self, was: State) -> Bool {
 
 pub spec fn State.kit_of(self, name: Name) -> Kit? { @homes.row(name)?.kit }
 
+spec fn State.swap_of(self, name: Name) -> Second? { (try @kit_of(name)).swapped }
+
 pub spec fn State.village_of(self, name: Name) -> Name? { @homes.row(name)?.village }
 
 pub spec fn State.log_of(self, name: Name) -> [Reading] { whole_log(@logs, name) }
@@ -135,19 +137,41 @@ spec fn grew_by(logs: Logs, was: Logs, name: Name, change: Int) -> Bool {
 
 // ## Kits
 
-// Adds a kit, or replaces its settings and keeps its readings and its village.
-pub fn State.set_kit(edit self, name: Name, kit: Kit) {
+// Adds a kit, or replaces its settings and keeps its readings, its swap and its village.
+pub fn State.set_kit(edit self, name: Name, settings: Kit) {
   claim if (old self).is_valid() { @is_valid() }
   claim identical(@logs, old @logs)
-  claim if succeeds { @homes.row(name) is some(home) and home.kit == kit }
+  claim if succeeds {
+    @kit_of(name) == Kit { ..settings, swapped: (old self).swap_of(name) }
+  }
+
+  claim @swap_of(name) == (old self).swap_of(name)
   claim @village_of(name) == (old self).village_of(name)
   claim every other: Name {
     other == name or @homes.row(other) == (old @homes).row(other)
   }
 
+  kit = Kit { ..settings, swapped: @homes.get(name)?.kit.swapped }
   if @homes.update(name, home => { home.kit = kit }) { return }
   if @homes.size() >= max_kits { fail refuse(:full, "there's room for {max_kits} kits") }
   @homes.insert(name, Home { kit })
+}
+
+// Records when a kit got a new battery, in place of any other time, or removes the record.
+pub fn State.set_swap(edit self, name: Name, swapped: Second?) {
+  claim if (old self).is_valid() { @is_valid() }
+  claim succeeds == (@kit_of(name) is not none)
+
+  // **Rule 14.** Nothing else changes, so a swap that's removed leaves no trace.
+  claim identical(@logs, old @logs)
+  claim @homes.row(name)
+    == (old @homes).row(name).map(home => Home { ..home, kit: Kit { ..home.kit, swapped } })
+  claim every other: Name {
+    other == name or @homes.row(other) == (old @homes).row(other)
+  }
+
+  home = @home(name)
+  @homes.put(name, Home { ..home, kit: Kit { ..home.kit, swapped } })
 }
 
 pub fn State.home(self, name: Name) -> Home {

@@ -93,6 +93,10 @@ fn respond(request: Request) -> Text {
       store.read_state(database.state(), state => list_days(state, name, period))
     :check(name, period) => store.read_state(database.state(), state => check(state, name, period))
     :forget(name, period) => change(state => "OK removed={state.forget(name, period)}")
+    :swap(name, time) => change(state => {
+      state.set_swap(name, time)
+      "OK"
+    })
     :join(name, village_name) => change(state => "OK kits={state.join(name, village_name)}")
     :leave(name) => change(state => {
       state.leave(name)

@@ -1,0 +1,2 @@
+
+3033165880 3764 14 2 3095
