@@ -78,9 +78,9 @@ request again.
 
 ## Reading a day
 - **The account.** `open_ah + in_ah - out_ah + correction_ah = close_ah`, the estimate of usable charge
-  left. The correction is the sum of `at_full_ah` and `at_cutoff_ah`, from resets, and `at_limits_ah`,
-  where counting would have gone past full or empty. The estimate is a `guess` until a reset, and again
-  after a gap.
+  left. The correction is the sum of `at_full_ah` and `at_cutoff_ah`, from resets, `at_limits_ah`,
+  where counting would have gone past full or empty, and `at_swap_ah`, from starting again with a new
+  battery. The estimate is a `guess` until a reset, and again after a gap or a swap.
 - **`charging`** is `weak` if the battery didn't fill, and the panel brought in less than `daily_ah`
   even if it's credited with full sun during gaps.
 - **`use`** is `heavy` over `daily_ah`, or if the lights were cut while on pace to use that in 3 hours.

@@ -26,10 +26,12 @@ pub type Account {
   pub readonly at_full: Int = 0,    // From resets when the battery was clearly full.
   pub readonly at_cutoff: Int = 0,  // From resets when it was empty.
   pub readonly at_limits: Int = 0,  // From counting that would have gone past full or empty.
+  pub readonly at_swap: Int = 0,    // From starting again with a new battery.
   pub readonly estimate: Size,
 }
   // **Rule 2.** The account balances exactly.
-  claim @estimate - @opening == @charge_in - @charge_out + @at_full + @at_cutoff + @at_limits
+  claim @estimate - @opening
+    == @charge_in - @charge_out + @at_full + @at_cutoff + @at_limits + @at_swap
 
   // A reset to full only adds, and one to empty only takes away. Reaching a limit can cancel charge
   // that was counted this day, and no more.
@@ -40,7 +42,7 @@ pub fn Account.new(opening: Size) -> Account { Account { opening, estimate: open
 pub fn Account.correction(self) -> Int {
   claim result == @estimate - @opening - @charge_in + @charge_out
 
-  @at_full + @at_cutoff + @at_limits
+  @at_full + @at_cutoff + @at_limits + @at_swap
 }
 
 pub fn Account.count(edit self, charge_in: Size, charge_out: Size, capacity: Size) {
@@ -72,4 +74,11 @@ pub fn Account.reset_to_empty(edit self) {
 
   @at_cutoff -= @estimate
   @estimate = 0
+}
+
+pub fn Account.start_again(edit self, guess: Size) {
+  claim @estimate == guess
+
+  @at_swap += guess - @estimate
+  @estimate = guess
 }

@@ -14,6 +14,11 @@ pub fn is_unbroken(kit: Kit, before: Reading, after: Reading) -> Bool {
   after.time - before.time <= kit.gap_minutes * minute
 }
 
+// A reading at the swap's own second is still the old battery's.
+fn spans_swap(kit: Kit, before: Reading, after: Reading) -> Bool {
+  kit.swapped is some(swap) and before.time <= swap < after.time
+}
+
 // The controller is holding its full voltage, and the battery is taking little.
 fn is_topped_up(kit: Kit, reading: Reading) -> Bool {
   reading.battery_mv >= kit.full_mv
@@ -32,7 +37,8 @@ fn is_strained(kit: Kit, reading: Reading) -> Bool {
   reading.load_ma * strain_hours > kit.usable_mah
 }
 
-// The half hour up to this position was all at full voltage and a low current, with no gap.
+// The half hour up to this position was all at full voltage and a low current, with no gap
+// or swap.
 pub spec fn shows_full(kit: Kit, log: [Reading], at: Int) -> Bool {
   opaque
   any topped in 0..at { held_full(kit, log, topped, at) }
@@ -41,11 +47,16 @@ pub spec fn shows_full(kit: Kit, log: [Reading], at: Int) -> Bool {
 // A load that was too light to drag the voltage down was cut off just before this position.
 pub spec fn shows_empty(kit: Kit, log: [Reading], at: Int) -> Bool {
   opaque
-  has_no_gap(kit, log, at - 1, at)
+  has_no_break(kit, log, at - 1, at)
     and log[at - 1].battery_mv <= kit.cutoff_mv
     and kit.idle_ma < log[at - 1].load_ma
     and log[at - 1].load_ma * 5 <= kit.usable_mah
     and log[at].load_ma <= kit.idle_ma
+}
+
+// This is the first reading after the swap, and there was one before it.
+pub spec fn shows_swap(kit: Kit, log: [Reading], at: Int) -> Bool {
+  0 < at < log.size and kit.swapped is some(swap) and log[at - 1].time <= swap < log[at].time
 }
 
 spec fn held_full(kit: Kit, log: [Reading], first: Int, last: Int) -> Bool {
@@ -53,14 +64,16 @@ spec fn held_full(kit: Kit, log: [Reading], first: Int, last: Int) -> Bool {
 }
 
 spec fn stayed_topped_up(kit: Kit, log: [Reading], first: Int, last: Int) -> Bool {
-  has_no_gap(kit, log, first, last) and every i in first..last + 1 {
+  has_no_break(kit, log, first, last) and every i in first..last + 1 {
     log[i].battery_mv >= kit.full_mv and (log[i].panel_ma - log[i].load_ma) * 20 <= kit.usable_mah
   }
 }
 
-spec fn has_no_gap(kit: Kit, log: [Reading], first: Int, last: Int) -> Bool {
-  0 <= first <= last < log.size
-    and every i in first + 1..last + 1 { log[i].time - log[i - 1].time <= kit.gap_minutes * 60 }
+// There's no gap between these positions, and no swap.
+spec fn has_no_break(kit: Kit, log: [Reading], first: Int, last: Int) -> Bool {
+  0 <= first <= last < log.size and every i in first + 1..last + 1 {
+    log[i].time - log[i - 1].time <= kit.gap_minutes * 60 and not shows_swap(kit, log, i)
+  }
 }
 
 // ## Runs
@@ -96,7 +109,7 @@ pub spec fn was_observed(kit: Kit, log: [Reading], run: Run) -> Bool {
     and run.started == log[full].time
     and run.ended == log[cutoff].time
     and held_full(kit, log, topped, full)
-    and has_no_gap(kit, log, topped, cutoff)
+    and has_no_break(kit, log, topped, cutoff)
     and shows_empty(kit, log, cutoff)
     and run.at_most_mah == discharge(log, full, cutoff).ceil_div(3_600)
     and run.at_least_mah <= run.at_most_mah
@@ -135,12 +148,13 @@ spec fn deepest_fall(log: [Reading], first: Int, last: Int) -> Int {
 
 // ## Watching a log
 
-pub type Event = nothing | full | empty(Run?)
+pub type Event = nothing | full | empty(Run?) | swapped
 
 pub spec fn Event.is_shown_at(self, kit: Kit, log: [Reading], at: Int) -> Bool {
   0 <= at < log.size
     and (self is :full) == shows_full(kit, log, at)
     and (self is :empty(_)) == shows_empty(kit, log, at)
+    and (self is :swapped) == shows_swap(kit, log, at)
     and if self is :empty(some(run)) { was_observed(kit, log, run) and run.ended == log[at].time }
 }
 
@@ -148,7 +162,7 @@ pub spec fn Event.is_shown_at(self, kit: Kit, log: [Reading], at: Int) -> Bool {
 data OpenRun { topped: Size, full: Size, net: Size = 0, gross: Size = 0 }
 
 pub type Watcher {
-  // The capacity when new, moved just far enough to agree with each run.
+  // The capacity when new, moved just far enough to agree with each of this battery's runs.
   pub readonly capacity_mah: Size,
   topped: Size? = none,  // Since this position, every reading has been topped up.
   run: OpenRun? = none,
@@ -166,7 +180,7 @@ pub spec fn Watcher.has_seen(self, kit: Kit, log: [Reading], count: Int) -> Bool
     and (if @run is some(run) {
       run.topped < run.full < count
         and held_full(kit, log, run.topped, run.full)
-        and has_no_gap(kit, log, run.topped, count - 1)
+        and has_no_break(kit, log, run.topped, count - 1)
         and run.gross == discharge(log, run.full, count - 1)
         and run.net <= run.gross
         and run.net == deepest_fall(log, run.full, count - 1)
@@ -177,11 +191,13 @@ pub spec fn Watcher.has_seen(self, kit: Kit, log: [Reading], count: Int) -> Bool
 pub fn Watcher.observe(edit self, kit: Kit, log: [Reading], at: Size) -> Event {
   proved require at < log.size and readings.in_order(log) and @has_seen(kit, log, at)
   claim @has_seen(kit, log, at + 1)
-  claim @capacity_mah >= old @capacity_mah or result is :empty(_)
+  claim @capacity_mah >= old @capacity_mah or result is :empty(_) | :swapped
+  claim if result is :swapped { @capacity_mah == kit.usable_mah }
   claim result.is_shown_at(kit, log, at)
 
   reading = log[at]
-  if at > 0 and is_unbroken(kit, log[at - 1], reading) {
+  is_new = at > 0 and spans_swap(kit, log[at - 1], reading)
+  if at > 0 and is_unbroken(kit, log[at - 1], reading) and not is_new {
     @extend_run(log[at - 1], reading.time)
   } else {
     @topped = none
@@ -189,6 +205,11 @@ pub fn Watcher.observe(edit self, kit: Kit, log: [Reading], at: Size) -> Event {
   }
 
   @topped = if is_topped_up(kit, reading) { @topped else at } else { none }
+  if is_new {
+    @capacity_mah = kit.usable_mah
+    return :swapped
+  }
+
   if at > 0 and is_cutoff(kit, log[at - 1], reading) and not is_strained(kit, log[at - 1]) {
     return :empty(@end_run(log, at))
   }
@@ -208,7 +229,8 @@ fn Watcher.extend_run(edit self, held: Reading, until: Second) {
   run.gross += max(drain, 0) * seconds
   run.net = max(run.net + drain * seconds, 0)  // A full battery stores no more.
 
-  // A replaced battery may never reach cutoff, so it's credited as soon as it outlasts the old one.
+  // A battery that was replaced with no SWAP may never reach cutoff, so it's credited as soon as it
+  // outlasts the old one.
   @capacity_mah = max(@capacity_mah, run.net / hour)
 }
 

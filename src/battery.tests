@@ -14,6 +14,7 @@ fn watch(stretches: [Stretch]) -> Seen {
   for at in 0..log.size {
     match watcher.observe(usual_kit, log, at) {
       :nothing => {}
+      :swapped => panic("the usual kit has no swap")
       :full => seen.full_count += 1
       :empty(measured) => {
         seen.empty_count += 1

@@ -39,13 +39,14 @@ spec fn Day.is_counted(self, kit: Kit, log: [Reading]) -> Bool {
 }
 
 // **Rule 2.** The day has a reset only if one of its own readings, among the first `count`, showed
-// a full or an empty battery. **Rule 7.** None that shows the load cut off is overlooked.
+// a full, an empty or a new battery. **Rule 7.** None that shows the load cut off is overlooked.
 spec fn Day.has_its_events(self, kit: Kit, log: [Reading], count: Int) -> Bool {
   opaque
   0 <= count <= log.size
     and @was_full == has_full(kit, log, @number, count)
     and (@account.at_full == 0 or @was_full)
     and (@account.at_cutoff == 0 or has_empty(kit, log, @number, count))
+    and (@account.at_swap == 0 or has_swap(kit, log, @number, count))
     and @tally.evening_cut == measures.has_evening_cut(kit, log, @number, count)
     and every run in @runs { run.ended / 86_400 == @number }
 }
@@ -59,6 +60,12 @@ pub spec fn has_full(kit: Kit, log: [Reading], number: Int, count: Int) -> Bool 
 spec fn has_empty(kit: Kit, log: [Reading], number: Int, count: Int) -> Bool {
   any at in 0..min(count, log.size) {
     log[at].time / 86_400 == number and battery.shows_empty(kit, log, at)
+  }
+}
+
+spec fn has_swap(kit: Kit, log: [Reading], number: Int, count: Int) -> Bool {
+  any at in 0..min(count, log.size) {
+    log[at].time / 86_400 == number and battery.shows_swap(kit, log, at)
   }
 }
 
@@ -90,7 +97,7 @@ pub fn summarize(kit: Kit, log: [Reading]) -> List<Day> {
   claim runs_were_observed(kit, log, result)
 
   first = log.first() else return []
-  var watcher = Watcher(kit), books = Books(first.time, opening: kit.usable_mah / 2)
+  var watcher = Watcher(kit), books = Books(first.time, opening: first_guess(kit.usable_mah))
   var previous: Held? = none
   for at, reading in log {
     // The watcher has seen each earlier reading, which is why the runs that it reports are real.
@@ -128,6 +135,9 @@ pub fn summarize(kit: Kit, log: [Reading]) -> List<Day> {
   proof gap_adds_nothing(books.today(), kit, log, books.now, books.today().end())
   take books.days
 }
+
+// The estimate for a battery that hasn't been seen full or empty.
+fn first_guess(capacity: Size) -> Size { capacity / 2 }
 
 spec fn follow_on(days: [Day]) -> Bool {
   every i in 1..days.size {
@@ -231,9 +241,12 @@ fn Books.note(
   proved require @are_counted(kit, log) and @have_noted(kit, log, at)
   proved require event.is_shown_at(kit, log, at) and @now == log[at].time
   proved require shows_cut_off == measures.shows_cut_off(kit, log, at)
-  proved require event is :empty(_) or @today().account.estimate <= capacity
+  proved require event is :empty(_) | :swapped or @today().account.estimate <= capacity
   claim @are_counted(kit, log) and @have_noted(kit, log, at + 1)
   claim @today().account.estimate <= capacity
+  claim if event is :swapped {
+    @today().account.estimate == capacity / 2 and not @today().is_anchored
+  }
 
   edit today = @days[@days.size - 1]
   today.reading_count += 1
@@ -249,6 +262,10 @@ fn Books.note(
       today.account.reset_to_empty()
       today.is_anchored = true
       if measured is some(run) { today.runs.push(run) }
+    }
+    :swapped => {
+      today.account.start_again(first_guess(capacity))
+      today.is_anchored = false
     }
   }
 }

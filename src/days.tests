@@ -178,14 +178,26 @@ fn Model.read(edit self, log: [Reading], at: Int) {
   if is_full_at(log, at) or is_empty_at(log, at) { @is_anchored = true }
 }
 
-fn expect_the_models_days(phases: [Phase]) {
-  log = log_of(phases.flat_map(phase => phase.stretches()))
+fn log_through(phases: [Phase]) -> List<Reading> {
+  log_of(phases.flat_map(phase => phase.stretches()))
+}
+
+// After a swap, the model starts again and can't look back at the old battery's readings.
+fn expect_the_models_days(phases: [Phase], swapped: Second? = none) {
+  log = log_through(phases)
+  old_count = log.count(reading => swapped is some(swap) and reading.time <= swap)
   var model = Model {}
-  for day in summarize(usual_kit, log) {
+  for day in summarize(Kit { ..usual_kit, swapped }, log) {
     model.runs.clear()
     for at, reading in log {
       if reading.time / 86_400 != day.number { continue }
-      model.read(log, at)
+      if at == old_count { model = Model { runs: model.runs } }
+      if at < old_count {
+        model.read(log, at)
+      } else {
+        model.read(log[old_count..], at - old_count)
+      }
+
       if at + 1 == log.size { break }
       if follows_gap(log, at + 1) {
         model.is_anchored = false
@@ -210,4 +222,50 @@ test "runs that span midnight and recharge on the way move the capacity as the m
   expect_the_models_days(
     first + [Phase.fill, :idle, :idle] + second + [Phase.fill, :idle, :idle, :idle]
   )
+}
+
+// ## Swaps
+
+// A second before one of the log's readings, at it, or a second after it.
+fn times_around(log: [Reading]) -> List<Second> {
+  log.flat_map(reading => [reading.time - 1, reading.time, reading.time + 1])
+}
+
+// Small choices are the commonest, so they're spread over the whole log.
+fn swap_in(phases: [Phase], choice: u16) -> Second {
+  times = times_around(log_through(phases))
+  if times.is_empty() { new_year } else { times[Int(choice) * 7_919 % times.size] }
+}
+
+test "with a swap, each day's runs and closing estimate match the model" (
+  phases: Phases,
+  choice: u16,
+) {
+  expect_the_models_days(phases, swap_in(phases, choice))
+}
+
+test "they match it with a swap at any point of a fill, a run, a cutoff or a gap" {
+  phases: List<Phase> = [:fill, :cut_off, :fill, :fill, :light, :cut_off, :gap, :fill, :light]
+  for swap in times_around(log_through(phases)) { expect_the_models_days(phases, swap) }
+}
+
+test "a swap changes no earlier day, and no day's charge or evening" (later: Phases, choice: u16) {
+  phases = [Phase.idle, :idle, :light, :fill] + later + [Phase.fill, :light, :cut_off, :idle]
+  (log, swap) = (log_through(phases), swap_in(phases, choice))
+  without = summarize(usual_kit, log)
+  swapped = summarize(Kit { ..usual_kit, swapped: swap }, log)
+  expect swapped.size == without.size
+  for at, day in swapped {
+    other = without[at]
+    if day.number < swap / 86_400 { expect day == other }
+    expect (day.account.charge_in, day.account.charge_out, day.tally)
+      == (other.account.charge_in, other.account.charge_out, other.tally)
+  }
+}
+
+test "a swap in a gap takes effect at the next reading, even days later" {
+  log = log_of([:steady(60, 14_200, 0, 0), :silent(48 * 60), :steady(65, 12_500, 0, 1_000)])
+  days = summarize(Kit { ..usual_kit, swapped: new_year + 7_200 }, log)
+  expect days.map(day => (day.account.at_swap, day.account.estimate))
+    == [(0, 30_000), (0, 30_000), (-15_000, 14_000)]
 }

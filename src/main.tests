@@ -1212,3 +1212,65 @@ test "a SWAP, a KIT and a JOIN at the same time all take effect" {
       .ends_with(" gap_min=30 idle_a=0.030 village=char swapped={swap_time} readings=0")
   })
 }
+
+const good_day = until_evening + good_evening
+
+const worn_at_nine: List<Stretch> = until_evening + [
+  Stretch.steady(175, 12_500, 0, 2_000),
+  :steady(5, 11_500, 0, 2_000),
+  :steady(180, 11_900, 0, 0),
+]
+
+// Kit r has two worn days and then two good ones.
+fn with_replaced_battery(scenario: fn()) {
+  with_server(() => {
+    expect send("crew", "KIT r usable_ah=12 panel_a=2.8 daily_ah=9") == "OK"
+    log = fixtures.log_of(worn_at_nine + worn_at_nine + good_day + good_day)
+    expect upload_log(log, "r") == "OK added=1152 repeated=0 blank=0"
+    scenario()
+  })
+}
+
+fn days_of(name: Str) -> List<Text> {
+  send("crew", "DAYS {name}").lines()[1..].map(line => Text(line))
+}
+
+test "the estimate starts again after a swap, and a full charge is worth usable_ah" {
+  with_replaced_battery(() => {
+    before = days_of("r")
+    expect before.map(line => field_in(line, "close_ah")) == List.filled(4, Text("0.000"))
+    expect send("crew", "SWAP r {swap_time}") == "OK"
+    after = days_of("r")
+    expect after[..2] == before[..2]
+    expect after[2]
+      == "2027-01-03 readings=288 missing_min=0 open_ah=0.000 in_ah=9.300 out_ah=6.000 "
+        + "correction_ah=2.700 at_full_ah=4.916 at_limits_ah=-2.216 close_ah=6.000 "
+        + "estimate=counted charging=enough use=normal evening=lit full=yes"
+    expect field_in(after[3], "open_ah") == "6.000" and field_in(after[3], "close_ah") == "6.000"
+  })
+}
+
+test "a run that's under way at a swap is neither battery's, but its evening is still dark" {
+  (clock, ending) = each(
+    (
+      "20:59:59",
+      " estimate=guess charging=enough use=normal evening=dark dark_from=21:00 dark_min=120 full=yes",
+    ),
+    ("21:00:00", " full=yes battery=worn capacity_ah=6.000..6.000"),
+  )
+  with_replaced_battery(() => {
+    expect send("crew", "SWAP r 2027-01-02T{clock}+06:00") == "OK"
+    day = days_of("r")[1]
+    expect day.ends_with(ending) and day.contains(" at_swap_ah=6.000 close_ah=6.000 ")
+  })
+}
+
+test "a doubted reading isn't the first one after a swap" {
+  with_replaced_battery(() => {
+    expect send("crew", "SWAP r 2027-01-02T23:56:00+06:00") == "OK"
+    before = days_of("r")
+    expect field_in(before[2], "at_swap_ah") == "6.000"
+    expect send("crew", "UPLOAD r\n2027-01-02T23:57:00+06:00 5 0 0\nEND").starts_with("OK added=1 ")
+    expect days_of("r") == before
+  })
+}

@@ -66,6 +66,7 @@ pub fn day_line(kit: Kit, day: Day, cause: Cause? = none) -> Text {
     ("at_full_ah", account.at_full),
     ("at_cutoff_ah", account.at_cutoff),
     ("at_limits_ah", account.at_limits),
+    ("at_swap_ah", account.at_swap),
   ] {
     if amount != 0 { fields.push("{reason}={format_milli(amount)}") }
   }

@@ -21,16 +21,18 @@ fn amount_in(line: Str, name: Str) -> Int {
   rest.cut(' ').0.replace(".", "").to_int() else panic("{name} is a number")
 }
 
-test "the printed figures add up to the last digit" (kinds: List<(Kind, u8)>) {
+test "the printed figures add up to the last digit" (kinds: List<(Kind, u8)>, swap: u16?) {
+  kit = Kit { ..usual_kit, swapped: swap.map(minutes => new_year + Int(minutes) % 3_000 * 60) }
   log = log_of(kinds.map(((kind, extra_ma)) => stretch_of(kind, extra_ma)))
   var estimate = 15_000
-  for day in days.summarize(usual_kit, log) {
-    line = day_line(usual_kit, day)
+  for day in days.summarize(kit, log) {
+    line = day_line(kit, day)
     expect amount_in(line, "open_ah") == estimate
 
     correction = amount_in(line, "correction_ah")
-    expect correction
-      == ["at_full_ah", "at_cutoff_ah", "at_limits_ah"].sum(name => amount_in(line, name))
+    expect correction == ["at_full_ah", "at_cutoff_ah", "at_limits_ah", "at_swap_ah"].sum(
+      name => amount_in(line, name)
+    )
 
     account = day.account
     expect ["in_ah", "out_ah", "at_full_ah", "at_cutoff_ah"].map(name => amount_in(line, name))
