@@ -47,7 +47,7 @@ A request is one line. The reply is `OK …` or `ERR code advice`, and a listing
 | `KITS` | Lists the kits, with `village=` and `swapped=` for those that have them |
 | `UPLOAD name`, readings, `END` | Saves all the readings, or none. They may be in any order, and repeats are ignored |
 | `DAYS name [first last]` | Lists the days from the first reading to the last, or those between two dates |
-| `CHECK name [first last]` | Gives the verdict on the log's last 30 days, or on those between two dates |
+| `CHECK name [first last]` | Gives the verdict on the log's last 30 days, less any before a swap's day, or on those between two dates |
 | `FORGET name first last` | Removes those days' readings, as after uploading the wrong log |
 | `SWAP name time` | Records when a kit got a new battery, in place of any other swap. `SWAP name none` removes it |
 | `JOIN name village` | Puts a kit in a village, and takes it out of any other. Replies `OK kits=N`, the village's size |

@@ -2,7 +2,7 @@
 part proofs/diagnosis
 
 import ./battery { Run }
-import ./calendar { DayNumber, Period }
+import ./calendar { DayNumber, Period, Second }
 import ./days { Day }
 import ./evidence
 import ./kit { Kit }
@@ -34,7 +34,7 @@ pub data Comparison {
   dark_after_weather: Size,  // Those of `dark_after_weak` whose weak days were all the weather's.
 }
 
-// With no period, this covers the log's last 30 days.
+// With no period, this covers the log's last 30 days, less any before the swap's day.
 pub fn diagnose(
   kit: Kit,
   log: [Reading],
@@ -49,10 +49,16 @@ pub fn diagnose(
     result.run is some(run) and run.at_most_mah * 100 < kit.usable_mah * 70
   }
 
+  // The old battery is only reported for dates that end before the swap's day, so the crew isn't
+  // sent back to replace it again.
+  claim if result.run is some(run) and kit.swapped is some(swap) {
+    run.ended > swap or (period is some(wanted) and wanted.last < swap / 86_400)
+  }
+
   // **Rule 6.** The counts and the blame are those of the period's days and their lead-ups.
   spec every_day = days.summarize(kit, log)
-  spec covered = positions(every_day, period)
-  claim result.weighs(kit, every_day, covered.0, covered.1)
+  spec covered = positions(every_day, period, kit.swapped)
+  claim result.weighs(kit, every_day, covered.0, covered.1, runs_count_after(kit, period))
 
   // Nothing is blamed unless the log itself shows a dark evening in the period, and evidence
   // from that time.
@@ -78,9 +84,10 @@ pub fn diagnose(
   }
 
   all = days.summarize(kit, log)
-  (first, end) = positions(all, period)
-  found = weigh(kit, all, first, end)
-  proof blame_rests_on_the_log(kit, log, all, first, end, found)
+  (first, end) = positions(all, period, kit.swapped)
+  since = runs_count_after(kit, period)
+  found = weigh(kit, all, first, end, since)
+  proof blame_rests_on_the_log(kit, log, all, first, end, since, found)
   Diagnosis {
     ..found,
     least_load_ma: load_hiding_cutoffs(kit, log, found.days),
@@ -112,28 +119,44 @@ fn load_hiding_cutoffs(kit: Kit, log: [Reading], covered: [Day]) -> Milliamps? {
 }
 
 // Where the period's days begin and end in a list of consecutive days.
-fn positions(all: [Day], period: Period?) -> (Size, Size) {
+fn positions(all: [Day], period: Period?, swapped: Second?) -> (Size, Size) {
   proved require every at in 0..all.size { all[at].number == all[0].number + at }
   claim result.0 <= result.1 <= all.size
   claim every at in 0..all.size {
     (result.0 <= at < result.1) == match period {
       some(wanted) => wanted.first <= all[at].number <= wanted.last
       none => all[at].number > all[all.size - 1].number - 30
+        and if swapped is some(swap) { all[at].number >= swap / 86_400 }
     }
   }
 
   match period {
     some(wanted) => (count_before(all, wanted.first), count_before(all, wanted.last + 1))
-    none => (max(all.size - usual_day_count, 0), all.size)
+    none => {
+      before_swap = swapped.map(swap => count_before(all, calendar.day_of(swap))) else 0
+      (max(all.size - usual_day_count, before_swap), all.size)
+    }
   }
 }
 
 fn count_before(all: [Day], number: Int) -> Size { all.partition_point(day => day.number < number) }
 
-// Covers the days at `first..end`. The earlier ones can be in an evening's lead-up.
-fn weigh(kit: Kit, history: [Day], first: Size, end: Size) -> Diagnosis {
+// Runs that ended at or before this time are left out, as the old battery's.
+fn runs_count_after(kit: Kit, period: Period?) -> Second? {
+  claim result is none or result == kit.swapped
+  claim if kit.swapped is some(swap) {
+    (result is none) == (period is some(wanted) and wanted.last < swap / 86_400)
+  }
+
+  swap = try kit.swapped
+  if period is some(wanted) and wanted.last < calendar.day_of(swap) { none } else { swap }
+}
+
+// Covers the days at `first..end`, and their runs that ended after `since`. The earlier days can be
+// in an evening's lead-up.
+fn weigh(kit: Kit, history: [Day], first: Size, end: Size, since: Second?) -> Diagnosis {
   proved require first <= end <= history.size
-  claim result.weighs(kit, history, first, end)
+  claim result.weighs(kit, history, first, end, since)
 
   var dark_count = 0, dark_after_weak = 0, dark_after_heavy = 0
   var run: Run? = none
@@ -141,11 +164,12 @@ fn weigh(kit: Kit, history: [Day], first: Size, end: Size) -> Diagnosis {
     invariant dark_count == count_dark(history, first, at)
     invariant dark_after_weak == count_dark_after(:weak, kit, history, first, at)
     invariant dark_after_heavy == count_dark_after(:heavy, kit, history, first, at)
-    invariant run == last_clear_run(kit, history, first, at)
+    invariant run == last_clear_run(kit, history, first, at, since)
 
-    if history[at].runs.last_where(ended => ended.health(kit) is not :unclear) is some(clear) {
-      run = clear
-    }
+    last_clear = history[at].runs.last_where(
+      each => each.ended > (since else 0) and each.health(kit) is not :unclear
+    )
+    if last_clear is some(clear) { run = clear }
 
     if evidence.evening(history[at]) is not :dark { continue }
 
@@ -290,13 +314,20 @@ pub fn Diagnosis.verdict(self) -> Text {
 
 type Fault = weak | heavy
 
-spec fn Diagnosis.weighs(self, kit: Kit, history: [Day], first: Int, end: Int) -> Bool {
+spec fn Diagnosis.weighs(
+  self,
+  kit: Kit,
+  history: [Day],
+  first: Int,
+  end: Int,
+  since: Second?,
+) -> Bool {
   0 <= first <= end <= history.size
     and @days == history[first..end]
     and @dark_count == count_dark(history, first, end)
     and @dark_after_weak == count_dark_after(:weak, kit, history, first, end)
     and @dark_after_heavy == count_dark_after(:heavy, kit, history, first, end)
-    and @run == last_clear_run(kit, history, first, end)
+    and @run == last_clear_run(kit, history, first, end, since)
     and @blames_charging == (0 < @dark_count <= 2 * @dark_after_weak)
     and @blames_load == (0 < @dark_count <= 2 * @dark_after_heavy)
     and @blames_battery
@@ -327,18 +358,21 @@ spec fn leads_up_to(history: [Day], at: Int, dark: Int) -> Bool {
     and every later in at + 1..dark + 1 { not history[later].was_full }
 }
 
-spec fn last_clear_run(kit: Kit, history: [Day], first: Int, end: Int) -> Run? {
+spec fn last_clear_run(kit: Kit, history: [Day], first: Int, end: Int, since: Second?) -> Run? {
   decreases end - first
   claim if result is some(run) {
     0 <= first and end <= history.size and any at in first..end { history[at].runs.has(run) }
   }
 
+  claim if result is some(run) and since is some(swap) { run.ended > swap }
+
   if not (0 <= first < end <= history.size) { return none }
   clear = history[end - 1].runs.last_where(
-    run => run.at_most_mah * 100 < kit.usable_mah * 70
-      or run.at_least_mah * 100 >= kit.usable_mah * 70
+    run => (if since is some(swap) { run.ended > swap })
+      and (run.at_most_mah * 100 < kit.usable_mah * 70
+        or run.at_least_mah * 100 >= kit.usable_mah * 70)
   )
-  if clear is some(run) { some(run) } else { last_clear_run(kit, history, first, end - 1) }
+  if clear is some(run) { some(run) } else { last_clear_run(kit, history, first, end - 1, since) }
 }
 
 spec fn Diagnosis.rests_on(self, kit: Kit, log: [Reading]) -> Bool {

@@ -230,3 +230,34 @@ test "a few foggy evenings aren't named when the panel wouldn't have been" {
   fog = List.filled(15, 100) + [20, 100]
   expect verdict_in_village(House { lamps_ma: 4_500, sun_percents: fog }, fog) == "load"
 }
+
+test "a swap shortens the last 30 days, and never lengthens them or a period that's asked for" {
+  log = House { day_count: 45 }.log()
+  (swap_day, second, count) =
+    each((0, 0, 30), (15, 0, 30), (16, -1, 30), (16, 0, 29), (45, -1, 1), (45, 0, 0))
+  kit = Kit { ..usual_kit, swapped: new_year + swap_day * 86_400 + second }
+  expect diagnose(kit, log, none).days.size == count
+  expect diagnose(kit, log, days_of_january(1, 45)).days.size == 45
+}
+
+test "of two runs on the swap's day, only the one that ended after it counts" {
+  (worn, sound) = (run_of([draining(60)]), run_of([draining(240)]))
+  kit = Kit { ..usual_kit, swapped: new_year + 100 * 60 }  // The second of the first one's cutoff.
+  period = each(none, some(days_of_january(1, 1)))
+  expect diagnose(kit, log_of(worn), period).run is none
+  expect diagnose(kit, log_of(worn + sound), period).run?.at_most_mah == 24_500
+  expect diagnose(kit, log_of(worn + worn), period).run?.ended == new_year + 205 * 60
+}
+
+type Minute = Int where 0 <= it < 1_440
+
+test "a worn battery that's replaced at any time of day is no longer blamed" (minute: Minute) {
+  swap = new_year + 5 * 86_400 + minute * 60
+  log = House { capacity_mah: 6_000, day_count: 6 }.log().filter(reading => reading.time <= swap)
+    + House { day_count: 19 }.log().filter(reading => reading.time > swap)
+  expect verdict_on(log) == "battery"
+
+  found = diagnose(Kit { ..usual_kit, swapped: swap }, log, none)
+  expect found.run is none
+  expect found.verdict() == if found.dark_count == 0 { "none" } else { "unknown" }
+}

@@ -1274,3 +1274,104 @@ test "a doubted reading isn't the first one after a swap" {
     expect days_of("r") == before
   })
 }
+
+// The swap is on the morning of the first good day.
+fn with_recorded_swap(scenario: fn()) {
+  with_replaced_battery(() => {
+    expect send("crew", "CHECK r").contains("\nverdict battery from=2027-01-01 to=2027-01-04\n")
+    expect send("crew", "SWAP r {swap_time}") == "OK"
+    scenario()
+  })
+}
+
+test "CHECK and SURVEY begin on the swap's day, and no longer blame the old battery" {
+  with_recorded_swap(() => {
+    checked = send("crew", "CHECK r")
+    expect checked == """
+      OK 5
+      verdict none from=2027-01-03 to=2027-01-04
+      evenings lit=2 dark=0 unknown=0
+      panel enough=2 weak=0 unknown=0 dark_after_weak=0 peak_a=2.000
+      battery unknown
+      load normal=1 heavy=0 unknown=1 dark_after_heavy=0
+      """
+
+    answers = own_answers("r")
+    expect send("crew", "SWAP r 2027-01-03T05:30:00Z") == "OK"
+    expect own_answers("r") == answers
+    expect send("crew", "JOIN r haor") == "OK kits=1"
+    expect send("crew", "KIT r usable_ah=12 panel_a=2.8 daily_ah=9") == "OK"
+
+    power_loss()
+    start([])
+    expect villages_in_kits("after") == ["village=haor swapped={swap_time} readings=1152"]
+    expect send("after", "SURVEY haor")
+      == "OK 1\nr verdict=none dark=0 lit=2 full=2 unchecked=0 from=2027-01-03 to=2027-01-04"
+    expect send("after", "LEAVE r") == "OK"
+    expect send("after", "FORGET r 2027-01-01 2027-01-04") == "OK removed=1152"
+    expect villages_in_kits("after") == ["swapped={swap_time} readings=0"]
+  })
+}
+
+test "the old battery's runs count only for dates that end before the swap's day" {
+  with_recorded_swap(() => {
+    early = send("crew", "CHECK r 2027-01-01 2027-01-02").lines()
+    expect early[1] == "verdict battery from=2027-01-01 to=2027-01-02"
+    expect early[4]
+      == "battery worn capacity_ah=6.000..6.000 full=2027-01-02T13:55:00+06:00 "
+        + "cutoff=2027-01-02T21:00:00+06:00"
+
+    across = send("crew", "CHECK r 2027-01-01 2027-01-03").lines()
+    expect across[1] == "verdict unknown from=2027-01-01 to=2027-01-03"
+    expect across[2] == "evenings lit=1 dark=2 unknown=0" and across[4] == "battery unknown"
+
+    // It goes by the dates that are given, even if the log ends sooner.
+    expect send("crew", "FORGET r 2027-01-03 2027-01-04") == "OK removed=576"
+    expect verdict_of("r 2027-01-01 2027-01-03") == "unknown"
+  })
+}
+
+test "a new battery is blamed for a worn run of its own" {
+  with_recorded_swap(() => {
+    fifth = fixtures.log_of([Stretch.silent(4 * 1_440)] + worn_at_nine)
+    expect upload_log(fifth, "r") == "OK added=288 repeated=0 blank=0"
+    lines = send("crew", "CHECK r").lines()
+    expect lines[1] == "verdict battery from=2027-01-03 to=2027-01-05"
+    expect lines[4]
+      == "battery worn capacity_ah=6.000..6.000 full=2027-01-05T13:55:00+06:00 "
+        + "cutoff=2027-01-05T21:00:00+06:00"
+  })
+}
+
+test "a swap after the log leaves nothing to check, and one that's removed or before it changes nothing" {
+  with_replaced_battery(() => {
+    before = own_answers("r")
+    expect send("crew", "SWAP r {swap_time}") == "OK"
+    expect send("crew", "SWAP r 2027-01-10T09:00:00+06:00") == "OK"
+    expect send("crew", "DAYS r") == before[1]
+    expect send("crew", "CHECK r") == """
+      OK 5
+      verdict unknown
+      evenings lit=0 dark=0 unknown=0
+      panel enough=0 weak=0 unknown=0 dark_after_weak=0
+      battery unknown
+      load normal=0 heavy=0 unknown=0 dark_after_heavy=0
+      """
+
+    for _ in 0..2 { expect send("crew", "SWAP r none") == "OK" }
+    expect own_answers("r") == before
+    expect send("crew", "SWAP r 2026-12-01T09:00:00+06:00") == "OK"
+    expect own_answers("r")[1..] == before[1..]
+  })
+}
+
+test "a kit is still a witness for the days before its swap" {
+  with_foggy_village(() => {
+    before = own_answers("a")
+    expect send("crew", "SWAP d {swap_time}") == "OK"
+    expect own_answers("a") == before
+    expect causes_of("d") == "weather weather weather"
+    expect send("crew", "SURVEY char").lines().last()
+      == "d verdict=weather dark=1 lit=0 full=0 unchecked=0 from=2027-01-03 to=2027-01-03"
+  })
+}

@@ -20,13 +20,14 @@ proof fn blame_rests_on_the_log(
   all: [Day],
   first: Int,
   end: Int,
+  since: Second?,
   found: Diagnosis,
 ) {
   require every at in 0..all.size {
     all[at].number == all[0].number + at and all[at].comes_from(kit, log)
   }
 
-  require found.weighs(kit, all, first, end)
+  require found.weighs(kit, all, first, end, since)
   claim found.rests_on(kit, log)
 
   prove every at in first..end { found.days[at - first] == all[at] }
