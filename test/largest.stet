@@ -47,6 +47,11 @@ fn main() {
   check(days, "OK 36505\n2000-01-01 readings=55 missing_min=0 ")
   if days.count(" in_ah=2400.000 out_ah=2400.000 ") != 36_504 { panic("a whole day is 2400 Ah") }
   check(ask(port, "CHECK big\nQUIT\n"), "OK 5\nverdict none from=2099-11-12 to=2099-12-11\n")
+  check(ask(port, "SWAP big 2099-12-01T12:00:00+06:00\nQUIT\n"), "OK\n")
+  check(ask(port, "CHECK big\nQUIT\n"), "OK 5\nverdict none from=2099-12-01 to=2099-12-11\n")
+  after_swap = ask(port, "DAYS big\nQUIT\n")
+  check(after_swap, days.cut_text("\n2099-12-01 ").0)
+  if after_swap.count(" at_swap_ah=-1000.000 ") != 1 { panic("the estimate starts again once") }
   check(ask(port, "FORGET big 2000-01-01 2099-12-31\nQUIT\n"), "OK removed=2000000\n")
 
   // A client that hangs up in the middle of an upload is told that it wasn't saved.
