@@ -82,6 +82,7 @@ pub fn summarize(kit: Kit, log: [Reading]) -> List<Day> {
 
   // **Rule 2.** No charge appears or vanishes at midnight, or over a missing day.
   claim follow_on(result)
+  claim every at in 0..result.size { result[at].number == result[0].number + at }
   claim if log.is_empty() {
     result.is_empty()
   } else {
@@ -134,6 +135,28 @@ pub fn summarize(kit: Kit, log: [Reading]) -> List<Day> {
   // The rest of the last day is a gap.
   proof gap_adds_nothing(books.today(), kit, log, books.now, books.today().end())
   take books.days
+}
+
+// **Rule 13.** Whatever the swap, there are the same days, with the same charge in and out.
+pub proof fn a_swap_changes_no_charge(kit: Kit, log: [Reading], swapped: Second?) {
+  require readings.in_order(log), every reading in log { measures.is_believed(kit, reading) }
+
+  claim if summarize(kit, log) returns one
+      and summarize(Kit { ..kit, swapped }, log) returns other {
+    one.size == other.size and every at in 0..one.size {
+      one[at].number == other[at].number
+        and one[at].account.charge_in == other[at].account.charge_in
+        and one[at].account.charge_out == other[at].account.charge_out
+    }
+  }
+
+  prove every until: Int {
+    every measure: measures.Measure {
+      total(kit, log, measure, 0, until) == total(Kit { ..kit, swapped }, log, measure, 0, until)
+    }
+  } by {
+    measures.total_ignores_swap(kit, log, swapped, until)
+  }
 }
 
 // The estimate for a battery that hasn't been seen full or empty.

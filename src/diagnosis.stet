@@ -52,7 +52,7 @@ pub fn diagnose(
   // The old battery is only reported for dates that end before the swap's day, so the crew isn't
   // sent back to replace it again.
   claim if result.run is some(run) and kit.swapped is some(swap) {
-    run.ended > swap or (period is some(wanted) and wanted.last < swap / 86_400)
+    min(run.started, run.ended) > swap or (period is some(wanted) and wanted.last < swap / 86_400)
   }
 
   // **Rule 6.** The counts and the blame are those of the period's days and their lead-ups.
@@ -88,6 +88,10 @@ pub fn diagnose(
   since = runs_count_after(kit, period)
   found = weigh(kit, all, first, end, since)
   proof blame_rests_on_the_log(kit, log, all, first, end, since, found)
+  prove if found.run is some(run) and since is some(swap) { run.started > swap } by {
+    if found.run is some(run) { battery.is_one_batterys(kit, log, run) }
+  }
+
   Diagnosis {
     ..found,
     least_load_ma: load_hiding_cutoffs(kit, log, found.days),

@@ -131,6 +131,14 @@ pub spec fn fell_short(kit: Kit, log: [Reading], number: Int) -> Bool {
     and in_hours(kit, log, :panel, number, 0, 24) + untested * kit.panel_ma < kit.daily_mah * 3_600
 }
 
+// **Rule 15.** This is no less than the day's whole mAh would have been, had the panel given
+// `panel_a` in every second of daylight that the log doesn't cover.
+pub spec fn allows_for_gaps(kit: Kit, log: [Reading], number: Int, charge_mah: Int) -> Bool {
+  opaque
+  missing = 14 * 3_600 - in_hours(kit, log, :seen, number, 5, 19)
+  charge_mah >= (in_hours(kit, log, :panel, number, 0, 24) + missing * kit.panel_ma) / 3_600
+}
+
 pub spec fn used_too_much(kit: Kit, log: [Reading], number: Int) -> Bool {
   opaque
   lit = in_hours(kit, log, :lit, number, 18, 23)
@@ -161,6 +169,7 @@ spec fn in_hours(
 pub proof fn judgments_rest_on_the_log(kit: Kit, log: [Reading], day: Day) {
   require day.comes_from(kit, log)
   claim if is_weak(kit, day) { fell_short(kit, log, day.number) }
+  claim allows_for_gaps(kit, log, day.number, credited_for_gaps(kit, day))
   claim if is_heavy(kit, day) { used_too_much(kit, log, day.number) }
   claim is_dark(day) == went_dark(kit, log, day.number)
 

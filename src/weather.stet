@@ -30,7 +30,8 @@ pub fn Neighbor.new(take name: Name, kit: Kit, log: [Reading]) -> Neighbor {
 
   history = days.summarize(kit, log)
   prove every day in history {
-    if evidence.is_weak(kit, day) { evidence.fell_short(kit, log, day.number) }
+    (if evidence.is_weak(kit, day) { evidence.fell_short(kit, log, day.number) })
+      and evidence.allows_for_gaps(kit, log, day.number, evidence.credited_for_gaps(kit, day))
   } by {
     evidence.judgments_rest_on_the_log(kit, log, day)
   }
@@ -66,6 +67,11 @@ pub fn cause(kit: Kit, day: Day, neighbors: Neighbors) -> Cause? {
 
   // **Rule 10.**
   claim if result == :weather { saw_cloud(neighbors, day.number) }
+
+  // **Rule 15.** An excused panel keeps up with half of its witnesses, whatever their gaps hid.
+  claim if result == :weather {
+    2 * count_maybe_lagged(kit, day, neighbors) <= count_witnesses(neighbors, day.number)
+  }
 
   // A panel isn't blamed on a day when all of its neighbors fell short, and none did better.
   claim if result == :panel {
@@ -128,10 +134,14 @@ spec fn is_harvest_of(found: Harvest?, kit: Kit, day: Day) -> Bool {
 }
 
 // Each day that it calls weak would have fallen short even with full sun in the log's gaps.
+// **Rule 15.** Each day that it's a witness for has a figure that allows for those gaps.
 pub spec fn Neighbor.rests_on(self, kit: Kit, log: [Reading]) -> Bool {
   opaque
   every number: Int {
-    if @was_weak(number) { evidence.fell_short(kit, log, number) }
+    (if @was_weak(number) { evidence.fell_short(kit, log, number) })
+      and if @witnessed(number) is some(harvest) {
+        evidence.allows_for_gaps(kit, log, number, harvest.with_gaps_filled)
+      }
   }
 }
 
