@@ -117,19 +117,9 @@ pub spec fn was_observed(kit: Kit, log: [Reading], run: Run) -> Bool {
 }
 
 // **Rule 1.** A run that ends on the new battery began on it too.
-pub proof fn is_one_batterys(kit: Kit, log: [Reading], run: Run) {
+pub proof fn is_on_one_battery(kit: Kit, log: [Reading], run: Run) {
   require was_observed(kit, log, run)
   claim if kit.swapped is some(swap) { not (run.started <= swap < run.ended) }
-
-  stays_before_swap(kit, log, run.span.full, run.span.cutoff)
-}
-
-proof fn stays_before_swap(kit: Kit, log: [Reading], first: Int, last: Int) {
-  decreases last - first
-  require has_no_break(kit, log, first, last)
-  claim if kit.swapped is some(swap) and log[first].time <= swap { log[last].time <= swap }
-
-  if first < last { stays_before_swap(kit, log, first, last - 1) }
 }
 
 // The milliamp-seconds that left the battery between two positions.

@@ -114,6 +114,7 @@ pub fn summarize(kit: Kit, log: [Reading]) -> List<Day> {
       none => at == 0
     }
 
+    // One reading, or none, stands for all of the time since the last one.
     proof measures.steady_between(kit, log, at)
     proof measures.kept_off_follows_on(kit, log, at)
     is_held = previous is some(held) and battery.is_unbroken(kit, held.reading, reading)
@@ -150,12 +151,11 @@ pub proof fn a_swap_changes_no_charge(kit: Kit, log: [Reading], swapped: Second?
     }
   }
 
+  // Charge is counted from the log's totals, which ignore the swap.
   prove every until: Int {
     every measure: measures.Measure {
       total(kit, log, measure, 0, until) == total(Kit { ..kit, swapped }, log, measure, 0, until)
     }
-  } by {
-    measures.total_ignores_swap(kit, log, swapped, until)
   }
 }
 

@@ -89,7 +89,7 @@ pub fn diagnose(
   found = weigh(kit, all, first, end, since)
   proof blame_rests_on_the_log(kit, log, all, first, end, since, found)
   prove if found.run is some(run) and since is some(swap) { run.started > swap } by {
-    if found.run is some(run) { battery.is_one_batterys(kit, log, run) }
+    if found.run is some(run) { battery.is_on_one_battery(kit, log, run) }
   }
 
   Diagnosis {

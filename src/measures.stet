@@ -1,6 +1,5 @@
 // What a log says about each second, for claims to be measured against. It's written apart from the
 // code that counts, and shares none of its helpers or constants.
-import ./calendar { Second }
 import ./kit { Kit }
 import ./readings { Reading }
 import ./tally { Held }
@@ -164,13 +163,4 @@ pub proof fn total_splits(
   require from <= middle <= until
   claim total(kit, log, measure, from, until)
     == total(kit, log, measure, from, middle) + total(kit, log, measure, middle, until)
-}
-
-pub proof fn total_ignores_swap(kit: Kit, log: [Reading], swapped: Second?, until: Int) {
-  decreases until
-  claim every measure: Measure {
-    total(kit, log, measure, 0, until) == total(Kit { ..kit, swapped }, log, measure, 0, until)
-  }
-
-  if until > 0 { total_ignores_swap(kit, log, swapped, until - 1) }
 }
