@@ -3,6 +3,9 @@
 ## Open questions
 - **Should a lead-up stop at a swap?** It doesn't, since the ticket leaves lead-ups alone. So weak charging
   or heavy use in the two days before a swap can share the blame for a dark evening on the new battery.
+- **Should a neighbor whose gaps make its day `unknown` count against `weather`?** It doesn't, since it's
+  no witness, and rule 15 is about witnesses. So long gaps in the sunny homes' logs can leave the weak
+  ones in the majority, and turn `panel` into `weather`.
 
 ## Rules that must always hold
 1. A battery is called worn only after an observed run from full to cutoff, with no gap or swap in it.

@@ -100,6 +100,22 @@ have been seen. Then the verdict is `unknown`, even though evenings look `lit`, 
 with `least_a=`, the period's lowest load current. If that's the controller's standby draw, send KIT
 again with all of the kit's settings and an `idle_a` a little over it, and check again.
 
+## After replacing a battery
+Record when the new battery went in, with a time that's written like a reading's:
+
+    SWAP rahima 2027-01-05T11:30:00+06:00
+
+- Without dates, CHECK and SURVEY then cover no day before 5 January. Until the log reaches that day,
+  the verdict is `unknown`.
+- Runs that ended at or before the swap were the old battery's. DAYS still shows them. CHECK and SURVEY
+  leave them out, unless they're given dates that end before the swap's day. A run that's under way at
+  the swap is neither battery's, and is dropped.
+- At the first reading after the swap, the estimate starts again as a `guess` of half of `usable_ah`, and
+  a full charge is worth `usable_ah` once more. DAYS shows the change as `at_swap_ah`.
+
+A kit keeps one swap, so another replaces it, and `SWAP rahima none` brings back the answers without
+it. No other command changes it.
+
 ## Surveying a village
 JOIN each kit to its village, which is named like a kit and holds 500 at most. KIT and FORGET leave that
 alone. Upload everyone's logs, and then `SURVEY char` gives a list like this:
@@ -116,17 +132,18 @@ alone. Upload everyone's logs, and then `SURVEY char` gives a list like this:
 
 Faults come first, then `unknown`, `weather` alone and `none`, with the most dark evenings first in each.
 `full` counts the days on which the battery filled, and the rest is what CHECK gives that kit. Without
-dates, that's each kit's own last 30 days, so look at `to=` for a log that's out of date.
+dates, that's each kit's own last 30 days, less any before its swap's day, so look at `to=` for a log
+that's out of date.
 
 | The line shows | What to do |
 |-|-|
 | `panel` | Visit. Clean the panel, and look for shade or a loose wire |
-| `battery` | Visit. Look in DAYS for more than one `worn` run, and then replace the battery |
+| `battery` | Visit. Look in DAYS for more than one `worn` run, and then replace the battery and send SWAP |
 | `load` | Visit. See what's plugged in, and whether the home needs a larger kit |
 | `weather` alone | No visit, since the neighbors fell short too. Survey again after some sunny days |
 | `unknown` | Upload more of the kit's log. If it has dark evenings, read its DAYS and ask the household |
 | `none` | Nothing |
-| `unchecked` over 0 | Upload the neighbors' logs for those days, and survey again before a visit for `panel` |
+| `unchecked` over 0 | Upload the neighbors' logs for those days, or what's missing from them, and survey again before a visit for `panel` |
 | Dark evenings with `full=0` | `full_v` may be too high, and then a worn battery can't be found. Compare it with the log's voltage on a sunny day |
 | `least_a` | A standby draw may be hiding cutoffs. Set `idle_a`, as above |
 | `doubted` | Put a meter on the battery |
@@ -162,7 +179,6 @@ period. It counts them over the whole log, and gives the latest one's time. Put 
 | A glitch from three quarters of `cutoff_v` up is believed. One at bedtime can make a good battery `worn` | Before replacing a battery, look in DAYS for more than one `worn` run, or at the log just before CHECK's `cutoff=` time |
 | A cutoff between two readings can look like bedtime. With a battery worn to 6 Ah, 1-minute readings found all dark evenings, 5-minute ones two thirds, and 15-minute ones a quarter | Log every minute, and keep `cutoff_v` a little above where the controller cuts off |
 | Hourly readings can make a worn battery `sound`, since the last one before a cutoff counts in full | Log more often before trusting `sound` |
-| A replaced battery is still blamed while its run is in the period, until the new one has run to cutoff | After replacing a battery, check from that date |
 | Another kit's log and future dates are accepted. A future date moves CHECK's 30 days | FORGET those days, and upload the kit's own readings for them again |
 | Cloud looks like a bad panel, for a kit with fewer than three witnesses | JOIN it and its neighbors to a village, and upload their logs |
 | Dust on most of a village's panels looks like weather | If `weather` goes on through clear days, clean a few panels and compare |
@@ -183,9 +199,9 @@ hold until the next one unless there's a gap. So a faulty or slow logger can sti
 - That DAYS and CHECK are otherwise the same to the letter, and that the line is printed, is only tested.
 
 **The battery**
-- Every run that a day or a verdict rests on is in the log: half an hour at full, no gap, and then a
-  cutoff. It's `worn` only if all that it gave in such a run is under 70% of `usable_ah`, and `sound`
-  only if it fell by at least that much before the cutoff, even after all that went back in.
+- Every run that a day or a verdict rests on is in the log: half an hour at full, no gap or swap, and
+  then a cutoff. It's `worn` only if all that it gave in such a run is under 70% of `usable_ah`, and
+  `sound` only if it fell by at least that much before the cutoff, even after all that went back in.
 - That no run is missed, and that each begins at the last full reading, is only tested.
 
 **The accounts**
@@ -193,9 +209,10 @@ hold until the next one unless there's a gap. So a faulty or slow logger can sti
   and each opens with the estimate that the one before closed with.
 - Its charge in and out are its own seconds' currents added up, with none in a gap. Less than 1 mAh of
   each is carried over midnight.
-- A day is full exactly when one of its readings ends half an hour at full. `at_full_ah` appears only on
-  such a day, and only adds. `at_cutoff_ah` appears only on a day with a cutoff, and only takes away.
-  `at_limits_ah` cancels no more than the day's charge in or out.
+- A day is full exactly when one of its readings ends half an hour at full, on one battery. `at_full_ah`
+  appears only on such a day, and only adds. `at_cutoff_ah` appears only on a day with a cutoff, and only
+  takes away. `at_limits_ah` cancels no more than the day's charge in or out. `at_swap_ah` appears only
+  on the day of the first reading after the swap.
 - The size of each correction, the capacity that a reset goes to, and `counted` or `guess` are only
   tested, against a model.
 
@@ -211,11 +228,19 @@ hold until the next one unless there's a gap. So a faulty or slow logger can sti
   least half of the period's dark evenings, and to at least one. The log shows that fault on the
   evening's day or one of the two before, with no full charge on a later one of those days.
 - The battery is blamed exactly when the period has a dark evening, and of the runs that were found in
-  it, the last that wasn't `unclear` was `worn`.
+  it and aren't left out for a swap, the last that wasn't `unclear` was `worn`.
 - The verdict's words name just what's blamed, and are `none` only if an evening was lit and none dark.
   The word that DAYS or CHECK prints for a run is that run's.
 - The verdict is never `none` if the period has a reading at `cutoff_v` or less, and no reading with the
   load off. Exactly then there's a figure for `least_a`, and it's the period's lowest load current.
+
+**Swaps**
+- The run that CHECK reports began after the swap, unless it's given dates that end before the swap's
+  day. Without dates, it covers just those of the log's last 30 days that aren't before that day.
+- A swap changes no day's charge in or out. That it changes no day before its own is only tested, and so
+  is the estimate that follows it, against a model.
+- SWAP changes nothing that's saved but its own kit's swap, so removing one leaves no trace. No other
+  command changes a swap.
 
 **Villages**
 - A kit is compared with each other kit in its village once, and with no others.
@@ -224,6 +249,8 @@ hold until the next one unless there's a gap. So a faulty or slow logger can sti
   log, less doubted readings, would have fallen short even with full sun in its gaps.
 - A weak day's cause, the three counts on the panel line and the choice of `weather` or `panel` are
   exactly those of the rules above, given the witnesses' days.
+- On a `weather` day, the kit lags at most half of its witnesses, even if each had `panel_a` in all of
+  the daylight that its log doesn't cover. Charge is compared in whole mAh.
 - Whatever the neighbors show, a kit's days and the rest of its diagnosis are the same, and its verdict
   changes only from `panel` to `weather`. That the replies are the same to the letter is only tested.
 - A survey has each of the village's kits once and no other, and is refused only if there are none.
@@ -245,15 +272,15 @@ hold until the next one unless there's a gap. So a faulty or slow logger can sti
 **Only tested** are parsing, that each command passes on the right kit, period and readings, and the
 printing of every figure. So is that a refused or interrupted upload saves nothing, and that one which
 got `OK` survives a power cut. So are a day's `readings=` and `dark_from`, `peak_a`, and that simulated
-faults get the right verdict, and that data folders from before `idle_a` and before villages open. None
-of it has been tried on a real kit's log.
+faults get the right verdict, and that data folders from before `idle_a`, villages and swaps open.
+None of it has been tried on a real kit's log.
 
 ## The code
 talk.stet handles a connection, with protocol.stet and upload.stet to read and report.stet to write.
-state.stet saves the settings, villages and readings. For each request, doubt.stet sets the doubted
-readings aside, and days.stet goes through all the rest with account.stet, battery.stet and tally.stet.
-evidence.stet then judges each day, and diagnosis.stet a period. On the largest log, that takes under
-half a second.
+state.stet saves the settings, swaps, villages and readings. For each request, doubt.stet sets the
+doubted readings aside, and days.stet goes through all the rest with account.stet, battery.stet and
+tally.stet. evidence.stet then judges each day, and diagnosis.stet a period. On the largest log, that
+takes under half a second.
 
 For a kit in a village, village.stet reads the others' logs too, and weather.stet compares the days.
 survey.stet checks each kit in that way. For 200 kits with a year of 5-minute readings, DAYS and CHECK
