@@ -220,7 +220,10 @@ hold until the next one unless there's a gap. So a faulty or slow logger can sti
 - A day's missing, lit and dark time are what the log shows, second by second.
 - A cutoff is never taken to last through a gap with over two hours of daylight in it.
 - Charging is weak only if the battery didn't fill, at most two hours of daylight fell in the log's
-  gaps, and full sun in all of that time wouldn't have been enough.
+  gaps, and `panel_a` in all of that time wouldn't have been enough.
+- Full sun is the day's highest panel current, if that's over `panel_a`. Finding that current isn't
+  proved, and it's overlooked if a gap follows it (see REVIEWS.md). On a day with a gap or time at
+  `float_v`, `weak` and its cause depend on it, and so the verdict can too.
 
 **The verdict**
 - An evening is dark exactly when the log shows the load cut off in it, even at just one reading.
@@ -236,7 +239,9 @@ hold until the next one unless there's a gap. So a faulty or slow logger can sti
 
 **Swaps**
 - The run that CHECK reports began after the swap, unless it's given dates that end before the swap's
-  day. Without dates, it covers just those of the log's last 30 days that aren't before that day.
+  day. Without dates, CHECK covers just those of the log's last 30 days that aren't before that day.
+  The old battery can still bear on the verdict: the swap's day counts whole, the two days before can
+  lead up to a dark evening, and a swap doesn't end a cutoff.
 - A swap changes no day's charge in or out. That it changes no day before its own is only tested, and so
   is the estimate that follows it, against a model.
 - SWAP changes nothing that's saved but its own kit's swap, so removing one leaves no trace. No other
@@ -248,9 +253,10 @@ hold until the next one unless there's a gap. So a faulty or slow logger can sti
   those were witnesses and more than half of the witnesses were weak. A witness is weak only if its own
   log, less doubted readings, would have fallen short even with full sun in its gaps.
 - A weak day's cause, the three counts on the panel line and the choice of `weather` or `panel` are
-  exactly those of the rules above, given the witnesses' days.
+  exactly those of "Surveying a village", given each kit's days and its full sun.
 - On a `weather` day, the kit lags at most half of its witnesses, even if each had `panel_a` in all of
-  the daylight that its log doesn't cover. Charge is compared in whole mAh.
+  its missing daylight. That covers only witnesses. Even a short gap can make a neighbor's day `unknown`,
+  and then it's no witness, so neighbors' gaps can still turn `panel` into `weather`.
 - Whatever the neighbors show, a kit's days and the rest of its diagnosis are the same, and its verdict
   changes only from `panel` to `weather`. That the replies are the same to the letter is only tested.
 - A survey has each of the village's kits once and no other, and is refused only if there are none.
