@@ -251,7 +251,7 @@ hold until the next one unless there's a gap. So a faulty or slow logger can sti
 - A kit is compared with each other kit in its village once, and with no others.
 - The weather is blamed only if, on a dark evening's day or one of the two before, at least three of
   those were witnesses and more than half of the witnesses were weak. A witness is weak only if its own
-  log, less doubted readings, would have fallen short even with full sun in its gaps.
+  log, less doubted readings, would have fallen short even with `panel_a` in its gaps.
 - A weak day's cause, the three counts on the panel line and the choice of `weather` or `panel` are
   exactly those of "Surveying a village", given each kit's days and its full sun.
 - On a `weather` day, the kit lags at most half of its witnesses, even if each had `panel_a` in all of
