@@ -61,3 +61,97 @@ Each of these follows the written rules, but could send the crew to the wrong ho
 - A second server on the same folder (refused), a folder behind a link, and each data file cut short.
   The server then either refused to start or listed the same kits and counts.
 - 2,000,000 readings over a century, sent backwards. Each command took under a second.
+
+## 2027-01-07, a second review, of 2de68be
+The code is the same as above, and this review looked where that one didn't. Three bugs were found. The
+first gives wrong verdicts, and the other two break off long jobs. Kits and days are as above.
+
+### Bug 1: a short gap that hides a full charge counts against the panel, and as evidence of cloud
+It shows when the gap leaves no whole half hour at full, and the battery spends little of that day at
+`float_v`, as when a bright morning clouds over.
+
+- Input: a, b and c each have three days like this, but with no readings at 11:25, 11:30 or 11:35. Kit e
+  has three whole days, dull at 0.7. Send `CHECK a`, then JOIN all four to a village and SURVEY it.
+
+  | From | Volts, panel, load |
+  |-|-|
+  | 00:00 | 11.9, 0, 0 |
+  | 09:00 | 13.0, 2, 0 |
+  | 11:00 | 14.4, 0.5, 0 |
+  | 12:00 | 12.8, 0.1, 0 |
+  | 17:00 | 12.8, 0, 0 |
+  | 18:00 | 12.5, 0, 1 |
+  | 20:55 | 11.5, 0, 1 |
+  | 21:00 | 11.9, 0, 0 |
+
+- Right answer: a, b and c have `charging=unknown` and `verdict unknown`, and e has `panel`, with its days
+  `unchecked`. README.md calls a day weak only "if the battery didn't fill", and these logs are at
+  14.4 V on both sides of the gap. Missing readings are never a day without sun (rule 3), or evidence of
+  cloud (rule 10). With the missing readings uploaded, the days are `enough`, a, b and c get `battery`,
+  and e gets `panel`.
+- The program gave a `charging=weak` and `verdict panel`. In the village, all four got `verdict=weather`
+  with `unchecked=0`, so none of the four faulty homes gets a visit.
+- Doubted readings in the gap give the same. In 15-minute logs, losing just the 11:30 reading turned e's
+  `panel` into `weather`.
+
+This isn't gap 1 above, where neighbors stop being witnesses. Here they change from `enough` to `weak`.
+
+### Bug 2: README.md's way of sending logs hangs on several kits, and the later ones aren't saved
+- Input: the bash lines under "Try it", with KIT, UPLOAD, DAYS and CHECK repeated for ten kits before the
+  QUIT. Each log is 365 good days.
+- Right answer: ten kits saved, and all the replies. Five such kits took 0.2 s. README.md sets no limit
+  on what's sent before the replies are read.
+- The program hung for a minute, and then reset the connection, with no `ERR`. The replies broke off in
+  the sixth kit's DAYS. The last four kits weren't saved, though sending them had given no error. That
+  happened in three tries of three. With 200 kits and 30 days each, 65 were added.
+- It took about 400 KB of unread replies here. A client that read while it sent had no trouble.
+
+### Bug 3: a long SURVEY can get `ERR down` from a healthy disk, while logs are being replaced
+- Input: in a new folder, load a village of 200 kits, each with 365 dull days of 1-minute readings. Send
+  SURVEY. Meanwhile, a second client goes through the kits without a pause, sending each a FORGET of that
+  year and an UPLOAD of 365 good days.
+- Right answer: the 200 lines, which take 16 s on a quiet server. README.md says that `down` means the
+  disk failed, and it had 80 GB free.
+- After 33 s, the program gave `ERR down the data folder can't be used: see the server's log`. Its log
+  said "saved rows weren't read in time". All of the changes got `OK`, and the next SURVEY worked.
+- It's rare. It happened on the first try in each of two new folders (once with four surveys, which all
+  failed), but not in six later tries, nor with uploads alone.
+
+### For the owner to decide
+Each of these follows the written rules, but could mislead the crew. The worst is first.
+
+1. **One lit evening clears a home whose logger dies with its lights.** One good day is followed by 29
+   worn ones, each logged from 08:00 to the 11.5 V reading at 20:55. SURVEY lists it as
+   `verdict=none dark=0 lit=1 full=30`, and doesn't show the 29 unknown evenings. It's the same if the
+   logger writes 0 V all night.
+2. **Dead panels are witnesses for cloud.** For 30 days, four kits are dull at 0, while the village's other
+   two fill every day. All four get `weather`, and CHECK shows `peak_a=0.000`. README.md's limit speaks
+   only of dust.
+3. **SURVEY can say `none` of a battery that CHECK calls `worn`.** After one good day, the lights come on
+   at 17:00 and are cut at 17:50 for five days, and the battery springs back to 12.6 V. Those evenings
+   are `unknown`, and the verdict is `none`, though it holds 1.7 of its 30 Ah. So it is if they're cut at
+   23:00.
+4. **A logger that marks local time with `Z` goes unnoticed.** Five worn days, with a phone charged at
+   noon, go from `battery` to `none` with `lit=5`. The log then has the panel charging until 23:00.
+5. **A cleaned panel sends the crew back, as a replaced battery did.** Three days dull at 0.3, and then
+   27 good ones, still give `panel`.
+6. **`unchecked=0` doesn't mean that `panel` was checked.** A kit has four dull days, and its three
+   neighbors have just the last two. A SURVEY of those two gives it `verdict=panel` with `unchecked=0`,
+   though both are `weather`. The unchecked days are in the lead-up, before the period.
+7. **An ordinary load can hide a worn battery in a small kit.** With `usable_ah=12`, a battery that's cut
+   off after an hour each evening gets `battery` at 2.4 A. At 2.5 A it gets `unknown`, with `use=normal`,
+   and no line says that the cutoffs were taken for sag.
+8. **One reading of -0.001 A refuses a whole upload,** and so does a byte-order mark before the first line.
+   Both get `ERR bad`, but a real logger or a spreadsheet may well write them.
+
+### Tried, with nothing wrong
+- 300 random villages of unlike kits, with ties at two thirds, gaps and time at `float_v`. Causes,
+  verdicts and SURVEY's order matched a model of README.md's rules.
+- 10,000 kits with the longest names, a 501st JOIN, and a village of 500 logs that each span the century.
+- 2,000,000 readings a second apart, sent twice, then sent by 16 clients at once, and a restart.
+- Writes that failed partway, and then worked again. No upload was torn, and each could be sent again.
+- The folder moved, removed or replaced while in use. Changes soon got `ERR down`, and the moved folder
+  had every upload that got `OK`.
+- Each data file of a 60-kit folder with a bit flipped, cut in half, or removed. The server refused to
+  start, or DAYS gave `ERR down` or the same answer. One flipped bit could stop DAYS for the whole village.
+- An HTTP request, a last command with no newline, and an upload inside another. None changed anything.
