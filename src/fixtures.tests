@@ -51,3 +51,15 @@ pub fn dull_day(panel_ma: Int = 600) -> List<Stretch> {
     :steady(240, 11_900, 0, 0),
   ]
 }
+
+// A worn battery is full from 11:00 to 12:00. Then it clouds over, and the lights go out at 21:00.
+pub const bright_morning: List<Stretch> = [
+  :steady(540, 11_900, 0, 0),
+  :steady(120, 13_000, 2_000, 0),
+  :steady(60, 14_400, 500, 0),
+  :steady(300, 12_800, 100, 0),
+  :steady(60, 12_800, 0, 0),
+  :steady(175, 12_500, 0, 1_000),
+  :steady(5, 11_500, 0, 1_000),
+  :steady(180, 11_900, 0, 0),
+]

@@ -2,7 +2,7 @@
 import tasks
 import server/scenarios { power_loss, send_sigterm, set_disk_fault, start, write_bytes }
 import ./calendar
-import ./fixtures { dull_day, new_year, Stretch }
+import ./fixtures { bright_morning, dull_day, new_year, Stretch }
 import ./readings { Reading }
 import ./units { format_milli }
 
@@ -1373,5 +1373,85 @@ test "a kit is still a witness for the days before its swap" {
     expect causes_of("d") == "weather weather weather"
     expect send("crew", "SURVEY char").lines().last()
       == "d verdict=weather dark=1 lit=0 full=0 unchecked=0 from=2027-01-03 to=2027-01-03"
+  })
+}
+
+// ## Gaps that could mislead
+
+// Whether the reading's time of day is from `from` to `through`, which are written like "11:25".
+fn is_between(reading: Reading, from: Str, through: Str) -> Bool {
+  clock = calendar.format_clock(reading.time % 86_400)
+  from <= clock[..] <= through
+}
+
+fn missing(log: [Reading], from: Str, through: Str) -> List<Reading> {
+  log.filter(reading => not is_between(reading, from, through))
+}
+
+fn bright_mornings() -> List<Reading> {
+  fixtures.log_of(bright_morning + bright_morning + bright_morning)
+}
+
+fn charging_of(name: Str) -> Text {
+  days_of(name).map(line => field_in(line, "charging")).join(" ")
+}
+
+test "a gap that hides a full charge doesn't count against the panel" {
+  with_server(() => {
+    add_home("a", missing(bright_mornings(), "11:25", "11:35"))
+    expect charging_of("a") == "unknown unknown unknown"
+    expect send("crew", "CHECK a") == """
+      OK 5
+      verdict unknown from=2027-01-01 to=2027-01-03
+      evenings lit=0 dark=3 unknown=0
+      panel enough=0 weak=0 unknown=3 dark_after_weak=0
+      battery unknown
+      load normal=0 heavy=0 unknown=3 dark_after_heavy=0
+      """
+
+    expect upload_log(bright_mornings(), "a") == "OK added=9 repeated=855 blank=0"
+    expect charging_of("a") == "enough enough enough" and verdict_of("a") == "battery"
+  })
+}
+
+test "gaps that hide the neighbors' full charges aren't evidence of cloud" {
+  with_server(() => {
+    for name in ["a", "b", "c"] {
+      add_to_char(name, missing(bright_mornings(), "11:25", "11:35"))
+    }
+
+    add_to_char("e", dull_days(700))
+    expect send("crew", "SURVEY char") == """
+      OK 4
+      e verdict=panel dark=3 lit=0 full=0 unchecked=3 from=2027-01-01 to=2027-01-03
+      a verdict=unknown dark=3 lit=0 full=0 unchecked=0 from=2027-01-01 to=2027-01-03
+      b verdict=unknown dark=3 lit=0 full=0 unchecked=0 from=2027-01-01 to=2027-01-03
+      c verdict=unknown dark=3 lit=0 full=0 unchecked=0 from=2027-01-01 to=2027-01-03
+      """
+  })
+}
+
+test "a day that touches full_v is weak only if none of its daylight is missing" {
+  (battery_mv, hole, charging, verdict) = each(
+    (14_100, none, "weak", "panel"),
+    (14_100, some(("02:00", "02:55")), "weak", "panel"),
+    (14_100, some(("15:00", "15:10")), "unknown", "unknown"),
+    (14_099, some(("15:00", "15:10")), "weak", "panel"),
+  )
+  log = dull_days().map(reading => {
+    if is_between(reading, "12:00", "12:05") { Reading { ..reading, battery_mv } } else { reading }
+  })
+
+  with_server(() => {
+    add_home("a", if hole is some((from, through)) { missing(log, from, through) } else { log })
+    expect charging_of("a") == "{charging} {charging} {charging}" and verdict_of("a") == verdict
+  })
+}
+
+// README.md gives this as a limit.
+test "a day is still weak if a gap hides the whole finish of its charge" {
+  with_server(() => {
+    add_home("b", missing(bright_mornings(), "11:00", "11:55"))
+    expect charging_of("b") == "weak weak weak"
   })
 }
