@@ -121,13 +121,15 @@ pub spec fn is_lit(day: Day) -> Bool {
 // ## What they mean in the log
 
 // **Rule 3.** The battery didn't fill, and the day would have fallen short even with full sun in
-// every second of daylight that the log doesn't cover.
+// every second of daylight that the log doesn't cover. **Rule 16.** If there's any such second, the
+// day has no reading at the full voltage.
 pub spec fn fell_short(kit: Kit, log: [Reading], number: Int) -> Bool {
   opaque
   missing = 14 * 3_600 - in_hours(kit, log, :seen, number, 5, 19)
   untested = missing + in_hours(kit, log, :held_back, number, 5, 19)
   not days.has_full(kit, log, number, log.size)
     and missing <= 2 * 3_600
+    and (missing == 0 or not measures.reaches_full_voltage(kit, log, number, log.size))
     and in_hours(kit, log, :panel, number, 0, 24) + untested * kit.panel_ma < kit.daily_mah * 3_600
 }
 

@@ -54,6 +54,27 @@ test "no readings that go missing make a sunny day look weak" (holes: List<(Slot
   expect days.summarize(usual_kit, log).all(day => charging(usual_kit, day) is not :weak)
 }
 
+type Finish = Int where 7 <= it <= 12  // Readings at the full voltage. Seven span half an hour.
+type Near = Int where -6 <= it <= 12
+type Lost = Int where 3 <= it <= 8
+
+// The battery is small, so it fills on much less than a day's use.
+test "no gaps make a day that filled look weak, while any reading of its finish is left" (
+  finish: Finish,
+  holes: List<(Near, Lost)>,
+) {
+  var log = log_of([idle(600), sun(60, 1_000), :steady(finish * 5, 14_100, 200, 0), idle(900)])
+  expect charging(usual_kit, first_day(log)) is :enough
+
+  for (slot, lost) in holes {
+    from = new_year + 11 * 3_600 + slot * 300
+    log.retain(reading => not (from <= reading.time < from + lost * 300))
+    if log.any(reading => reading.battery_mv == 14_100) {
+      expect charging(usual_kit, first_day(log)) is not :weak
+    }
+  }
+}
+
 test "use is heavy over the daily amount, or at a fast pace that a cutoff ends" {
   expect use_with([lamps(240, 2_250), idle(125)]) is :normal
   expect use_with([lamps(240, 2_251), idle(125)]) is :heavy
