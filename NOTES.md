@@ -29,6 +29,8 @@
 13. A swap changes no day before its own in DAYS, and no day's `in_ah` or `out_ah`.
 14. Removing a swap brings back the answers that there would have been without it.
 15. A panel is never excused by charge that its witnesses' logs may have missed.
+16. A day whose log reaches `full_v` and misses any daylight is never `weak`, so it's never evidence
+    against its panel, or of cloud.
 
 ## Other rules
 - A reading's currents hold until the next reading. Nothing is counted in a gap, or after the last one.

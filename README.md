@@ -82,7 +82,8 @@ request again.
   where counting would have gone past full or empty, and `at_swap_ah`, from starting again with a new
   battery. The estimate is a `guess` until a reset, and again after a gap or a swap.
 - **`charging`** is `weak` if the battery didn't fill, and the panel brought in less than `daily_ah`
-  even if it's credited with full sun during gaps.
+  even if it's credited with full sun during gaps. A day with any daylight missing, and any reading at
+  `full_v` or more, may have filled unseen. So it's `unknown`, unless it's `enough`.
 - **`use`** is `heavy` over `daily_ah`, or if the lights were cut while on pace to use that in 3 hours.
 - **`evening`** is `dark` if the controller had the load off at any time from 18:00 to 23:00.
   `dark_min` can be 0, if the voltage sprang back or the readings stopped right after the cutoff.
@@ -184,6 +185,7 @@ period. It counts them over the whole log, and gives the latest one's time. Put 
 | Dust on most of a village's panels looks like weather | If `weather` goes on through clear days, clean a few panels and compare |
 | A panel that's only a little worse than its neighbors is excused with them | If a home stays dark after the others recover, survey just the sunny days |
 | Gaps in the neighbors' logs can leave a good panel `unchecked`, and its verdict `panel` | Upload the rest of their logs, and survey again before a visit |
+| A gap can hide a charge's whole finish, with every reading at `full_v`. The day can then be `weak`, and count against the panel or as cloud | If a `weak` day has `missing_min`, upload the rest of that log |
 | A gap in a kit's own log can keep it from lagging, and so excuse a bad panel | If a `weather` day has `missing_min`, upload the rest of that log |
 | One reading at `idle_a` or less is enough to drop `least_a`, though a standby draw may hide every cutoff | If a home complains and the verdict is `none`, look at the load current after its lights went out |
 
@@ -219,8 +221,10 @@ hold until the next one unless there's a gap. So a faulty or slow logger can sti
 **Missing readings**
 - A day's missing, lit and dark time are what the log shows, second by second.
 - A cutoff is never taken to last through a gap with over two hours of daylight in it.
-- Charging is weak only if the battery didn't fill, at most two hours of daylight fell in the log's
-  gaps, and `panel_a` in all of that time wouldn't have been enough.
+- Charging is weak only if the log shows no half hour at full that day, at most two hours of daylight
+  fell in its gaps, and `panel_a` in all of that time wouldn't have been enough.
+- A day with any daylight missing, and any reading at `full_v` or more, is never weak, as a kit's own day
+  or as a witness's.
 - Full sun is the day's highest panel current, if that's over `panel_a`. Finding that current isn't
   proved, and it's overlooked if a gap follows it (see REVIEWS.md). On a day with a gap or time at
   `float_v`, `weak` and its cause depend on it, and so the verdict can too.

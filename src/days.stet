@@ -39,7 +39,8 @@ spec fn Day.is_counted(self, kit: Kit, log: [Reading]) -> Bool {
 }
 
 // **Rule 2.** The day has a reset only if one of its own readings, among the first `count`, showed
-// a full, an empty or a new battery. **Rule 7.** None that shows the load cut off is overlooked.
+// a full, an empty or a new battery. **Rules 7 and 16.** None that shows the load cut off or the
+// full voltage is overlooked.
 spec fn Day.has_its_events(self, kit: Kit, log: [Reading], count: Int) -> Bool {
   opaque
   0 <= count <= log.size
@@ -48,6 +49,7 @@ spec fn Day.has_its_events(self, kit: Kit, log: [Reading], count: Int) -> Bool {
     and (@account.at_cutoff == 0 or has_empty(kit, log, @number, count))
     and (@account.at_swap == 0 or has_swap(kit, log, @number, count))
     and @tally.evening_cut == measures.has_evening_cut(kit, log, @number, count)
+    and @tally.reached_full_voltage == measures.reaches_full_voltage(kit, log, @number, count)
     and every run in @runs { run.ended / 86_400 == @number }
 }
 
@@ -122,14 +124,7 @@ pub fn summarize(kit: Kit, log: [Reading]) -> List<Day> {
     books.pass_time(kit, proof_only(log), proof_only(at), reading.time, known, watcher.capacity_mah)
     event = watcher.observe(kit, log, at)
     is_cut = tally.shows_cut_off(kit, previous, reading)
-    books.note(
-      proof_only(kit),
-      proof_only(log),
-      proof_only(at),
-      event,
-      is_cut,
-      watcher.capacity_mah,
-    )
+    books.note(kit, log, at, event, is_cut, watcher.capacity_mah)
     previous = Held { reading, is_cut_off: tally.is_cut_off(kit, previous, reading) }
   }
 
@@ -254,9 +249,9 @@ fn Day.next(self) -> Day {
 // Records the reading at position `at`, which was taken just now, and what it showed.
 fn Books.note(
   edit self,
-  kit: ProofOnly<Kit>,
-  log: ProofOnly<[Reading]>,
-  at: ProofOnly<Int>,
+  kit: Kit,
+  log: [Reading],
+  at: Size,
   event: battery.Event,
   shows_cut_off: Bool,
   capacity: Size,
@@ -273,6 +268,7 @@ fn Books.note(
 
   edit today = @days[@days.size - 1]
   today.reading_count += 1
+  today.tally.note(kit, log[at])
   if shows_cut_off { today.tally.note_cut_off(@now) }
   match event {
     :nothing => {}

@@ -34,6 +34,9 @@ pub fn charging(kit: Kit, day: Day) -> Charging {
 
   if day.was_full or day.account.charge_in >= kit.daily_mah { return :enough }
   if day.tally.daylight_missing > max_missing_daylight { return :unknown }
+
+  // A gap may have hidden the half hour at full, and a battery that fills takes less than full sun.
+  if day.tally.daylight_missing > 0 and day.tally.reached_full_voltage { return :unknown }
   if best_case_mah(kit, day) < kit.daily_mah { :weak } else { :unknown }
 }
 
@@ -90,6 +93,7 @@ pub spec fn is_weak(kit: Kit, day: Day) -> Bool {
   opaque
   not day.was_full
     and day.tally.daylight_missing <= 2 * 3_600
+    and (day.tally.daylight_missing == 0 or not day.tally.reached_full_voltage)
     and credited(kit, day) < kit.daily_mah
 }
 

@@ -46,6 +46,7 @@ pub data Tally {
   daylight_missing: Size = daylight.until - daylight.from,
   daylight_held_back: Size = 0,  // The voltage was so high that the controller may have limited it.
   peak_panel_ma: Size = 0,
+  reached_full_voltage: Bool = false,
   evening_missing: Size = evening.until - evening.from,
   evening_lit: Size = 0,
   evening_load: Size = 0,     // In milliamp-seconds, while lit.
@@ -85,6 +86,11 @@ pub fn is_cut_off(kit: Kit, before: Held?, reading: Reading) -> Bool {
 pub fn shows_cut_off(kit: Kit, before: Held?, reading: Reading) -> Bool {
   is_cut_off(kit, before, reading)
     or (before is some(held) and battery.is_cutoff(kit, held.reading, reading))
+}
+
+// Records what one of the day's readings shows by itself, even if a gap follows it.
+pub fn Tally.note(edit self, kit: Kit, reading: Reading) {
+  if reading.battery_mv >= kit.full_mv { @reached_full_voltage = true }
 }
 
 // Records a reading that shows the load cut off.
