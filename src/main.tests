@@ -1455,3 +1455,43 @@ test "a day is still weak if a gap hides the whole finish of its charge" {
     expect charging_of("b") == "weak weak weak"
   })
 }
+
+// ## A battery that runs low
+
+// The logger starts with the sun, and dies with the lights.
+const day_logged_until_dark: List<Stretch> = [Stretch.silent(480)]
+  + until_evening[1..]
+  + [Stretch.steady(175, 12_500, 0, 2_000), :steady(5, 11_500, 0, 2_000), :silent(180)]
+
+test "one lit evening doesn't clear a home whose logger dies with its lights" {
+  log = fixtures.log_of(good_day + List.filled(29, day_logged_until_dark).flat_map(day => day))
+  with_server(() => {
+    add_home("a", log)
+    checked = send("crew", "CHECK a")
+    expect checked.lines()[1] == "verdict unknown from=2027-01-01 to=2027-01-30"
+    expect checked.lines()[2] == "evenings lit=1 dark=0 unknown=29"
+    expect not checked.contains("least_a")
+    expect verdict_of("a 2027-01-01 2027-01-01") == "none"
+
+    expect send("crew", "JOIN a char") == "OK kits=1"
+    expect send("crew", "SURVEY char")
+      == "OK 1\na verdict=unknown dark=0 lit=1 full=30 unchecked=0 from=2027-01-01 to=2027-01-30"
+  })
+}
+
+test "a reading at cutoff_v, at any hour, keeps a home from being cleared unless its battery is gone" {
+  (battery_mv, swap, verdict) = each(
+    (11_600, "none", "unknown"),
+    (11_601, "none", "none"),
+    (11_600, "2027-01-01T00:00:00+06:00", "none"),
+    (11_600, "2026-12-31T23:59:59+06:00", "unknown"),
+  )
+  var log = fixtures.log_of(good_day + good_day)
+  log[0].battery_mv = battery_mv
+  with_server(() => {
+    add_home("a", log)
+    expect send("crew", "SWAP a {swap}") == "OK"
+    expect verdict_of("a") == verdict
+    expect send("crew", "CHECK a").lines()[2] == "evenings lit=2 dark=0 unknown=0"
+  })
+}
