@@ -72,6 +72,13 @@ pub fn diagnose(
   claim (result.least_load_ma is not none) == could_hide_cutoffs(kit, log, result.days)
   claim if result.least_load_ma is some(least) { is_least_load(least, log, result.days) }
 
+  // **Rule 17.** Nor is it cleared if its battery ran low. Otherwise, lit evenings do clear it.
+  claim (result.verdict() == "none")
+    == (result.dark_count == 0
+      and (any day in result.days { evidence.is_lit(day) })
+      and not could_hide_cutoffs(kit, log, result.days)
+      and not shows_low_battery(kit, log, period, result.days))
+
   // **Rule 10.** The weather is blamed only if the neighbors saw cloud before a dark evening.
   claim match neighbors {
     some(others) => result.comparison is some(found)
@@ -407,7 +414,18 @@ spec fn went_dark_after(fault: Fault, kit: Kit, log: [Reading], dark: Int) -> Bo
   }
 }
 
-// ## Rule 9, for claims
+// ## Rules 9 and 17, for claims
+
+// On these days, the battery that's being judged was at cutoff or lower.
+spec fn shows_low_battery(kit: Kit, log: [Reading], period: Period?, covered: [Day]) -> Bool {
+  any reading in log {
+    is_from(reading, covered)
+      and reading.battery_mv <= kit.cutoff_mv
+      and if kit.swapped is some(swap) {
+        reading.time > swap or (period is some(wanted) and wanted.last < swap / 86_400)
+      }
+  }
+}
 
 // On these days, the battery got as low as cutoff, and yet the load was never seen to be off.
 spec fn could_hide_cutoffs(kit: Kit, log: [Reading], covered: [Day]) -> Bool {

@@ -169,6 +169,22 @@ test "a home that goes dark is never cleared, whatever its controller draws" (
   expect verdict_on(house.log()) != "none"
 }
 
+// Its battery is new on the first day, and worn from then on.
+test "a home that goes dark is never cleared, though its logger dies with its lights" (
+  capacity_mah: Worn,
+  sun_percents: List<Percent>,
+) {
+  worn = House { capacity_mah, sun_percents: [100, 100] + sun_percents, day_count: 4 }.log()
+  var log = House { day_count: 1 }.log(), is_dead = false
+  for reading in worn[288..] {
+    if reading.panel_ma > 0 { is_dead = false }
+    if not is_dead { log.push(reading) }
+    if reading.battery_mv == 11_500 { is_dead = true }
+  }
+
+  expect verdict_on(log[..288]) == "none" and verdict_on(log) != "none"
+}
+
 test "with idle_a at the standby draw, the same evenings are dark as with no draw" (
   standby_ma: Standby,
   capacity_mah: Worn,
