@@ -1,8 +1,6 @@
 # Notes
 
 ## Open questions
-- **Should a lead-up stop at a swap?** It doesn't, since the ticket leaves lead-ups alone. So weak charging
-  or heavy use in the two days before a swap can share the blame for a dark evening on the new battery.
 - **Should a neighbor whose gaps make its day `unknown` count against `weather`?** It doesn't, since it's
   no witness, and rule 15 is about witnesses. So long gaps in the sunny homes' logs can leave the weak
   ones in the majority, and turn `panel` into `weather`.
@@ -31,6 +29,7 @@
 15. A panel is never excused by charge that its witnesses' logs may have missed.
 16. A day whose log reaches `full_v` and misses any daylight is never `weak`, so it's never evidence
     against its panel, or of cloud.
+17. The verdict is never `none` while the period shows the battery being judged at `cutoff_v` or less.
 
 ## Other rules
 - A reading's currents hold until the next reading. Nothing is counted in a gap, or after the last one.
@@ -62,10 +61,12 @@
 - CHECK blames the battery if the period has a dark evening, and its last run that wasn't `unclear` was
   `worn`. After changing a kit's size, use a new name.
 - CHECK leaves out the old battery's runs unless the last date that it's given is before the swap's day,
-  even if the log ends sooner. The swap's day counts whole, including an evening before the swap.
+  even if the log ends sooner. So it does with its low readings in rule 17, but not in rule 9. The swap's
+  day counts whole, including an evening before the swap.
 - CHECK blames the panel or the load if weak charging or heavy use led up to at least half of the dark
   evenings. The lead-up is that day and the two before, but no further back than a day that was full.
-  Heavy use before that day's full charge still shares the blame.
+  Heavy use before that day's full charge still shares the blame. A lead-up reaches back past a swap,
+  since the panel and the load are the same ones.
 - To see whether a kit lags, its credit of full sun is rounded up to a whole mAh, as it is for `weak`.
   So is a witness's, which is by its own full sun, and only for missing daylight. Nothing else is rounded,
   and exactly two thirds isn't lagging.

@@ -92,9 +92,12 @@ request again.
   is, and otherwise `unclear`.
 
 CHECK's verdict names one or more of `panel` (or in a village, `weather`), `battery` and `load`. It's
-`none` if evenings were seen lit and none dark, and otherwise `unknown`. The lines after it count days of
-each kind, and the dark evenings that followed weak charging or heavy use. NOTES.md has the finer rules
-and the open questions.
+`none` if evenings were seen lit and none dark, and no reading in the period was at `cutoff_v` or less.
+Otherwise it's `unknown`. The lines after it count days of each kind, and the dark evenings that followed
+weak charging or heavy use. NOTES.md has the finer rules and the open questions.
+
+**`unknown`, with lit evenings and no dark ones, means that the battery ran low, so ask the household.**
+The lights may have gone out unseen, as they do if the logger dies with them.
 
 If the period has a reading at `cutoff_v` or less, but no reading with the load off, a cutoff couldn't
 have been seen. Then the verdict is `unknown`, even though evenings look `lit`, and the load line ends
@@ -111,6 +114,8 @@ Record when the new battery went in, with a time that's written like a reading's
 - Runs that ended at or before the swap were the old battery's. DAYS still shows them. CHECK and SURVEY
   leave them out, unless they're given dates that end before the swap's day. A run that's under way at
   the swap is neither battery's, and is dropped.
+- The old battery's readings at `cutoff_v` or less are left out just when its runs are, so they don't keep
+  the verdict from being `none`. They still count for `least_a`.
 - At the first reading after the swap, the estimate starts again as a `guess` of half of `usable_ah`, and
   a full charge is worth `usable_ah` once more. DAYS shows the change as `at_swap_ah`.
 
@@ -142,7 +147,8 @@ that's out of date.
 | `battery` | Visit. Look in DAYS for more than one `worn` run, and then replace the battery and send SWAP |
 | `load` | Visit. See what's plugged in, and whether the home needs a larger kit |
 | `weather` alone | No visit, since the neighbors fell short too. Survey again after some sunny days |
-| `unknown` | Upload more of the kit's log. If it has dark evenings, read its DAYS and ask the household |
+| `unknown`, with `lit` over 0 and `dark=0` | The battery ran low. Ask the household whether the lights go out |
+| Any other `unknown` | Upload more of the kit's log. If it has dark evenings, read its DAYS and ask the household |
 | `none` | Nothing |
 | `unchecked` over 0 | Upload the neighbors' logs for those days, or what's missing from them, and survey again before a visit for `panel` |
 | Dark evenings with `full=0` | `full_v` may be too high, and then a worn battery can't be found. Compare it with the log's voltage on a sunny day |
@@ -187,7 +193,7 @@ period. It counts them over the whole log, and gives the latest one's time. Put 
 | Gaps in the neighbors' logs can leave a good panel `unchecked`, and its verdict `panel` | Upload the rest of their logs, and survey again before a visit |
 | A gap can hide a charge's whole finish, with every reading at `full_v`. The day can then be `weak`, and count against the panel or as cloud | If a `weak` day has `missing_min`, upload the rest of that log |
 | A gap in a kit's own log can keep it from lagging, and so excuse a bad panel | If a `weather` day has `missing_min`, upload the rest of that log |
-| One reading at `idle_a` or less is enough to drop `least_a`, though a standby draw may hide every cutoff | If a home complains and the verdict is `none`, look at the load current after its lights went out |
+| One reading at `idle_a` or less is enough to drop `least_a`, though a standby draw may hide every cutoff | If the verdict is `unknown` with only lit evenings, look at the load current after its lights went out |
 
 ## What's proved
 These hold for any log and settings, in every request that gets an answer. That no request panics is
@@ -236,8 +242,9 @@ hold until the next one unless there's a gap. So a faulty or slow logger can sti
   evening's day or one of the two before, with no full charge on a later one of those days.
 - The battery is blamed exactly when the period has a dark evening, and of the runs that were found in
   it and aren't left out for a swap, the last that wasn't `unclear` was `worn`.
-- The verdict's words name just what's blamed, and are `none` only if an evening was lit and none dark.
-  The word that DAYS or CHECK prints for a run is that run's.
+- The verdict's words name just what's blamed. The word that DAYS or CHECK prints for a run is that run's.
+- The verdict is `none` exactly when an evening was lit and none dark, there's no `least_a`, and the period
+  has no reading at `cutoff_v` or less, apart from the old battery's when its runs are left out.
 - The verdict is never `none` if the period has a reading at `cutoff_v` or less, and no reading with the
   load off. Exactly then there's a figure for `least_a`, and it's the period's lowest load current.
 

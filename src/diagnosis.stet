@@ -23,6 +23,7 @@ pub data Diagnosis {
   blames_charging: Bool,   // That's the panel, unless the weather explains it.
   blames_battery: Bool,
   blames_load: Bool,
+  ran_low: Bool = false,             // The battery that's being judged was at cutoff or lower.
   least_load_ma: Milliamps? = none,  // Only if a standby draw may be hiding cutoffs.
   comparison: Comparison? = none,    // Only for a kit in a village.
 }
@@ -101,9 +102,22 @@ pub fn diagnose(
 
   Diagnosis {
     ..found,
+    ran_low: has_low_reading(kit, log, found.days, since),
     least_load_ma: load_hiding_cutoffs(kit, log, found.days),
     comparison: neighbors.map(others => compare(kit, all, first, end, others)),
   }
+}
+
+// Whether a reading on these days, and after `since`, is at cutoff or lower.
+fn has_low_reading(kit: Kit, log: [Reading], covered: [Day], since: Second?) -> Bool {
+  if covered.is_empty() { return false }
+
+  (first, last) = (covered[0].number, covered[covered.size - 1].number)
+  log.any(reading => {
+    reading.battery_mv <= kit.cutoff_mv
+      and reading.time > (since else 0)
+      and first <= calendar.day_of(reading.time) <= last
+  })
 }
 
 // The lowest load on these days, if the battery got as low as cutoff and the load was never off.
@@ -152,7 +166,8 @@ fn positions(all: [Day], period: Period?, swapped: Second?) -> (Size, Size) {
 
 fn count_before(all: [Day], number: Int) -> Size { all.partition_point(day => day.number < number) }
 
-// Runs that ended at or before this time are left out, as the old battery's.
+// Runs that ended at or before this time are left out as the old battery's, and so are low
+// readings.
 fn runs_count_after(kit: Kit, period: Period?) -> Second? {
   claim result is none or result == kit.swapped
   claim if kit.swapped is some(swap) {
@@ -285,7 +300,8 @@ spec fn is_excused(alone: Str, joined: Str) -> Bool {
     | ("panel,battery,load", "weather,battery,load")
 }
 
-// The causes, or "none" if the lights were seen to stay on, or else "unknown".
+// The causes, or "none" if the lights were seen to stay on and the battery never ran low, or else
+// "unknown".
 pub fn Diagnosis.verdict(self) -> Text {
   // **Rule 6.** The words name all that's blamed, and nothing else.
   claim match (@blames_charging, @blames_battery, @blames_load) {
@@ -305,7 +321,10 @@ pub fn Diagnosis.verdict(self) -> Text {
 
   claim if not (@blames_charging or @blames_battery or @blames_load) {
     (result == "none")
-      == (@dark_count == 0 and @least_load_ma is none and any day in @days { evidence.is_lit(day) })
+      == (@dark_count == 0
+        and not @ran_low
+        and @least_load_ma is none
+        and any day in @days { evidence.is_lit(day) })
   }
 
   var causes = List<Text>()
@@ -318,7 +337,8 @@ pub fn Diagnosis.verdict(self) -> Text {
   if not causes.is_empty() { return causes.join(",") }
 
   was_lit = @days.any(day => evidence.evening(day) is :lit)
-  if @dark_count == 0 and was_lit and @least_load_ma is none { "none" } else { "unknown" }
+  may_have_gone_dark = @dark_count > 0 or @ran_low or @least_load_ma is not none
+  if was_lit and not may_have_gone_dark { "none" } else { "unknown" }
 }
 
 // ## Rule 6, for claims

@@ -86,7 +86,9 @@ test "a cutoff before ten missing days doesn't get the load blamed after them" {
     :steady(120, 12_300, 0, 3_200),
     :steady(215, 12_400, 0, 0),
   ])
-  expect verdict_on(log) == "none"
+  found = diagnose(usual_kit, log, none)
+  expect found.dark_count == 0 and found.verdict() == "unknown"  // The battery did run low.
+  expect diagnose(usual_kit, log, days_of_january(2, 12)).verdict() == "none"
 }
 
 test "a diagnosis covers the last 30 days, or the period that's asked for" {
@@ -210,7 +212,8 @@ fn least_load_in(period: Period?, home_days: [(Int, Int)]) -> Int? {
   }))
 
   found = diagnose(usual_kit, log, period)
-  expect found.verdict() == if found.least_load_ma is none { "none" } else { "unknown" }
+  was_low = found.days.any(day => home_days[day.number - new_year / 86_400].0 == 11_600)
+  expect found.verdict() == if was_low { "unknown" } else { "none" }
   found.least_load_ma
 }
 
@@ -263,6 +266,18 @@ test "of two runs on the swap's day, only the one that ended after it counts" {
   expect diagnose(kit, log_of(worn), period).run is none
   expect diagnose(kit, log_of(worn + sound), period).run?.at_most_mah == 24_500
   expect diagnose(kit, log_of(worn + worn), period).run?.ended == new_year + 205 * 60
+}
+
+test "the old battery's low readings are left out just when its runs are, and least_a keeps them" {
+  lit_day: List<Stretch> = [:steady(1_435, 12_400, 0, 2_000)]
+  load_ma = each(0, 2_000)
+  log = log_of([Stretch.steady(5, 11_600, 0, load_ma)] + lit_day + lit_day)
+  kit = Kit { ..usual_kit, swapped: new_year + 86_400 }
+  expect diagnose(kit, log, days_of_january(1, 1)).verdict() == "unknown"
+
+  across = diagnose(kit, log, days_of_january(1, 2))
+  expect (across.verdict(), across.least_load_ma)
+    == if load_ma == 0 { ("none", none) } else { ("unknown", some(2_000)) }
 }
 
 type Minute = Int where 0 <= it < 1_440
