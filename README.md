@@ -11,12 +11,17 @@ Build and start it. It listens on this machine only, and has no sign-in.
     stet build
     tmp/main --port 7070 --data data
 
-Then send it the made-up log in examples/, from bash or any other TCP client:
+Then send it the logs in a folder, from bash or any other TCP client. There's one made-up log in examples/,
+and a village has a file for each kit:
 
     exec 3<>/dev/tcp/127.0.0.1/7070
-    { echo "KIT rahima usable_ah=30 panel_a=2.8 daily_ah=9 gap_min=30"
-      echo "UPLOAD rahima"; cat examples/rahima.csv; echo; echo "END"
-      echo "DAYS rahima"; echo "CHECK rahima"; echo "QUIT"; } >&3
+    { for log in examples/*.csv; do
+        kit=$(basename "$log" .csv)
+        echo "KIT $kit usable_ah=30 panel_a=2.8 daily_ah=9 gap_min=30"
+        echo "UPLOAD $kit"; cat "$log"; echo; echo "END"
+        echo "DAYS $kit"; echo "CHECK $kit"
+      done
+      echo "QUIT"; } >&3
     cat <&3
 
 It replies:
