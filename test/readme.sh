@@ -64,3 +64,16 @@ send_logs | diff wanted -
 
 check_village char 10 365
 check_village haor 500 30
+
+# However much a machine's sockets hold, it's less than these 100 MB of replies, or the 100 MB of
+# readings that are still to be sent. So only a way that reads while it sends can pass.
+rm -r examples
+mkdir examples
+printf '2000-01-01T00:00:00Z,12,0,0\n2099-12-31T00:00:00Z,12,0,0\n' >century
+good_days 365 >year
+for number in $(seq 25); do
+  ln -s ../century "examples/century$number.csv"
+  ln -s ../year "examples/year$number.csv"
+done
+
+test "$(send_logs | grep -c '^verdict ')" = 50
