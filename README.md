@@ -21,7 +21,7 @@ and a village has a file for each kit:
         echo "UPLOAD $kit"; cat "$log"; echo; echo "END"
         echo "DAYS $kit"; echo "CHECK $kit"
       done
-      echo "QUIT"; } >&3
+      echo "QUIT"; } >&3 &
     cat <&3
 
 It replies:
@@ -42,6 +42,12 @@ It replies:
 
 This battery filled each day, and then gave about 5 of its 30 Ah. Nothing is assumed about 3 January.
 The bare `echo` keeps `END` on its own line, even if a log has no newline at its end.
+
+**A client has to read while it sends,** which is what the last `&` is for, or else read each reply before
+its next request. Once a few hundred KB of replies are unread, the server stops taking requests. If they
+stay unread for a minute, it resets the connection with no `ERR`. The later requests are never run, though
+sending them may have given no error. It's safe to send them all again. For the same reason, send the
+replies to a file, and not to a pager.
 
 ## Commands
 A request is one line. The reply is `OK …` or `ERR code advice`, and a listing is `OK n` and n lines.

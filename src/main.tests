@@ -62,6 +62,28 @@ test "a shutdown doesn't wait for an idle client" {
   })
 }
 
+test "a client that leaves its replies unread for a minute is dropped, with its later requests" {
+  (pause, is_served) = each((50s, true), (70s, false))
+  requests = """
+    {new_kit}
+    UPLOAD rahima
+    2027-01-01T00:00:00Z 12 0 0
+    2036-12-31T00:00:00Z 12 0 0
+    END
+    DAYS rahima
+    KIT later usable_ah=30 panel_a=2.8 daily_ah=9
+    QUIT
+    """
+  with_server(() => {
+    _ = write_bytes("crew", "{requests}\n", 0s)
+    scenarios.wait(pause)
+    rest = write_bytes("crew", "", 10s)
+    expect rest.is_closed() and not rest.bytes().contains("ERR")
+    expect rest.bytes().ends_with("\nOK\nOK\n") == is_served
+    expect send("checker", "KITS").contains("\nlater ") == is_served
+  })
+}
+
 // ## Uploads
 
 const first = "2027-01-01T23:55:00+06:00 12.4 0 1.2"
