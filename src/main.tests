@@ -1517,3 +1517,48 @@ test "a reading at cutoff_v, at any hour, keeps a home from being cleared unless
     expect send("crew", "CHECK a").lines()[2] == "evenings lit=2 dark=0 unknown=0"
   })
 }
+
+// ## Neighbors whose days are unknown
+
+// Kits a to d have bad panels. Of e to h, the first `gap_count` lose 20 minutes of each morning.
+fn with_bad_and_better_panels(gap_count: Int, scenario: fn()) {
+  with_server(() => {
+    for name in ["a", "b", "c", "d"] { add_to_char(name, dull_days(300)) }
+    for at, name in ["e", "f", "g", "h"] {
+      whole = dull_days(1_400)
+      add_to_char(name, if at < gap_count { missing(whole, "06:05", "06:15") } else { whole })
+    }
+
+    scenario()
+  })
+}
+
+test "a short gap in the better neighbors' logs doesn't excuse a bad panel" {
+  with_bad_and_better_panels(each(4, 2), () => {
+    expect charging_of("e") == "unknown unknown unknown"
+    expect verdict_of("a") == "panel"
+    expect weather_of("a") == "weather=0 unchecked=3 dark_after_weather=0"
+  })
+}
+
+test "a neighbor with no reading that day counts for nothing, and one with a single reading counts" {
+  names = ["e", "f", "g", "h"]
+  with_bad_and_better_panels(0, () => {
+    expect causes_of("a") == "panel panel panel"
+    for name in names {
+      expect send("crew", "FORGET {name} 2027-01-01 2027-01-03") == "OK removed=864"
+    }
+
+    expect verdict_of("a") == "weather"
+
+    // The reading on 2 January is doubted.
+    log = ["01T02:00:00+06:00 12", "02T12:00:00+06:00 5", "03T23:59:59+06:00 12"]
+      .map(start => "2027-01-{start} 0 0\n")
+      .join("")
+    for name in names {
+      expect send("crew", "UPLOAD {name}\n{log}END") == "OK added=3 repeated=0 blank=0"
+    }
+
+    expect causes_of("a") == "unchecked weather unchecked"
+  })
+}
