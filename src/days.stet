@@ -13,7 +13,7 @@ import ./tally { Held, Tally }
 pub data Day {
   number: DayNumber,
   account: Account,
-  reading_count: Int = 0,
+  reading_count: Size = 0,
   seen_seconds: Int = 0,
   is_anchored: Bool = false,  // The estimate was counted from full or empty, with no gap since.
   was_full: Bool = false,
@@ -44,6 +44,7 @@ spec fn Day.is_counted(self, kit: Kit, log: [Reading]) -> Bool {
 spec fn Day.has_its_events(self, kit: Kit, log: [Reading], count: Int) -> Bool {
   opaque
   0 <= count <= log.size
+    and (@reading_count > 0) == measures.has_reading(log, @number, count)
     and @was_full == has_full(kit, log, @number, count)
     and (@account.at_full == 0 or @was_full)
     and (@account.at_cutoff == 0 or has_empty(kit, log, @number, count))

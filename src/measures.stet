@@ -86,7 +86,12 @@ spec fn follows_a_low_load(kit: Kit, log: [Reading], at: Int) -> Bool {
     and log[at - 1].load_ma > kit.idle_ma
 }
 
-// One of the first `count` readings was taken on this day, at the full voltage or more.
+// One of the first `count` readings was taken on this day.
+pub spec fn has_reading(log: [Reading], number: Int, count: Int) -> Bool {
+  any at in 0..min(count, log.size) { log[at].time / 86_400 == number }
+}
+
+// One of them was also at the full voltage or more.
 pub spec fn reaches_full_voltage(kit: Kit, log: [Reading], number: Int, count: Int) -> Bool {
   any at in 0..min(count, log.size) {
     log[at].time / 86_400 == number and log[at].battery_mv >= kit.full_mv

@@ -1,6 +1,6 @@
 // Tells bad weather from a bad panel, by comparing a kit's weak day with its neighbors' same day.
 import ./days { Day }
-import ./evidence
+import ./evidence { Charging }
 import ./kit { Kit, Name }
 import ./measures
 import ./readings { Reading }
@@ -8,9 +8,8 @@ import ./units { Milliamps }
 
 const min_witnesses = 3
 
-// A day whose charging was `enough` or `weak`. It's kept small, since a request holds these for
-// a whole village.
-data Harvest { charge_in: u32, with_gaps_filled: u32, is_weak: Bool }
+// A day that a kit logged. It's kept small, since a request holds these for a whole village.
+data Harvest { charge_in: u32, with_gaps_filled: u32, charging: Charging }
 
 // What one kit's log says about the sun, with an entry for each day from its first.
 pub type Neighbor {
@@ -48,15 +47,15 @@ fn harvest_of(kit: Kit, day: Day) -> Harvest? {
   claim is_harvest_of(result, kit, day)
 
   charging = evidence.charging(kit, day)
-  if charging is :unknown { return none }
+  if charging is :unknown and day.reading_count == 0 { return none }
   Harvest {
     charge_in: u32(day.account.charge_in),
     with_gaps_filled: u32(evidence.with_gaps_filled_mah(kit, day)),
-    is_weak: charging is :weak,
+    charging,
   }
 }
 
-// This is none unless the neighbor is a witness for that day.
+// This is none unless the neighbor logged that day.
 fn Neighbor.harvest_on(self, number: Int) -> Harvest? { try @harvests.get(number - @first_day) }
 
 pub type Cause = weather | panel | unchecked
@@ -73,11 +72,19 @@ pub fn cause(kit: Kit, day: Day, neighbors: Neighbors) -> Cause? {
     2 * count_maybe_lagged(kit, day, neighbors) <= count_witnesses(neighbors, day.number)
   }
 
+  // **Rule 18.** Most of the neighbors that logged the day were weak, and it keeps up with half of
+  // them, whatever their gaps hid.
+  claim if result == :weather {
+    2 * count_maybe_lagged_of_all(kit, day, neighbors)
+      <= count_logged(neighbors, day.number)
+      < 2 * count_weak(neighbors, day.number)
+  }
+
   // A panel isn't blamed on a day when all of its neighbors fell short, and none did better.
   claim if result == :panel {
     any other in neighbors {
       other.value.witnessed(day.number) is some(harvest)
-        and (not harvest.is_weak
+        and (harvest.charging is :enough
           or harvest.charge_in * kit.panel_ma > day.account.charge_in * other.panel_ma)
     }
   }
@@ -93,8 +100,10 @@ pub fn cause(kit: Kit, day: Day, neighbors: Neighbors) -> Cause? {
     invariant maybe_lagged == count_maybe_lagged(kit, day, neighbors[..at])
 
     harvest = neighbor.value.harvest_on(day.number) else continue
+    if harvest.charging is :unknown { continue }
+
     witnesses += 1
-    if harvest.is_weak { weak += 1 }
+    if harvest.charging is :weak { weak += 1 }
     if neighbor.value.outdoes(harvest.charge_in, kit, best_case_mah) { lagged += 1 }
     if neighbor.value.outdoes(harvest.with_gaps_filled, kit, best_case_mah) { maybe_lagged += 1 }
   }
@@ -109,14 +118,20 @@ fn Neighbor.outdoes(self, own_mah: Int, kit: Kit, kit_mah: Int) -> Bool {
   3 * kit_mah * @panel_ma < 2 * own_mah * kit.panel_ma
 }
 
-// ## Rule 10, for claims
+// ## Rules 10, 15 and 18, for claims
 
-spec fn Neighbor.witnessed(self, number: Int) -> Harvest? {
+spec fn Neighbor.logged(self, number: Int) -> Harvest? {
   at = number - @first_day
   if 0 <= at < @harvests.size { @harvests[at] } else { none }
 }
 
-// It's a witness for just those of these days whose charging was `enough` or `weak`.
+spec fn Neighbor.witnessed(self, number: Int) -> Harvest? {
+  harvest = try @logged(number)
+  if harvest.charging is :unknown { none } else { harvest }
+}
+
+// It's a witness for just those of these days whose charging was `enough` or `weak`, and has logged
+// the others that have a reading.
 spec fn Neighbor.records(self, kit: Kit, history: [Day]) -> Bool {
   @panel_ma == kit.panel_ma and @harvests.size == history.size and every at in 0..history.size {
     history[at].number == @first_day + at and is_harvest_of(@harvests[at], kit, history[at])
@@ -125,28 +140,30 @@ spec fn Neighbor.records(self, kit: Kit, history: [Day]) -> Bool {
 
 spec fn is_harvest_of(found: Harvest?, kit: Kit, day: Day) -> Bool {
   is_weak = evidence.is_weak(kit, day)
-  is_witness = is_weak or day.was_full or day.account.charge_in >= kit.daily_mah
-  harvest = found else return not is_witness
-  is_witness
-    and harvest.is_weak == is_weak
+  is_enough = day.was_full or day.account.charge_in >= kit.daily_mah
+  is_logged = is_weak or is_enough or day.reading_count != 0
+  harvest = found else return not is_logged
+  is_logged
+    and (harvest.charging is :weak) == is_weak
+    and (harvest.charging is :enough) == is_enough
     and harvest.charge_in == day.account.charge_in
     and harvest.with_gaps_filled == evidence.credited_for_gaps(kit, day)
 }
 
 // Each day that it calls weak would have fallen short even with full sun in the log's gaps.
-// **Rule 15.** Each day that it's a witness for has a figure that allows for those gaps.
+// **Rules 15 and 18.** Each day with a reading has a figure, which allows for those gaps.
 pub spec fn Neighbor.rests_on(self, kit: Kit, log: [Reading]) -> Bool {
   opaque
   every number: Int {
-    (if @was_weak(number) { evidence.fell_short(kit, log, number) })
-      and if @witnessed(number) is some(harvest) {
-        evidence.allows_for_gaps(kit, log, number, harvest.with_gaps_filled)
-      }
+    (if @was_weak(number) { evidence.fell_short(kit, log, number) }) and match @logged(number) {
+      some(harvest) => evidence.allows_for_gaps(kit, log, number, harvest.with_gaps_filled)
+      none => not measures.has_reading(log, number, log.size)
+    }
   }
 }
 
 spec fn Neighbor.was_weak(self, number: Int) -> Bool {
-  @witnessed(number) is some(harvest) and harvest.is_weak
+  @witnessed(number) is some(harvest) and harvest.charging is :weak
 }
 
 // At least three neighbors are witnesses for this day, and most of those were weak.
@@ -169,6 +186,10 @@ pub spec fn cause_by_rule(kit: Kit, day: Day, neighbors: [Frozen<Neighbor>]) -> 
   if count_maybe_lagged(kit, day, neighbors) > witnesses / 2 { :unchecked } else { :weather }
 }
 
+spec fn count_logged(neighbors: [Frozen<Neighbor>], number: Int) -> Int {
+  neighbors.count(other => other.value.logged(number) is not none)
+}
+
 spec fn count_witnesses(neighbors: [Frozen<Neighbor>], number: Int) -> Int {
   neighbors.count(other => other.value.witnessed(number) is not none)
 }
@@ -187,11 +208,17 @@ spec fn lags(kit: Kit, day: Day, other: Neighbor) -> Bool {
 }
 
 spec fn count_maybe_lagged(kit: Kit, day: Day, neighbors: [Frozen<Neighbor>]) -> Int {
+  neighbors.count(other => {
+    other.value.witnessed(day.number) is not none and may_lag(kit, day, other.value)
+  })
+}
+
+spec fn count_maybe_lagged_of_all(kit: Kit, day: Day, neighbors: [Frozen<Neighbor>]) -> Int {
   neighbors.count(other => may_lag(kit, day, other.value))
 }
 
 spec fn may_lag(kit: Kit, day: Day, other: Neighbor) -> Bool {
-  other.witnessed(day.number) is some(harvest)
+  other.logged(day.number) is some(harvest)
     and 3 * evidence.credited(kit, day) * other.panel_ma
       < 2 * Int(harvest.with_gaps_filled) * kit.panel_ma
 }

@@ -70,18 +70,39 @@ type Slot = Int where 0 <= it <= 72
 type Lost = Int where 3 <= it <= 18  // That's a gap, but too short to stop a kit being a witness.
 data Witness { panel_ma: Current, hole: (Slot, Lost)? }
 
+// A dull day that has lost this many readings, from that slot of its sun or as late as they fit.
+fn with_hole(panel_ma: Int, slot: Int, lost: Int) -> List<Stretch> {
+  before = min(slot, 72 - lost)
+  with_daytime([
+    :steady(before * 5, 12_200, panel_ma, 0),
+    :silent(lost * 5),
+    :steady((72 - before - lost) * 5, 12_200, panel_ma, 0),
+  ])
+}
+
 test "no gap in its witnesses' logs excuses a panel" (own_ma: Current, witnesses: List<Witness>) {
   whole = witnesses.map(witness => dull_day(witness.panel_ma))
   holed = witnesses.map(witness => {
     (slot, lost) = witness.hole else return dull_day(witness.panel_ma)
-    before = min(slot, 72 - lost)
-    with_daytime([
-      :steady(before * 5, 12_200, witness.panel_ma, 0),
-      :silent(lost * 5),
-      :steady((72 - before - lost) * 5, 12_200, witness.panel_ma, 0),
-    ])
+    with_hole(witness.panel_ma, slot, lost)
   })
 
+  own = log_of(dull_day(own_ma))
+  if cause_among(own, holed) == :weather { expect cause_among(own, whole) == :weather }
+}
+
+type Sun = Int where 0 <= it <= 2_800
+type AnyLost = Int where 3 <= it <= 72
+data Holed { panel_ma: Sun, slot: Slot, lost: AnyLost }
+
+// Three whole logs are like the kit's own, so that the others decide.
+test "nor does a gap of any length, in the log of any neighbor" (
+  own_ma: Current,
+  others: List<Holed>,
+) {
+  alike = List.filled(3, dull_day(own_ma))
+  whole = alike + others.map(other => dull_day(other.panel_ma))
+  holed = alike + others.map(other => with_hole(other.panel_ma, other.slot, other.lost))
   own = log_of(dull_day(own_ma))
   if cause_among(own, holed) == :weather { expect cause_among(own, whole) == :weather }
 }
