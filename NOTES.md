@@ -1,9 +1,10 @@
 # Notes
 
 ## Open questions
-- **Should a neighbor whose gaps make its day `unknown` count against `weather`?** It doesn't, since it's
-  no witness, and rule 15 is about witnesses. So long gaps in the sunny homes' logs can leave the weak
-  ones in the majority, and turn `panel` into `weather`.
+- **May a neighbor whose day is `unknown` turn `unchecked` into `weather`?** It doesn't. Say that a kit may lag
+  two of its three witnesses, for their gaps. Counting a fourth neighbor that it doesn't lag makes that only
+  half. But the witnesses' missing charge would then excuse the panel, against rule 15. So the kit also has
+  to lag at most half of the credited witnesses alone.
 
 ## Rules that must always hold
 1. A battery is called worn only after an observed run from full to cutoff, with no gap or swap in it.
@@ -30,6 +31,7 @@
 16. A day whose log reaches `full_v` and misses any daylight is never `weak`, so it's never evidence
     against its panel, or of cloud.
 17. The verdict is never `none` while the period shows the battery being judged at `cutoff_v` or less.
+18. The weather is blamed only if most of the neighbors that logged that day were weak.
 
 ## Other rules
 - A reading's currents hold until the next reading. Nothing is counted in a gap, or after the last one.
@@ -68,7 +70,7 @@
   Heavy use before that day's full charge still shares the blame. A lead-up reaches back past a swap,
   since the panel and the load are the same ones.
 - To see whether a kit lags, its credit of full sun is rounded up to a whole mAh, as it is for `weak`.
-  So is a witness's, which is by its own full sun, and only for missing daylight. Nothing else is rounded,
+  So is a neighbor's, which is by its own full sun, and only for missing daylight. Nothing else is rounded,
   and exactly two thirds isn't lagging.
 - `weather` takes the place of `panel` if, for more than half of the evenings in `dark_after_weak`, every
   weak day in the lead-up was `weather`. Days before the period count, and `unchecked` isn't `weather`.

@@ -173,8 +173,11 @@ alone is credited with full sun for that, as it is for `weak`. In DAYS, each wea
 - `cause=weather` if more than half of them were weak, and it lags at most half of them
 - `cause=panel` otherwise.
 
-A day that would be `weather` is `unchecked` instead if the kit would lag more than half of its witnesses,
-once each is credited with full sun for its missing daylight. They get no credit for time at `float_v`.
+A day that would be `weather` is compared again, this time also with the neighbors that have a reading that
+day and `charging=unknown`, which count as not weak. Each neighbor is credited with full sun for its missing
+daylight, but not for time at `float_v`. The day stays `weather` only if more than half of them all were
+weak, and the kit lags at most half of them all, and at most half of the witnesses. Otherwise it's
+`unchecked`.
 
 CHECK's panel line ends with the period's `weather=` and `unchecked=` days, and `dark_after_weather=`,
 the dark evenings after weak days that were all the weather's. If that's more than half of
@@ -202,6 +205,7 @@ period. It counts them over the whole log, and gives the latest one's time. Put 
 | Dust on most of a village's panels looks like weather | If `weather` goes on through clear days, clean a few panels and compare |
 | A panel that's only a little worse than its neighbors is excused with them | If a home stays dark after the others recover, survey just the sunny days |
 | Gaps in the neighbors' logs can leave a good panel `unchecked`, and its verdict `panel` | Upload the rest of their logs, and survey again before a visit |
+| A neighbor with no reading that day counts for nothing. If the sunny homes' logs are missing, a few bad panels can look like weather | Upload everyone's logs before trusting `weather` |
 | A gap can hide a charge's whole finish, with every reading at `full_v`. The day can then be `weak`, and count against the panel or as cloud | If a `weak` day has `missing_min`, upload the rest of that log |
 | A gap in a kit's own log can keep it from lagging, and so excuse a bad panel | If a `weather` day has `missing_min`, upload the rest of that log |
 | One reading at `idle_a` or less is enough to drop `least_a`, though a standby draw may hide every cutoff | If the verdict is `unknown` with only lit evenings, look at the load current after its lights went out |
@@ -272,13 +276,12 @@ hold until the next one unless there's a gap. So a faulty or slow logger can sti
 **Villages**
 - A kit is compared with each other kit in its village once, and with no others.
 - The weather is blamed only if, on a dark evening's day or one of the two before, at least three of
-  those were witnesses and more than half of the witnesses were weak. A witness is weak only if its own
-  log, less doubted readings, would have fallen short even with `panel_a` in its gaps.
+  those were witnesses, and more than half of all that have a reading that day were weak. A witness is weak
+  only if its own log, less doubted readings, would have fallen short even with `panel_a` in its gaps.
 - A weak day's cause, the three counts on the panel line and the choice of `weather` or `panel` are
   exactly those of "Surveying a village", given each kit's days and its full sun.
-- On a `weather` day, the kit lags at most half of its witnesses, even if each had `panel_a` in all of
-  its missing daylight. That covers only witnesses. Even a short gap can make a neighbor's day `unknown`,
-  and then it's no witness, so neighbors' gaps can still turn `panel` into `weather`.
+- On a `weather` day, the kit lags at most half of its witnesses, and at most half of all the neighbors
+  with a reading that day, even if each had `panel_a` in all of its missing daylight.
 - Whatever the neighbors show, a kit's days and the rest of its diagnosis are the same, and its verdict
   changes only from `panel` to `weather`. That the replies are the same to the letter is only tested.
 - A survey has each of the village's kits once and no other, and is refused only if there are none.

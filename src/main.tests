@@ -998,7 +998,7 @@ test "kits that join at the same time are each counted once, and each survey see
 
 // ## Any village, against a plain model
 
-type Sky = black | dim | dull | fair | bright | full | gappy | lost | doubted
+type Sky = black | dim | dull | fair | bright | full | gappy | patchy | floating | lost | doubted
 data Spell { sky: Sky, goes_dark: Bool }
 
 // A kit's days begin on 1 or 2 January. Most kits have the village's sky on most days.
@@ -1016,6 +1016,8 @@ fn Spell.stretches(self) -> List<Stretch> {
     :bright => [:steady(360, 13_000, 1_500, 0)]
     :full => [:steady(360, 14_200, 300, 0)]
     :gappy => [:steady(180, 12_200, 100, 0), :silent(30), :steady(150, 12_200, 100, 0)]
+    :patchy => [:steady(180, 12_200, 100, 0), :silent(150), :steady(30, 12_200, 100, 0)]
+    :floating => [:steady(360, 13_600, 300, 0)]
   }
 
   evening = if @goes_dark { dull_day()[2..] } else { [Stretch.steady(540, 12_500, 0, 500)] }
@@ -1031,31 +1033,47 @@ fn charge_in(line: Str) -> Int {
   units.parse_milli(field_in(line, "in_ah")) else panic("no in_ah")
 }
 
-// Only a gappy day has daylight missing, which is 35 minutes.
+// Only gappy and patchy days have readings and daylight missing. The log's last five minutes may be
+// too.
 fn credit_for(line: Str, panel_ma: Int) -> Int {
-  if field_in(line, "missing_min") is "35" | "40" { (35 * panel_ma).ceil_div(60) } else { 0 }
+  minutes = match field_in(line, "missing_min") {
+    "35" | "40" => 35
+    "155" | "160" => 155
+    else => 0
+  }
+
+  (minutes * panel_ma).ceil_div(60)
 }
 
 fn modeled_cause(home: Modeled, line: Str, everyone: [Modeled]) -> Text {
   if field_in(line, "charging") != "weak" { return "" }
 
   credited = charge_in(line) + credit_for(line, home.panel_ma)
-  witnesses = everyone.filter(other => other.name != home.name).flat_map(other => {
+  logged = everyone.filter(other => other.name != home.name).flat_map(other => {
     other.lines
-      .filter(each => each[..10] == line[..10] and field_in(each, "charging") != "unknown")
+      .filter(each => each[..10] == line[..10] and field_in(each, "readings") != "0")
       .map(each => (Text(each), other.panel_ma))
   })
 
-  weak = witnesses.count(witness => field_in(witness.0, "charging") == "weak")
-  [lagged, would_lag] = [false, true].map(credits_them => witnesses.count(((day, panel_ma)) => {
-    charge = charge_in(day) + if credits_them { credit_for(day, panel_ma) } else { 0 }
-    credited * (2_800 / home.panel_ma) * 3 < charge * (2_800 / panel_ma) * 2
-  }))[..] else panic("there are two counts")
-
+  witnesses = logged.filter(other => field_in(other.0, "charging") != "unknown")
   if witnesses.size < 3 { return "unchecked" }
-  would_be_weather = weak > witnesses.size / 2 and lagged <= witnesses.size / 2
-  if would_be_weather and would_lag > witnesses.size / 2 { return "unchecked" }
-  if would_be_weather { "weather" } else { "panel" }
+
+  [first_time, second_time, for_rule_15] = [
+    (witnesses, false),
+    (logged, true),
+    (witnesses, true),
+  ].map(((compared, credits_them)) => {
+    weak = compared.count(other => field_in(other.0, "charging") == "weak")
+    lagged = compared.count(((day, panel_ma)) => {
+      charge = charge_in(day) + if credits_them { credit_for(day, panel_ma) } else { 0 }
+      credited * (2_800 / home.panel_ma) * 3 < charge * (2_800 / panel_ma) * 2
+    })
+
+    weak > compared.size / 2 and lagged <= compared.size / 2
+  })[..] else panic("there are three comparisons")
+
+  if not first_time { return "panel" }
+  if second_time and for_rule_15 { "weather" } else { "unchecked" }
 }
 
 // What CHECK should say from `since` on, given what it says in no village.

@@ -64,20 +64,14 @@ pub type Cause = weather | panel | unchecked
 pub fn cause(kit: Kit, day: Day, neighbors: Neighbors) -> Cause? {
   claim result == cause_by_rule(kit, day, neighbors)
 
-  // **Rule 10.**
+  // **Rules 10 and 18.**
   claim if result == :weather { saw_cloud(neighbors, day.number) }
 
-  // **Rule 15.** An excused panel keeps up with half of its witnesses, whatever their gaps hid.
+  // **Rule 15.** An excused panel keeps up with half of its witnesses, and with half of all the
+  // neighbors that logged the day, whatever their gaps hid.
   claim if result == :weather {
     2 * count_maybe_lagged(kit, day, neighbors) <= count_witnesses(neighbors, day.number)
-  }
-
-  // **Rule 18.** Most of the neighbors that logged the day were weak, and it keeps up with half of
-  // them, whatever their gaps hid.
-  claim if result == :weather {
-    2 * count_maybe_lagged_of_all(kit, day, neighbors)
-      <= count_logged(neighbors, day.number)
-      < 2 * count_weak(neighbors, day.number)
+      and 2 * count_maybe_lagged_of_all(kit, day, neighbors) <= count_logged(neighbors, day.number)
   }
 
   // A panel isn't blamed on a day when all of its neighbors fell short, and none did better.
@@ -93,24 +87,33 @@ pub fn cause(kit: Kit, day: Day, neighbors: Neighbors) -> Cause? {
 
   best_case_mah = evidence.best_case_mah(kit, day)
   var witnesses = 0, weak = 0, lagged = 0, maybe_lagged = 0
+  var logged = 0, maybe_lagged_of_all = 0  // These count the neighbors whose day was unknown too.
   for at, neighbor in neighbors {
     invariant witnesses == count_witnesses(neighbors[..at], day.number)
     invariant weak == count_weak(neighbors[..at], day.number)
     invariant lagged == count_lagged(kit, day, neighbors[..at])
     invariant maybe_lagged == count_maybe_lagged(kit, day, neighbors[..at])
+    invariant logged == count_logged(neighbors[..at], day.number)
+    invariant maybe_lagged_of_all == count_maybe_lagged_of_all(kit, day, neighbors[..at])
 
     harvest = neighbor.value.harvest_on(day.number) else continue
+    may_be_outdone = neighbor.value.outdoes(harvest.with_gaps_filled, kit, best_case_mah)
+    logged += 1
+    if may_be_outdone { maybe_lagged_of_all += 1 }
     if harvest.charging is :unknown { continue }
 
     witnesses += 1
     if harvest.charging is :weak { weak += 1 }
     if neighbor.value.outdoes(harvest.charge_in, kit, best_case_mah) { lagged += 1 }
-    if neighbor.value.outdoes(harvest.with_gaps_filled, kit, best_case_mah) { maybe_lagged += 1 }
+    if may_be_outdone { maybe_lagged += 1 }
   }
 
   if witnesses < min_witnesses { return :unchecked }
   if 2 * weak <= witnesses or 2 * lagged > witnesses { return :panel }
-  if 2 * maybe_lagged > witnesses { :unchecked } else { :weather }
+
+  // An unknown day can only count against the weather, so the witnesses have to show it alone too.
+  if 2 * maybe_lagged > witnesses { return :unchecked }
+  if 2 * weak > logged and 2 * maybe_lagged_of_all <= logged { :weather } else { :unchecked }
 }
 
 // The kit's charge for each amp of its panel is under two thirds of the neighbor's.
@@ -166,9 +169,11 @@ spec fn Neighbor.was_weak(self, number: Int) -> Bool {
   @witnessed(number) is some(harvest) and harvest.charging is :weak
 }
 
-// At least three neighbors are witnesses for this day, and most of those were weak.
+// At least three neighbors are witnesses for this day. Most of those were weak, and so were most of
+// all that logged it.
 pub spec fn saw_cloud(neighbors: [Frozen<Neighbor>], number: Int) -> Bool {
   3 <= count_witnesses(neighbors, number) < 2 * count_weak(neighbors, number)
+    and count_logged(neighbors, number) < 2 * count_weak(neighbors, number)
 }
 
 pub spec fn cause_by_rule(kit: Kit, day: Day, neighbors: [Frozen<Neighbor>]) -> Cause? {
@@ -183,7 +188,11 @@ pub spec fn cause_by_rule(kit: Kit, day: Day, neighbors: [Frozen<Neighbor>]) -> 
   if witnesses < 3 { return :unchecked }
   if count_weak(neighbors, day.number) <= witnesses / 2 { return :panel }
   if count_lagged(kit, day, neighbors) > witnesses / 2 { return :panel }
-  if count_maybe_lagged(kit, day, neighbors) > witnesses / 2 { :unchecked } else { :weather }
+  if count_maybe_lagged(kit, day, neighbors) > witnesses / 2 { return :unchecked }
+
+  logged = count_logged(neighbors, day.number)
+  if count_weak(neighbors, day.number) <= logged / 2 { return :unchecked }
+  if count_maybe_lagged_of_all(kit, day, neighbors) > logged / 2 { :unchecked } else { :weather }
 }
 
 spec fn count_logged(neighbors: [Frozen<Neighbor>], number: Int) -> Int {

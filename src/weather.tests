@@ -65,6 +65,32 @@ test "a witness gets no credit for a gap at night" {
   expect cause_among(log_of(dull_day(400)), List.filled(3, late)) == :weather
 }
 
+// Both days are unknown. The first brings in 1.8 Ah, and the second 10.1 with its gap credited.
+fn floating_day() -> List<Stretch> { with_daytime([:steady(360, 13_400, 300, 0)]) }
+fn patchy_day() -> List<Stretch> { with_daytime([:silent(180), :steady(180, 12_200, 500, 0)]) }
+
+test "a neighbor whose day is unknown counts as not weak, and isn't one of the three witnesses" {
+  (own, alike) = (log_of(dull_day()), List.filled(3, dull_day()))
+  unknown = each(floating_day(), patchy_day())
+  expect cause_among(own, alike + List.filled(2, unknown)) == :weather
+  expect cause_among(own, alike + List.filled(3, unknown)) == :unchecked
+  expect cause_among(own, alike[1..] + [unknown]) == :unchecked
+}
+
+test "it's credited for its gaps and not for time at the float voltage, to see if the kit lags it" {
+  (own, witnesses) = (log_of(dull_day()), [dull_day(), dull_day(), dull_day(901)])
+  expect cause_among(own, witnesses + [patchy_day()]) == :weather
+  expect cause_among(own, witnesses + [patchy_day(), patchy_day()]) == :unchecked
+  expect cause_among(own, witnesses + [floating_day(), floating_day()]) == :weather
+}
+
+// The kit may lag two of its three witnesses, which is only half of the four that logged the day.
+test "it never lets the witnesses' gaps excuse a panel" {
+  (own, with_gap) = (log_of(dull_day(399)), with_hole(600, 0, 12))
+  expect cause_among(own, [dull_day(399), dull_day(), dull_day(), floating_day()]) == :panel
+  expect cause_among(own, [dull_day(399), with_gap, with_gap, floating_day()]) == :unchecked
+}
+
 type Current = Int where 0 <= it <= 700
 type Slot = Int where 0 <= it <= 72
 type Lost = Int where 3 <= it <= 18  // That's a gap, but too short to stop a kit being a witness.
