@@ -1580,3 +1580,45 @@ test "a neighbor with no reading that day counts for nothing, and one with a sin
     expect causes_of("a") == "unchecked weather unchecked"
   })
 }
+
+// ## A day's highest current
+
+// Dull days, whose 12:00 reading is 3.3 A, and is followed by a gap through this time.
+fn peak_before_gap(through: Str) -> List<Reading> {
+  missing(dull_days(), "12:05", through).map(reading => {
+    if is_between(reading, "12:00", "12:00") {
+      Reading { ..reading, panel_ma: 3_300 }
+    } else {
+      reading
+    }
+  })
+}
+
+test "a day's highest current is its full sun, even if a gap follows it" {
+  with_server(() => {
+    add_home("a", peak_before_gap("13:55"))
+    expect days_of("a").all(line => field_in(line, "in_ah") == "2.400")
+    expect charging_of("a") == "unknown unknown unknown" and verdict_of("a") == "unknown"
+  })
+}
+
+test "so it is for a witness" {
+  with_server(() => {
+    for name in ["b", "c", "d"] { add_to_char(name, peak_before_gap("12:55")) }
+    add_to_char("e", dull_days(680))
+    expect verdict_of("e") == "panel" and causes_of("e") == "unchecked unchecked unchecked"
+  })
+}
+
+test "peak_a counts a lone reading and the log's last one, but not a doubted one" {
+  (reading, peak) = each(
+    ("02:30:00+06:00 12 3.3 0", "3.300"),
+    ("23:59:00+06:00 12 3.3 0", "3.300"),
+    ("23:59:00+06:00 5 3.3 0", "0.600"),
+  )
+  with_server(() => {
+    add_home("rahima", missing(dull_days(), "02:00", "02:55"))
+    expect upload("crew", ["2027-01-03T{reading}"]) == "OK added=1 repeated=0 blank=0"
+    expect field_in(send("crew", "CHECK rahima").lines()[3], "peak_a") == peak
+  })
+}
