@@ -73,7 +73,7 @@ fn each_second(kit: Kit, log: [Reading]) -> List<Reading> {
 }
 
 // The log starts just before midnight, or either end of daylight or of the evening.
-test "each day's charge and missing time match the model" (
+test "each day's charge, missing time and highest current match the model" (
   early: Start,
   gap_minutes: GapMinutes,
   steps: List<Step>,
@@ -97,6 +97,10 @@ test "each day's charge and missing time match the model" (
     expect day.tally.daylight_missing == 14 * 3_600 - hours.count(hour => 5 <= hour < 19)
     expect day.tally.evening_missing == 5 * 3_600 - hours.count(hour => 18 <= hour < 23)
     expect day.reading_count == log.count(reading => reading.time / 86_400 == day.number)
+
+    // Each of its readings counts, and so does a current that holds over midnight.
+    currents = (log + so_far).filter(reading => reading.time / 86_400 == day.number)
+    expect day.tally.peak_panel_ma == (currents.map(reading => reading.panel_ma).max() else 0)
   }
 }
 

@@ -98,6 +98,16 @@ pub spec fn reaches_full_voltage(kit: Kit, log: [Reading], number: Int, count: I
   }
 }
 
+// The highest panel current among those of the first `count` readings that were taken on this day.
+pub spec fn highest_current(log: [Reading], number: Int, count: Int) -> Int {
+  decreases count
+  claim result >= 0
+
+  if not (0 < count <= log.size) { return 0 }
+  last = log[count - 1]
+  max(highest_current(log, number, count - 1), if last.time / 86_400 == number { last.panel_ma } else { 0 })
+}
+
 // What one second adds to a measure.
 pub spec fn rate(kit: Kit, measure: Measure, known: Held?) -> Int {
   claim result >= 0
