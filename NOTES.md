@@ -54,7 +54,8 @@
 - A run, a half hour at full or a reset at cutoff needs all of its readings from one battery. So a run
   that's under way at a swap is dropped. A swap doesn't end a cutoff, or change which evenings are dark.
 - The log's last day closes at its last reading, so it can be `counted` although the rest is missing.
-- Full sun is `panel_a`, or the day's highest panel current if that's more.
+- Full sun is `panel_a`, or the day's highest panel current if that's more. Every reading of the day counts
+  toward that and `peak_a`, even if a gap follows it, and so does a current that holds over midnight.
 - Daylight is 05:00 to 19:00. Time at `float_v` or more is credited with full sun, like a gap. A day with
   over two hours of daylight missing is never `weak`.
 - Use is `normal` only if the whole day was seen. A fast pace needs 30 minutes of light to count.

@@ -243,12 +243,11 @@ hold until the next one unless there's a gap. So a faulty or slow logger can sti
 - A day's missing, lit and dark time are what the log shows, second by second.
 - A cutoff is never taken to last through a gap with over two hours of daylight in it.
 - Charging is weak only if the log shows no half hour at full that day, at most two hours of daylight
-  fell in its gaps, and `panel_a` in all of that time wouldn't have been enough.
+  fell in its gaps, and full sun in all of that time wouldn't have been enough.
 - A day with any daylight missing, and any reading at `full_v` or more, is never weak, as a kit's own day
   or as a witness's.
-- Full sun is the day's highest panel current, if that's over `panel_a`. Finding that current isn't
-  proved, and it's overlooked if a gap follows it (see REVIEWS.md). On a day with a gap or time at
-  `float_v`, `weak` and its cause depend on it, and so the verdict can too.
+- Full sun is at least `panel_a`, and at least the panel current of each of the day's readings. That it's
+  no more than the day's highest is only tested, against a model.
 
 **The verdict**
 - An evening is dark exactly when the log shows the load cut off in it, even at just one reading.
@@ -277,11 +276,11 @@ hold until the next one unless there's a gap. So a faulty or slow logger can sti
 - A kit is compared with each other kit in its village once, and with no others.
 - The weather is blamed only if, on a dark evening's day or one of the two before, at least three of
   those were witnesses, and more than half of all that have a reading that day were weak. A witness is weak
-  only if its own log, less doubted readings, would have fallen short even with `panel_a` in its gaps.
+  only if its own log, less doubted readings, would have fallen short even with full sun in its gaps.
 - A weak day's cause, the three counts on the panel line and the choice of `weather` or `panel` are
   exactly those of "Surveying a village", given each kit's days and its full sun.
 - On a `weather` day, the kit lags at most half of its witnesses, and at most half of all the neighbors
-  with a reading that day, even if each had `panel_a` in all of its missing daylight.
+  with a reading that day, even if each had full sun in all of its missing daylight.
 - Whatever the neighbors show, a kit's days and the rest of its diagnosis are the same, and its verdict
   changes only from `panel` to `weather`. That the replies are the same to the letter is only tested.
 - A survey has each of the village's kits once and no other, and is refused only if there are none.

@@ -39,8 +39,8 @@ spec fn Day.is_counted(self, kit: Kit, log: [Reading]) -> Bool {
 }
 
 // **Rule 2.** The day has a reset only if one of its own readings, among the first `count`, showed
-// a full, an empty or a new battery. **Rules 7 and 16.** None that shows the load cut off or the
-// full voltage is overlooked.
+// a full, an empty or a new battery. **Rules 3, 7, 16 and 18.** No reading is overlooked, nor its
+// current, nor that it shows the load cut off or the full voltage.
 spec fn Day.has_its_events(self, kit: Kit, log: [Reading], count: Int) -> Bool {
   opaque
   0 <= count <= log.size
@@ -51,6 +51,7 @@ spec fn Day.has_its_events(self, kit: Kit, log: [Reading], count: Int) -> Bool {
     and (@account.at_swap == 0 or has_swap(kit, log, @number, count))
     and @tally.evening_cut == measures.has_evening_cut(kit, log, @number, count)
     and @tally.reached_full_voltage == measures.reaches_full_voltage(kit, log, @number, count)
+    and @tally.peak_panel_ma >= measures.highest_current(log, @number, count)
     and every run in @runs { run.ended / 86_400 == @number }
 }
 

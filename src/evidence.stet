@@ -134,7 +134,8 @@ pub spec fn fell_short(kit: Kit, log: [Reading], number: Int) -> Bool {
   not days.has_full(kit, log, number, log.size)
     and missing <= 2 * 3_600
     and (missing == 0 or not measures.reaches_full_voltage(kit, log, number, log.size))
-    and in_hours(kit, log, :panel, number, 0, 24) + untested * full_sun(kit, log, number) < kit.daily_mah * 3_600
+    and in_hours(kit, log, :panel, number, 0, 24) + untested * full_sun(kit, log, number)
+      < kit.daily_mah * 3_600
 }
 
 // **Rule 15.** This is no less than the day's whole mAh would have been, had the panel been in
@@ -142,7 +143,8 @@ pub spec fn fell_short(kit: Kit, log: [Reading], number: Int) -> Bool {
 pub spec fn allows_for_gaps(kit: Kit, log: [Reading], number: Int, charge_mah: Int) -> Bool {
   opaque
   missing = 14 * 3_600 - in_hours(kit, log, :seen, number, 5, 19)
-  charge_mah >= (in_hours(kit, log, :panel, number, 0, 24) + missing * full_sun(kit, log, number)) / 3_600
+  charge_mah
+    >= (in_hours(kit, log, :panel, number, 0, 24) + missing * full_sun(kit, log, number)) / 3_600
 }
 
 spec fn full_sun(kit: Kit, log: [Reading], number: Int) -> Int {

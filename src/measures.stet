@@ -102,10 +102,14 @@ pub spec fn reaches_full_voltage(kit: Kit, log: [Reading], number: Int, count: I
 pub spec fn highest_current(log: [Reading], number: Int, count: Int) -> Int {
   decreases count
   claim result >= 0
+  claim result == 0 or has_reading(log, number, count)
 
   if not (0 < count <= log.size) { return 0 }
   last = log[count - 1]
-  max(highest_current(log, number, count - 1), if last.time / 86_400 == number { last.panel_ma } else { 0 })
+  max(
+    highest_current(log, number, count - 1),
+    if last.time / 86_400 == number { last.panel_ma } else { 0 },
+  )
 }
 
 // What one second adds to a measure.

@@ -90,6 +90,7 @@ pub fn shows_cut_off(kit: Kit, before: Held?, reading: Reading) -> Bool {
 
 // Records what one of the day's readings shows by itself, even if a gap follows it.
 pub fn Tally.note(edit self, kit: Kit, reading: Reading) {
+  @peak_panel_ma = max(@peak_panel_ma, reading.panel_ma)
   if reading.battery_mv >= kit.full_mv { @reached_full_voltage = true }
 }
 
@@ -125,7 +126,7 @@ pub fn Tally.add(
   in_daylight = stretch.overlap(daylight)
   @daylight_missing -= in_daylight
   if reading.battery_mv >= kit.float_mv { @daylight_held_back += in_daylight }
-  @peak_panel_ma = max(@peak_panel_ma, reading.panel_ma)
+  @peak_panel_ma = max(@peak_panel_ma, reading.panel_ma)  // It may have held from yesterday.
 
   in_evening = stretch.overlap(evening)
   @evening_missing -= in_evening
