@@ -64,8 +64,8 @@
 - CHECK blames the battery if the period has a dark evening, and its last run that wasn't `unclear` was
   `worn`. After changing a kit's size, use a new name.
 - CHECK leaves out the old battery's runs unless the last date that it's given is before the swap's day,
-  even if the log ends sooner. So it does with its low readings in rule 17, but not in rule 9. The swap's
-  day counts whole, including an evening before the swap.
+  even if the log ends sooner. The same goes for that battery's readings in rule 17, but not in rule 9.
+  The swap's day counts whole, including an evening before the swap.
 - CHECK blames the panel or the load if weak charging or heavy use led up to at least half of the dark
   evenings. The lead-up is that day and the two before, but no further back than a day that was full.
   Heavy use before that day's full charge still shares the blame. A lead-up reaches back past a swap,

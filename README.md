@@ -204,7 +204,7 @@ period. It counts them over the whole log, and gives the latest one's time. Put 
 | Cloud looks like a bad panel, for a kit with fewer than three witnesses | JOIN it and its neighbors to a village, and upload their logs |
 | Dust on most of a village's panels looks like weather | If `weather` goes on through clear days, clean a few panels and compare |
 | A panel that's only a little worse than its neighbors is excused with them | If a home stays dark after the others recover, survey just the sunny days |
-| Gaps in the neighbors' logs can leave a good panel `unchecked`, and its verdict `panel` | Upload the rest of their logs, and survey again before a visit |
+| Gaps in the neighbors' logs, or days that are `unknown` for their time at `float_v`, can leave a good panel `unchecked`, and its verdict `panel` | Upload the rest of their logs, and survey again before a visit |
 | A neighbor with no reading that day counts for nothing. If the sunny homes' logs are missing, a few bad panels can look like weather | Upload everyone's logs before trusting `weather` |
 | A gap can hide a charge's whole finish, with every reading at `full_v`. The day can then be `weak`, and count against the panel or as cloud | If a `weak` day has `missing_min`, upload the rest of that log |
 | A gap in a kit's own log can keep it from lagging, and so excuse a bad panel | If a `weather` day has `missing_min`, upload the rest of that log |
@@ -303,6 +303,7 @@ hold until the next one unless there's a gap. So a faulty or slow logger can sti
 printing of every figure. So is that a refused or interrupted upload saves nothing, and that one which
 got `OK` survives a power cut. So are a day's `readings=` and `dark_from`, `peak_a`, and that simulated
 faults get the right verdict, and that data folders from before `idle_a`, villages and swaps open.
+The lines under "Try it" are tested on ten kits with a year of readings each, and on 500 with a month.
 None of it has been tried on a real kit's log.
 
 ## The code

@@ -35,7 +35,7 @@ pub fn charging(kit: Kit, day: Day) -> Charging {
   if day.was_full or day.account.charge_in >= kit.daily_mah { return :enough }
   if day.tally.daylight_missing > max_missing_daylight { return :unknown }
 
-  // A gap may have hidden the half hour at full, and a battery that fills takes less than full sun.
+  // **Rule 16.** The gap may have hidden the rest of a half hour at full.
   if day.tally.daylight_missing > 0 and day.tally.reached_full_voltage { return :unknown }
   if best_case_mah(kit, day) < kit.daily_mah { :weak } else { :unknown }
 }

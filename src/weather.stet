@@ -144,7 +144,7 @@ spec fn Neighbor.records(self, kit: Kit, history: [Day]) -> Bool {
 spec fn is_harvest_of(found: Harvest?, kit: Kit, day: Day) -> Bool {
   is_weak = evidence.is_weak(kit, day)
   is_enough = day.was_full or day.account.charge_in >= kit.daily_mah
-  is_logged = is_weak or is_enough or day.reading_count != 0
+  is_logged = is_weak or is_enough or day.reading_count > 0
   harvest = found else return not is_logged
   is_logged
     and (harvest.charging is :weak) == is_weak
