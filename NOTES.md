@@ -1,16 +1,11 @@
 # Notes
 
-## Open questions
-- **May a neighbor whose day is `unknown` turn `unchecked` into `weather`?** It doesn't. Say that a kit may lag
-  two of its three witnesses, for their gaps. Counting a fourth neighbor that it doesn't lag makes that only
-  half. But the witnesses' missing charge would then excuse the panel, against rule 15. So the kit also has
-  to lag at most half of the credited witnesses alone.
-
 ## Rules that must always hold
 1. A battery is called worn only after an observed run from full to cutoff, with no gap or swap in it.
 2. Each day's charge in, charge out and stated correction account exactly for the change in its
    estimate, as printed, and each day opens where the day before closed.
-3. Missing readings are never treated as a day without sun.
+3. Missing readings are never treated as a day without sun. So a day whose log reaches `full_v` and misses
+   any daylight is never `weak`, and is never evidence against its panel.
 4. A reading is counted once, however often and in whatever order it's sent.
 5. An upload is saved whole or not at all, and one that got `OK` survives a power cut.
 6. The panel, battery or load is never blamed for dark evenings without evidence against it.
@@ -18,20 +13,16 @@
 8. A doubted reading, which is one under three quarters of the kit's present `cutoff_v`, changes nothing
    in DAYS, CHECK or SURVEY but that kit's `doubted` figures. So in rules 1, 2, 3, 6 and 7, the log is
    without them.
-9. The verdict is never `none` if the period has a reading at `cutoff_v` or less, and no reading with the
-   load off.
+9. The verdict is never `none` if the period has a reading at `cutoff_v` or less from the battery being
+   judged. If the period has no reading with the load off, that goes for a replaced battery's readings too.
 10. The weather is blamed only on the evidence of at least three other kits in the same village, on the
-    same days. Missing or doubted readings are never evidence of cloud.
-11. A village changes no account, and no verdict except from `panel` to `weather`. A kit in no village
-    gets answers that depend on no other kit, with no fields about the weather.
+    same days, and only if most of the neighbors that logged those days were weak. Missing or doubted
+    readings are never evidence of cloud, and a panel is never excused by charge that its witnesses' logs
+    may have missed. So a neighbor whose day is `unknown` never turns `unchecked` into `weather`.
+11. A village changes no account, and no verdict except from `panel` to `weather`.
 12. SURVEY lists each of the village's kits once, with the verdict that CHECK gives it.
 13. A swap changes no day before its own in DAYS, and no day's `in_ah` or `out_ah`.
 14. Removing a swap brings back the answers that there would have been without it.
-15. A panel is never excused by charge that its witnesses' logs may have missed.
-16. A day whose log reaches `full_v` and misses any daylight is never `weak`, so it's never evidence
-    against its panel, or of cloud.
-17. The verdict is never `none` while the period shows the battery being judged at `cutoff_v` or less.
-18. The weather is blamed only if most of the neighbors that logged that day were weak.
 
 ## Other rules
 - A reading's currents hold until the next reading. Nothing is counted in a gap, or after the last one.

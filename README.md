@@ -181,7 +181,8 @@ weak, and the kit lags at most half of them all, and at most half of the witness
 
 CHECK's panel line ends with the period's `weather=` and `unchecked=` days, and `dark_after_weather=`,
 the dark evenings after weak days that were all the weather's. If that's more than half of
-`dark_after_weak`, the verdict names `weather` where it would have named `panel`.
+`dark_after_weak`, the verdict names `weather` where it would have named `panel`. A kit in no village is
+compared with no other, and has none of these fields.
 
 ## Doubted readings
 A reading under three quarters of the kit's `cutoff_v` (8.7 V by default) is **doubted**. DAYS, CHECK and

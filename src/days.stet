@@ -39,7 +39,7 @@ spec fn Day.is_counted(self, kit: Kit, log: [Reading]) -> Bool {
 }
 
 // **Rule 2.** The day has a reset only if one of its own readings, among the first `count`, showed
-// a full, an empty or a new battery. **Rules 3, 7, 16 and 18.** Each of those readings counts, with
+// a full, an empty or a new battery. **Rules 3, 7 and 10.** Each of those readings counts, with
 // its current, and with any sign of the load cut off or of the full voltage.
 spec fn Day.has_its_events(self, kit: Kit, log: [Reading], count: Int) -> Bool {
   opaque

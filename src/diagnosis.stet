@@ -73,7 +73,7 @@ pub fn diagnose(
   claim (result.least_load_ma is not none) == could_hide_cutoffs(kit, log, result.days)
   claim if result.least_load_ma is some(least) { is_least_load(least, log, result.days) }
 
-  // **Rule 17.** Nor is it cleared if its battery ran low. Otherwise, lit evenings do clear it.
+  // Nor is it cleared if its battery ran low. Otherwise, lit evenings do clear it.
   claim (result.verdict() == "none")
     == (result.dark_count == 0
       and (any day in result.days { evidence.is_lit(day) })
@@ -434,7 +434,7 @@ spec fn went_dark_after(fault: Fault, kit: Kit, log: [Reading], dark: Int) -> Bo
   }
 }
 
-// ## Rules 9 and 17, for claims
+// ## Rule 9, for claims
 
 // On these days, the battery that's being judged was at cutoff or lower.
 spec fn shows_low_battery(kit: Kit, log: [Reading], period: Period?, covered: [Day]) -> Bool {

@@ -35,7 +35,7 @@ pub fn charging(kit: Kit, day: Day) -> Charging {
   if day.was_full or day.account.charge_in >= kit.daily_mah { return :enough }
   if day.tally.daylight_missing > max_missing_daylight { return :unknown }
 
-  // **Rule 16.** The gap may have hidden the rest of a half hour at full.
+  // **Rule 3.** The gap may have hidden the rest of a half hour at full.
   if day.tally.daylight_missing > 0 and day.tally.reached_full_voltage { return :unknown }
   if best_case_mah(kit, day) < kit.daily_mah { :weak } else { :unknown }
 }
@@ -125,8 +125,8 @@ pub spec fn is_lit(day: Day) -> Bool {
 // ## What they mean in the log
 
 // **Rule 3.** The battery didn't fill, and the day would have fallen short even with full sun in
-// every second of daylight that the log doesn't cover. **Rule 16.** If there's any such second, the
-// day has no reading at the full voltage.
+// every second of daylight that the log doesn't cover. If there's any such second, the day has no
+// reading at the full voltage.
 pub spec fn fell_short(kit: Kit, log: [Reading], number: Int) -> Bool {
   opaque
   missing = 14 * 3_600 - in_hours(kit, log, :seen, number, 5, 19)
@@ -138,7 +138,7 @@ pub spec fn fell_short(kit: Kit, log: [Reading], number: Int) -> Bool {
       < kit.daily_mah * 3_600
 }
 
-// **Rule 15.** This is no less than the day's whole mAh would have been, had the panel been in
+// **Rule 10.** This is no less than the day's whole mAh would have been, had the panel been in
 // full sun in every second of daylight that the log doesn't cover.
 pub spec fn allows_for_gaps(kit: Kit, log: [Reading], number: Int, charge_mah: Int) -> Bool {
   opaque

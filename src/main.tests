@@ -1058,7 +1058,7 @@ fn modeled_cause(home: Modeled, line: Str, everyone: [Modeled]) -> Text {
   witnesses = logged.filter(other => field_in(other.0, "charging") != "unknown")
   if witnesses.size < 3 { return "unchecked" }
 
-  [first_time, second_time, for_rule_15] = [
+  [as_logged, all_credited, witnesses_credited] = [
     (witnesses, false),
     (logged, true),
     (witnesses, true),
@@ -1072,8 +1072,8 @@ fn modeled_cause(home: Modeled, line: Str, everyone: [Modeled]) -> Text {
     weak > compared.size / 2 and lagged <= compared.size / 2
   })[..] else panic("there are three comparisons")
 
-  if not first_time { return "panel" }
-  if second_time and for_rule_15 { "weather" } else { "unchecked" }
+  if not as_logged { return "panel" }
+  if all_credited and witnesses_credited { "weather" } else { "unchecked" }
 }
 
 // What CHECK should say from `since` on, given what it says in no village.

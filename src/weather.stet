@@ -64,11 +64,11 @@ pub type Cause = weather | panel | unchecked
 pub fn cause(kit: Kit, day: Day, neighbors: Neighbors) -> Cause? {
   claim result == cause_by_rule(kit, day, neighbors)
 
-  // **Rules 10 and 18.**
+  // **Rule 10.**
   claim if result == :weather { saw_cloud(neighbors, day.number) }
 
-  // **Rule 15.** An excused panel keeps up with half of its witnesses, and with half of all the
-  // neighbors that logged the day, whatever their gaps hid.
+  // An excused panel keeps up with half of its witnesses, and with half of all the neighbors that
+  // logged the day, whatever their gaps hid.
   claim if result == :weather {
     2 * count_maybe_lagged(kit, day, neighbors) <= count_witnesses(neighbors, day.number)
       and 2 * count_maybe_lagged_of_all(kit, day, neighbors) <= count_logged(neighbors, day.number)
@@ -121,7 +121,7 @@ fn Neighbor.outdoes(self, own_mah: Int, kit: Kit, kit_mah: Int) -> Bool {
   3 * kit_mah * @panel_ma < 2 * own_mah * kit.panel_ma
 }
 
-// ## Rules 10, 15 and 18, for claims
+// ## Rule 10, for claims
 
 spec fn Neighbor.logged(self, number: Int) -> Harvest? {
   at = number - @first_day
@@ -154,7 +154,7 @@ spec fn is_harvest_of(found: Harvest?, kit: Kit, day: Day) -> Bool {
 }
 
 // Each day that it calls weak would have fallen short even with full sun in the log's gaps.
-// **Rules 15 and 18.** Each day with a reading has a figure, which allows for those gaps.
+// **Rule 10.** Each day with a reading has a figure, which allows for those gaps.
 pub spec fn Neighbor.rests_on(self, kit: Kit, log: [Reading]) -> Bool {
   opaque
   every number: Int {
