@@ -16,6 +16,8 @@ pub const usual_kit = Kit {
 
 pub const new_year = 20_819 * calendar.day_length  // The start of 2027.
 
+// ## Logs
+
 // A stretch of a log with the same reading every five minutes, or with none.
 pub type Stretch =
   | steady(minutes: Int, battery_mv: Int, panel_ma: Int, load_ma: Int)
@@ -38,6 +40,51 @@ pub fn log_of(stretches: [Stretch]) -> List<Reading> {
   }
 
   log
+}
+
+pub fn repeated(day: List<Stretch>, count: Size) -> List<Stretch> {
+  List.filled(count, day).flat_map(stretches => stretches)
+}
+
+pub fn three_days(day: List<Stretch>) -> List<Reading> { log_of(repeated(day, 3)) }
+
+// Whether the reading's time of day is from `from` to `through`, which are written like "11:25".
+pub fn is_between(reading: Reading, from: Str, through: Str) -> Bool {
+  clock = calendar.format_clock(reading.time % 86_400)
+  from <= clock[..] <= through
+}
+
+pub fn missing(log: [Reading], from: Str, through: Str) -> List<Reading> {
+  log.filter(reading => not is_between(reading, from, through))
+}
+
+// The controller draws 40 mA when nothing is switched on.
+pub fn with_standby(log: [Reading]) -> List<Reading> {
+  log.map(reading => Reading { ..reading, load_ma: max(reading.load_ma, 40) })
+}
+
+// ## Days
+
+// The battery is full from 12:00 to 14:00. This ends at 18:00.
+const sunny_until_evening: List<Stretch> = [
+  :steady(480, 12_400, 0, 0),
+  :steady(240, 13_000, 2_000, 0),
+  :steady(120, 14_400, 500, 0),
+  :steady(180, 13_600, 100, 0),
+  :steady(60, 12_800, 0, 0),
+]
+
+// The battery fills, and the lights are on from 18:00 until bedtime at 21:00.
+pub const good_day =
+  sunny_until_evening + [Stretch.steady(180, 12_500, 0, 2_000), :steady(180, 12_500, 0, 0)]
+
+// The battery fills, but the lights go out this long after 18:00.
+pub fn worn_day(lit_minutes: Int = 180) -> List<Stretch> {
+  sunny_until_evening + [
+    Stretch.steady(lit_minutes - 5, 12_500, 0, 2_000),
+    :steady(5, 11_500, 0, 2_000),
+    :steady(360 - lit_minutes, 11_900, 0, 0),
+  ]
 }
 
 // The panel gives this for six hours, and the lights go out at 20:00.

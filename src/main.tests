@@ -2,7 +2,10 @@
 import tasks
 import server/scenarios { power_loss, send_sigterm, set_disk_fault, start, write_bytes }
 import ./calendar
-import ./fixtures { bright_morning, dull_day, new_year, Stretch }
+import ./fixtures {
+  bright_morning, dull_day, good_day, is_between, log_of, missing, new_year, repeated, Stretch,
+  three_days, with_standby, worn_day,
+}
 import ./readings { Reading }
 import ./units { format_milli }
 
@@ -345,33 +348,20 @@ fn upload_log(log: [Reading], name: Str = "rahima") -> Text {
   send("crew", "UPLOAD {name}\n{lines.join("\n")}\nEND")
 }
 
-// The battery fills by 11:00, and is cut off after two hours of light.
-fn worn_day() -> List<Reading> {
-  fixtures.log_of([
-    :steady(480, 11_900, 0, 0),
-    :steady(180, 13_200, 2_000, 0),
-    :steady(60, 14_200, 500, 0),
-    :steady(360, 12_900, 0, 0),
-    :steady(115, 12_200, 0, 2_000),
-    :steady(5, 11_500, 0, 2_000),
-    :steady(245, 11_900, 0, 0),
-  ])
-}
-
 test "a dark evening after a full charge points to the battery" {
   with_server(() => {
     expect send("crew", new_kit) == "OK"
-    expect upload_log(worn_day()).starts_with("OK added=289 ")
+    expect upload_log(three_days(worn_day(120))[..289]).starts_with("OK added=289 ")
     expect send("crew", "DAYS rahima 2027-01-01 2027-01-01") == """
       OK 1
-      2027-01-01 readings=288 missing_min=0 open_ah=15.000 in_ah=6.500 out_ah=4.000 correction_ah=-17.500 at_full_ah=8.750 at_cutoff_ah=-26.000 at_limits_ah=-0.250 close_ah=0.000 estimate=counted charging=enough use=normal evening=dark dark_from=20:00 dark_min=180 full=yes battery=worn capacity_ah=4.000..4.000
+      2027-01-01 readings=288 missing_min=0 open_ah=15.000 in_ah=9.300 out_ah=4.000 correction_ah=-20.300 at_full_ah=6.750 at_cutoff_ah=-26.000 at_limits_ah=-1.050 close_ah=0.000 estimate=counted charging=enough use=normal evening=dark dark_from=20:00 dark_min=180 full=yes battery=worn capacity_ah=4.000..4.000
       """
     expect send("crew", "CHECK rahima") == """
       OK 5
       verdict battery from=2027-01-01 to=2027-01-02
       evenings lit=0 dark=1 unknown=1
       panel enough=1 weak=0 unknown=1 dark_after_weak=0 peak_a=2.000
-      battery worn capacity_ah=4.000..4.000 full=2027-01-01T11:55:00+06:00 cutoff=2027-01-01T20:00:00+06:00
+      battery worn capacity_ah=4.000..4.000 full=2027-01-01T13:55:00+06:00 cutoff=2027-01-01T20:00:00+06:00
       load normal=1 heavy=0 unknown=1 dark_after_heavy=0
       """
 
@@ -399,25 +389,10 @@ test "a check of a period with no readings blames nothing" {
 
 // ## Doubted readings
 
-const until_evening: List<Stretch> = [
-  :steady(480, 12_400, 0, 0),
-  :steady(240, 13_000, 2_000, 0),
-  :steady(120, 14_400, 500, 0),
-  :steady(180, 13_600, 100, 0),
-  :steady(60, 12_800, 0, 0),
-]
-
-const good_evening: List<Stretch> = [:steady(180, 12_500, 0, 2_000), :steady(180, 12_500, 0, 0)]
-
-fn three_days_with(evening: List<Stretch>) -> List<Reading> {
-  day = until_evening + evening
-  fixtures.log_of(day + day + day)
-}
-
 // Three good days, but for the last reading before bedtime on the second.
 fn log_with_glitch(battery_mv: Int) -> List<Reading> {
   glitch = new_year + 86_400 + 20 * 3_600 + 55 * 60
-  three_days_with(good_evening).map(reading => {
+  three_days(good_day).map(reading => {
     if reading.time == glitch { Reading { ..reading, battery_mv } } else { reading }
   })
 }
@@ -465,7 +440,7 @@ test "a reading is believed from three quarters of the kit's present cutoff_v" {
 }
 
 test "a day of impossible voltages is a missing day, and doesn't get the panel blamed" {
-  log = three_days_with(good_evening).map(reading => {
+  log = three_days(good_day).map(reading => {
     faulty = Reading { time: reading.time, battery_mv: 1_200, panel_ma: 0, load_ma: 0 }
     if (reading.time - new_year) / 86_400 == 1 { faulty } else { reading }
   })
@@ -535,7 +510,7 @@ test "DAYS and CHECK answer as if doubted readings had never been sent" (
   glitches: List<Glitch>,
   is_one_day: Bool,
 ) {
-  log = fixtures.log_of([Stretch.silent(900)] + phases.flat_map(phase => phase.stretches()))
+  log = log_of([Stretch.silent(900)] + phases.flat_map(phase => phase.stretches()))
   doubted = Map.of(glitches, glitch => (glitch.slot, glitch.reading(cutoff_mv))).values()
   asked = if is_one_day { "rahima 2027-01-01 2027-01-01" } else { "rahima" }
   with_server(() => {
@@ -555,21 +530,10 @@ test "DAYS and CHECK answer as if doubted readings had never been sent" (
 
 // ## A standby draw
 
-const worn_evening: List<Stretch> = [
-  :steady(115, 12_500, 0, 2_000),
-  :steady(5, 11_500, 0, 2_000),
-  :steady(240, 11_900, 0, 0),
-]
-
-// The controller draws 40 mA when nothing is switched on.
-fn with_standby(log: [Reading]) -> List<Reading> {
-  log.map(reading => Reading { ..reading, load_ma: max(reading.load_ma, 40) })
-}
-
 test "a worn battery isn't cleared when a standby draw hides its cutoffs" {
   later_settings = each("", "idle_a=0.039")
   with_server(() => {
-    add_kit_with(with_standby(three_days_with(worn_evening)))
+    add_kit_with(with_standby(three_days(worn_day(120))))
     expect send("crew", "{new_kit} {later_settings}") == "OK"
     reply = send("crew", "CHECK rahima")
     expect reply.starts_with("OK 5\nverdict unknown ")
@@ -579,10 +543,10 @@ test "a worn battery isn't cleared when a standby draw hides its cutoffs" {
 }
 
 test "a doubted reading is neither a low battery nor a load that's off" {
-  (evening, verdict) = each((good_evening, "none"), (worn_evening, "unknown"))
+  (day, verdict) = each((good_day, "none"), (worn_day(120), "unknown"))
   load = each("0", "0.035", "2")
   with_server(() => {
-    add_kit_with(with_standby(three_days_with(evening)))
+    add_kit_with(with_standby(three_days(day)))
     before = send("crew", "CHECK rahima").lines()
     expect before[1].starts_with("verdict {verdict} ")
     expect upload("crew", ["2027-01-02T22:01:00+06:00 5 0 {load}"]).starts_with("OK added=1 ")
@@ -592,7 +556,7 @@ test "a doubted reading is neither a low battery nor a load that's off" {
 
 test "a standby draw doesn't matter if the battery never gets low" {
   with_server(() => {
-    add_kit_with(with_standby(three_days_with(good_evening)))
+    add_kit_with(with_standby(three_days(good_day)))
     reply = send("crew", "CHECK rahima")
     expect reply.starts_with("OK 5\nverdict none ") and not reply.contains("least_a")
   })
@@ -600,7 +564,7 @@ test "a standby draw doesn't matter if the battery never gets low" {
 
 test "with idle_a at the standby draw, the cutoffs are seen and the draw is still counted" {
   with_server(() => {
-    add_kit_with(with_standby(three_days_with(worn_evening)))
+    add_kit_with(with_standby(three_days(worn_day(120))))
     expect send("crew", "{new_kit} idle_a=0.04") == "OK"
     day = second_day()
     expect day.contains(" out_ah=4.880 ")
@@ -714,10 +678,6 @@ test "whatever fails, a kit that's moving is in one village, and a confirmed mov
 
 // ## Weak days in a village
 
-fn dull_days(panel_ma: Int = 600) -> List<Reading> {
-  fixtures.log_of(dull_day(panel_ma) + dull_day(panel_ma) + dull_day(panel_ma))
-}
-
 fn add_home(name: Str, log: [Reading]) {
   add_kit(name)
   expect upload_log(log, name) == "OK added={log.size} repeated=0 blank=0"
@@ -731,7 +691,7 @@ fn add_to_char(name: Str, log: [Reading]) {
 // Kits a, b, c and d are in char, and each has three dull days.
 fn with_foggy_village(scenario: fn()) {
   with_server(() => {
-    for name in ["a", "b", "c", "d"] { add_to_char(name, dull_days()) }
+    for name in ["a", "b", "c", "d"] { add_to_char(name, three_days(dull_day())) }
     scenario()
   })
 }
@@ -755,7 +715,7 @@ fn weather_of(asked: Str) -> Text {
 test "a weak day is unchecked until three others in its village saw it, and is then the weather's" {
   with_server(() => {
     for name in ["a", "b", "c", "d", "far"] {
-      add_home(name, dull_days())
+      add_home(name, three_days(dull_day()))
       expect verdict_of(name) == "panel"
     }
 
@@ -789,7 +749,7 @@ test "a panel that gives under two thirds of its neighbors', for its size, isn't
   (panel_ma, panel_a, cause) =
     each((399, "2.8", "panel"), (400, "2.8", "weather"), (300, "1.4", "weather"))
   with_foggy_village(() => {
-    add_to_char("e", dull_days(panel_ma))
+    add_to_char("e", three_days(dull_day(panel_ma)))
     expect send("crew", "KIT e usable_ah=30 panel_a={panel_a} daily_ah=9") == "OK"
     expect causes_of("e") == "{cause} {cause} {cause}" and verdict_of("e") == cause
     expect causes_of("a") == "weather weather weather" and verdict_of("a") == "weather"
@@ -798,7 +758,7 @@ test "a panel that gives under two thirds of its neighbors', for its size, isn't
 
 test "a kit is credited with full sun in its gaps before it's said to lag" {
   with_foggy_village(() => {
-    add_to_char("e", dull_days(399).filter(reading => reading.time % 86_400 / 3_600 != 12))
+    add_to_char("e", missing(three_days(dull_day(399)), "12:00", "12:55"))
     day = send("crew", "DAYS e 2027-01-02 2027-01-02")
     for field in [" missing_min=65 ", " in_ah=1.962 ", " charging=weak "] {
       expect day.contains(field)
@@ -813,16 +773,16 @@ test "gaps in the witnesses' logs leave a panel unchecked until the rest is uplo
   with_server(() => {
     names = ["a", "b", "c", "d"]
     for name in names {
-      add_to_char(name, dull_days().filter(reading => reading.time % 86_400 / 3_600 != 12))
+      add_to_char(name, missing(three_days(dull_day()), "12:00", "12:55"))
     }
 
-    add_to_char("e", dull_days(panel_ma))
+    add_to_char("e", three_days(dull_day(panel_ma)))
     expect causes_of("e") == "{cause} {cause} {cause}"
     expect verdict_of("e") == "panel" and verdict_of("a") == "weather"
     expect weather_of("e") == "weather=0 unchecked={unchecked} dark_after_weather=0"
 
     for name in names {
-      expect upload_log(dull_days(), name) == "OK added=36 repeated=828 blank=0"
+      expect upload_log(three_days(dull_day()), name) == "OK added=36 repeated=828 blank=0"
     }
 
     expect causes_of("e") == "panel panel panel"
@@ -831,12 +791,12 @@ test "gaps in the witnesses' logs leave a panel unchecked until the rest is uplo
 
 test "the weather is blamed only while more than half of the witnesses were weak" {
   with_foggy_village(() => {
-    for name in ["f", "g"] { add_to_char(name, three_days_with(good_evening)) }
+    for name in ["f", "g"] { add_to_char(name, three_days(good_day)) }
     expect causes_of("f") == "- - -" and causes_of("g") == "- - -"
     expect verdict_of("f") == "none" and verdict_of("g") == "none"
     expect causes_of("a") == "weather weather weather" and verdict_of("a") == "weather"
 
-    add_to_char("h", three_days_with(good_evening))
+    add_to_char("h", three_days(good_day))
     expect causes_of("a") == "panel panel panel" and verdict_of("a") == "panel"
   })
 }
@@ -845,7 +805,7 @@ test "the weather is blamed only while more than half of the witnesses were weak
 fn lose_a_day_of_d(is_doubted: Bool) {
   expect send("crew", "FORGET d 2027-01-02 2027-01-02") == "OK removed=288"
   if is_doubted {
-    faulty = fixtures.log_of([:silent(1_440), :steady(1_440, 1_200, 0, 0)])
+    faulty = log_of([:silent(1_440), :steady(1_440, 1_200, 0, 0)])
     expect upload_log(faulty, "d") == "OK added=288 repeated=0 blank=0"
   }
 }
@@ -892,8 +852,8 @@ fn own_answers(name: Str) -> List<Text> {
 
 test "verdicts follow the present villages, and a kit that leaves gets its old answers" {
   with_server(() => {
-    for name in ["a", "b", "c"] { add_to_char(name, dull_days()) }
-    add_home("d", dull_days())
+    for name in ["a", "b", "c"] { add_to_char(name, three_days(dull_day())) }
+    add_home("d", three_days(dull_day()))
     alone = own_answers("d")
     for _ in 0..2 { expect send("crew", "JOIN d char") == "OK kits=4" }
     add_kit("d")
@@ -915,10 +875,10 @@ test "verdicts follow the present villages, and a kit that leaves gets its old a
 
 test "a survey lists faults, then unknown, weather and none, with the darkest first in each" {
   with_foggy_village(() => {
-    add_to_char("w", fixtures.log_of(until_evening + good_evening + dull_day() + dull_day()))
+    add_to_char("w", log_of(good_day + dull_day() + dull_day()))
     add_to_char("n", [])
-    add_to_char("f", three_days_with(good_evening))
-    add_to_char("e", dull_days(399))
+    add_to_char("f", three_days(good_day))
+    add_to_char("e", three_days(dull_day(399)))
     expect send("crew", "SURVEY char") == """
       OK 8
       e verdict=panel dark=3 lit=0 full=0 unchecked=0 from=2027-01-01 to=2027-01-03
@@ -947,7 +907,7 @@ test "a survey shows unchecked days, least_a and doubted readings" {
     expect lines.last()
       == "d verdict=weather dark=2 lit=0 full=0 unchecked=0 from=2027-01-01 to=2027-01-03 doubted=288"
 
-    add_home("rahima", with_standby(three_days_with(worn_evening)))
+    add_home("rahima", with_standby(three_days(worn_day(120))))
     expect upload("crew", ["2027-01-02T22:01:00+06:00 5 0 0"]).starts_with("OK added=1 ")
     expect send("crew", "JOIN rahima haor") == "OK kits=1"
     expect send("crew", "SURVEY haor 2027-01-03 2027-01-09")
@@ -1138,7 +1098,7 @@ test "DAYS, CHECK and SURVEY match a model, in any village" (
         Spell { sky, goes_dark: plan.goes_dark[at] }
       })
 
-      log = fixtures.log_of(spells.flat_map(spell => spell.stretches()))
+      log = log_of(spells.flat_map(spell => spell.stretches()))
       add_home(name, log)
       expect send("crew", "KIT {name} usable_ah=30 panel_a={format_milli(panel_ma)} daily_ah=9")
         == "OK"
@@ -1253,19 +1213,11 @@ test "a SWAP, a KIT and a JOIN at the same time all take effect" {
   })
 }
 
-const good_day = until_evening + good_evening
-
-const worn_at_nine: List<Stretch> = until_evening + [
-  Stretch.steady(175, 12_500, 0, 2_000),
-  :steady(5, 11_500, 0, 2_000),
-  :steady(180, 11_900, 0, 0),
-]
-
 // Kit r has two worn days and then two good ones.
 fn with_replaced_battery(scenario: fn()) {
   with_server(() => {
     expect send("crew", "KIT r usable_ah=12 panel_a=2.8 daily_ah=9") == "OK"
-    log = fixtures.log_of(worn_at_nine + worn_at_nine + good_day + good_day)
+    log = log_of(worn_day() + worn_day() + good_day + good_day)
     expect upload_log(log, "r") == "OK added=1152 repeated=0 blank=0"
     scenario()
   })
@@ -1373,7 +1325,7 @@ test "the old battery's runs count only for dates that end before the swap's day
 
 test "a new battery is blamed for a worn run of its own" {
   with_recorded_swap(() => {
-    fifth = fixtures.log_of([Stretch.silent(4 * 1_440)] + worn_at_nine)
+    fifth = log_of([Stretch.silent(4 * 1_440)] + worn_day())
     expect upload_log(fifth, "r") == "OK added=288 repeated=0 blank=0"
     lines = send("crew", "CHECK r").lines()
     expect lines[1] == "verdict battery from=2027-01-03 to=2027-01-05"
@@ -1418,27 +1370,13 @@ test "a kit is still a witness for the days before its swap" {
 
 // ## Gaps that could mislead
 
-// Whether the reading's time of day is from `from` to `through`, which are written like "11:25".
-fn is_between(reading: Reading, from: Str, through: Str) -> Bool {
-  clock = calendar.format_clock(reading.time % 86_400)
-  from <= clock[..] <= through
-}
-
-fn missing(log: [Reading], from: Str, through: Str) -> List<Reading> {
-  log.filter(reading => not is_between(reading, from, through))
-}
-
-fn bright_mornings() -> List<Reading> {
-  fixtures.log_of(bright_morning + bright_morning + bright_morning)
-}
-
 fn charging_of(name: Str) -> Text {
   days_of(name).map(line => field_in(line, "charging")).join(" ")
 }
 
 test "a gap that hides a full charge doesn't count against the panel" {
   with_server(() => {
-    add_home("a", missing(bright_mornings(), "11:25", "11:35"))
+    add_home("a", missing(three_days(bright_morning), "11:25", "11:35"))
     expect charging_of("a") == "unknown unknown unknown"
     expect send("crew", "CHECK a") == """
       OK 5
@@ -1449,7 +1387,7 @@ test "a gap that hides a full charge doesn't count against the panel" {
       load normal=0 heavy=0 unknown=3 dark_after_heavy=0
       """
 
-    expect upload_log(bright_mornings(), "a") == "OK added=9 repeated=855 blank=0"
+    expect upload_log(three_days(bright_morning), "a") == "OK added=9 repeated=855 blank=0"
     expect charging_of("a") == "enough enough enough" and verdict_of("a") == "battery"
   })
 }
@@ -1457,10 +1395,10 @@ test "a gap that hides a full charge doesn't count against the panel" {
 test "gaps that hide the neighbors' full charges aren't evidence of cloud" {
   with_server(() => {
     for name in ["a", "b", "c"] {
-      add_to_char(name, missing(bright_mornings(), "11:25", "11:35"))
+      add_to_char(name, missing(three_days(bright_morning), "11:25", "11:35"))
     }
 
-    add_to_char("e", dull_days(700))
+    add_to_char("e", three_days(dull_day(700)))
     expect send("crew", "SURVEY char") == """
       OK 4
       e verdict=panel dark=3 lit=0 full=0 unchecked=3 from=2027-01-01 to=2027-01-03
@@ -1478,7 +1416,7 @@ test "a day that touches full_v is weak only if none of its daylight is missing"
     (14_100, some(("15:00", "15:10")), "unknown", "unknown"),
     (14_099, some(("15:00", "15:10")), "weak", "panel"),
   )
-  log = dull_days().map(reading => {
+  log = three_days(dull_day()).map(reading => {
     if is_between(reading, "12:00", "12:05") { Reading { ..reading, battery_mv } } else { reading }
   })
 
@@ -1491,20 +1429,18 @@ test "a day that touches full_v is weak only if none of its daylight is missing"
 // README.md gives this as a limit.
 test "a day is still weak if a gap hides the whole finish of its charge" {
   with_server(() => {
-    add_home("b", missing(bright_mornings(), "11:00", "11:55"))
+    add_home("b", missing(three_days(bright_morning), "11:00", "11:55"))
     expect charging_of("b") == "weak weak weak"
   })
 }
 
 // ## A battery that runs low
 
-// The logger starts with the sun, and dies with the lights.
-const day_logged_until_dark: List<Stretch> = [Stretch.silent(480)]
-  + until_evening[1..]
-  + [Stretch.steady(175, 12_500, 0, 2_000), :steady(5, 11_500, 0, 2_000), :silent(180)]
-
 test "one lit evening doesn't clear a home whose logger dies with its lights" {
-  log = fixtures.log_of(good_day + List.filled(29, day_logged_until_dark).flat_map(day => day))
+  worn = log_of([Stretch.silent(1_440)] + repeated(worn_day(), 29))
+
+  // After the first day, the logger starts with the sun, and stops just before the cutoff.
+  log = log_of(good_day) + worn.filter(reading => is_between(reading, "08:00", "20:55"))
   with_server(() => {
     add_home("a", log)
     checked = send("crew", "CHECK a")
@@ -1526,7 +1462,7 @@ test "a reading at cutoff_v, at any hour, keeps a home from being cleared unless
     (11_600, "2027-01-01T00:00:00+06:00", "none"),
     (11_600, "2026-12-31T23:59:59+06:00", "unknown"),
   )
-  var log = fixtures.log_of(good_day + good_day)
+  var log = log_of(good_day + good_day)
   log[0].battery_mv = battery_mv
   with_server(() => {
     add_home("a", log)
@@ -1541,9 +1477,9 @@ test "a reading at cutoff_v, at any hour, keeps a home from being cleared unless
 // Kits a to d have bad panels. Of e to h, the first `gap_count` lose 20 minutes of each morning.
 fn with_bad_and_better_panels(gap_count: Int, scenario: fn()) {
   with_server(() => {
-    for name in ["a", "b", "c", "d"] { add_to_char(name, dull_days(300)) }
+    for name in ["a", "b", "c", "d"] { add_to_char(name, three_days(dull_day(300))) }
     for at, name in ["e", "f", "g", "h"] {
-      whole = dull_days(1_400)
+      whole = three_days(dull_day(1_400))
       add_to_char(name, if at < gap_count { missing(whole, "06:05", "06:15") } else { whole })
     }
 
@@ -1585,7 +1521,7 @@ test "a neighbor with no reading that day counts for nothing, and one with a sin
 
 // Dull days, whose 12:00 reading is 3.3 A, and is followed by a gap through this time.
 fn peak_before_gap(through: Str) -> List<Reading> {
-  missing(dull_days(), "12:05", through).map(reading => {
+  missing(three_days(dull_day()), "12:05", through).map(reading => {
     if is_between(reading, "12:00", "12:00") {
       Reading { ..reading, panel_ma: 3_300 }
     } else {
@@ -1605,7 +1541,7 @@ test "a day's highest current is its full sun, even if a gap follows it" {
 test "so it is for a witness" {
   with_server(() => {
     for name in ["b", "c", "d"] { add_to_char(name, peak_before_gap("12:55")) }
-    add_to_char("e", dull_days(680))
+    add_to_char("e", three_days(dull_day(680)))
     expect verdict_of("e") == "panel" and causes_of("e") == "unchecked unchecked unchecked"
   })
 }
@@ -1617,7 +1553,7 @@ test "peak_a counts a lone reading and the log's last one, but not a doubted one
     ("23:59:00+06:00 5 3.3 0", "0.600"),
   )
   with_server(() => {
-    add_home("rahima", missing(dull_days(), "02:00", "02:55"))
+    add_home("rahima", missing(three_days(dull_day()), "02:00", "02:55"))
     expect upload("crew", ["2027-01-03T{reading}"]) == "OK added=1 repeated=0 blank=0"
     expect field_in(send("crew", "CHECK rahima").lines()[3], "peak_a") == peak
   })
