@@ -1,4 +1,4 @@
-import ./fixtures { log_of, new_year, Stretch, usual_kit }
+import ./fixtures { log_of, log_through, new_year, Phase, usual_kit }
 import ./kit { GapMinutes }
 
 test "a day with a full charge and a cutoff" {
@@ -106,22 +106,7 @@ test "each day's charge, missing time and highest current match the model" (
 
 // ## A model of the runs and the estimate, which looks back through the log at each reading
 
-type Phase = fill | nearly_fill | charge | light | cut_off | sag | idle | gap
-type Phases = List<Phase> where it.size <= 24
-
-// Five minutes at any of these currents is a whole number of milliamp-hours.
-fn Phase.stretches(self) -> List<Stretch> {
-  match self {
-    :fill => [:steady(40, 14_200, 600, 0)]
-    :nearly_fill => [:steady(20, 14_200, 600, 0)]
-    :charge => [:steady(120, 13_000, 3_600, 120)]
-    :light => [:steady(180, 12_200, 0, 4_800)]
-    :cut_off => [:steady(5, 11_500, 0, 2_400), :steady(5, 11_900, 0, 0)]
-    :sag => [:steady(5, 11_500, 0, 7_200), :steady(5, 11_900, 0, 0)]
-    :idle => [:steady(600, 12_400, 0, 12)]
-    :gap => [:silent(30)]
-  }
-}
+type Phases = List<Phase> where it.size <= 30
 
 fn follows_gap(log: [Reading], at: Int) -> Bool { at == 0 or log[at].time - log[at - 1].time > 300 }
 
@@ -132,7 +117,7 @@ fn is_full_at(log: [Reading], at: Int) -> Bool {
 }
 
 fn is_empty_at(log: [Reading], at: Int) -> Bool {
-  not follows_gap(log, at) and log[at - 1].load_ma == 2_400 and log[at].load_ma == 0
+  not follows_gap(log, at) and log[at - 1].load_ma == 2_400 and log[at].load_ma <= 30
 }
 
 // Where the battery was last full, if there's been no gap or cutoff since.
@@ -180,10 +165,6 @@ fn Model.read(edit self, log: [Reading], at: Int) {
   if is_full_at(log, at) { @estimate = @capacity }
   if is_empty_at(log, at) { @estimate = 0 }
   if is_full_at(log, at) or is_empty_at(log, at) { @is_anchored = true }
-}
-
-fn log_through(phases: [Phase]) -> List<Reading> {
-  log_of(phases.flat_map(phase => phase.stretches()))
 }
 
 // After a swap, the model starts again and can't look back at the old battery's readings.

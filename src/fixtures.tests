@@ -110,3 +110,38 @@ pub const bright_morning: List<Stretch> = [
   :steady(5, 11_500, 0, 1_000),
   :steady(180, 11_900, 0, 0),
 ]
+
+// ## Generated logs
+
+pub type Phase =
+  | fill
+  | nearly_fill
+  | charge
+  | light
+  | fade  // The battery is low with the load on, so the next phase decides whether that's a cutoff.
+  | cut_off
+  | sag
+  | idle
+  | gap
+  | missing_days
+
+// Without `extra_ma`, five minutes at any of these currents is a whole number of milliamp-hours.
+// The model in days.tests relies on that, and knows a fill and a fade by their figures.
+pub fn Phase.stretches(self, extra_ma: Int = 0) -> List<Stretch> {
+  match self {
+    :fill => [:steady(40, 14_200, 600 + extra_ma, 0)]
+    :nearly_fill => [:steady(20, 14_200, 600 + extra_ma, 0)]
+    :charge => [:steady(120, 13_000, 3_600 + extra_ma, 120)]
+    :light => [:steady(180, 12_200, 0, 4_800 + extra_ma)]
+    :fade => [:steady(5, 11_000, 0, 2_400)]
+    :cut_off => [:steady(5, 11_000, 0, 2_400), :steady(5, 11_900, 0, 0)]
+    :sag => [:steady(5, 11_000, 0, 7_200), :steady(5, 11_900, 0, 0)]
+    :idle => [:steady(600, 12_400, 0, 12)]
+    :gap => [:silent(30)]
+    :missing_days => [:silent(3_000)]
+  }
+}
+
+pub fn log_through(phases: [Phase]) -> List<Reading> {
+  log_of(phases.flat_map(phase => phase.stretches()))
+}

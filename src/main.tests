@@ -3,8 +3,8 @@ import tasks
 import server/scenarios { power_loss, send_sigterm, set_disk_fault, start, write_bytes }
 import ./calendar
 import ./fixtures {
-  bright_morning, dull_day, good_day, is_between, log_of, missing, new_year, repeated, Stretch,
-  three_days, with_standby, worn_day,
+  bright_morning, dull_day, good_day, is_between, log_of, log_through, missing, new_year, Phase,
+  repeated, Stretch, three_days, with_standby, worn_day,
 }
 import ./readings { Reading }
 import ./units { format_milli }
@@ -473,45 +473,38 @@ test "a kit's only reading is saved although it's doubted, and CHECK says so" {
   })
 }
 
-type Phase = fill | charge | light | cut_off | idle | gap
 type Phases = List<Phase> where it.size <= 8
 
-fn Phase.stretches(self) -> List<Stretch> {
-  match self {
-    :fill => [:steady(40, 14_200, 600, 0)]
-    :charge => [:steady(120, 13_000, 2_000, 0)]
-    :light => [:steady(60, 12_200, 0, 2_000)]
-    :cut_off => [:steady(5, 11_000, 0, 2_000), :steady(30, 11_900, 0, 0)]
-    :idle => [:steady(180, 12_400, 0, 0)]
-    :gap => [:silent(30)]
-  }
-}
+const log_start = new_year + 15 * 3_600  // Even a short log then reaches the evening.
 
 type Cutoff = Int where 11_000 <= it <= 12_000
-type Slot = Int where 160 <= it <= 320  // Five minutes each, from 13:20 until after midnight.
 type Shortfall = Int where 1 <= it <= 7_250
 
-// It's in the last second of its slot, and this far under three quarters of `cutoff_v`.
-data Glitch { slot: Slot, shortfall_mv: Shortfall, panel_ma: u16, load_ma: u16 }
+// It's this far under three quarters of `cutoff_v`.
+data Glitch { place: u16, shortfall_mv: Shortfall, panel_ma: u16, load_ma: u16 }
 
-fn Glitch.reading(self, cutoff_mv: Cutoff) -> Reading {
+// It's in the last second of a five-minute slot, up to 100 minutes before or after the log. Small
+// places are the commonest, so they're spread over all of that time.
+fn Glitch.reading(self, log: [Reading], cutoff_mv: Cutoff) -> Reading {
+  slot_count = ((log.last()?.time else log_start) - log_start) / 300 + 40
   Reading {
-    time: new_year + @slot * 300 + 299,
+    time: log_start + (Int(@place) * 7_919 % slot_count - 20) * 300 + 299,
     battery_mv: (cutoff_mv * 3).ceil_div(4) - @shortfall_mv,
     panel_ma: @panel_ma,
     load_ma: @load_ma,
   }
 }
 
-// The log begins at 15:00, so a glitch can come before it, in it or after it.
 test "DAYS and CHECK answer as if doubted readings had never been sent" (
   cutoff_mv: Cutoff,
   phases: Phases,
   glitches: List<Glitch>,
   is_one_day: Bool,
 ) {
-  log = log_of([Stretch.silent(900)] + phases.flat_map(phase => phase.stretches()))
-  doubted = Map.of(glitches, glitch => (glitch.slot, glitch.reading(cutoff_mv))).values()
+  log = log_through(phases)
+    .map(reading => Reading { ..reading, time: reading.time - new_year + log_start })
+  drawn = glitches.map(glitch => glitch.reading(log, cutoff_mv))
+  doubted = Map.of(drawn, reading => (reading.time, reading)).values()
   asked = if is_one_day { "rahima 2027-01-01 2027-01-01" } else { "rahima" }
   with_server(() => {
     add_kit_with(log)

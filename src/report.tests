@@ -1,19 +1,5 @@
-import ./fixtures { log_of, new_year, Stretch, usual_kit }
+import ./fixtures { log_of, new_year, Phase, Stretch, usual_kit }
 import ./readings { Reading }
-
-type Kind = charging | topped_up | lit | fading | dark | silent | silent_for_days
-
-fn stretch_of(kind: Kind, extra_ma: u8) -> Stretch {
-  match kind {
-    :charging => :steady(400, 13_000, 2_500 + Int(extra_ma), 11)
-    :topped_up => :steady(40, 14_200, Int(extra_ma), 11)
-    :lit => :steady(200, 12_200, 0, 2_000 + Int(extra_ma))
-    :fading => :steady(5, 11_500, 0, 2_000)
-    :dark => :steady(100, 11_900, 0, 11)
-    :silent => :silent(30)
-    :silent_for_days => :silent(3_000)
-  }
-}
 
 // A field that's left out counts as 0.
 fn amount_in(line: Str, name: Str) -> Int {
@@ -21,9 +7,9 @@ fn amount_in(line: Str, name: Str) -> Int {
   rest.cut(' ').0.replace(".", "").to_int() else panic("{name} is a number")
 }
 
-test "the printed figures add up to the last digit" (kinds: List<(Kind, u8)>, swap: u16?) {
+test "the printed figures add up to the last digit" (phases: List<(Phase, u8)>, swap: u16?) {
   kit = Kit { ..usual_kit, swapped: swap.map(minutes => new_year + Int(minutes) % 3_000 * 60) }
-  log = log_of(kinds.map(((kind, extra_ma)) => stretch_of(kind, extra_ma)))
+  log = log_of(phases.flat_map(((phase, extra_ma)) => phase.stretches(extra_ma)))
   var estimate = 15_000
   for day in days.summarize(kit, log) {
     line = day_line(kit, day)
@@ -52,7 +38,12 @@ test "a day whose readings are all too far apart doesn't show zero sun" {
 }
 
 test "a day with two runs shows the later one" {
-  run = [Kind.topped_up, :lit, :fading, :dark].map(kind => stretch_of(kind, 0))
+  run: List<Stretch> = [
+    :steady(40, 14_200, 0, 11),
+    :steady(200, 12_200, 0, 2_000),
+    :steady(5, 11_500, 0, 2_000),
+    :steady(100, 11_900, 0, 11),
+  ]
   log = log_of(run + run[..2] + run[1..])
   expect day_line(usual_kit, days.summarize(usual_kit, log)[0])
     .ends_with(" capacity_ah=13.500..13.501")
