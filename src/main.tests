@@ -7,18 +7,16 @@ import ./fixtures {
   repeated, Stretch, three_days, with_standby, worn_day,
 }
 import ./readings { Reading }
+import ./scenes/crew {
+  add_home, add_kit, add_to_char, after_midnight, before_midnight, days_of, each_day, field_in,
+  kits_after_settings, lose_a_day_of_d, new_kit, own_answers, saved_count, send, upload, upload_log,
+  verdict_of, weather_of, with_foggy_village,
+}
 import ./units { format_milli }
 
 with scenarios
 
-const new_kit = "KIT rahima usable_ah=30 panel_a=2.8 daily_ah=9"
-
-fn with_server(scenario: fn()) { scenarios.run(main, settings: ["--port", "8090"], scenario) }
-
-// Sends a request on the named connection, which stays open, and returns the reply, if any.
-fn send(connection: Str, request: Str) -> Text {
-  write_bytes(connection, "{request}\n", 10s).bytes().utf8_lossy().trim_end()
-}
+pub fn with_server(scenario: fn()) { scenarios.run(main, settings: ["--port", "8090"], scenario) }
 
 test "a kit's latest settings survive a power cut" {
   with_server(() => {
@@ -89,36 +87,25 @@ test "a client that leaves its replies unread for a minute is dropped, with its 
 
 // ## Uploads
 
-const first = "2027-01-01T23:55:00+06:00 12.4 0 1.2"
-const second = "2027-01-02T00:05:00+06:00 12.3 0 0"
-
-fn upload(connection: Str, lines: [Str]) -> Text {
-  send(connection, "UPLOAD rahima\n{lines.join("\n")}\nEND")
-}
-
-fn saved_count() -> Int {
-  (_, count) = send("counter", "KITS").cut_last('=')
-  (count else "").to_int() else panic("KITS ends with a count")
-}
-
 test "a refused upload saves nothing, and gets one reply" {
   with_server(() => {
-    expect upload("crew", [first]) == "ERR missing there's no kit rahima, so add it with KIT"
-    expect send("crew", "UPLOAD\n{first}\nEND") == "ERR bad write UPLOAD name"
+    expect upload("crew", [before_midnight])
+      == "ERR missing there's no kit rahima, so add it with KIT"
+    expect send("crew", "UPLOAD\n{before_midnight}\nEND") == "ERR bad write UPLOAD name"
     expect send("crew", new_kit) == "OK"
-    expect upload("crew", [second]) == "OK added=1 repeated=0 blank=0"
-    expect upload("crew", [first, "KITS"])
+    expect upload("crew", [after_midnight]) == "OK added=1 repeated=0 blank=0"
+    expect upload("crew", [before_midnight, "KITS"])
       == "ERR bad line 2: write TIME VOLTS PANEL_AMPS LOAD_AMPS"
-    expect upload("crew", [first, "2027-01-01T18:05:00Z 12.3 0 1"])
+    expect upload("crew", [before_midnight, "2027-01-01T18:05:00Z 12.3 0 1"])
       == "ERR conflict there are two different readings for 2027-01-02T00:05:00+06:00"
-    expect upload("crew", [first, second]) == "OK added=1 repeated=1 blank=0"
+    expect upload("crew", [before_midnight, after_midnight]) == "OK added=1 repeated=1 blank=0"
   })
 }
 
 test "a loose logger's readings are counted as blank, and not saved" {
   with_server(() => {
     expect send("crew", new_kit) == "OK"
-    expect upload("crew", [first, "2027-01-02T12:00:00+06:00 0 0 0"])
+    expect upload("crew", [before_midnight, "2027-01-02T12:00:00+06:00 0 0 0"])
       == "OK added=1 repeated=0 blank=1"
     expect saved_count() == 1
   })
@@ -127,7 +114,7 @@ test "a loose logger's readings are counted as blank, and not saved" {
 test "an upload that's cut off saves nothing" {
   with_server(() => {
     expect send("crew", new_kit) == "OK"
-    expect send("crew", "UPLOAD rahima\n{first}") == ""
+    expect send("crew", "UPLOAD rahima\n{before_midnight}") == ""
     scenarios.close("crew")
     expect saved_count() == 0
   })
@@ -136,7 +123,10 @@ test "an upload that's cut off saves nothing" {
 test "when several people send the same log at once, it's counted once" {
   with_server(() => {
     expect send("crew", new_kit) == "OK"
-    replies = simulate(only: [], () => tasks.map_index(3, i => upload("crew-{i}", [first, second])))
+    replies = simulate(only: [], () => tasks.map_index(3, i => upload("crew-{i}", [
+      before_midnight,
+      after_midnight,
+    ])))
     expect replies.count(reply => reply == "OK added=2 repeated=0 blank=0") == 1
     expect replies.count(reply => reply == "OK added=0 repeated=2 blank=0") == 2
     expect saved_count() == 2
@@ -147,9 +137,9 @@ test "an upload to a full disk is refused, and can be sent again" {
   with_server(() => {
     expect send("crew", new_kit) == "OK"
     set_disk_fault(:full)
-    expect upload("crew", [first]).starts_with("ERR down ")
+    expect upload("crew", [before_midnight]).starts_with("ERR down ")
     set_disk_fault(:ok)
-    expect upload("again", [first]) == "OK added=1 repeated=0 blank=0"
+    expect upload("again", [before_midnight]) == "OK added=1 repeated=0 blank=0"
   })
 }
 
@@ -157,13 +147,13 @@ test "whatever fails, an upload is saved whole or not at all, and a confirmed on
   loses_power = each(false, true)
   with_server(() => {
     expect send("crew", new_kit) == "OK"
-    reply = simulate(() => upload("crew", [first, second]))
+    reply = simulate(() => upload("crew", [before_midnight, after_midnight]))
     if loses_power {
       power_loss()
       start([])
     }
 
-    retry = upload("again", [first, second])
+    retry = upload("again", [before_midnight, after_midnight])
     was_saved = retry == "OK added=0 repeated=2 blank=0"
     was_dropped = retry == "OK added=2 repeated=0 blank=0"
     expect was_saved or (was_dropped and not reply.starts_with("OK"))
@@ -174,14 +164,15 @@ test "whatever fails, an upload is saved whole or not at all, and a confirmed on
 test "a wrong log can be forgotten and replaced" {
   with_server(() => {
     expect send("crew", new_kit) == "OK"
-    expect upload("crew", [first, "2027-01-02T00:05:00+06:00 12 0 9"]).starts_with("OK added=2 ")
-    expect upload("crew", [first, second]).starts_with("ERR conflict ")
+    expect upload("crew", [before_midnight, "2027-01-02T00:05:00+06:00 12 0 9"])
+      .starts_with("OK added=2 ")
+    expect upload("crew", [before_midnight, after_midnight]).starts_with("ERR conflict ")
     expect send("crew", "FORGET rahima") == "ERR bad write FORGET name first-date last-date"
     expect send("crew", "FORGET rahima 2027-01-02 2027-01-09") == "OK removed=1"
 
     power_loss()
     start([])
-    expect upload("after", [first, second]) == "OK added=1 repeated=1 blank=0"
+    expect upload("after", [before_midnight, after_midnight]) == "OK added=1 repeated=1 blank=0"
   })
 }
 
@@ -191,7 +182,7 @@ test "an upload and a FORGET at the same time take effect one after the other" {
     (_, forgotten) = simulate(
       only: [],
       () => tasks.all(
-        () => upload("one", [first, second]),
+        () => upload("one", [before_midnight, after_midnight]),
         () => send("other", "FORGET rahima 2027-01-01 2027-01-02"),
       ),
     )
@@ -203,14 +194,15 @@ test "an upload and a FORGET at the same time take effect one after the other" {
 test "whatever fails, a FORGET removes all of its days or none, and a confirmed one lasts" {
   with_server(() => {
     expect send("crew", new_kit) == "OK"
-    expect upload("crew", [first, second]) == "OK added=2 repeated=0 blank=0"
+    expect upload("crew", [before_midnight, after_midnight]) == "OK added=2 repeated=0 blank=0"
     reply = simulate(() => send("crew", "FORGET rahima 2027-01-01 2027-01-02"))
 
     power_loss()
     start([])
     count = saved_count()
     expect count == 0 or (count == 2 and not reply.starts_with("OK"))
-    expect upload("again", [first, second]) == "OK added={2 - count} repeated={count} blank=0"
+    expect upload("again", [before_midnight, after_midnight])
+      == "OK added={2 - count} repeated={count} blank=0"
   })
 }
 
@@ -305,7 +297,7 @@ test "after any mix of commands and power cuts, each kit has its own readings" (
 // ## Days
 
 test "days come back the same whichever part of a log is sent first" {
-  early: List<Str> = [first, second]
+  early: List<Str> = [before_midnight, after_midnight]
   late: List<Str> = ["2027-01-04T12:00:00+06:00 13 2 0.5", "2027-01-04T12:15:00+06:00 13 2 0"]
   parts = each([early, late], [late, early])
   with_server(() => {
@@ -339,15 +331,6 @@ test "DAYS needs a known kit and real dates in order" {
 
 // ## Checks
 
-fn upload_log(log: [Reading], name: Str = "rahima") -> Text {
-  lines = log.map(reading => {
-    numbers = [reading.battery_mv, reading.panel_ma, reading.load_ma].map(n => format_milli(n))
-    "{calendar.format_time(reading.time)} {numbers.join(" ")}"
-  })
-
-  send("crew", "UPLOAD {name}\n{lines.join("\n")}\nEND")
-}
-
 test "a dark evening after a full charge points to the battery" {
   with_server(() => {
     expect send("crew", new_kit) == "OK"
@@ -375,7 +358,7 @@ test "a check of a period with no readings blames nothing" {
   with_server(() => {
     expect send("crew", "CHECK rahima").starts_with("ERR missing ")
     expect send("crew", new_kit) == "OK"
-    expect upload("crew", [first]).starts_with("OK ")
+    expect upload("crew", [before_midnight]).starts_with("OK ")
     expect send("crew", "CHECK rahima 2026-01-01 2026-12-31") == """
       OK 5
       verdict unknown
@@ -397,19 +380,10 @@ fn log_with_glitch(battery_mv: Int) -> List<Reading> {
   })
 }
 
-fn add_kit_with(log: [Reading]) {
-  expect send("crew", new_kit) == "OK"
-  expect upload_log(log) == "OK added={log.size} repeated=0 blank=0"
-}
-
-fn second_day() -> Text {
-  send("crew", "DAYS rahima 2027-01-02 2027-01-02").trim_prefix("OK 1\n")
-}
-
 test "one impossible voltage at bedtime doesn't condemn a good battery" {
   log = log_with_glitch(each(5_000, 8_699))
   with_server(() => {
-    add_kit_with(log)
+    add_home("rahima", log)
     expect send("crew", "CHECK rahima") == """
       OK 6
       verdict none from=2027-01-01 to=2027-01-03
@@ -422,7 +396,7 @@ test "one impossible voltage at bedtime doesn't condemn a good battery" {
     expect send("crew", "CHECK rahima 2027-01-03 2027-01-03")
       .ends_with("\ndoubted readings=1 last=2027-01-02T20:55:00+06:00")
 
-    day = second_day()
+    [day] = days_of("rahima 2027-01-02 2027-01-02")[..] else panic("that's one day")
     expect day.starts_with("2027-01-02 readings=287 missing_min=0 ")
     expect day.contains(" out_ah=6.000 ") and day.contains(" evening=lit ")
   })
@@ -431,7 +405,7 @@ test "one impossible voltage at bedtime doesn't condemn a good battery" {
 test "a reading is believed from three quarters of the kit's present cutoff_v" {
   (battery_mv, later_settings) = each((8_700, ""), (8_699, "cutoff_v=11.5"))
   with_server(() => {
-    add_kit_with(log_with_glitch(battery_mv))
+    add_home("rahima", log_with_glitch(battery_mv))
     expect send("crew", "{new_kit} {later_settings}") == "OK"
     reply = send("crew", "CHECK rahima")
     expect reply.starts_with("OK 5\nverdict battery ")
@@ -446,11 +420,12 @@ test "a day of impossible voltages is a missing day, and doesn't get the panel b
   })
 
   with_server(() => {
-    add_kit_with(log)
+    add_home("rahima", log)
     reply = send("crew", "CHECK rahima")
     expect reply.starts_with("OK 6\nverdict none ")
     expect reply.ends_with("\ndoubted readings=288 last=2027-01-02T23:55:00+06:00")
-    expect second_day()
+    [day] = days_of("rahima 2027-01-02 2027-01-02")[..] else panic("that's one day")
+    expect day
       == "2027-01-02 readings=0 missing_min=1440 open_ah=24.000 close_ah=24.000 estimate=guess "
         + "charging=unknown use=unknown evening=unknown"
 
@@ -507,7 +482,7 @@ test "DAYS and CHECK answer as if doubted readings had never been sent" (
   doubted = Map.of(drawn, reading => (reading.time, reading)).values()
   asked = if is_one_day { "rahima 2027-01-01 2027-01-01" } else { "rahima" }
   with_server(() => {
-    add_kit_with(log)
+    add_home("rahima", log)
     expect send("crew", "{new_kit} cutoff_v={format_milli(cutoff_mv)}") == "OK"
     (days, verdict) = (send("crew", "DAYS {asked}"), send("crew", "CHECK {asked}"))
 
@@ -526,7 +501,7 @@ test "DAYS and CHECK answer as if doubted readings had never been sent" (
 test "a worn battery isn't cleared when a standby draw hides its cutoffs" {
   later_settings = each("", "idle_a=0.039")
   with_server(() => {
-    add_kit_with(with_standby(three_days(worn_day(120))))
+    add_home("rahima", with_standby(three_days(worn_day(120))))
     expect send("crew", "{new_kit} {later_settings}") == "OK"
     reply = send("crew", "CHECK rahima")
     expect reply.starts_with("OK 5\nverdict unknown ")
@@ -539,7 +514,7 @@ test "a doubted reading is neither a low battery nor a load that's off" {
   (day, verdict) = each((good_day, "none"), (worn_day(120), "unknown"))
   load = each("0", "0.035", "2")
   with_server(() => {
-    add_kit_with(with_standby(three_days(day)))
+    add_home("rahima", with_standby(three_days(day)))
     before = send("crew", "CHECK rahima").lines()
     expect before[1].starts_with("verdict {verdict} ")
     expect upload("crew", ["2027-01-02T22:01:00+06:00 5 0 {load}"]).starts_with("OK added=1 ")
@@ -549,7 +524,7 @@ test "a doubted reading is neither a low battery nor a load that's off" {
 
 test "a standby draw doesn't matter if the battery never gets low" {
   with_server(() => {
-    add_kit_with(with_standby(three_days(good_day)))
+    add_home("rahima", with_standby(three_days(good_day)))
     reply = send("crew", "CHECK rahima")
     expect reply.starts_with("OK 5\nverdict none ") and not reply.contains("least_a")
   })
@@ -557,9 +532,9 @@ test "a standby draw doesn't matter if the battery never gets low" {
 
 test "with idle_a at the standby draw, the cutoffs are seen and the draw is still counted" {
   with_server(() => {
-    add_kit_with(with_standby(three_days(worn_day(120))))
+    add_home("rahima", with_standby(three_days(worn_day(120))))
     expect send("crew", "{new_kit} idle_a=0.04") == "OK"
-    day = second_day()
+    [day] = days_of("rahima 2027-01-02 2027-01-02")[..] else panic("that's one day")
     expect day.contains(" out_ah=4.880 ")
     expect day.contains(" evening=dark dark_from=20:00 dark_min=180 ")
 
@@ -587,32 +562,25 @@ test "idle_a is from 0 to 1, and goes back to its default if KIT leaves it out" 
 
 // ## Villages
 
-fn add_kit(name: Str) { expect send("crew", new_kit.replace("rahima", name)) == "OK" }
-
-// What each line of KITS has after the kit's settings.
-fn villages_in_kits(connection: Str) -> List<Text> {
-  send(connection, "KITS").lines()[1..].map(line => line.cut_text(" idle_a=0.030 ").1 else "")
-}
-
 test "a kit is in one village at most, which KIT, UPLOAD, FORGET and a power cut leave alone" {
   with_server(() => {
     for name in ["a", "rahima"] { add_kit(name) }
     expect send("crew", "JOIN a char") == "OK kits=1"
     for _ in 0..2 { expect send("crew", "JOIN rahima char") == "OK kits=2" }
     add_kit("rahima")
-    expect upload("crew", [first, second]).starts_with("OK added=2 ")
+    expect upload("crew", [before_midnight, after_midnight]).starts_with("OK added=2 ")
     expect send("crew", "FORGET rahima 2027-01-01 2027-01-01") == "OK removed=1"
 
     power_loss()
     start([])
-    expect villages_in_kits("after") == ["village=char readings=0", "village=char readings=1"]
+    expect kits_after_settings("after") == ["village=char readings=0", "village=char readings=1"]
     expect send("after", "JOIN rahima a") == "OK kits=1"
     expect send("after", "JOIN a char") == "OK kits=1"
     for _ in 0..2 { expect send("after", "LEAVE a") == "OK" }
 
     power_loss()
     start([])
-    expect villages_in_kits("later") == ["readings=0", "village=a readings=1"]
+    expect kits_after_settings("later") == ["readings=0", "village=a readings=1"]
   })
 }
 
@@ -627,7 +595,7 @@ test "JOIN and LEAVE need a known kit and good names" {
       expect send("crew", request).starts_with("ERR bad ")
     }
 
-    expect villages_in_kits("crew") == ["readings=0"]
+    expect kits_after_settings("crew") == ["readings=0"]
   })
 }
 
@@ -648,7 +616,7 @@ test "of two kits that ask for a village's last place, one gets it and the other
     expect replies.sorted() == ["ERR full a village has room for 500 kits", "OK kits=500"]
     for at, reply in replies {
       village = if reply.starts_with("OK") { "char" } else { "haor" }
-      expect villages_in_kits("crew")[at] == "village={village} readings=0"
+      expect kits_after_settings("crew")[at] == "village={village} readings=0"
     }
 
     expect send("crew", "JOIN k1 char") == "OK kits=500"
@@ -663,47 +631,13 @@ test "whatever fails, a kit that's moving is in one village, and a confirmed mov
 
     power_loss()
     start([])
-    villages = villages_in_kits("after")
+    villages = kits_after_settings("after")
     expect villages == ["village=haor readings=0"]
       or (villages == ["village=char readings=0"] and not reply.starts_with("OK"))
   })
 }
 
 // ## Weak days in a village
-
-fn add_home(name: Str, log: [Reading]) {
-  add_kit(name)
-  expect upload_log(log, name) == "OK added={log.size} repeated=0 blank=0"
-}
-
-fn add_to_char(name: Str, log: [Reading]) {
-  add_home(name, log)
-  expect send("crew", "JOIN {name} char").starts_with("OK kits=")
-}
-
-// Kits a, b, c and d are in char, and each has three dull days.
-fn with_foggy_village(scenario: fn()) {
-  with_server(() => {
-    for name in ["a", "b", "c", "d"] { add_to_char(name, three_days(dull_day())) }
-    scenario()
-  })
-}
-
-// What follows `cause=` on each line of DAYS, or "-" if it has none.
-fn causes_of(name: Str) -> Text {
-  send("crew", "DAYS {name}")
-    .lines()[1..]
-    .map(line => line.cut_text(" cause=").1 else "-")
-    .join(" ")
-}
-
-// `asked` is a kit's name, with or without dates.
-fn verdict_of(asked: Str) -> Text { send("crew", "CHECK {asked}").lines()[1].words().list()[1] }
-
-// The last three fields of CHECK's panel line.
-fn weather_of(asked: Str) -> Text {
-  send("crew", "CHECK {asked}").lines()[3].words().list().last_items(3).join(" ")
-}
 
 test "a weak day is unchecked until three others in its village saw it, and is then the weather's" {
   with_server(() => {
@@ -717,7 +651,7 @@ test "a weak day is unchecked until three others in its village saw it, and is t
     }
 
     expect send("crew", "JOIN far haor") == "OK kits=1"
-    expect causes_of("a") == "unchecked unchecked unchecked"
+    expect each_day("a", "cause") == "unchecked unchecked unchecked"
     expect verdict_of("a") == "panel" and verdict_of("d") == "panel"
     expect weather_of("a") == "weather=0 unchecked=3 dark_after_weather=0"
     alone = send("crew", "DAYS d")
@@ -744,8 +678,8 @@ test "a panel that gives under two thirds of its neighbors', for its size, isn't
   with_foggy_village(() => {
     add_to_char("e", three_days(dull_day(panel_ma)))
     expect send("crew", "KIT e usable_ah=30 panel_a={panel_a} daily_ah=9") == "OK"
-    expect causes_of("e") == "{cause} {cause} {cause}" and verdict_of("e") == cause
-    expect causes_of("a") == "weather weather weather" and verdict_of("a") == "weather"
+    expect each_day("e", "cause") == "{cause} {cause} {cause}" and verdict_of("e") == cause
+    expect each_day("a", "cause") == "weather weather weather" and verdict_of("a") == "weather"
   })
 }
 
@@ -770,7 +704,7 @@ test "gaps in the witnesses' logs leave a panel unchecked until the rest is uplo
     }
 
     add_to_char("e", three_days(dull_day(panel_ma)))
-    expect causes_of("e") == "{cause} {cause} {cause}"
+    expect each_day("e", "cause") == "{cause} {cause} {cause}"
     expect verdict_of("e") == "panel" and verdict_of("a") == "weather"
     expect weather_of("e") == "weather=0 unchecked={unchecked} dark_after_weather=0"
 
@@ -778,36 +712,27 @@ test "gaps in the witnesses' logs leave a panel unchecked until the rest is uplo
       expect upload_log(three_days(dull_day()), name) == "OK added=36 repeated=828 blank=0"
     }
 
-    expect causes_of("e") == "panel panel panel"
+    expect each_day("e", "cause") == "panel panel panel"
   })
 }
 
 test "the weather is blamed only while more than half of the witnesses were weak" {
   with_foggy_village(() => {
     for name in ["f", "g"] { add_to_char(name, three_days(good_day)) }
-    expect causes_of("f") == "- - -" and causes_of("g") == "- - -"
+    expect each_day("f", "cause") == "- - -" and each_day("g", "cause") == "- - -"
     expect verdict_of("f") == "none" and verdict_of("g") == "none"
-    expect causes_of("a") == "weather weather weather" and verdict_of("a") == "weather"
+    expect each_day("a", "cause") == "weather weather weather" and verdict_of("a") == "weather"
 
     add_to_char("h", three_days(good_day))
-    expect causes_of("a") == "panel panel panel" and verdict_of("a") == "panel"
+    expect each_day("a", "cause") == "panel panel panel" and verdict_of("a") == "panel"
   })
-}
-
-// Takes away d's 2 January, and may send it again with an impossible voltage.
-fn lose_a_day_of_d(is_doubted: Bool) {
-  expect send("crew", "FORGET d 2027-01-02 2027-01-02") == "OK removed=288"
-  if is_doubted {
-    faulty = log_of([:silent(1_440), :steady(1_440, 1_200, 0, 0)])
-    expect upload_log(faulty, "d") == "OK added=288 repeated=0 blank=0"
-  }
 }
 
 test "a neighbor's missing or doubted day isn't evidence of cloud" {
   is_doubted = each(false, true)
   with_foggy_village(() => {
     lose_a_day_of_d(is_doubted)
-    expect causes_of("a") == "weather unchecked weather"
+    expect each_day("a", "cause") == "weather unchecked weather"
     expect verdict_of("a") == "panel"
     expect weather_of("a") == "weather=2 unchecked=1 dark_after_weather=1"
     expect verdict_of("a 2027-01-01 2027-01-01") == "weather"
@@ -834,13 +759,8 @@ test "a witness is judged by its own present settings" {
       expect send("crew", "KIT {name} usable_ah=30 {settings}") == "OK"
     }
 
-    expect causes_of("a") == "{cause} {cause} {cause}"
+    expect each_day("a", "cause") == "{cause} {cause} {cause}"
   })
-}
-
-fn own_answers(name: Str) -> List<Text> {
-  listed = send("crew", "KITS").lines().filter(line => line.starts_with("{name} ")).join("")
-  [listed, send("crew", "DAYS {name}"), send("crew", "CHECK {name}")]
 }
 
 test "verdicts follow the present villages, and a kit that leaves gets its old answers" {
@@ -979,8 +899,6 @@ fn Spell.stretches(self) -> List<Stretch> {
 
 // The model reads what DAYS says of each kit while it's in no village.
 data Modeled { name: Text, panel_ma: Int, lines: List<Text> }
-
-fn field_in(line: Str, name: Str) -> Text { (line.cut_text(" {name}=").1 else "").cut(' ').0 }
 
 fn charge_in(line: Str) -> Int {
   units.parse_milli(field_in(line, "in_ah")) else panic("no in_ah")
@@ -1138,20 +1056,20 @@ test "a kit keeps one swap, which only SWAP changes, and which survives a power 
     expect send("crew", "SWAP rahima 2027-01-03T05:30:00Z") == "OK"
     expect send("crew", "JOIN rahima haor") == "OK kits=1"
     add_kit("rahima")
-    expect upload("crew", [first, second]).starts_with("OK added=2 ")
+    expect upload("crew", [before_midnight, after_midnight]).starts_with("OK added=2 ")
 
     power_loss()
     start([])
-    expect villages_in_kits("after")
+    expect kits_after_settings("after")
       == ["readings=0", "village=haor swapped={swap_time} readings=2"]
     expect send("after", "LEAVE rahima") == "OK"
     expect send("after", "FORGET rahima 2027-01-01 2027-01-04") == "OK removed=2"
-    expect villages_in_kits("after") == ["readings=0", "swapped={swap_time} readings=0"]
+    expect kits_after_settings("after") == ["readings=0", "swapped={swap_time} readings=0"]
     for _ in 0..2 { expect send("after", "SWAP rahima none") == "OK" }
 
     power_loss()
     start([])
-    expect villages_in_kits("later") == ["readings=0", "readings=0"]
+    expect kits_after_settings("later") == ["readings=0", "readings=0"]
   })
 }
 
@@ -1177,7 +1095,7 @@ test "SWAP needs a known kit and a time like a reading's" {
       expect send("crew", "SWAP {asked}").starts_with("ERR bad ")
     }
 
-    expect villages_in_kits("crew") == ["swapped={swap_time} readings=0"]
+    expect kits_after_settings("crew") == ["swapped={swap_time} readings=0"]
   })
 }
 
@@ -1189,7 +1107,7 @@ test "whatever fails, a kit has its old swap or its new one, and a confirmed one
 
     power_loss()
     start([])
-    kept = villages_in_kits("after")
+    kept = kits_after_settings("after")
     expect kept == ["swapped={swap_time} readings=0"]
       or (kept == ["swapped=2026-12-01T09:00:00+06:00 readings=0"] and not reply.starts_with("OK"))
   })
@@ -1214,10 +1132,6 @@ fn with_replaced_battery(scenario: fn()) {
     expect upload_log(log, "r") == "OK added=1152 repeated=0 blank=0"
     scenario()
   })
-}
-
-fn days_of(name: Str) -> List<Text> {
-  send("crew", "DAYS {name}").lines()[1..].map(line => Text(line))
 }
 
 test "the estimate starts again after a swap, and a full charge is worth usable_ah" {
@@ -1289,12 +1203,12 @@ test "CHECK and SURVEY begin on the swap's day, and no longer blame the old batt
 
     power_loss()
     start([])
-    expect villages_in_kits("after") == ["village=haor swapped={swap_time} readings=1152"]
+    expect kits_after_settings("after") == ["village=haor swapped={swap_time} readings=1152"]
     expect send("after", "SURVEY haor")
       == "OK 1\nr verdict=none dark=0 lit=2 full=2 unchecked=0 from=2027-01-03 to=2027-01-04"
     expect send("after", "LEAVE r") == "OK"
     expect send("after", "FORGET r 2027-01-01 2027-01-04") == "OK removed=1152"
-    expect villages_in_kits("after") == ["swapped={swap_time} readings=0"]
+    expect kits_after_settings("after") == ["swapped={swap_time} readings=0"]
   })
 }
 
@@ -1355,7 +1269,7 @@ test "a kit is still a witness for the days before its swap" {
     before = own_answers("a")
     expect send("crew", "SWAP d {swap_time}") == "OK"
     expect own_answers("a") == before
-    expect causes_of("d") == "weather weather weather"
+    expect each_day("d", "cause") == "weather weather weather"
     expect send("crew", "SURVEY char").lines().last()
       == "d verdict=weather dark=1 lit=0 full=0 unchecked=0 from=2027-01-03 to=2027-01-03"
   })
@@ -1363,14 +1277,10 @@ test "a kit is still a witness for the days before its swap" {
 
 // ## Gaps that could mislead
 
-fn charging_of(name: Str) -> Text {
-  days_of(name).map(line => field_in(line, "charging")).join(" ")
-}
-
 test "a gap that hides a full charge doesn't count against the panel" {
   with_server(() => {
     add_home("a", missing(three_days(bright_morning), "11:25", "11:35"))
-    expect charging_of("a") == "unknown unknown unknown"
+    expect each_day("a", "charging") == "unknown unknown unknown"
     expect send("crew", "CHECK a") == """
       OK 5
       verdict unknown from=2027-01-01 to=2027-01-03
@@ -1381,7 +1291,7 @@ test "a gap that hides a full charge doesn't count against the panel" {
       """
 
     expect upload_log(three_days(bright_morning), "a") == "OK added=9 repeated=855 blank=0"
-    expect charging_of("a") == "enough enough enough" and verdict_of("a") == "battery"
+    expect each_day("a", "charging") == "enough enough enough" and verdict_of("a") == "battery"
   })
 }
 
@@ -1415,7 +1325,8 @@ test "a day that touches full_v is weak only if none of its daylight is missing"
 
   with_server(() => {
     add_home("a", if hole is some((from, through)) { missing(log, from, through) } else { log })
-    expect charging_of("a") == "{charging} {charging} {charging}" and verdict_of("a") == verdict
+    expect each_day("a", "charging") == "{charging} {charging} {charging}"
+      and verdict_of("a") == verdict
   })
 }
 
@@ -1423,7 +1334,7 @@ test "a day that touches full_v is weak only if none of its daylight is missing"
 test "a day is still weak if a gap hides the whole finish of its charge" {
   with_server(() => {
     add_home("b", missing(three_days(bright_morning), "11:00", "11:55"))
-    expect charging_of("b") == "weak weak weak"
+    expect each_day("b", "charging") == "weak weak weak"
   })
 }
 
@@ -1482,7 +1393,7 @@ fn with_bad_and_better_panels(gap_count: Int, scenario: fn()) {
 
 test "a short gap in the better neighbors' logs doesn't excuse a bad panel" {
   with_bad_and_better_panels(each(4, 2), () => {
-    expect charging_of("e") == "unknown unknown unknown"
+    expect each_day("e", "charging") == "unknown unknown unknown"
     expect verdict_of("a") == "panel"
     expect weather_of("a") == "weather=0 unchecked=3 dark_after_weather=0"
   })
@@ -1491,7 +1402,7 @@ test "a short gap in the better neighbors' logs doesn't excuse a bad panel" {
 test "a neighbor with no reading that day counts for nothing, and one with a single reading counts" {
   names = ["e", "f", "g", "h"]
   with_bad_and_better_panels(0, () => {
-    expect causes_of("a") == "panel panel panel"
+    expect each_day("a", "cause") == "panel panel panel"
     for name in names {
       expect send("crew", "FORGET {name} 2027-01-01 2027-01-03") == "OK removed=864"
     }
@@ -1506,7 +1417,7 @@ test "a neighbor with no reading that day counts for nothing, and one with a sin
       expect send("crew", "UPLOAD {name}\n{log}END") == "OK added=3 repeated=0 blank=0"
     }
 
-    expect causes_of("a") == "unchecked weather unchecked"
+    expect each_day("a", "cause") == "unchecked weather unchecked"
   })
 }
 
@@ -1527,7 +1438,7 @@ test "a day's highest current is its full sun, even if a gap follows it" {
   with_server(() => {
     add_home("a", peak_before_gap("13:55"))
     expect days_of("a").all(line => field_in(line, "in_ah") == "2.400")
-    expect charging_of("a") == "unknown unknown unknown" and verdict_of("a") == "unknown"
+    expect each_day("a", "charging") == "unknown unknown unknown" and verdict_of("a") == "unknown"
   })
 }
 
@@ -1535,7 +1446,7 @@ test "so it is for a witness" {
   with_server(() => {
     for name in ["b", "c", "d"] { add_to_char(name, peak_before_gap("12:55")) }
     add_to_char("e", three_days(dull_day(680)))
-    expect verdict_of("e") == "panel" and causes_of("e") == "unchecked unchecked unchecked"
+    expect verdict_of("e") == "panel" and each_day("e", "cause") == "unchecked unchecked unchecked"
   })
 }
 
