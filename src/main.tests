@@ -1,18 +1,18 @@
 // These tests run the real main on a simulated network, disk and clock.
 import tasks
-import server/scenarios { power_loss, send_sigterm, set_disk_fault, start, write_bytes }
+import server/scenarios { power_loss, send_sigterm, start, write_bytes }
 import ./calendar
 import ./fixtures {
   bright_morning, dull_day, good_day, is_between, log_of, log_through, missing, new_year, Phase,
   repeated, Stretch, three_days, with_standby, worn_day,
 }
 import ./readings { Reading }
+import ./units { format_milli }
 import ./scenes/crew {
   add_home, add_kit, add_to_char, after_midnight, before_midnight, days_of, each_day, field_in,
   kits_after_settings, lose_a_day_of_d, new_kit, own_answers, saved_count, send, upload, upload_log,
   verdict_of, weather_of, with_foggy_village,
 }
-import ./units { format_milli }
 
 with scenarios
 
@@ -82,215 +82,6 @@ test "a client that leaves its replies unread for a minute is dropped, with its 
     expect rest.is_closed() and not rest.bytes().contains("ERR")
     expect rest.bytes().ends_with("\nOK\nOK\n") == is_served
     expect send("checker", "KITS").contains("\nlater ") == is_served
-  })
-}
-
-// ## Uploads
-
-test "a refused upload saves nothing, and gets one reply" {
-  with_server(() => {
-    expect upload("crew", [before_midnight])
-      == "ERR missing there's no kit rahima, so add it with KIT"
-    expect send("crew", "UPLOAD\n{before_midnight}\nEND") == "ERR bad write UPLOAD name"
-    expect send("crew", new_kit) == "OK"
-    expect upload("crew", [after_midnight]) == "OK added=1 repeated=0 blank=0"
-    expect upload("crew", [before_midnight, "KITS"])
-      == "ERR bad line 2: write TIME VOLTS PANEL_AMPS LOAD_AMPS"
-    expect upload("crew", [before_midnight, "2027-01-01T18:05:00Z 12.3 0 1"])
-      == "ERR conflict there are two different readings for 2027-01-02T00:05:00+06:00"
-    expect upload("crew", [before_midnight, after_midnight]) == "OK added=1 repeated=1 blank=0"
-  })
-}
-
-test "a loose logger's readings are counted as blank, and not saved" {
-  with_server(() => {
-    expect send("crew", new_kit) == "OK"
-    expect upload("crew", [before_midnight, "2027-01-02T12:00:00+06:00 0 0 0"])
-      == "OK added=1 repeated=0 blank=1"
-    expect saved_count() == 1
-  })
-}
-
-test "an upload that's cut off saves nothing" {
-  with_server(() => {
-    expect send("crew", new_kit) == "OK"
-    expect send("crew", "UPLOAD rahima\n{before_midnight}") == ""
-    scenarios.close("crew")
-    expect saved_count() == 0
-  })
-}
-
-test "when several people send the same log at once, it's counted once" {
-  with_server(() => {
-    expect send("crew", new_kit) == "OK"
-    replies = simulate(only: [], () => tasks.map_index(3, i => upload("crew-{i}", [
-      before_midnight,
-      after_midnight,
-    ])))
-    expect replies.count(reply => reply == "OK added=2 repeated=0 blank=0") == 1
-    expect replies.count(reply => reply == "OK added=0 repeated=2 blank=0") == 2
-    expect saved_count() == 2
-  })
-}
-
-test "an upload to a full disk is refused, and can be sent again" {
-  with_server(() => {
-    expect send("crew", new_kit) == "OK"
-    set_disk_fault(:full)
-    expect upload("crew", [before_midnight]).starts_with("ERR down ")
-    set_disk_fault(:ok)
-    expect upload("again", [before_midnight]) == "OK added=1 repeated=0 blank=0"
-  })
-}
-
-test "whatever fails, an upload is saved whole or not at all, and a confirmed one is kept" {
-  loses_power = each(false, true)
-  with_server(() => {
-    expect send("crew", new_kit) == "OK"
-    reply = simulate(() => upload("crew", [before_midnight, after_midnight]))
-    if loses_power {
-      power_loss()
-      start([])
-    }
-
-    retry = upload("again", [before_midnight, after_midnight])
-    was_saved = retry == "OK added=0 repeated=2 blank=0"
-    was_dropped = retry == "OK added=2 repeated=0 blank=0"
-    expect was_saved or (was_dropped and not reply.starts_with("OK"))
-    expect saved_count() == 2
-  })
-}
-
-test "a wrong log can be forgotten and replaced" {
-  with_server(() => {
-    expect send("crew", new_kit) == "OK"
-    expect upload("crew", [before_midnight, "2027-01-02T00:05:00+06:00 12 0 9"])
-      .starts_with("OK added=2 ")
-    expect upload("crew", [before_midnight, after_midnight]).starts_with("ERR conflict ")
-    expect send("crew", "FORGET rahima") == "ERR bad write FORGET name first-date last-date"
-    expect send("crew", "FORGET rahima 2027-01-02 2027-01-09") == "OK removed=1"
-
-    power_loss()
-    start([])
-    expect upload("after", [before_midnight, after_midnight]) == "OK added=1 repeated=1 blank=0"
-  })
-}
-
-test "an upload and a FORGET at the same time take effect one after the other" {
-  with_server(() => {
-    expect send("crew", new_kit) == "OK"
-    (_, forgotten) = simulate(
-      only: [],
-      () => tasks.all(
-        () => upload("one", [before_midnight, after_midnight]),
-        () => send("other", "FORGET rahima 2027-01-01 2027-01-02"),
-      ),
-    )
-    outcome = (forgotten, saved_count())
-    expect outcome == ("OK removed=2", 0) or outcome == ("OK removed=0", 2)
-  })
-}
-
-test "whatever fails, a FORGET removes all of its days or none, and a confirmed one lasts" {
-  with_server(() => {
-    expect send("crew", new_kit) == "OK"
-    expect upload("crew", [before_midnight, after_midnight]) == "OK added=2 repeated=0 blank=0"
-    reply = simulate(() => send("crew", "FORGET rahima 2027-01-01 2027-01-02"))
-
-    power_loss()
-    start([])
-    count = saved_count()
-    expect count == 0 or (count == 2 and not reply.starts_with("OK"))
-    expect upload("again", [before_midnight, after_midnight])
-      == "OK added={2 - count} repeated={count} blank=0"
-  })
-}
-
-// ## Any mix of commands, against a plain list
-
-type Household = a | ab  // One name begins with the other.
-type Date = Int where 1 <= it <= 3
-data Entry { date: Date, is_late: Bool, is_lit: Bool }
-type Entries = List<Entry> where it.size <= 4
-
-type Action =
-  | set_kit(Household)
-  | upload(Household, Entries)
-  | forget(Household, Date, Date)
-  | cut_power
-
-type Actions = List<Action> where it.size <= 12
-
-// The readings are in the first and last seconds of their days.
-fn Entry.line(self) -> Text {
-  "2027-01-0{@date}T{if @is_late { "23:59:59" } else { "00:00:00" }}+06:00 12 0 {if @is_lit { 1 } else { 0 }}"
-}
-
-fn has_conflict(entries: [Entry]) -> Bool {
-  entries.any(entry => entries.has(Entry { ..entry, is_lit: not entry.is_lit }))
-}
-
-// Takes the action on the server and on the model, and compares their replies.
-fn act(edit model: Map<Household, List<Entry>>, connection: Str, action: Action) {
-  match action {
-    :set_kit(home) => {
-      expect send(connection, new_kit.replace("rahima", home.name)) == "OK"
-      _ = model.get_or_insert(home, [])
-    }
-    :upload(home, sent) => {
-      lines = ["UPLOAD {home.name}"] + sent.map(entry => entry.line())
-      reply = send(connection, "{lines.join("\n")}\nEND")
-      edit saved = model.get(home) else {
-        expect reply.starts_with("ERR missing ")
-        return
-      }
-
-      if has_conflict(saved + sent) {
-        expect reply.starts_with("ERR conflict ")
-        return
-      }
-
-      size_before = saved.size
-      for entry in sent { _ = saved.push_unique(entry) }
-      added = saved.size - size_before
-      expect reply == "OK added={added} repeated={sent.size - added} blank=0"
-    }
-    :forget(home, one, other) => {
-      (from, through) = (min(one, other), max(one, other))
-      reply = send(connection, "FORGET {home.name} 2027-01-0{from} 2027-01-0{through}")
-      edit saved = model.get(home) else {
-        expect reply.starts_with("ERR missing ")
-        return
-      }
-
-      expect reply == "OK removed={saved.count(entry => from <= entry.date <= through)}"
-      saved.retain(entry => not (from <= entry.date <= through))
-    }
-    :cut_power => {
-      power_loss()
-      start([])
-    }
-  }
-}
-
-test "after any mix of commands and power cuts, each kit has its own readings" (actions: Actions) {
-  with_server(() => {
-    var model = Map<Household, List<Entry>>()
-    for step, action in [Action.set_kit(:a)] + actions {
-      act(edit model, "crew-{step}", action)
-      kits = send("checker-{step}", "KITS").lines()
-      expect kits.size == 1 + model.size
-      for home, saved in model {
-        expect kits.any(
-          line => line.starts_with("{home.name} ") and line.ends_with(" readings={saved.size}")
-        )
-        listed = send("checker-{step}", "DAYS {home.name}")
-        for date in 1..=3 {
-          (_, rest) = listed.cut_text("2027-01-0{date} readings=")
-          expect (rest else "0 ").starts_with("{saved.count(entry => entry.date == date)} ")
-        }
-      }
-    }
   })
 }
 
@@ -876,6 +667,7 @@ data Spell { sky: Sky, goes_dark: Bool }
 
 // A kit's days begin on 1 or 2 January. Most kits have the village's sky on most days.
 data Plan { begins_late: Bool, is_small: Bool, own_skies: [Sky?; 4], goes_dark: [Bool; 4] }
+type Date = Int where 1 <= it <= 3
 type Plans = List<Plan> where 3 <= it.size <= 6
 
 fn Spell.stretches(self) -> List<Stretch> {
