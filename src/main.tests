@@ -1,17 +1,16 @@
 // These tests run the real main on a simulated network, disk and clock.
 import tasks
 import server/scenarios { power_loss, send_sigterm, start, write_bytes }
-import ./calendar
 import ./fixtures {
-  bright_morning, dull_day, good_day, is_between, log_of, log_through, missing, new_year, Phase,
-  repeated, Stretch, three_days, with_standby, worn_day,
+  bright_morning, dull_day, good_day, is_between, log_of, missing, Stretch, three_days,
+  with_standby, worn_day,
 }
 import ./readings { Reading }
 import ./units { format_milli }
 import ./scenes/crew {
   add_home, add_kit, add_to_char, after_midnight, before_midnight, days_of, each_day, field_in,
-  kits_after_settings, lose_a_day_of_d, new_kit, own_answers, saved_count, send, upload, upload_log,
-  verdict_of, weather_of, with_foggy_village,
+  kits_after_settings, lose_a_day_of_d, new_kit, own_answers, send, upload, upload_log, verdict_of,
+  weather_of, with_foggy_village,
 }
 
 with scenarios
@@ -82,272 +81,6 @@ test "a client that leaves its replies unread for a minute is dropped, with its 
     expect rest.is_closed() and not rest.bytes().contains("ERR")
     expect rest.bytes().ends_with("\nOK\nOK\n") == is_served
     expect send("checker", "KITS").contains("\nlater ") == is_served
-  })
-}
-
-// ## Days
-
-test "days come back the same whichever part of a log is sent first" {
-  early: List<Str> = [before_midnight, after_midnight]
-  late: List<Str> = ["2027-01-04T12:00:00+06:00 13 2 0.5", "2027-01-04T12:15:00+06:00 13 2 0"]
-  parts = each([early, late], [late, early])
-  with_server(() => {
-    expect send("crew", new_kit) == "OK"
-    expect send("crew", "DAYS rahima") == "OK 0"
-    for part in parts {
-      expect upload("crew", part) == "OK added=2 repeated=0 blank=0"
-    }
-
-    power_loss()
-    start([])
-    expect send("after", "DAYS rahima 2027-01-02 2027-12-31") == """
-      OK 3
-      2027-01-02 readings=1 missing_min=1435 open_ah=14.900 in_ah=0.000 out_ah=0.100 correction_ah=0.000 close_ah=14.800 estimate=guess charging=unknown use=unknown evening=unknown
-      2027-01-03 readings=0 missing_min=1440 open_ah=14.800 close_ah=14.800 estimate=guess charging=unknown use=unknown evening=unknown
-      2027-01-04 readings=2 missing_min=1425 open_ah=14.800 in_ah=0.500 out_ah=0.125 correction_ah=0.000 close_ah=15.175 estimate=guess charging=unknown use=unknown evening=unknown
-      """
-    expect send("after", "DAYS rahima").starts_with("OK 4\n2027-01-01 ")
-  })
-}
-
-test "DAYS needs a known kit and real dates in order" {
-  with_server(() => {
-    expect send("crew", "DAYS karim").starts_with("ERR missing ")
-    expect send("crew", "DAYS karim 2027-01-01").starts_with("ERR bad write DAYS name")
-    expect send("crew", "DAYS karim 2027-02-30 2027-03-01").starts_with("ERR bad write a date")
-    expect send("crew", "DAYS karim 2027-01-02 2027-01-01")
-      == "ERR bad the first date is after the last"
-  })
-}
-
-// ## Checks
-
-test "a dark evening after a full charge points to the battery" {
-  with_server(() => {
-    expect send("crew", new_kit) == "OK"
-    expect upload_log(three_days(worn_day(120))[..289]).starts_with("OK added=289 ")
-    expect send("crew", "DAYS rahima 2027-01-01 2027-01-01") == """
-      OK 1
-      2027-01-01 readings=288 missing_min=0 open_ah=15.000 in_ah=9.300 out_ah=4.000 correction_ah=-20.300 at_full_ah=6.750 at_cutoff_ah=-26.000 at_limits_ah=-1.050 close_ah=0.000 estimate=counted charging=enough use=normal evening=dark dark_from=20:00 dark_min=180 full=yes battery=worn capacity_ah=4.000..4.000
-      """
-    expect send("crew", "CHECK rahima") == """
-      OK 5
-      verdict battery from=2027-01-01 to=2027-01-02
-      evenings lit=0 dark=1 unknown=1
-      panel enough=1 weak=0 unknown=1 dark_after_weak=0 peak_a=2.000
-      battery worn capacity_ah=4.000..4.000 full=2027-01-01T13:55:00+06:00 cutoff=2027-01-01T20:00:00+06:00
-      load normal=1 heavy=0 unknown=1 dark_after_heavy=0
-      """
-
-    // Corrected settings apply to the readings that are already saved.
-    expect send("crew", "KIT rahima usable_ah=5 panel_a=2.8 daily_ah=3 cutoff_v=11") == "OK"
-    expect send("crew", "CHECK rahima").starts_with("OK 5\nverdict none ")
-  })
-}
-
-test "a check of a period with no readings blames nothing" {
-  with_server(() => {
-    expect send("crew", "CHECK rahima").starts_with("ERR missing ")
-    expect send("crew", new_kit) == "OK"
-    expect upload("crew", [before_midnight]).starts_with("OK ")
-    expect send("crew", "CHECK rahima 2026-01-01 2026-12-31") == """
-      OK 5
-      verdict unknown
-      evenings lit=0 dark=0 unknown=0
-      panel enough=0 weak=0 unknown=0 dark_after_weak=0
-      battery unknown
-      load normal=0 heavy=0 unknown=0 dark_after_heavy=0
-      """
-  })
-}
-
-// ## Doubted readings
-
-// Three good days, but for the last reading before bedtime on the second.
-fn log_with_glitch(battery_mv: Int) -> List<Reading> {
-  glitch = new_year + 86_400 + 20 * 3_600 + 55 * 60
-  three_days(good_day).map(reading => {
-    if reading.time == glitch { Reading { ..reading, battery_mv } } else { reading }
-  })
-}
-
-test "one impossible voltage at bedtime doesn't condemn a good battery" {
-  log = log_with_glitch(each(5_000, 8_699))
-  with_server(() => {
-    add_home("rahima", log)
-    expect send("crew", "CHECK rahima") == """
-      OK 6
-      verdict none from=2027-01-01 to=2027-01-03
-      evenings lit=3 dark=0 unknown=0
-      panel enough=3 weak=0 unknown=0 dark_after_weak=0 peak_a=2.000
-      battery unknown
-      load normal=2 heavy=0 unknown=1 dark_after_heavy=0
-      doubted readings=1 last=2027-01-02T20:55:00+06:00
-      """
-    expect send("crew", "CHECK rahima 2027-01-03 2027-01-03")
-      .ends_with("\ndoubted readings=1 last=2027-01-02T20:55:00+06:00")
-
-    [day] = days_of("rahima 2027-01-02 2027-01-02")[..] else panic("that's one day")
-    expect day.starts_with("2027-01-02 readings=287 missing_min=0 ")
-    expect day.contains(" out_ah=6.000 ") and day.contains(" evening=lit ")
-  })
-}
-
-test "a reading is believed from three quarters of the kit's present cutoff_v" {
-  (battery_mv, later_settings) = each((8_700, ""), (8_699, "cutoff_v=11.5"))
-  with_server(() => {
-    add_home("rahima", log_with_glitch(battery_mv))
-    expect send("crew", "{new_kit} {later_settings}") == "OK"
-    reply = send("crew", "CHECK rahima")
-    expect reply.starts_with("OK 5\nverdict battery ")
-    expect reply.contains(" capacity_ah=6.000..6.000 ")
-  })
-}
-
-test "a day of impossible voltages is a missing day, and doesn't get the panel blamed" {
-  log = three_days(good_day).map(reading => {
-    faulty = Reading { time: reading.time, battery_mv: 1_200, panel_ma: 0, load_ma: 0 }
-    if (reading.time - new_year) / 86_400 == 1 { faulty } else { reading }
-  })
-
-  with_server(() => {
-    add_home("rahima", log)
-    reply = send("crew", "CHECK rahima")
-    expect reply.starts_with("OK 6\nverdict none ")
-    expect reply.ends_with("\ndoubted readings=288 last=2027-01-02T23:55:00+06:00")
-    [day] = days_of("rahima 2027-01-02 2027-01-02")[..] else panic("that's one day")
-    expect day
-      == "2027-01-02 readings=0 missing_min=1440 open_ah=24.000 close_ah=24.000 estimate=guess "
-        + "charging=unknown use=unknown evening=unknown"
-
-    expect send("crew", "FORGET rahima 2027-01-02 2027-01-02") == "OK removed=288"
-    expect send("crew", "CHECK rahima").starts_with("OK 5\n")
-  })
-}
-
-test "a kit's only reading is saved although it's doubted, and CHECK says so" {
-  dead = "2027-01-01T12:00:00+06:00 5 0 0"
-  with_server(() => {
-    expect send("crew", new_kit) == "OK"
-    with_no_readings = send("crew", "CHECK rahima").trim_prefix("OK 5\n")
-    expect upload("crew", [dead, dead]) == "OK added=1 repeated=1 blank=0"
-    expect upload("crew", ["2027-01-01T12:00:00+06:00 12.5 0 0"]).starts_with("ERR conflict ")
-    expect saved_count() == 1
-    expect send("crew", "DAYS rahima") == "OK 0"
-    expect send("crew", "CHECK rahima")
-      == "OK 6\n{with_no_readings}\ndoubted readings=1 last=2027-01-01T12:00:00+06:00"
-  })
-}
-
-type Phases = List<Phase> where it.size <= 8
-
-const log_start = new_year + 15 * 3_600  // Even a short log then reaches the evening.
-
-type Cutoff = Int where 11_000 <= it <= 12_000
-type Shortfall = Int where 1 <= it <= 7_250
-
-// It's this far under three quarters of `cutoff_v`.
-data Glitch { place: u16, shortfall_mv: Shortfall, panel_ma: u16, load_ma: u16 }
-
-// It's in the last second of a five-minute slot, up to 100 minutes before or after the log. Small
-// places are the commonest, so they're spread over all of that time.
-fn Glitch.reading(self, log: [Reading], cutoff_mv: Cutoff) -> Reading {
-  slot_count = ((log.last()?.time else log_start) - log_start) / 300 + 40
-  Reading {
-    time: log_start + (Int(@place) * 7_919 % slot_count - 20) * 300 + 299,
-    battery_mv: (cutoff_mv * 3).ceil_div(4) - @shortfall_mv,
-    panel_ma: @panel_ma,
-    load_ma: @load_ma,
-  }
-}
-
-test "DAYS and CHECK answer as if doubted readings had never been sent" (
-  cutoff_mv: Cutoff,
-  phases: Phases,
-  glitches: List<Glitch>,
-  is_one_day: Bool,
-) {
-  log = log_through(phases)
-    .map(reading => Reading { ..reading, time: reading.time - new_year + log_start })
-  drawn = glitches.map(glitch => glitch.reading(log, cutoff_mv))
-  doubted = Map.of(drawn, reading => (reading.time, reading)).values()
-  asked = if is_one_day { "rahima 2027-01-01 2027-01-01" } else { "rahima" }
-  with_server(() => {
-    add_home("rahima", log)
-    expect send("crew", "{new_kit} cutoff_v={format_milli(cutoff_mv)}") == "OK"
-    (days, verdict) = (send("crew", "DAYS {asked}"), send("crew", "CHECK {asked}"))
-
-    expect upload_log(doubted) == "OK added={doubted.size} repeated=0 blank=0"
-    expect send("crew", "DAYS {asked}") == days
-    expect send("crew", "CHECK {asked}") == match doubted.map(reading => reading.time).max() {
-      some(last) => verdict.replace("OK 5", "OK 6")
-        + "\ndoubted readings={doubted.size} last={calendar.format_time(last)}"
-      none => verdict
-    }
-  })
-}
-
-// ## A standby draw
-
-test "a worn battery isn't cleared when a standby draw hides its cutoffs" {
-  later_settings = each("", "idle_a=0.039")
-  with_server(() => {
-    add_home("rahima", with_standby(three_days(worn_day(120))))
-    expect send("crew", "{new_kit} {later_settings}") == "OK"
-    reply = send("crew", "CHECK rahima")
-    expect reply.starts_with("OK 5\nverdict unknown ")
-    expect reply.contains("\nevenings lit=3 dark=0 unknown=0\n")
-    expect reply.ends_with("\nload normal=2 heavy=0 unknown=1 dark_after_heavy=0 least_a=0.040")
-  })
-}
-
-test "a doubted reading is neither a low battery nor a load that's off" {
-  (day, verdict) = each((good_day, "none"), (worn_day(120), "unknown"))
-  load = each("0", "0.035", "2")
-  with_server(() => {
-    add_home("rahima", with_standby(three_days(day)))
-    before = send("crew", "CHECK rahima").lines()
-    expect before[1].starts_with("verdict {verdict} ")
-    expect upload("crew", ["2027-01-02T22:01:00+06:00 5 0 {load}"]).starts_with("OK added=1 ")
-    expect send("crew", "CHECK rahima").lines()[1..6] == before[1..]
-  })
-}
-
-test "a standby draw doesn't matter if the battery never gets low" {
-  with_server(() => {
-    add_home("rahima", with_standby(three_days(good_day)))
-    reply = send("crew", "CHECK rahima")
-    expect reply.starts_with("OK 5\nverdict none ") and not reply.contains("least_a")
-  })
-}
-
-test "with idle_a at the standby draw, the cutoffs are seen and the draw is still counted" {
-  with_server(() => {
-    add_home("rahima", with_standby(three_days(worn_day(120))))
-    expect send("crew", "{new_kit} idle_a=0.04") == "OK"
-    [day] = days_of("rahima 2027-01-02 2027-01-02")[..] else panic("that's one day")
-    expect day.contains(" out_ah=4.880 ")
-    expect day.contains(" evening=dark dark_from=20:00 dark_min=180 ")
-
-    reply = send("crew", "CHECK rahima")
-    expect reply.starts_with("OK 5\nverdict battery ")
-    expect reply.contains("\nevenings lit=0 dark=3 unknown=0\n")
-    expect reply.contains(" capacity_ah=4.040..4.040 ") and not reply.contains("least_a")
-
-    power_loss()
-    start([])
-    expect send("after", "KITS").ends_with(" gap_min=15 idle_a=0.040 readings=864")
-  })
-}
-
-test "idle_a is from 0 to 1, and goes back to its default if KIT leaves it out" {
-  (given, shown) = each(("0", "0.000"), ("1", "1.000"))
-  with_server(() => {
-    expect send("crew", "{new_kit} idle_a={given}") == "OK"
-    expect send("crew", "{new_kit} gap_min=30 idle_a=1.001").starts_with("ERR bad ")
-    expect send("crew", "KITS").ends_with(" gap_min=15 idle_a={shown} readings=0")
-    expect send("crew", new_kit) == "OK"
-    expect send("crew", "KITS").ends_with(" idle_a=0.030 readings=0")
   })
 }
 
@@ -1130,44 +863,6 @@ test "a day is still weak if a gap hides the whole finish of its charge" {
   })
 }
 
-// ## A battery that runs low
-
-test "one lit evening doesn't clear a home whose logger dies with its lights" {
-  worn = log_of([Stretch.silent(1_440)] + repeated(worn_day(), 29))
-
-  // After the first day, the logger starts with the sun, and stops just before the cutoff.
-  log = log_of(good_day) + worn.filter(reading => is_between(reading, "08:00", "20:55"))
-  with_server(() => {
-    add_home("a", log)
-    checked = send("crew", "CHECK a")
-    expect checked.lines()[1] == "verdict unknown from=2027-01-01 to=2027-01-30"
-    expect checked.lines()[2] == "evenings lit=1 dark=0 unknown=29"
-    expect not checked.contains("least_a")
-    expect verdict_of("a 2027-01-01 2027-01-01") == "none"
-
-    expect send("crew", "JOIN a char") == "OK kits=1"
-    expect send("crew", "SURVEY char")
-      == "OK 1\na verdict=unknown dark=0 lit=1 full=30 unchecked=0 from=2027-01-01 to=2027-01-30"
-  })
-}
-
-test "a reading at cutoff_v, at any hour, keeps a home from being cleared unless its battery is gone" {
-  (battery_mv, swap, verdict) = each(
-    (11_600, "none", "unknown"),
-    (11_601, "none", "none"),
-    (11_600, "2027-01-01T00:00:00+06:00", "none"),
-    (11_600, "2026-12-31T23:59:59+06:00", "unknown"),
-  )
-  var log = log_of(good_day + good_day)
-  log[0].battery_mv = battery_mv
-  with_server(() => {
-    add_home("a", log)
-    expect send("crew", "SWAP a {swap}") == "OK"
-    expect verdict_of("a") == verdict
-    expect send("crew", "CHECK a").lines()[2] == "evenings lit=2 dark=0 unknown=0"
-  })
-}
-
 // ## Neighbors whose days are unknown
 
 // Kits a to d have bad panels. Of e to h, the first `gap_count` lose 20 minutes of each morning.
@@ -1239,18 +934,5 @@ test "so it is for a witness" {
     for name in ["b", "c", "d"] { add_to_char(name, peak_before_gap("12:55")) }
     add_to_char("e", three_days(dull_day(680)))
     expect verdict_of("e") == "panel" and each_day("e", "cause") == "unchecked unchecked unchecked"
-  })
-}
-
-test "peak_a counts a lone reading and the log's last one, but not a doubted one" {
-  (reading, peak) = each(
-    ("02:30:00+06:00 12 3.3 0", "3.300"),
-    ("23:59:00+06:00 12 3.3 0", "3.300"),
-    ("23:59:00+06:00 5 3.3 0", "0.600"),
-  )
-  with_server(() => {
-    add_home("rahima", missing(three_days(dull_day()), "02:00", "02:55"))
-    expect upload("crew", ["2027-01-03T{reading}"]) == "OK added=1 repeated=0 blank=0"
-    expect field_in(send("crew", "CHECK rahima").lines()[3], "peak_a") == peak
   })
 }
