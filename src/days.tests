@@ -229,7 +229,7 @@ test "with a swap, each day's runs and closing estimate match the model" (
   expect_the_models_days(phases, swap_in(phases, choice))
 }
 
-test "they match it with a swap at any point of a fill, a run, a cutoff or a gap" {
+test "days match the model with a swap at any point of a fill, a run, a cutoff or a gap" {
   phases: List<Phase> = [:fill, :cut_off, :fill, :fill, :light, :cut_off, :gap, :fill, :light]
   for swap in times_around(log_through(phases)) { expect_the_models_days(phases, swap) }
 }

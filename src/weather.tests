@@ -77,7 +77,7 @@ test "a neighbor whose day is unknown counts as not weak, and isn't one of the t
   expect cause_among(own, alike[1..] + [unknown]) == :unchecked
 }
 
-test "it's credited for its gaps and not for time at the float voltage, to see if the kit lags it" {
+test "a neighbor's unknown day is credited for its gaps, and not for time at the float voltage" {
   (own, witnesses) = (log_of(dull_day()), [dull_day(), dull_day(), dull_day(901)])
   expect cause_among(own, witnesses + [patchy_day()]) == :weather
   expect cause_among(own, witnesses + [patchy_day(), patchy_day()]) == :unchecked
@@ -85,7 +85,7 @@ test "it's credited for its gaps and not for time at the float voltage, to see i
 }
 
 // The kit may lag two of its three witnesses, which is only half of the four that logged the day.
-test "it never lets the witnesses' gaps excuse a panel" {
+test "a neighbor's unknown day never lets the witnesses' gaps excuse a panel" {
   (own, with_gap) = (log_of(dull_day(399)), with_hole(600, 0, 12))
   expect cause_among(own, [dull_day(399), dull_day(), dull_day(), floating_day()]) == :panel
   expect cause_among(own, [dull_day(399), with_gap, with_gap, floating_day()]) == :unchecked
@@ -122,7 +122,7 @@ type AnyLost = Int where 3 <= it <= 72
 data Holed { panel_ma: Sun, slot: Slot, lost: AnyLost }
 
 // Three whole logs are like the kit's own, so that the others decide.
-test "nor does a gap of any length, in the log of any neighbor" (
+test "no gap of any length, in the log of any neighbor, excuses a panel" (
   own_ma: Current,
   others: List<Holed>,
 ) {
