@@ -79,10 +79,10 @@ pub const good_day =
   sunny_until_evening + [Stretch.steady(180, 12_500, 0, 2_000), :steady(180, 12_500, 0, 0)]
 
 // The battery fills, but the lights go out this long after 18:00.
-pub fn worn_day(lit_minutes: Int = 180) -> List<Stretch> {
+pub fn worn_day(lit_minutes: Int = 180, load_ma: Int = 2_000) -> List<Stretch> {
   sunny_until_evening + [
-    Stretch.steady(lit_minutes - 5, 12_500, 0, 2_000),
-    :steady(5, 11_500, 0, 2_000),
+    Stretch.steady(lit_minutes - 5, 12_500, 0, load_ma),
+    :steady(5, 11_500, 0, load_ma),
     :steady(360 - lit_minutes, 11_900, 0, 0),
   ]
 }

@@ -1,7 +1,7 @@
 // These tests run the real main on a simulated network, disk and clock. They cover connections and
 // restarts, and those in scenes/ cover the commands.
 import server/scenarios { power_loss, send_sigterm, start, write_bytes }
-import ./scenes/crew { new_kit, send }
+import ./scenes/crew { add_kit, new_kit, send }
 
 with scenarios
 
@@ -26,6 +26,17 @@ test "a line that isn't a command closes the connection, and the lines after it 
     reply = write_bytes("stranger", "HELLO\n{new_kit}\n", 1s)
     expect reply.bytes().starts_with("ERR unknown ") and reply.is_closed()
     expect send("crew", "\r\nKITS\r") == "OK 0"
+  })
+}
+
+test "capitals matter, in names and in commands" {
+  with_server(() => {
+    for name in ["a", "B", "A"] { add_kit(name) }
+    expect send("crew", "KITS a") == "ERR bad write KITS alone"
+    expect send("crew", "KITS").lines()[1..].map(line => line.cut(' ').0).join(" ") == "A B a"
+
+    reply = write_bytes("crew", "kits\n", 1s)
+    expect reply.bytes() == "ERR unknown there's no such command\n" and reply.is_closed()
   })
 }
 

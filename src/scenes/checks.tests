@@ -1,9 +1,10 @@
 // DAYS and CHECK, for one kit by itself.
 import server/scenarios { power_loss, start }
-import ../fixtures { dull_day, missing, three_days, worn_day }
+import ../fixtures { dull_day, good_day, log_of, missing, three_days, worn_day }
 import ../main { with_server }
 import ./crew {
-  add_home, after_midnight, before_midnight, field_in, new_kit, send, upload, upload_log,
+  add_home, after_midnight, before_midnight, days_of, field_in, new_kit, send, upload, upload_log,
+  verdict_of,
 }
 
 with scenarios
@@ -94,5 +95,14 @@ test "peak_a counts a lone reading and the log's last one, but not a doubted one
     add_home("rahima", missing(three_days(dull_day()), "02:00", "02:55"))
     expect upload("crew", ["2027-01-03T{reading}"]) == "OK added=1 repeated=0 blank=0"
     expect field_in(send("crew", "CHECK rahima").lines()[3], "peak_a") == peak
+  })
+}
+
+test "an unclear run shows in DAYS, and not in CHECK" {
+  with_server(() => {
+    add_home("a", log_of(good_day + dull_day()))
+    expect send("crew", "KIT a usable_ah=10 panel_a=2.8 daily_ah=9") == "OK"
+    expect days_of("a")[1].ends_with(" dark_min=180 battery=unclear capacity_ah=4.400..8.000")
+    expect verdict_of("a") == "panel" and send("crew", "CHECK a").lines()[4] == "battery unknown"
   })
 }

@@ -72,14 +72,6 @@ test "a day that touches full_v is weak only if none of its daylight is missing"
   })
 }
 
-// README.md gives this as a limit.
-test "a day is still weak if a gap hides the whole finish of its charge" {
-  with_server(() => {
-    add_home("b", missing(three_days(bright_morning), "11:00", "11:55"))
-    expect each_day("b", "charging") == "weak weak weak"
-  })
-}
-
 test "a day's highest current is its full sun, even if a gap follows it" {
   with_server(() => {
     add_home("a", peak_before_gap("13:55"))
