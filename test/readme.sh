@@ -2,23 +2,14 @@
 # Runs README.md's own lines for sending logs, on its example and then on whole villages.
 set -euo pipefail
 project=$(cd "$(dirname "$0")/.." && pwd)
-
-coproc "$PROGRAM" --port "$PORT"
-server=$COPROC_PID
-trap 'kill "$server"; wait "$server"' EXIT
-read -r -u "${COPROC[0]}" _listening
+source "$project/test/support/server.sh"
+start_server
 
 # The indented block of README.md that begins with this pattern.
 readme_block() { sed -n "/^    $1/,/^\$/s/^    //p" "$project/README.md"; }
 
 # Sends the logs in examples/, and prints the replies.
 send_logs() { bash -c "$(readme_block 'exec 3<>' | sed "s|/7070\$|/$PORT|")"; }
-
-ask() {
-  exec 3<>"/dev/tcp/127.0.0.1/$PORT"
-  printf '%s\nQUIT\n' "$1" >&3
-  cat <&3
-}
 
 # The dates of this many days from the start of 2027.
 dates() { seq -f '2027-01-01 + %g days' 0 $(($1 - 1)) | date -u -f - +%F; }
