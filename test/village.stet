@@ -2,22 +2,12 @@
 //
 // slow/timed.sh runs this with a time limit too. A plain `stet test --scripts` can't, since its
 // server is a development build, which is four times slower.
-import exec
 import net
-import settings
 import time
+import ./support/server { ask, with_server }
 
 const start_of_2027 = 1_798_740_000  // In Bangladesh.
 const time_limit = 10s
-
-// Sends text on a new connection, and returns all that comes back.
-fn ask(port: net.Port, requests: Str) -> Text {
-  client = net.connect("127.0.0.1", port)
-  client.add("{requests}\nQUIT\n".bytes)
-  var reply = List<u8>()
-  while client.next() is some(piece) { reply.extend(piece) }
-  reply.utf8_lossy()
-}
 
 // The reply has to have `part` in it `count` times.
 fn check(port: net.Port, request: Str, part: Str, count: Int) {
@@ -47,14 +37,7 @@ fn foggy_year() -> Text {
   text
 }
 
-fn main() {
-  program = Env.get("PROGRAM") else panic("PROGRAM isn't set")
-  port = settings.port("PORT") else panic("PORT isn't set")
-  command = exec.any_program(program, ["--port", "{port}"])
-  :started(server) = exec.start(command, exec.Start { output: :pipe, error: :inherit })
-    else panic("the server didn't start")
-  if Exec.stream(server, :output)?.next() is none { panic("the server didn't start") }
-
+fn check_villages(port: net.Port) {
   fill_village(port, "char", 200, foggy_year())
   check(port, "SURVEY char 2027-01-01 2027-12-31", " verdict=weather dark=365 ", 200)
   check(port, "CHECK char1", " weather=30 unchecked=0 dark_after_weather=30\n", 1)
@@ -63,6 +46,6 @@ fn main() {
   // Two stray dates give each kit 36,525 days, which mustn't all be held at once.
   fill_village(port, "haor", 500, "2000-01-01T00:00:00Z 12 0 0\n2099-12-31T00:00:00Z 12 0 0\n")
   check(port, "SURVEY haor 2000-01-01 2099-12-31", " from=2000-01-01 to=2099-12-31\n", 500)
-
-  if exec.stop(server, :term, 10s) is not :exited(0) { panic("the server didn't stop cleanly") }
 }
+
+fn main() { with_server(port => check_villages(port)) }
