@@ -9,6 +9,7 @@ import ./kit { Kit }
 import ./measures
 import ./readings { Reading }
 import ./units { Milliamps }
+import ./verdict { Culprits, Verdict }
 import ./weather { Neighbors }
 
 const usual_day_count = 30
@@ -69,12 +70,12 @@ pub fn diagnose(
   }
 
   // **Rule 9.** A kit isn't cleared by a log that couldn't have shown its cutoffs.
-  claim if could_hide_cutoffs(kit, log, result.days) { result.verdict() != "none" }
+  claim if could_hide_cutoffs(kit, log, result.days) { result.verdict() is not :cleared }
   claim (result.least_load_ma is not none) == could_hide_cutoffs(kit, log, result.days)
   claim if result.least_load_ma is some(least) { is_least_load(least, log, result.days) }
 
   // Nor is it cleared if its battery ran low. Otherwise, lit evenings do clear it.
-  claim (result.verdict() == "none")
+  claim (result.verdict() is :cleared)
     == (result.dark_count == 0
       and (any day in result.days { evidence.is_lit(day) })
       and not could_hide_cutoffs(kit, log, result.days)
@@ -293,52 +294,41 @@ pub proof fn a_village_only_excuses_the_panel(
   }
 }
 
-spec fn is_excused(alone: Str, joined: Str) -> Bool {
-  (alone, joined) is ("panel", "weather")
-    | ("panel,battery", "weather,battery")
-    | ("panel,load", "weather,load")
-    | ("panel,battery,load", "weather,battery,load")
+spec fn is_excused(alone: Verdict, joined: Verdict) -> Bool {
+  (alone, joined) is (:blames(before), :blames(after))
+    and before.panel
+    and after.weather
+    and (before.battery, before.load) == (after.battery, after.load)
 }
 
-// The causes, or "none" if the lights were seen to stay on and the battery never ran low, or else
-// "unknown".
-pub fn Diagnosis.verdict(self) -> Text {
-  // **Rule 6.** The words name all that's blamed, and nothing else.
-  claim match (@blames_charging, @blames_battery, @blames_load) {
-    (true, false, false) if @blames_weather() => result == "weather"
-    (true, true, false) if @blames_weather() => result == "weather,battery"
-    (true, false, true) if @blames_weather() => result == "weather,load"
-    (true, true, true) if @blames_weather() => result == "weather,battery,load"
-    (true, false, false) => result == "panel"
-    (false, true, false) => result == "battery"
-    (false, false, true) => result == "load"
-    (true, true, false) => result == "panel,battery"
-    (true, false, true) => result == "panel,load"
-    (false, true, true) => result == "battery,load"
-    (true, true, true) => result == "panel,battery,load"
-    (false, false, false) => result == "none" or result == "unknown"
-  }
-
-  claim if not (@blames_charging or @blames_battery or @blames_load) {
-    (result == "none")
+pub fn Diagnosis.verdict(self) -> Verdict {
+  // **Rule 6.** The verdict has all that's blamed, and nothing else.
+  claim (result is :blames(_)) == (@blames_charging or @blames_battery or @blames_load)
+  claim if result is :blames(culprits) {
+    culprits.panel == (@blames_charging and not @blames_weather())
+      and culprits.weather == @blames_weather()
+      and culprits.battery == @blames_battery
+      and culprits.load == @blames_load
+  } else {
+    (result is :cleared)
       == (@dark_count == 0
         and not @ran_low
         and @least_load_ma is none
         and any day in @days { evidence.is_lit(day) })
   }
 
-  var causes = List<Text>()
-  if @blames_charging {
-    causes.push(if @blames_weather() { "weather" } else { "panel" })
+  if @blames_charging or @blames_battery or @blames_load {
+    return :blames(Culprits {
+      panel: @blames_charging and not @blames_weather(),
+      weather: @blames_weather(),
+      battery: @blames_battery,
+      load: @blames_load,
+    })
   }
-
-  if @blames_battery { causes.push("battery") }
-  if @blames_load { causes.push("load") }
-  if not causes.is_empty() { return causes.join(",") }
 
   was_lit = @days.any(day => evidence.evening(day) is :lit)
   may_have_gone_dark = @dark_count > 0 or @ran_low or @least_load_ma is not none
-  if was_lit and not may_have_gone_dark { "none" } else { "unknown" }
+  if was_lit and not may_have_gone_dark { :cleared } else { :unknown }
 }
 
 // ## Rule 6, for claims

@@ -42,7 +42,7 @@ fn House.log(self) -> List<Reading> {
   log
 }
 
-fn verdict_on(log: [Reading]) -> Text { diagnose(usual_kit, log, none).verdict() }
+fn verdict_on(log: [Reading]) -> Text { diagnose(usual_kit, log, none).verdict().words() }
 
 fn days_of_january(first: Int, last: Int) -> Period {
   Period { first: new_year / 86_400 + first - 1, last: new_year / 86_400 + last - 1 }
@@ -87,8 +87,8 @@ test "a cutoff before ten missing days doesn't get the load blamed after them" {
     :steady(215, 12_400, 0, 0),
   ])
   found = diagnose(usual_kit, log, none)
-  expect found.dark_count == 0 and found.verdict() == "unknown"  // The battery did run low.
-  expect diagnose(usual_kit, log, days_of_january(2, 12)).verdict() == "none"
+  expect found.dark_count == 0 and found.verdict().words() == "unknown"  // The battery did run low.
+  expect diagnose(usual_kit, log, days_of_january(2, 12)).verdict().words() == "none"
 }
 
 test "a diagnosis covers the last 30 days, or the period that's asked for" {
@@ -96,7 +96,7 @@ test "a diagnosis covers the last 30 days, or the period that's asked for" {
   expect verdict_on(log) == "none" and diagnose(usual_kit, log, none).days.size == 30
 
   early = diagnose(usual_kit, log, days_of_january(7, 8))
-  expect early.verdict() == "panel" and early.days.size == 2 and early.dark_count == 2
+  expect early.verdict().words() == "panel" and early.days.size == 2 and early.dark_count == 2
   expect diagnose(usual_kit, log, each(days_of_january(-9, 0), days_of_january(46, 50))).days == []
 }
 
@@ -213,7 +213,7 @@ fn least_load_in(period: Period?, home_days: [(Int, Int)]) -> Int? {
 
   found = diagnose(usual_kit, log, period)
   was_low = found.days.any(day => home_days[day.number - new_year / 86_400].0 == 11_600)
-  expect found.verdict() == if was_low { "unknown" } else { "none" }
+  expect found.verdict().words() == if was_low { "unknown" } else { "none" }
   found.least_load_ma
 }
 
@@ -232,7 +232,7 @@ test "only the period's own readings say whether a cutoff could have been seen, 
 // The house is in a village with three sound ones, which get this sun.
 fn verdict_in_village(house: House, sun_percents: List<Int>) -> Text {
   neighbor = weather.Neighbor("other", usual_kit, House { sun_percents }.log())
-  diagnose(usual_kit, house.log(), none, List.filled(3, Frozen.of(neighbor))).verdict()
+  diagnose(usual_kit, house.log(), none, List.filled(3, Frozen.of(neighbor))).verdict().words()
 }
 
 test "nine days of fog are blamed on the weather, and don't hide a house's own faults" {
@@ -273,10 +273,10 @@ test "the old battery's low readings are left out just when its runs are, and le
   load_ma = each(0, 2_000)
   log = log_of([Stretch.steady(5, 11_600, 0, load_ma)] + lit_day + lit_day)
   kit = Kit { ..usual_kit, swapped: new_year + 86_400 }
-  expect diagnose(kit, log, days_of_january(1, 1)).verdict() == "unknown"
+  expect diagnose(kit, log, days_of_january(1, 1)).verdict().words() == "unknown"
 
   across = diagnose(kit, log, days_of_january(1, 2))
-  expect (across.verdict(), across.least_load_ma)
+  expect (across.verdict().words(), across.least_load_ma)
     == if load_ma == 0 { ("none", none) } else { ("unknown", some(2_000)) }
 }
 
@@ -290,5 +290,5 @@ test "a worn battery that's replaced at any time of day is no longer blamed" (mi
 
   found = diagnose(Kit { ..usual_kit, swapped: swap }, log, none)
   expect found.run is none
-  expect found.verdict() == if found.dark_count == 0 { "none" } else { "unknown" }
+  expect found.verdict().words() == if found.dark_count == 0 { "none" } else { "unknown" }
 }

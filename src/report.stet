@@ -101,11 +101,11 @@ fn capacity_field(run: Run) -> Text {
 // The verdict, and then the evidence about the evenings and each of the three causes.
 pub fn diagnosis_lines(kit: Kit, found: Diagnosis) -> List<Text> {
   // **Rule 6.** The verdict is printed whole, and nothing runs on from it.
-  spec opening = "verdict {found.verdict()}"
+  spec opening = "verdict {found.verdict().words()}"
   claim result.size == 5 and (result[0] == opening or result[0].starts_with(opening + " from="))
   claim result[3] == battery_line(kit, found.run)
 
-  verdict = "verdict {found.verdict()}" + period_fields(found.covered())
+  verdict = "verdict {found.verdict().words()}" + period_fields(found.covered())
   evenings = Evening.all.map(kind => {
     "{kind.name}={found.days.count(day => evidence.evening(day) == kind)}"
   })
@@ -164,7 +164,7 @@ pub fn doubted_line(doubted: Doubted) -> Text {
 }
 
 pub fn survey_line(row: Row) -> Text {
-  "{row.name} verdict={row.verdict} dark={row.dark_count} lit={row.lit_count} "
+  "{row.name} verdict={row.verdict.words()} dark={row.dark_count} lit={row.lit_count} "
     + "full={row.full_count} unchecked={row.unchecked_count}"
     + period_fields(row.covered)
     + least_field(row.least_load_ma)

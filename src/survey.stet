@@ -6,6 +6,7 @@ import ./kit { Name }
 import ./refusal { refuse }
 import ./state { State }
 import ./units { Milliamps }
+import ./verdict { Verdict }
 import ./village
 import ./weather { Neighbors }
 
@@ -15,7 +16,7 @@ pub type Group = faulty | unknown | weather | fine
 // A diagnosis without its days, which for a whole village wouldn't fit in memory.
 pub data Row {
   name: Name,
-  verdict: Text,
+  verdict: Verdict,
   group: Group,
   dark_count: Size,
   lit_count: Size,
@@ -89,10 +90,10 @@ fn group_of(found: Diagnosis) -> Group {
       or found.blames_load)
 
   match found.verdict() {
-    "unknown" => :unknown
-    "weather" => :weather
-    "none" => :fine
-    else => :faulty
+    :blames(culprits) if culprits.panel or culprits.battery or culprits.load => :faulty
+    :blames(_) => :weather
+    :unknown => :unknown
+    :cleared => :fine
   }
 }
 
