@@ -2,21 +2,22 @@
 part proofs/diagnosis
 
 import ./battery { Run }
-import ./calendar { DayNumber, Period, Second }
+import ./calendar { Period, Second }
 import ./days { Day }
 import ./evidence
 import ./kit { Kit }
+import ./low_battery
 import ./measures
 import ./readings { Reading }
-import ./units { Milliamps }
+import ./scope { are_dates_of, Scope }
 import ./verdict { Culprits, Verdict }
 import ./weather { Neighbors }
 
-const usual_day_count = 30
 const lead_up_days = 3  // About as long as a battery can cover a shortfall.
 
 pub data Diagnosis {
   days: List<Day>,
+  dates: Period?,  // The first and last of those, if there are any.
   dark_count: Size,
   dark_after_weak: Size,   // Dark evenings with weak charging in their lead-up.
   dark_after_heavy: Size,  // Those with heavy use in it.
@@ -24,9 +25,8 @@ pub data Diagnosis {
   blames_charging: Bool,   // That's the panel, unless the weather explains it.
   blames_battery: Bool,
   blames_load: Bool,
-  ran_low: Bool = false,             // The battery that's being judged was at cutoff or lower.
-  least_load_ma: Milliamps? = none,  // Only if a standby draw may be hiding cutoffs.
-  comparison: Comparison? = none,    // Only for a kit in a village.
+  low: low_battery.Signs = low_battery.Signs { ran_low: false, least_load_ma: none },
+  comparison: Comparison? = none,  // Only for a kit in a village.
 }
 
 // What the neighbors showed about the kit's weak days.
@@ -36,7 +36,6 @@ pub data Comparison {
   dark_after_weather: Size,  // Those of `dark_after_weak` whose weak days were all the weather's.
 }
 
-// With no period, this covers the log's last 30 days, less any before the swap's day.
 pub fn diagnose(
   kit: Kit,
   log: [Reading],
@@ -59,8 +58,8 @@ pub fn diagnose(
 
   // **Rule 6.** The counts and the blame are those of the period's days and their lead-ups.
   spec every_day = days.summarize(kit, log)
-  spec covered = positions(every_day, period, kit.swapped)
-  claim result.weighs(kit, every_day, covered.0, covered.1, runs_count_after(kit, period))
+  spec covered = Scope(every_day, period, kit.swapped)
+  claim result.weighs(kit, every_day, covered)
 
   // Nothing is blamed unless the log itself shows a dark evening in the period, and evidence
   // from that time.
@@ -69,22 +68,25 @@ pub fn diagnose(
     every day in result.days { wanted.first <= day.number <= wanted.last }
   }
 
-  // **Rule 9.** A kit isn't cleared by a log that couldn't have shown its cutoffs.
-  claim if could_hide_cutoffs(kit, log, result.days) { result.verdict() is not :cleared }
-  claim (result.least_load_ma is not none) == could_hide_cutoffs(kit, log, result.days)
-  claim if result.least_load_ma is some(least) { is_least_load(least, log, result.days) }
+  claim are_dates_of(result.dates, result.days)
 
-  // Nor is it cleared if its battery ran low. Otherwise, lit evenings do clear it.
+  // **Rule 9.** A kit isn't cleared if its battery ran low, or by a log that couldn't have shown
+  // its cutoffs. Otherwise, lit evenings do clear it.
   claim (result.verdict() is :cleared)
     == (result.dark_count == 0
       and (any day in result.days { evidence.is_lit(day) })
-      and not could_hide_cutoffs(kit, log, result.days)
-      and not shows_low_battery(kit, log, period, result.days))
+      and not low_battery.runs_low(kit, log, result.dates, covered.old_battery_until)
+      and not low_battery.could_hide_cutoffs(kit, log, result.dates))
+  claim (result.low.least_load_ma is not none)
+    == low_battery.could_hide_cutoffs(kit, log, result.dates)
+  claim if result.low.least_load_ma is some(least) {
+    low_battery.is_least_load(least, log, result.dates)
+  }
 
   // **Rule 10.** The weather is blamed only if the neighbors saw cloud before a dark evening.
   claim match neighbors {
     some(others) => result.comparison is some(found)
-      and found.compares(kit, every_day, covered.0, covered.1, others)
+      and found.compares(kit, every_day, covered.first, covered.end, others)
     none => result.comparison is none
   }
 
@@ -92,109 +94,39 @@ pub fn diagnose(
     neighbors is some(others) and any day in result.days { went_dark_after_cloud(day, others) }
   }
 
-  all = days.summarize(kit, log)
-  (first, end) = positions(all, period, kit.swapped)
-  since = runs_count_after(kit, period)
-  found = weigh(kit, all, first, end, since)
-  proof blame_rests_on_the_log(kit, log, all, first, end, since, found)
-  prove if found.run is some(run) and since is some(swap) { run.started > swap } by {
+  history = days.summarize(kit, log)
+  scope = Scope(history, period, kit.swapped)
+  found = weigh(kit, history, scope)
+  proof blame_rests_on_the_log(kit, log, history, scope, found)
+  prove if found.run is some(run) and scope.old_battery_until is some(swap) {
+    run.started > swap
+  } by {
     if found.run is some(run) { battery.is_on_one_battery(kit, log, run) }
   }
 
   Diagnosis {
     ..found,
-    ran_low: has_low_reading(kit, log, found.days, since),
-    least_load_ma: load_hiding_cutoffs(kit, log, found.days),
-    comparison: neighbors.map(others => compare(kit, all, first, end, others)),
+    low: low_battery.search(kit, log, scope),
+    comparison: neighbors.map(others => compare(kit, history, scope.first, scope.end, others)),
   }
 }
 
-// Whether a reading on these days, and after `since`, is at cutoff or lower.
-fn has_low_reading(kit: Kit, log: [Reading], covered: [Day], since: Second?) -> Bool {
-  if covered.is_empty() { return false }
+// Days before the scope can still be in an evening's lead-up.
+fn weigh(kit: Kit, history: [Day], scope: Scope) -> Diagnosis {
+  proved require scope.first <= scope.end <= history.size
+  claim result.weighs(kit, history, scope)
 
-  (first, last) = (covered[0].number, covered[covered.size - 1].number)
-  log.any(reading => {
-    reading.battery_mv <= kit.cutoff_mv
-      and reading.time > (since else 0)
-      and first <= calendar.day_of(reading.time) <= last
-  })
-}
-
-// The lowest load on these days, if the battery got as low as cutoff and the load was never off.
-fn load_hiding_cutoffs(kit: Kit, log: [Reading], covered: [Day]) -> Milliamps? {
-  claim (result is not none) == could_hide_cutoffs(kit, log, covered)
-  claim if result is some(least) { is_least_load(least, log, covered) }
-
-  (first, last) = ((try covered.first()).number, (try covered.last()).number)
-  var least: Milliamps? = none, got_low = false
-  for at, reading in log {
-    invariant match least {
-      some(lowest) => is_least_load(lowest, log[..at], covered)
-      none => every earlier in log[..at] { not is_from(earlier, covered) }
-    }
-
-    if not (first <= calendar.day_of(reading.time) <= last) { continue }
-    if not reading.has_load(kit) { return none }
-
-    least = min(least else reading.load_ma, reading.load_ma)
-    if reading.battery_mv <= kit.cutoff_mv { got_low = true }
-  }
-
-  if got_low { least } else { none }
-}
-
-// Where the period's days begin and end in a list of consecutive days.
-fn positions(all: [Day], period: Period?, swapped: Second?) -> (Size, Size) {
-  proved require every at in 0..all.size { all[at].number == all[0].number + at }
-  claim result.0 <= result.1 <= all.size
-  claim every at in 0..all.size {
-    (result.0 <= at < result.1) == match period {
-      some(wanted) => wanted.first <= all[at].number <= wanted.last
-      none => all[at].number > all[all.size - 1].number - 30
-        and if swapped is some(swap) { all[at].number >= swap / 86_400 }
-    }
-  }
-
-  match period {
-    some(wanted) => (count_before(all, wanted.first), count_before(all, wanted.last + 1))
-    none => {
-      before_swap = swapped.map(swap => count_before(all, calendar.day_of(swap))) else 0
-      (max(all.size - usual_day_count, before_swap), all.size)
-    }
-  }
-}
-
-fn count_before(all: [Day], number: Int) -> Size { all.partition_point(day => day.number < number) }
-
-// Runs that ended at or before this time are left out as the old battery's, and so are low
-// readings.
-fn runs_count_after(kit: Kit, period: Period?) -> Second? {
-  claim result is none or result == kit.swapped
-  claim if kit.swapped is some(swap) {
-    (result is none) == (period is some(wanted) and wanted.last < swap / 86_400)
-  }
-
-  swap = try kit.swapped
-  if period is some(wanted) and wanted.last < calendar.day_of(swap) { none } else { swap }
-}
-
-// Covers the days at `first..end`, and their runs that ended after `since`. The earlier days can be
-// in an evening's lead-up.
-fn weigh(kit: Kit, history: [Day], first: Size, end: Size, since: Second?) -> Diagnosis {
-  proved require first <= end <= history.size
-  claim result.weighs(kit, history, first, end, since)
-
+  (first, end) = (scope.first, scope.end)
   var dark_count = 0, dark_after_weak = 0, dark_after_heavy = 0
   var run: Run? = none
   for at in first..end {
     invariant dark_count == count_dark(history, first, at)
     invariant dark_after_weak == count_dark_after(:weak, kit, history, first, at)
     invariant dark_after_heavy == count_dark_after(:heavy, kit, history, first, at)
-    invariant run == last_clear_run(kit, history, first, at, since)
+    invariant run == last_clear_run(kit, history, first, at, scope.old_battery_until)
 
     last_clear = history[at].runs.last_where(
-      each => each.ended > (since else 0) and each.health(kit) is not :unclear
+      each => scope.judges(each.ended) and each.health(kit) is not :unclear
     )
     if last_clear is some(clear) { run = clear }
 
@@ -208,6 +140,7 @@ fn weigh(kit: Kit, history: [Day], first: Size, end: Size, since: Second?) -> Di
 
   Diagnosis {
     days: history[first..end],
+    dates: scope.dates,
     dark_count,
     dark_after_weak,
     dark_after_heavy,
@@ -264,11 +197,6 @@ fn lead_up_start(history: [Day], dark: Size) -> Size {
 // Every home has the odd cloudy day or long night, so a cause has to fit half of the dark evenings.
 fn is_a_pattern(count: Size, dark_count: Size) -> Bool { count > 0 and 2 * count >= dark_count }
 
-// The first and last of its days, if it has any.
-pub fn Diagnosis.covered(self) -> (DayNumber, DayNumber)? {
-  ((try @days.first()).number, (try @days.last()).number)
-}
-
 pub fn Diagnosis.blames_weather(self) -> Bool {
   claim result
     == (@blames_charging and (@comparison?.dark_after_weather else 0) > @dark_after_weak / 2)
@@ -312,8 +240,8 @@ pub fn Diagnosis.verdict(self) -> Verdict {
   } else {
     (result is :cleared)
       == (@dark_count == 0
-        and not @ran_low
-        and @least_load_ma is none
+        and not @low.ran_low
+        and @low.least_load_ma is none
         and any day in @days { evidence.is_lit(day) })
   }
 
@@ -327,7 +255,7 @@ pub fn Diagnosis.verdict(self) -> Verdict {
   }
 
   was_lit = @days.any(day => evidence.evening(day) is :lit)
-  may_have_gone_dark = @dark_count > 0 or @ran_low or @least_load_ma is not none
+  may_have_gone_dark = @dark_count > 0 or @low.ran_low or @low.least_load_ma is not none
   if was_lit and not may_have_gone_dark { :cleared } else { :unknown }
 }
 
@@ -335,20 +263,14 @@ pub fn Diagnosis.verdict(self) -> Verdict {
 
 type Fault = weak | heavy
 
-spec fn Diagnosis.weighs(
-  self,
-  kit: Kit,
-  history: [Day],
-  first: Int,
-  end: Int,
-  since: Second?,
-) -> Bool {
+spec fn Diagnosis.weighs(self, kit: Kit, history: [Day], scope: Scope) -> Bool {
+  (first, end) = (scope.first, scope.end)
   0 <= first <= end <= history.size
     and @days == history[first..end]
     and @dark_count == count_dark(history, first, end)
     and @dark_after_weak == count_dark_after(:weak, kit, history, first, end)
     and @dark_after_heavy == count_dark_after(:heavy, kit, history, first, end)
-    and @run == last_clear_run(kit, history, first, end, since)
+    and @run == last_clear_run(kit, history, first, end, scope.old_battery_until)
     and @blames_charging == (0 < @dark_count <= 2 * @dark_after_weak)
     and @blames_load == (0 < @dark_count <= 2 * @dark_after_heavy)
     and @blames_battery
@@ -379,21 +301,31 @@ spec fn leads_up_to(history: [Day], at: Int, dark: Int) -> Bool {
     and every later in at + 1..dark + 1 { not history[later].was_full }
 }
 
-spec fn last_clear_run(kit: Kit, history: [Day], first: Int, end: Int, since: Second?) -> Run? {
+spec fn last_clear_run(
+  kit: Kit,
+  history: [Day],
+  first: Int,
+  end: Int,
+  old_battery_until: Second?,
+) -> Run? {
   decreases end - first
   claim if result is some(run) {
     0 <= first and end <= history.size and any at in first..end { history[at].runs.has(run) }
   }
 
-  claim if result is some(run) and since is some(swap) { run.ended > swap }
+  claim if result is some(run) and old_battery_until is some(swap) { run.ended > swap }
 
   if not (0 <= first < end <= history.size) { return none }
   clear = history[end - 1].runs.last_where(
-    run => (if since is some(swap) { run.ended > swap })
+    run => (if old_battery_until is some(swap) { run.ended > swap })
       and (run.at_most_mah * 100 < kit.usable_mah * 70
         or run.at_least_mah * 100 >= kit.usable_mah * 70)
   )
-  if clear is some(run) { some(run) } else { last_clear_run(kit, history, first, end - 1, since) }
+  if clear is some(run) {
+    some(run)
+  } else {
+    last_clear_run(kit, history, first, end - 1, old_battery_until)
+  }
 }
 
 spec fn Diagnosis.rests_on(self, kit: Kit, log: [Reading]) -> Bool {
@@ -422,41 +354,6 @@ spec fn went_dark_after(fault: Fault, kit: Kit, log: [Reading], dark: Int) -> Bo
         :heavy => evidence.used_too_much(kit, log, number)
       }
   }
-}
-
-// ## Rule 9, for claims
-
-// On these days, the battery that's being judged was at cutoff or lower.
-spec fn shows_low_battery(kit: Kit, log: [Reading], period: Period?, covered: [Day]) -> Bool {
-  any reading in log {
-    is_from(reading, covered)
-      and reading.battery_mv <= kit.cutoff_mv
-      and if kit.swapped is some(swap) {
-        reading.time > swap or (period is some(wanted) and wanted.last < swap / 86_400)
-      }
-  }
-}
-
-// On these days, the battery got as low as cutoff, and yet the load was never seen to be off.
-spec fn could_hide_cutoffs(kit: Kit, log: [Reading], covered: [Day]) -> Bool {
-  (any reading in log {
-    is_from(reading, covered) and reading.battery_mv <= kit.cutoff_mv
-  })
-    and every reading in log {
-      if is_from(reading, covered) { reading.load_ma > kit.idle_ma }
-    }
-}
-
-spec fn is_least_load(least: Int, log: [Reading], covered: [Day]) -> Bool {
-  (any reading in log { is_from(reading, covered) and reading.load_ma == least })
-    and every reading in log {
-      if is_from(reading, covered) { reading.load_ma >= least }
-    }
-}
-
-spec fn is_from(reading: Reading, covered: [Day]) -> Bool {
-  covered.size > 0
-    and covered[0].number <= reading.time / 86_400 <= covered[covered.size - 1].number
 }
 
 // ## Rule 10, for claims

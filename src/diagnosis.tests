@@ -196,7 +196,7 @@ test "with idle_a at the standby draw, the same evenings are dark as with no dra
   drawing = plain.map(reading => Reading { ..reading, load_ma: max(reading.load_ma, standby_ma) })
   found = diagnose(Kit { ..usual_kit, idle_ma: standby_ma }, drawing, none)
   expect evenings_in(found) == evenings_in(diagnose(usual_kit, plain, none))
-  expect found.blames_battery and found.least_load_ma is none
+  expect found.blames_battery and found.low.least_load_ma is none
 }
 
 fn evenings_in(found: Diagnosis) -> List<(evidence.Evening, Int?, Int, Int)> {
@@ -214,7 +214,7 @@ fn least_load_in(period: Period?, home_days: [(Int, Int)]) -> Int? {
   found = diagnose(usual_kit, log, period)
   was_low = found.days.any(day => home_days[day.number - new_year / 86_400].0 == 11_600)
   expect found.verdict().words() == if was_low { "unknown" } else { "none" }
-  found.least_load_ma
+  found.low.least_load_ma
 }
 
 test "only the period's own readings say whether a cutoff could have been seen, even lone ones" {
@@ -276,7 +276,7 @@ test "the old battery's low readings are left out just when its runs are, and le
   expect diagnose(kit, log, days_of_january(1, 1)).verdict().words() == "unknown"
 
   across = diagnose(kit, log, days_of_january(1, 2))
-  expect (across.verdict().words(), across.least_load_ma)
+  expect (across.verdict().words(), across.low.least_load_ma)
     == if load_ma == 0 { ("none", none) } else { ("unknown", some(2_000)) }
 }
 

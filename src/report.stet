@@ -1,6 +1,6 @@
 // Writes the lines of replies.
 import ./battery { Run }
-import ./calendar { day_length, DayNumber, format_clock, format_day, format_time, minute }
+import ./calendar { day_length, format_clock, format_day, format_time, minute, Period }
 import ./days { Day }
 import ./diagnosis { Comparison, Diagnosis }
 import ./doubt { Doubted }
@@ -105,7 +105,7 @@ pub fn diagnosis_lines(kit: Kit, found: Diagnosis) -> List<Text> {
   claim result.size == 5 and (result[0] == opening or result[0].starts_with(opening + " from="))
   claim result[3] == battery_line(kit, found.run)
 
-  verdict = "verdict {found.verdict().words()}" + period_fields(found.covered())
+  verdict = "verdict {found.verdict().words()}" + period_fields(found.dates)
   evenings = Evening.all.map(kind => {
     "{kind.name}={found.days.count(day => evidence.evening(day) == kind)}"
   })
@@ -115,7 +115,7 @@ pub fn diagnosis_lines(kit: Kit, found: Diagnosis) -> List<Text> {
   })
 
   use = Use.all.map(kind => "{kind.name}={found.days.count(day => evidence.use(kit, day) == kind)}")
-  least = least_field(found.least_load_ma)
+  least = least_field(found.low.least_load_ma)
   [
     verdict,
     "evenings {evenings.join(" ")}",
@@ -126,8 +126,8 @@ pub fn diagnosis_lines(kit: Kit, found: Diagnosis) -> List<Text> {
   ]
 }
 
-fn period_fields(covered: (DayNumber, DayNumber)?) -> Text {
-  (first, last) = covered else return ""
+fn period_fields(dates: Period?) -> Text {
+  Period { first, last } = dates else return ""
   " from={format_day(first)} to={format_day(last)}"
 }
 
@@ -166,7 +166,7 @@ pub fn doubted_line(doubted: Doubted) -> Text {
 pub fn survey_line(row: Row) -> Text {
   "{row.name} verdict={row.verdict.words()} dark={row.dark_count} lit={row.lit_count} "
     + "full={row.full_count} unchecked={row.unchecked_count}"
-    + period_fields(row.covered)
+    + period_fields(row.dates)
     + least_field(row.least_load_ma)
     + (row.doubted_count.map(count => " doubted={count}") else "")
 }

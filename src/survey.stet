@@ -1,5 +1,5 @@
 // Checks each of a village's kits, and lists first those that most need a visit.
-import ./calendar { DayNumber, Period }
+import ./calendar { Period }
 import ./diagnosis { Diagnosis }
 import ./evidence
 import ./kit { Name }
@@ -22,7 +22,7 @@ pub data Row {
   lit_count: Size,
   full_count: Size,
   unchecked_count: Size,
-  covered: (DayNumber, DayNumber)?,
+  dates: Period?,
   least_load_ma: Milliamps?,
   doubted_count: Size?,
 }
@@ -76,8 +76,8 @@ fn row_for(state: State, name: Name, period: Period?, neighbors: Neighbors) -> R
     lit_count: found.days.count(day => evidence.evening(day) is :lit),
     full_count: found.days.count(day => day.was_full),
     unchecked_count: found.comparison?.unchecked_count else panic("the kit is in a village"),
-    covered: found.covered(),
-    least_load_ma: found.least_load_ma,
+    dates: found.dates,
+    least_load_ma: found.low.least_load_ma,
     doubted_count: doubted?.count,
   }
 }

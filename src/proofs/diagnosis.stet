@@ -18,18 +18,17 @@ proof fn blame_rests_on_the_log(
   kit: Kit,
   log: [Reading],
   all: [Day],
-  first: Int,
-  end: Int,
-  since: Second?,
+  scope: Scope,
   found: Diagnosis,
 ) {
   require every at in 0..all.size {
     all[at].number == all[0].number + at and all[at].comes_from(kit, log)
   }
 
-  require found.weighs(kit, all, first, end, since)
+  require found.weighs(kit, all, scope)
   claim found.rests_on(kit, log)
 
+  (first, end) = (scope.first, scope.end)
   prove every at in first..end { found.days[at - first] == all[at] }
   prove every at in first..end {
     every run in all[at].runs { run.ended / 86_400 == all[at].number }
