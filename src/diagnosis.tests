@@ -87,7 +87,9 @@ test "a cutoff before ten missing days doesn't get the load blamed after them" {
     :steady(215, 12_400, 0, 0),
   ])
   found = diagnose(usual_kit, log, none)
-  expect found.dark_count == 0 and found.verdict().words() == "unknown"  // The battery did run low.
+
+  // The battery did run low.
+  expect found.blame.dark_count == 0 and found.verdict().words() == "unknown"
   expect diagnose(usual_kit, log, days_of_january(2, 12)).verdict().words() == "none"
 }
 
@@ -96,7 +98,7 @@ test "a diagnosis covers the last 30 days, or the period that's asked for" {
   expect verdict_on(log) == "none" and diagnose(usual_kit, log, none).days.size == 30
 
   early = diagnose(usual_kit, log, days_of_january(7, 8))
-  expect early.verdict().words() == "panel" and early.days.size == 2 and early.dark_count == 2
+  expect early.verdict().words() == "panel" and early.days.size == 2 and early.blame.dark_count == 2
   expect diagnose(usual_kit, log, each(days_of_january(-9, 0), days_of_january(46, 50))).days == []
 }
 
@@ -124,12 +126,12 @@ test "an unclear run doesn't hide a clear one from earlier in its day" {
   sound = run_of([draining(240)])
   unclear = run_of([draining(120), :steady(240, 12_800, 2_800, 0), draining(120)])
   off: List<Stretch> = [:steady(1_335, 11_900, 0, 0)]
-  expect diagnose(usual_kit, log_of(worn + unclear + off), none).blames_battery
+  expect diagnose(usual_kit, log_of(worn + unclear + off), none).blame.on_battery
   expect healths_in(log_of(worn + unclear + off)) == [:worn, :unclear]
 
   // The battery is replaced on the second morning.
   replaced = diagnose(usual_kit, log_of(worn + off + sound + unclear + off), none)
-  expect not replaced.blames_battery and replaced.run?.health(usual_kit) is some(:sound)
+  expect not replaced.blame.on_battery and replaced.blame.run?.health(usual_kit) is some(:sound)
 }
 
 fn healths_in(log: [Reading]) -> List<battery.Health> {
@@ -196,7 +198,7 @@ test "with idle_a at the standby draw, the same evenings are dark as with no dra
   drawing = plain.map(reading => Reading { ..reading, load_ma: max(reading.load_ma, standby_ma) })
   found = diagnose(Kit { ..usual_kit, idle_ma: standby_ma }, drawing, none)
   expect evenings_in(found) == evenings_in(diagnose(usual_kit, plain, none))
-  expect found.blames_battery and found.low.least_load_ma is none
+  expect found.blame.on_battery and found.low.least_load_ma is none
 }
 
 fn evenings_in(found: Diagnosis) -> List<(evidence.Evening, Int?, Int, Int)> {
@@ -263,9 +265,9 @@ test "of two runs on the swap's day, only the one that ended after it counts" {
   (worn, sound) = (run_of([draining(60)]), run_of([draining(240)]))
   kit = Kit { ..usual_kit, swapped: new_year + 100 * 60 }  // The second of the first one's cutoff.
   period = each(none, some(days_of_january(1, 1)))
-  expect diagnose(kit, log_of(worn), period).run is none
-  expect diagnose(kit, log_of(worn + sound), period).run?.at_most_mah == 24_500
-  expect diagnose(kit, log_of(worn + worn), period).run?.ended == new_year + 205 * 60
+  expect diagnose(kit, log_of(worn), period).blame.run is none
+  expect diagnose(kit, log_of(worn + sound), period).blame.run?.at_most_mah == 24_500
+  expect diagnose(kit, log_of(worn + worn), period).blame.run?.ended == new_year + 205 * 60
 }
 
 test "the old battery's low readings are left out just when its runs are, and least_a keeps them" {
@@ -289,6 +291,6 @@ test "a worn battery that's replaced at any time of day is no longer blamed" (mi
   expect verdict_on(log) == "battery"
 
   found = diagnose(Kit { ..usual_kit, swapped: swap }, log, none)
-  expect found.run is none
-  expect found.verdict().words() == if found.dark_count == 0 { "none" } else { "unknown" }
+  expect found.blame.run is none
+  expect found.verdict().words() == if found.blame.dark_count == 0 { "none" } else { "unknown" }
 }

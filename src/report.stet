@@ -103,7 +103,7 @@ pub fn diagnosis_lines(kit: Kit, found: Diagnosis) -> List<Text> {
   // **Rule 6.** The verdict is printed whole, and nothing runs on from it.
   spec opening = "verdict {found.verdict().words()}"
   claim result.size == 5 and (result[0] == opening or result[0].starts_with(opening + " from="))
-  claim result[3] == battery_line(kit, found.run)
+  claim result[3] == battery_line(kit, found.blame.run)
 
   verdict = "verdict {found.verdict().words()}" + period_fields(found.dates)
   evenings = Evening.all.map(kind => {
@@ -119,10 +119,10 @@ pub fn diagnosis_lines(kit: Kit, found: Diagnosis) -> List<Text> {
   [
     verdict,
     "evenings {evenings.join(" ")}",
-    "panel {charging.join(" ")} dark_after_weak={found.dark_after_weak}{peak_field(found.days)}"
+    "panel {charging.join(" ")} dark_after_weak={found.blame.dark_after_weak}{peak_field(found.days)}"
       + weather_fields(found.comparison),
-    battery_line(kit, found.run),
-    "load {use.join(" ")} dark_after_heavy={found.dark_after_heavy}{least}",
+    battery_line(kit, found.blame.run),
+    "load {use.join(" ")} dark_after_heavy={found.blame.dark_after_heavy}{least}",
   ]
 }
 

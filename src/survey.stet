@@ -72,7 +72,7 @@ fn row_for(state: State, name: Name, period: Period?, neighbors: Neighbors) -> R
     name,
     verdict: found.verdict(),
     group: group_of(found),
-    dark_count: found.dark_count,
+    dark_count: found.blame.dark_count,
     lit_count: found.days.count(day => evidence.evening(day) is :lit),
     full_count: found.days.count(day => day.was_full),
     unchecked_count: found.comparison?.unchecked_count else panic("the kit is in a village"),
@@ -85,9 +85,9 @@ fn row_for(state: State, name: Name, period: Period?, neighbors: Neighbors) -> R
 fn group_of(found: Diagnosis) -> Group {
   // A fault is never listed with the weather, or with the homes that are fine.
   claim (result is :faulty)
-    == ((found.blames_charging and not found.blames_weather())
-      or found.blames_battery
-      or found.blames_load)
+    == ((found.blame.on_charging and not found.blames_weather())
+      or found.blame.on_battery
+      or found.blame.on_load)
 
   match found.verdict() {
     :blames(culprits) if culprits.panel or culprits.battery or culprits.load => :faulty

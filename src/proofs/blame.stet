@@ -1,5 +1,5 @@
-// Lemmas for diagnosis.stet.
-part of diagnosis
+// Lemmas for blame.stet.
+part of blame
 
 proof fn fault_is_in_the_log(fault: Fault, kit: Kit, log: [Reading], all: [Day], dark: Int) {
   require every at in 0..all.size {
@@ -14,22 +14,22 @@ proof fn fault_is_in_the_log(fault: Fault, kit: Kit, log: [Reading], all: [Day],
   if dark >= 2 { evidence.judgments_rest_on_the_log(kit, log, all[dark - 2]) }
 }
 
-proof fn blame_rests_on_the_log(
+pub proof fn blame_rests_on_the_log(
   kit: Kit,
   log: [Reading],
   all: [Day],
   scope: Scope,
-  found: Diagnosis,
+  found: Blame,
 ) {
   require every at in 0..all.size {
     all[at].number == all[0].number + at and all[at].comes_from(kit, log)
   }
 
   require found.weighs(kit, all, scope)
-  claim found.rests_on(kit, log)
+  claim found.rests_on(kit, log, all[scope.first..scope.end])
 
   (first, end) = (scope.first, scope.end)
-  prove every at in first..end { found.days[at - first] == all[at] }
+  prove every at in first..end { all[first..end][at - first] == all[at] }
   prove every at in first..end {
     every run in all[at].runs { run.ended / 86_400 == all[at].number }
   }
