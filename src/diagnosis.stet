@@ -1,7 +1,8 @@
 // Says whether a period's dark evenings point to the panel, the weather, the battery or the load.
 import ./battery
-import ./blame { Blame, blame_rests_on_the_log, is_dark_after, lead_up_start, leads_up_to, weigh }
+import ./blame { Blame, blame_rests_on_the_log, weigh }
 import ./calendar { Period }
+import ./comparison { compare, Comparison, went_dark_after_cloud }
 import ./days { Day }
 import ./evidence
 import ./kit { Kit }
@@ -18,13 +19,6 @@ pub data Diagnosis {
   blame: Blame,
   low: low_battery.Signs,
   comparison: Comparison?,  // Only for a kit in a village.
-}
-
-// What the neighbors showed about the kit's weak days.
-pub data Comparison {
-  weather_count: Size,
-  unchecked_count: Size,
-  dark_after_weather: Size,  // Those of `dark_after_weak` whose weak days were all the weather's.
 }
 
 pub fn diagnose(
@@ -105,38 +99,6 @@ pub fn diagnose(
   }
 }
 
-// Covers the same days as `weigh`.
-fn compare(kit: Kit, history: [Day], first: Size, end: Size, neighbors: Neighbors) -> Comparison {
-  proved require first <= end <= history.size
-  proved require every at in 0..history.size { history[at].number == history[0].number + at }
-  claim result.compares(kit, history, first, end, neighbors)
-  claim if result.dark_after_weather > 0 {
-    any day in history[first..end] { went_dark_after_cloud(day, neighbors) }
-  }
-
-  causes = history.map(day => weather.cause(kit, day, neighbors))
-  var dark_after_weather = 0
-  for at in first..end {
-    invariant dark_after_weather == count_dark_after_weather(kit, history, first, at, neighbors)
-    invariant if dark_after_weather > 0 {
-      any dark in first..at { went_dark_after_cloud(history[dark], neighbors) }
-    }
-
-    if evidence.evening(history[at]) is not :dark { continue }
-
-    lead_up = causes[lead_up_start(history, at)..at + 1]
-    if lead_up.has(:weather) and lead_up.all(cause => cause is none | some(:weather)) {
-      dark_after_weather += 1
-    }
-  }
-
-  Comparison {
-    weather_count: causes[first..end].count(cause => cause == :weather),
-    unchecked_count: causes[first..end].count(cause => cause == :unchecked),
-    dark_after_weather,
-  }
-}
-
 pub fn Diagnosis.blames_weather(self) -> Bool {
   claim result
     == (@blame.on_charging
@@ -145,29 +107,6 @@ pub fn Diagnosis.blames_weather(self) -> Bool {
   @blame.on_charging
     and @comparison is some(found)
     and 2 * found.dark_after_weather > @blame.dark_after_weak
-}
-
-// **Rule 11.** Whatever the neighbors show, they can only turn `panel` into `weather`.
-pub proof fn a_village_only_excuses_the_panel(
-  kit: Kit,
-  log: [Reading],
-  period: Period?,
-  neighbors: Neighbors,
-) {
-  require readings.in_order(log), every reading in log { measures.is_believed(kit, reading) }
-
-  claim if diagnose(kit, log, period, none) returns alone
-      and diagnose(kit, log, period, neighbors) returns joined {
-    alone == Diagnosis { ..joined, comparison: none }
-      and (joined.verdict() == alone.verdict() or is_excused(alone.verdict(), joined.verdict()))
-  }
-}
-
-spec fn is_excused(alone: Verdict, joined: Verdict) -> Bool {
-  (alone, joined) is (:blames(before), :blames(after))
-    and before.panel
-    and after.weather
-    and (before.battery, before.load) == (after.battery, after.load)
 }
 
 pub fn Diagnosis.verdict(self) -> Verdict {
@@ -200,44 +139,25 @@ pub fn Diagnosis.verdict(self) -> Verdict {
   if was_lit and not may_have_gone_dark { :cleared } else { :unknown }
 }
 
-// ## Rule 10, for claims
-
-spec fn Comparison.compares(
-  self,
+// **Rule 11.** Whatever the neighbors show, they can only turn `panel` into `weather`.
+pub proof fn a_village_only_excuses_the_panel(
   kit: Kit,
-  history: [Day],
-  first: Int,
-  end: Int,
+  log: [Reading],
+  period: Period?,
   neighbors: Neighbors,
-) -> Bool {
-  0 <= first <= end <= history.size
-    and @weather_count
-      == history[first..end].count(day => weather.cause_by_rule(kit, day, neighbors) == :weather)
-    and @unchecked_count
-      == history[first..end].count(day => weather.cause_by_rule(kit, day, neighbors) == :unchecked)
-    and @dark_after_weather == count_dark_after_weather(kit, history, first, end, neighbors)
-}
+) {
+  require readings.in_order(log), every reading in log { measures.is_believed(kit, reading) }
 
-spec fn count_dark_after_weather(
-  kit: Kit,
-  history: [Day],
-  first: Int,
-  end: Int,
-  neighbors: Neighbors,
-) -> Int {
-  range_list(first, end).count(at => is_dark_after_weather(kit, history, at, neighbors))
-}
-
-spec fn is_dark_after_weather(kit: Kit, history: [Day], dark: Int, neighbors: Neighbors) -> Bool {
-  opaque
-  is_dark_after(:weak, kit, history, dark) and every at in 0..dark + 1 {
-    if leads_up_to(history, at, dark) and evidence.is_weak(kit, history[at]) {
-      weather.cause_by_rule(kit, history[at], neighbors) == :weather
-    }
+  claim if diagnose(kit, log, period, none) returns alone
+      and diagnose(kit, log, period, neighbors) returns joined {
+    alone == Diagnosis { ..joined, comparison: none }
+      and (joined.verdict() == alone.verdict() or is_excused(alone.verdict(), joined.verdict()))
   }
 }
 
-pub spec fn went_dark_after_cloud(day: Day, neighbors: Neighbors) -> Bool {
-  evidence.is_dark(day)
-    and any number in day.number - 2..day.number + 1 { weather.saw_cloud(neighbors, number) }
+spec fn is_excused(alone: Verdict, joined: Verdict) -> Bool {
+  (alone, joined) is (:blames(before), :blames(after))
+    and before.panel
+    and after.weather
+    and (before.battery, before.load) == (after.battery, after.load)
 }

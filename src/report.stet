@@ -1,8 +1,9 @@
 // Writes the lines of replies.
 import ./battery { Run }
 import ./calendar { day_length, format_clock, format_day, format_time, minute, Period }
+import ./comparison { Comparison }
 import ./days { Day }
-import ./diagnosis { Comparison, Diagnosis }
+import ./diagnosis { Diagnosis }
 import ./doubt { Doubted }
 import ./evidence { Charging, Evening, Use }
 import ./kit { Kit, Name }

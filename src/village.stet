@@ -1,5 +1,6 @@
 // Reads a village's logs from the saved state, one kit at a time, and checks a kit against them.
 import ./calendar { Period }
+import ./comparison
 import ./diagnosis { Diagnosis }
 import ./doubt { Doubted }
 import ./kit { Name }
@@ -19,7 +20,7 @@ pub fn examine(
   claim succeeds == (state.kit_of(name) is not none)
   claim if succeeds and result.0.blames_weather() {
     neighbors is some(others)
-      and any day in result.0.days { diagnosis.went_dark_after_cloud(day, others) }
+      and any day in result.0.days { comparison.went_dark_after_cloud(day, others) }
   }
 
   kit = state.home(name).kit
