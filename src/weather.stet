@@ -70,8 +70,10 @@ pub fn cause(kit: Kit, day: Day, neighbors: Neighbors) -> Cause? {
   // An excused panel keeps up with half of its witnesses, and with half of all the neighbors that
   // logged the day, whatever their gaps hid.
   claim if result == :weather {
-    2 * count_maybe_lagged(kit, day, neighbors) <= count_witnesses(neighbors, day.number)
-      and 2 * count_maybe_lagged_of_all(kit, day, neighbors) <= count_logged(neighbors, day.number)
+    2 * count_lagged_credited_witnesses(kit, day, neighbors)
+        <= count_witnesses(neighbors, day.number)
+      and 2 * count_lagged_credited_neighbors(kit, day, neighbors)
+        <= count_logged(neighbors, day.number)
   }
 
   // A panel isn't blamed on a day when all of its neighbors fell short, and none did better.
@@ -85,40 +87,65 @@ pub fn cause(kit: Kit, day: Day, neighbors: Neighbors) -> Cause? {
 
   if evidence.charging(kit, day) is not :weak { return none }
 
-  best_case_mah = evidence.best_case_mah(kit, day)
-  var witnesses = 0, weak = 0, lagged = 0, maybe_lagged = 0
-  var logged = 0, maybe_lagged_of_all = 0  // These count the neighbors whose day was unknown too.
-  for at, neighbor in neighbors {
-    invariant witnesses == count_witnesses(neighbors[..at], day.number)
-    invariant weak == count_weak(neighbors[..at], day.number)
-    invariant lagged == count_lagged(kit, day, neighbors[..at])
-    invariant maybe_lagged == count_maybe_lagged(kit, day, neighbors[..at])
-    invariant logged == count_logged(neighbors[..at], day.number)
-    invariant maybe_lagged_of_all == count_maybe_lagged_of_all(kit, day, neighbors[..at])
+  polls = poll_neighbors(kit, day, neighbors)
+  if polls.witnesses.size < min_witnesses { return :unchecked }
+  if not polls.witnesses.shows_weather() { return :panel }
 
-    harvest = neighbor.value.harvest_on(day.number) else continue
-    may_be_outdone = neighbor.value.outdoes(harvest.with_gaps_filled, kit, best_case_mah)
-    logged += 1
-    if may_be_outdone { maybe_lagged_of_all += 1 }
-    if harvest.charging is :unknown { continue }
-
-    witnesses += 1
-    if harvest.charging is :weak { weak += 1 }
-    if neighbor.value.outdoes(harvest.charge_in, kit, best_case_mah) { lagged += 1 }
-    if may_be_outdone { maybe_lagged += 1 }
+  // It has to be the weather whatever the neighbors' gaps hid. An unknown day can only count
+  // against that, so the witnesses have to show it by themselves too.
+  if polls.credited_witnesses.shows_weather() and polls.credited_neighbors.shows_weather() {
+    :weather
+  } else {
+    :unchecked
   }
-
-  if witnesses < min_witnesses { return :unchecked }
-  if 2 * weak <= witnesses or 2 * lagged > witnesses { return :panel }
-
-  // An unknown day can only count against the weather, so the witnesses have to show it alone too.
-  if 2 * maybe_lagged > witnesses { return :unchecked }
-  if 2 * weak > logged and 2 * maybe_lagged_of_all <= logged { :weather } else { :unchecked }
 }
 
-// The kit's charge for each amp of its panel is under two thirds of the neighbor's.
-fn Neighbor.outdoes(self, own_mah: Int, kit: Kit, kit_mah: Int) -> Bool {
-  3 * kit_mah * @panel_ma < 2 * own_mah * kit.panel_ma
+// Of a group of neighbors, how many were weak, and how many the kit lags.
+data Poll { size: Size = 0, weak: Size = 0, lagged: Size = 0 }
+
+fn Poll.shows_weather(self) -> Bool { 2 * @weak > @size and 2 * @lagged <= @size }
+
+fn Poll.add(edit self, is_weak: Bool, is_lagged: Bool) {
+  @size += 1
+  if is_weak { @weak += 1 }
+  if is_lagged { @lagged += 1 }
+}
+
+data Polls {
+  witnesses: Poll,           // Those whose charging was enough or weak, by what they logged.
+  credited_witnesses: Poll,  // The same ones, with full sun for their missing daylight.
+  credited_neighbors: Poll,  // All that logged the day, credited in the same way.
+}
+
+// A survey does this for every weak day of every kit, so one pass takes all three polls.
+fn poll_neighbors(kit: Kit, day: Day, neighbors: Neighbors) -> Polls {
+  claim result.are_of(kit, day, neighbors)
+
+  own = Output { charge_mah: evidence.best_case_mah(kit, day), panel_ma: kit.panel_ma }
+  var polls = Polls { witnesses: Poll {}, credited_witnesses: Poll {}, credited_neighbors: Poll {} }
+  for at, neighbor in neighbors {
+    invariant polls.are_of(kit, day, neighbors[..at])
+
+    harvest = neighbor.value.harvest_on(day.number) else continue
+    logged = Output { charge_mah: harvest.charge_in, panel_ma: neighbor.panel_ma }
+    credited = Output { ..logged, charge_mah: harvest.with_gaps_filled }
+    is_weak = harvest.charging is :weak
+    polls.credited_neighbors.add(is_weak, own.lags(credited))
+    if harvest.charging is :unknown { continue }
+
+    polls.witnesses.add(is_weak, own.lags(logged))
+    polls.credited_witnesses.add(is_weak, own.lags(credited))
+  }
+
+  polls
+}
+
+// A day's charge in, and the size of the panel that gave it.
+data Output { charge_mah: Int, panel_ma: Milliamps }
+
+// For each amp of panel, this is under two thirds of the other.
+fn Output.lags(self, other: Output) -> Bool {
+  3 * @charge_mah * other.panel_ma < 2 * other.charge_mah * @panel_ma
 }
 
 // ## Rule 10, for claims
@@ -187,12 +214,32 @@ pub spec fn cause_by_rule(kit: Kit, day: Day, neighbors: [Frozen<Neighbor>]) -> 
   witnesses = count_witnesses(neighbors, day.number)
   if witnesses < 3 { return :unchecked }
   if count_weak(neighbors, day.number) <= witnesses / 2 { return :panel }
-  if count_lagged(kit, day, neighbors) > witnesses / 2 { return :panel }
-  if count_maybe_lagged(kit, day, neighbors) > witnesses / 2 { return :unchecked }
+  if count_lagged_witnesses(kit, day, neighbors) > witnesses / 2 { return :panel }
+  if count_lagged_credited_witnesses(kit, day, neighbors) > witnesses / 2 { return :unchecked }
 
   logged = count_logged(neighbors, day.number)
   if count_weak(neighbors, day.number) <= logged / 2 { return :unchecked }
-  if count_maybe_lagged_of_all(kit, day, neighbors) > logged / 2 { :unchecked } else { :weather }
+  if count_lagged_credited_neighbors(kit, day, neighbors) > logged / 2 {
+    :unchecked
+  } else {
+    :weather
+  }
+}
+
+spec fn Polls.are_of(self, kit: Kit, day: Day, neighbors: [Frozen<Neighbor>]) -> Bool {
+  (witnesses, weak) = (count_witnesses(neighbors, day.number), count_weak(neighbors, day.number))
+  logged = count_logged(neighbors, day.number)
+  @witnesses.has(witnesses, weak, count_lagged_witnesses(kit, day, neighbors))
+    and @credited_witnesses.has(
+      witnesses,
+      weak,
+      count_lagged_credited_witnesses(kit, day, neighbors),
+    )
+    and @credited_neighbors.has(logged, weak, count_lagged_credited_neighbors(kit, day, neighbors))
+}
+
+spec fn Poll.has(self, size: Int, weak: Int, lagged: Int) -> Bool {
+  @size == size and @weak == weak and @lagged == lagged
 }
 
 spec fn count_logged(neighbors: [Frozen<Neighbor>], number: Int) -> Int {
@@ -207,7 +254,7 @@ spec fn count_weak(neighbors: [Frozen<Neighbor>], number: Int) -> Int {
   neighbors.count(other => other.value.was_weak(number))
 }
 
-spec fn count_lagged(kit: Kit, day: Day, neighbors: [Frozen<Neighbor>]) -> Int {
+spec fn count_lagged_witnesses(kit: Kit, day: Day, neighbors: [Frozen<Neighbor>]) -> Int {
   neighbors.count(other => lags(kit, day, other.value))
 }
 
@@ -216,17 +263,17 @@ spec fn lags(kit: Kit, day: Day, other: Neighbor) -> Bool {
     and 3 * evidence.credited(kit, day) * other.panel_ma < 2 * Int(harvest.charge_in) * kit.panel_ma
 }
 
-spec fn count_maybe_lagged(kit: Kit, day: Day, neighbors: [Frozen<Neighbor>]) -> Int {
+spec fn count_lagged_credited_witnesses(kit: Kit, day: Day, neighbors: [Frozen<Neighbor>]) -> Int {
   neighbors.count(other => {
-    other.value.witnessed(day.number) is not none and may_lag(kit, day, other.value)
+    other.value.witnessed(day.number) is not none and lags_credited(kit, day, other.value)
   })
 }
 
-spec fn count_maybe_lagged_of_all(kit: Kit, day: Day, neighbors: [Frozen<Neighbor>]) -> Int {
-  neighbors.count(other => may_lag(kit, day, other.value))
+spec fn count_lagged_credited_neighbors(kit: Kit, day: Day, neighbors: [Frozen<Neighbor>]) -> Int {
+  neighbors.count(other => lags_credited(kit, day, other.value))
 }
 
-spec fn may_lag(kit: Kit, day: Day, other: Neighbor) -> Bool {
+spec fn lags_credited(kit: Kit, day: Day, other: Neighbor) -> Bool {
   other.logged(day.number) is some(harvest)
     and 3 * evidence.credited(kit, day) * other.panel_ma
       < 2 * Int(harvest.with_gaps_filled) * kit.panel_ma
