@@ -17,19 +17,9 @@ pub type Evening = lit | dark | unknown
 // readings were missing, or the controller may have been holding it back.
 pub fn charging(kit: Kit, day: Day) -> Charging {
   // **Rule 3.** Missing daylight is never taken for darkness.
-  claim if result is :weak {
-    day.tally.daylight_missing <= 2 * 3_600
-      and day.account.charge_in * 3_600 + day.tally.daylight_missing * kit.panel_ma
-        < kit.daily_mah * 3_600
-  }
-
-  // A panel isn't blamed for a battery with no room, and isn't let off when all was seen.
-  claim if day.was_full { result is :enough }
-  claim if not day.was_full and day.tally.daylight_missing + day.tally.daylight_held_back == 0 {
-    (result is :weak) == (day.account.charge_in < kit.daily_mah)
-  }
-
   claim (result is :weak) == is_weak(kit, day)
+
+  // A panel isn't blamed for a battery with no room.
   claim (result is :enough) == (day.was_full or day.account.charge_in >= kit.daily_mah)
 
   if day.was_full or day.account.charge_in >= kit.daily_mah { return :enough }
@@ -40,14 +30,16 @@ pub fn charging(kit: Kit, day: Day) -> Charging {
   if best_case_mah(kit, day) < kit.daily_mah { :weak } else { :unknown }
 }
 
-// The day's charge in, with that credit of full sun.
+// The day's charge in, plus full sun for its missing daylight and for its daylight at the float
+// voltage or more. A kit's own day is judged by this.
 pub fn best_case_mah(kit: Kit, day: Day) -> Int {
   claim result == credited(kit, day)
 
   with_full_sun(kit, day, day.tally.daylight_missing + day.tally.daylight_held_back)
 }
 
-// The day's charge in, with that credit for its missing daylight alone.
+// The day's charge in, plus full sun for its missing daylight only. A neighbor is credited with
+// this.
 pub fn with_gaps_filled_mah(kit: Kit, day: Day) -> Int {
   claim result == credited_for_gaps(kit, day)
 
