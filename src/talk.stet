@@ -7,8 +7,8 @@ import server/rules
 import server/store
 import ./calendar { Period }
 import ./days
-import ./doubt
 import ./kit { Name }
+import ./logbook { Logbook }
 import ./protocol { Request }
 import ./refusal { Refusal }
 import ./report
@@ -110,8 +110,7 @@ fn respond(request: Request) -> Text {
 }
 
 fn list_days(state: State, name: Name, period: Period?) -> Text {
-  kit = state.home(name).kit
-  log = doubt.believed(kit, state.log(name))
+  Logbook { kit, log, .. } = logbook.load(state, name)
   wanted = days.summarize(kit, log).filter(day => period?.has(day.number) else true)
   neighbors = village.neighbors_of(state, name)
   report.listing(wanted.map(day => {

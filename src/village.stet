@@ -4,6 +4,7 @@ import ./comparison
 import ./diagnosis { Diagnosis }
 import ./doubt { Doubted }
 import ./kit { Name }
+import ./logbook
 import ./measures
 import ./state { State }
 import ./weather { Neighbor, Neighbors }
@@ -23,10 +24,8 @@ pub fn examine(
       and any day in result.0.days { comparison.went_dark_after_cloud(day, others) }
   }
 
-  kit = state.home(name).kit
-  log = state.log(name)
-  doubted = doubt.doubted(kit, log)
-  (diagnosis.diagnose(kit, doubt.believed(kit, log), period, neighbors), doubted)
+  book = logbook.load(state, name)
+  (diagnosis.diagnose(book.kit, book.log, period, neighbors), book.doubted)
 }
 
 // This is none if the kit is in no village.
@@ -65,8 +64,8 @@ fn read_one(state: State, name: Name) -> Neighbor {
   claim succeeds == (state.kit_of(name) is not none)
   claim if succeeds { result.name == name and is_from_its_log(state, result) }
 
-  kit = state.home(name).kit
-  Neighbor(name, kit, doubt.believed(kit, state.log(name)))
+  book = logbook.load(state, name)
+  Neighbor(name, book.kit, book.log)
 }
 
 // ## Rule 10, for claims
