@@ -3,9 +3,9 @@ import ./battery { Run }
 import ./calendar { day_length, format_clock, format_day, format_time, minute, Period }
 import ./comparison { Comparison }
 import ./days { Day }
-import ./diagnosis { Diagnosis }
 import ./doubt { Doubted }
 import ./evidence { Charging, Evening, Use }
+import ./examine { Checkup, Diary }
 import ./kit { Kit, Name }
 import ./state { Home }
 import ./survey { Row }
@@ -39,7 +39,11 @@ pub fn kit_line(name: Name, home: Home) -> Text {
   fields.join(" ")
 }
 
-pub fn day_line(kit: Kit, day: Day, cause: Cause? = none) -> Text {
+pub fn diary_lines(diary: Diary) -> List<Text> {
+  diary.days.map(((day, cause)) => day_line(diary.kit, day, cause))
+}
+
+fn day_line(kit: Kit, day: Day, cause: Cause? = none) -> Text {
   // **Rule 1.** The word for the battery is that of the day's last run.
   claim if day.runs.last() is some(run) {
     result.ends_with(run_fields(kit, run) + cause_field(cause))
@@ -99,13 +103,15 @@ fn capacity_field(run: Run) -> Text {
   "capacity_ah={format_milli(run.at_least_mah)}..{format_milli(run.at_most_mah)}"
 }
 
-// The verdict, and then the evidence about the evenings and each of the three causes.
-pub fn diagnosis_lines(kit: Kit, found: Diagnosis) -> List<Text> {
+// The verdict, the evidence about the evenings and the three causes, and any doubted readings.
+pub fn checkup_lines(checkup: Checkup) -> List<Text> {
   // **Rule 6.** The verdict is printed whole, and nothing runs on from it.
-  spec opening = "verdict {found.verdict().words()}"
-  claim result.size == 5 and (result[0] == opening or result[0].starts_with(opening + " from="))
-  claim result[3] == battery_line(kit, found.blame.run)
+  spec opening = "verdict {checkup.diagnosis.verdict().words()}"
+  claim result.size == if checkup.doubted is none { 5 } else { 6 }
+  claim result[0] == opening or result[0].starts_with(opening + " from=")
+  claim result[3] == battery_line(checkup.kit, checkup.diagnosis.blame.run)
 
+  Checkup { kit, diagnosis: found, doubted } = checkup
   verdict = "verdict {found.verdict().words()}" + period_fields(found.dates)
   evenings = Evening.all.map(kind => {
     "{kind.name}={found.days.count(day => evidence.evening(day) == kind)}"
@@ -117,7 +123,7 @@ pub fn diagnosis_lines(kit: Kit, found: Diagnosis) -> List<Text> {
 
   use = Use.all.map(kind => "{kind.name}={found.days.count(day => evidence.use(kit, day) == kind)}")
   least = least_field(found.low.least_load_ma)
-  [
+  var lines: List<Text> = [
     verdict,
     "evenings {evenings.join(" ")}",
     "panel {charging.join(" ")} dark_after_weak={found.blame.dark_after_weak}{peak_field(found.days)}"
@@ -125,6 +131,8 @@ pub fn diagnosis_lines(kit: Kit, found: Diagnosis) -> List<Text> {
     battery_line(kit, found.blame.run),
     "load {use.join(" ")} dark_after_heavy={found.blame.dark_after_heavy}{least}",
   ]
+  if doubted is some(set_aside) { lines.push(doubted_line(set_aside)) }
+  lines
 }
 
 fn period_fields(dates: Period?) -> Text {
@@ -160,11 +168,13 @@ fn battery_line(kit: Kit, measured: Run?) -> Text {
   "battery {run.health(kit).name} {capacity_field(run)} {times}"
 }
 
-pub fn doubted_line(doubted: Doubted) -> Text {
+fn doubted_line(doubted: Doubted) -> Text {
   "doubted readings={doubted.count} last={format_time(doubted.last)}"
 }
 
-pub fn survey_line(row: Row) -> Text {
+pub fn survey_lines(rows: [Row]) -> List<Text> { rows.map(row => survey_line(row)) }
+
+fn survey_line(row: Row) -> Text {
   "{row.name} verdict={row.verdict.words()} dark={row.dark_count} lit={row.lit_count} "
     + "full={row.full_count} unchecked={row.unchecked_count}"
     + period_fields(row.dates)

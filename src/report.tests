@@ -1,3 +1,4 @@
+import ./diagnosis
 import ./fixtures { log_of, new_year, Phase, Stretch, usual_kit }
 import ./readings { Reading }
 
@@ -5,6 +6,10 @@ import ./readings { Reading }
 fn amount_in(line: Str, name: Str) -> Int {
   (_, some(rest)) = line.cut_text(" {name}=") else return 0
   rest.cut(' ').0.replace(".", "").to_int() else panic("{name} is a number")
+}
+
+fn checkup_of(log: [Reading]) -> Checkup {
+  Checkup { kit: usual_kit, diagnosis: diagnosis.diagnose(usual_kit, log, none), doubted: none }
 }
 
 test "the printed figures add up to the last digit" (phases: List<(Phase, u8)>, swap: u16?) {
@@ -80,16 +85,17 @@ test "a worn battery is blamed when its voltage springs back after the cutoff" {
     :steady(5, 11_500, 0, 2_000),
     :steady(305, 12_700, 0, 0),
   ])
-  found = diagnosis.diagnose(usual_kit, log, none)
-  expect diagnosis_lines(usual_kit, found)[0] == "verdict battery from=2027-01-01 to=2027-01-02"
-  expect day_line(usual_kit, found.days[0]).contains(" evening=dark dark_from=19:00 dark_min=0 ")
+  checkup = checkup_of(log)
+  expect checkup_lines(checkup)[0] == "verdict battery from=2027-01-01 to=2027-01-02"
+  expect day_line(usual_kit, checkup.diagnosis.days[0])
+    .contains(" evening=dark dark_from=19:00 dark_min=0 ")
 }
 
 test "a check prints each cause's own evidence, and no peak from a day with a gap in its daylight" {
   dull_day: List<Stretch> = [:steady(1_440, 11_900, 200, 0)]
   with_gap: List<Stretch> = [:steady(720, 11_900, 300, 0), :silent(30), :steady(695, 11_900, 0, 0)]
   log = log_of(sound_run + dull_day + with_gap + dull_day + dull_day)
-  expect diagnosis_lines(usual_kit, diagnosis.diagnose(usual_kit, log, none)) == [
+  expect checkup_lines(checkup_of(log)) == [
     "verdict panel,load from=2027-01-01 to=2027-01-06",
     "evenings lit=0 dark=5 unknown=1",
     "panel enough=1 weak=4 unknown=1 dark_after_weak=4 peak_a=0.200",

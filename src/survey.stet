@@ -2,6 +2,7 @@
 import ./calendar { Period }
 import ./diagnosis { Diagnosis }
 import ./evidence
+import ./examine { Checkup }
 import ./kit { Name }
 import ./refusal { refuse }
 import ./state { State }
@@ -67,7 +68,7 @@ fn row_for(state: State, name: Name, period: Period?, neighbors: Neighbors) -> R
   proved require village.are_neighbors(state, name, neighbors)
   claim if succeeds { result.name == name } else { state.kit_of(name) is none }
 
-  (found, doubted) = village.examine(state, name, period, neighbors)
+  Checkup { diagnosis: found, doubted, .. } = examine.checkup_among(state, name, period, neighbors)
   Row {
     name,
     verdict: found.verdict(),

@@ -5,18 +5,13 @@ import tasks
 import server/listener
 import server/rules
 import server/store
-import ./calendar { Period }
-import ./days
-import ./kit { Name }
-import ./logbook { Logbook }
+import ./examine
 import ./protocol { Request }
 import ./refusal { Refusal }
 import ./report
 import ./state { database, State }
 import ./survey
 import ./upload { Upload }
-import ./village
-import ./weather
 
 const max_line_size = 1_024
 
@@ -90,8 +85,9 @@ fn respond(request: Request) -> Text {
       "OK added={added} repeated={batch.readings.size - added} blank={batch.blank_count}"
     })
     :list_days(name, period) =>
-      store.read_state(database.state(), state => list_days(state, name, period))
-    :check(name, period) => store.read_state(database.state(), state => check(state, name, period))
+      list(state => report.diary_lines(examine.diary(state, name, period)))
+    :check(name, period) =>
+      list(state => report.checkup_lines(examine.checkup(state, name, period)))
     :forget(name, period) => change(state => "OK removed={state.forget(name, period)}")
     :swap(name, time) => change(state => {
       state.set_swap(name, time)
@@ -102,28 +98,14 @@ fn respond(request: Request) -> Text {
       state.leave(name)
       "OK"
     })
-    :survey(village_name, period) => {
-      rows = store.read_state(database.state(), state => survey.survey(state, village_name, period))
-      report.listing(rows.map(row => report.survey_line(row)))
-    }
+    :survey(village_name, period) =>
+      list(state => report.survey_lines(survey.survey(state, village_name, period)))
   }
 }
 
-fn list_days(state: State, name: Name, period: Period?) -> Text {
-  Logbook { kit, log, .. } = logbook.load(state, name)
-  wanted = days.summarize(kit, log).filter(day => period?.has(day.number) else true)
-  neighbors = village.neighbors_of(state, name)
-  report.listing(wanted.map(day => {
-    cause = if neighbors is some(others) { weather.cause(kit, day, others) } else { none }
-    report.day_line(kit, day, cause)
-  }))
-}
-
-fn check(state: State, name: Name, period: Period?) -> Text {
-  (found, doubted) = village.examine(state, name, period, village.neighbors_of(state, name))
-  var lines = report.diagnosis_lines(state.home(name).kit, found)
-  if doubted is some(set_aside) { lines.push(report.doubted_line(set_aside)) }
-  report.listing(lines)
+// Replies with a listing of lines that are all worked out from the state at one moment.
+fn list(lines_of: fn(State) -> List<Text> fails Refusal) -> Text {
+  report.listing(store.read_state(database.state(), state => lines_of(state)))
 }
 
 // Saves all of `apply`'s edits and returns its reply, or saves none of them if it's refused.

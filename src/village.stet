@@ -1,32 +1,9 @@
-// Reads a village's logs from the saved state, one kit at a time, and checks a kit against them.
-import ./calendar { Period }
-import ./comparison
-import ./diagnosis { Diagnosis }
-import ./doubt { Doubted }
+// Reads a village's logs from the saved state, one at a time, to find a kit's neighbors.
 import ./kit { Name }
 import ./logbook
 import ./measures
 import ./state { State }
 import ./weather { Neighbor, Neighbors }
-
-// CHECK and SURVEY both get their answers here.
-pub fn examine(
-  state: State,
-  name: Name,
-  period: Period?,
-  neighbors: Neighbors?,
-) -> (Diagnosis, Doubted?) {
-  // **Rule 10.** No caller can pass the kit itself, a kit twice, or one from another village.
-  proved require are_neighbors(state, name, neighbors)
-  claim succeeds == (state.kit_of(name) is not none)
-  claim if succeeds and result.0.blames_weather() {
-    neighbors is some(others)
-      and any day in result.0.days { comparison.went_dark_after_cloud(day, others) }
-  }
-
-  book = logbook.load(state, name)
-  (diagnosis.diagnose(book.kit, book.log, period, neighbors), book.doubted)
-}
 
 // This is none if the kit is in no village.
 pub fn neighbors_of(state: State, name: Name) -> Neighbors? {
