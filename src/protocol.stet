@@ -1,5 +1,6 @@
 // Parses a line into a request. README.md lists the commands.
-import ./calendar { DayNumber, Period, Second }
+import ./calendar { Period, Second }
+import ./fields { parse_name, parse_period, parse_time }
 import ./kit { GapMinutes, IdleMilliamps, Kit, Name }
 import ./refusal { refuse }
 import ./units { MilliampHours, Milliamps, Millivolts }
@@ -42,7 +43,7 @@ pub fn parse(line: Str, take body: Upload = Upload()) -> Request {
     ["FORGET", name, first, last] => :forget(parse_name(name), parse_period(first, last))
     ["FORGET", ..] => fail refuse(:bad, "write FORGET name first-date last-date")
     ["SWAP", name, "none"] => :swap(parse_name(name), none)
-    ["SWAP", name, time] => :swap(parse_name(name), upload.parse_time(time))
+    ["SWAP", name, time] => :swap(parse_name(name), parse_time(time))
     ["SWAP", ..] => fail refuse(:bad, "write SWAP name time, or SWAP name none")
     ["JOIN", name, village] => :join(parse_name(name), parse_name(village))
     ["JOIN", ..] => fail refuse(:bad, "write JOIN name village")
@@ -54,20 +55,6 @@ pub fn parse(line: Str, take body: Upload = Upload()) -> Request {
       fail refuse(:bad, "write SURVEY village, or SURVEY village first-date last-date")
     else => fail refuse(:unknown, "there's no such command")
   }
-}
-
-fn parse_name(word: Str) -> Name {
-  Name.of(word) else fail refuse(:bad, "a name is 1 to 64 letters, digits, dots, - or _")
-}
-
-fn parse_period(first_word: Str, last_word: Str) -> Period {
-  (first, last) = (parse_day(first_word), parse_day(last_word))
-  if first > last { fail refuse(:bad, "the first date is after the last") }
-  Period { first, last }
-}
-
-fn parse_day(word: Str) -> DayNumber {
-  calendar.parse_day(word) else fail refuse(:bad, "write a date like 2027-01-31, in 2000 to 2099")
 }
 
 // ## A kit's settings

@@ -1,5 +1,5 @@
 // Collects the lines between UPLOAD and END.
-import ./calendar { Second }
+import ./fields { parse_time }
 import ./readings { Reading }
 import ./refusal { Refusal, refuse }
 import ./units { Milliamps, Millivolts }
@@ -62,11 +62,6 @@ fn parse_reading(line: Str) -> Reading? {
 fn fields_of(line: Str) -> List<Str> {
   if line.trim_chars(separators).split(',').any(cell => cell.is_blank()) { return [] }
   line.split_in(separators).filter(word => not word.is_empty())
-}
-
-pub fn parse_time(word: Str) -> Second {
-  calendar.parse_time(word)
-    else fail refuse(:bad, "write a time like 2027-01-31T18:05:00+06:00, in 2000 to 2099")
 }
 
 fn parse_amps(word: Str) -> Milliamps {

@@ -1,3 +1,5 @@
+import ./calendar
+
 const noon = "2027-01-01T12:00:00+06:00"
 
 fn collect(lines: [Text], room: Size = max_readings) -> Batch {
