@@ -5,10 +5,11 @@ part proofs/days
 import ./account { Account, Meter }
 import ./battery { Run, Watcher }
 import ./calendar { day_length, DayNumber, Second }
+import ./controller { Held }
 import ./kit { Kit }
 import ./measures { is_steady, steady_total, total }
 import ./readings { Reading }
-import ./tally { Held, Tally }
+import ./tally { Tally }
 
 pub data Day {
   number: DayNumber,
@@ -114,7 +115,7 @@ pub fn summarize(kit: Kit, log: [Reading]) -> List<Day> {
     invariant match previous {
       some(held) => at > 0
         and held.reading == log[at - 1]
-        and held.is_cut_off == measures.is_kept_off(kit, log, at - 1)
+        and held.is_kept_off == measures.is_kept_off(kit, log, at - 1)
       none => at == 0
     }
 
@@ -125,9 +126,9 @@ pub fn summarize(kit: Kit, log: [Reading]) -> List<Day> {
     known = if is_held { previous } else { none }
     books.pass_time(kit, proof_only(log), proof_only(at), reading.time, known, watcher.capacity_mah)
     event = watcher.observe(kit, log, at)
-    is_cut = tally.shows_cut_off(kit, previous, reading)
+    is_cut = controller.shows_cut_off(kit, previous, reading)
     books.note(kit, log, at, event, is_cut, watcher.capacity_mah)
-    previous = Held { reading, is_cut_off: tally.is_cut_off(kit, previous, reading) }
+    previous = Held { reading, is_kept_off: controller.is_kept_off(kit, previous, reading) }
   }
 
   // The rest of the last day is a gap.

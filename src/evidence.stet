@@ -1,10 +1,10 @@
 // Judges one day against the daily use that its kit was sized for.
 import ./calendar { day_length, hour, minute }
 import ./days { Day }
+import ./hours { max_missing_daylight }
 import ./kit { Kit }
 import ./measures { Measure, total }
 import ./readings { Reading }
-import ./tally { max_missing_daylight }
 
 const fast_hours = 3  // Kits are sized for about four hours of light.
 const min_lit_for_pace = 30 * minute

@@ -1,8 +1,8 @@
 // What a log says about each second, for claims to be measured against. It's written apart from the
 // code that counts, and shares none of its helpers or constants.
+import ./controller { Held }
 import ./kit { Kit }
 import ./readings { Reading }
-import ./tally { Held }
 
 // **Rule 8.** The reading is at three quarters of the kit's cutoff voltage, or more.
 pub spec fn is_believed(kit: Kit, reading: Reading) -> Bool {
@@ -37,7 +37,7 @@ spec fn standing_for(kit: Kit, log: [Reading], second: Int) -> Held? {
 pub spec fn held_until(kit: Kit, log: [Reading], next: Int) -> Held? {
   if not (0 < next < log.size) { return none }
   if log[next].time - log[next - 1].time > kit.gap_minutes * 60 { return none }
-  Held { reading: log[next - 1], is_cut_off: is_kept_off(kit, log, next - 1) }
+  Held { reading: log[next - 1], is_kept_off: is_kept_off(kit, log, next - 1) }
 }
 
 // The load went off at a low voltage, and since then it's stayed off and the battery hasn't
@@ -116,12 +116,13 @@ pub spec fn highest_current(log: [Reading], number: Int, count: Int) -> Int {
 pub spec fn rate(kit: Kit, measure: Measure, known: Held?) -> Int {
   claim result >= 0
 
-  Held { reading, is_cut_off } = known else return 0
+  held = known else return 0
+  reading = held.reading
   match measure {
     :seen => 1
     :held_back => if reading.battery_mv >= kit.float_mv { 1 } else { 0 }
     :lit => if reading.load_ma > kit.idle_ma { 1 } else { 0 }
-    :dark => if reading.load_ma <= kit.idle_ma and is_cut_off { 1 } else { 0 }
+    :dark => if reading.load_ma <= kit.idle_ma and held.is_kept_off { 1 } else { 0 }
     :panel => reading.panel_ma
     :load => reading.load_ma
     :lit_load => if reading.load_ma > kit.idle_ma { reading.load_ma } else { 0 }

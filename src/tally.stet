@@ -1,45 +1,10 @@
 // What was seen during one day's daylight and evening. Times are in seconds.
-import ./battery
-import ./calendar { day_length, hour, Second }
+import ./calendar { day_length, Second }
+import ./controller { Held }
+import ./hours { daylight, evening, Hours }
 import ./kit { Kit }
-import ./readings { Reading }
 import ./measures { is_steady, steady_total, total }
-
-data Hours { from: Int, until: Int }  // Counted from midnight.
-
-const daylight = Hours { from: 5 * hour, until: 19 * hour }  // This covers a Bangladeshi June.
-const evening = Hours { from: 18 * hour, until: 23 * hour }
-
-// With more than this missing, nothing is assumed about what the sun did.
-pub const max_missing_daylight = 2 * hour
-
-fn Hours.overlap(self, other: Hours) -> Size {
-  max(min(@until, other.until) - max(@from, other.from), 0)
-}
-
-// All the daylight since the start of 1970.
-fn daylight_before(time: Size) -> Int {
-  time / day_length * (daylight.until - daylight.from)
-    + daylight.overlap(Hours { from: 0, until: time % day_length })
-}
-
-fn misses_daylight(before: Reading, after: Reading) -> Bool {
-  claim if before.time <= after.time {
-    result == (measures.daylight_between(before.time, after.time) > 2 * 3_600)
-  }
-
-  proof daylight_adds_up(before.time, after.time)
-  daylight_before(after.time) - daylight_before(before.time) > max_missing_daylight
-}
-
-proof fn daylight_adds_up(from: Size, until: Size) {
-  decreases until
-  claim if from <= until {
-    measures.daylight_between(from, until) == daylight_before(until) - daylight_before(from)
-  }
-
-  if from < until { daylight_adds_up(from, until - 1) }
-}
+import ./readings { Reading }
 
 // Time starts out as missing, and only a reading can make it known.
 pub data Tally {
@@ -66,26 +31,6 @@ pub spec fn Tally.matches(self, kit: Kit, log: [Reading], midnight: Int, now: In
     and @evening_lit == total(kit, log, :lit, lamps_on, bedtime)
     and @evening_load == total(kit, log, :lit_load, lamps_on, bedtime)
     and @evening_dark == total(kit, log, :dark, lamps_on, bedtime)
-}
-
-// A reading that stands for the time until the next one.
-pub data Held { reading: Reading, is_cut_off: Bool }
-
-// Whether the controller is keeping the load off, and not the household. The voltage recovers a
-// little after a cutoff, so one reading can't tell. A gap doesn't end a cutoff, unless it hides
-// so much daylight that the sun may have.
-pub fn is_cut_off(kit: Kit, before: Held?, reading: Reading) -> Bool {
-  if reading.has_load(kit) or reading.battery_mv >= kit.reconnect_mv { return false }
-  if reading.battery_mv <= kit.cutoff_mv { return true }
-  held = before else return false
-  battery.is_cutoff(kit, held.reading, reading)
-    or (held.is_cut_off and not misses_daylight(held.reading, reading))
-}
-
-// A cutoff counts even if the voltage has already sprung back, as a worn battery's does.
-pub fn shows_cut_off(kit: Kit, before: Held?, reading: Reading) -> Bool {
-  is_cut_off(kit, before, reading)
-    or (before is some(held) and battery.is_cutoff(kit, held.reading, reading))
 }
 
 // Records what one of the day's readings shows by itself, even if a gap follows it.
@@ -133,7 +78,7 @@ pub fn Tally.add(
   if reading.has_load(kit) {
     @evening_lit += in_evening
     @evening_load += reading.load_ma * in_evening
-  } else if held.is_cut_off and in_evening > 0 {
+  } else if held.is_kept_off and in_evening > 0 {
     @evening_dark += in_evening
     @dark_from = @dark_from else max(stretch.from, evening.from)
   }
