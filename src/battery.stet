@@ -1,4 +1,6 @@
 // Watches a log for a battery that's clearly full or empty, and measures the runs between the two.
+part proofs/battery
+
 import ./calendar { hour, minute, Second }
 import ./kit { Kit }
 import ./readings { Reading }
@@ -114,12 +116,6 @@ pub spec fn was_observed(kit: Kit, log: [Reading], run: Run) -> Bool {
     and run.at_most_mah == discharge(log, full, cutoff).ceil_div(3_600)
     and run.at_least_mah <= run.at_most_mah
     and run.at_least_mah == deepest_fall(log, full, cutoff) / 3_600
-}
-
-// **Rule 1.** A run that ends on the new battery began on it too.
-pub proof fn is_on_one_battery(kit: Kit, log: [Reading], run: Run) {
-  require was_observed(kit, log, run)
-  claim if kit.swapped is some(swap) { not (run.started <= swap < run.ended) }
 }
 
 // The milliamp-seconds that left the battery between two positions.

@@ -1,4 +1,6 @@
 // Judges one day against the daily use that its kit was sized for.
+part proofs/evidence
+
 import ./calendar { day_length, hour, minute }
 import ./days { Day }
 import ./hours { max_missing_daylight }
@@ -168,19 +170,4 @@ spec fn in_hours(
   until: Int,
 ) -> Int {
   total(kit, log, measure, number * 86_400 + from * 3_600, number * 86_400 + until * 3_600)
-}
-
-pub proof fn judgments_rest_on_the_log(kit: Kit, log: [Reading], day: Day) {
-  require day.comes_from(kit, log)
-  claim if is_weak(kit, day) { fell_short(kit, log, day.number) }
-  claim allows_for_gaps(kit, log, day.number, credited_for_gaps(kit, day))
-  claim if is_heavy(kit, day) { used_too_much(kit, log, day.number) }
-  claim is_dark(day) == went_dark(kit, log, day.number)
-
-  // The panel's total for the day is what's left once the earlier days' is taken away.
-  midnight = day.number * 86_400
-  measures.total_splits(kit, log, :panel, 0, midnight, midnight + 86_400)
-
-  // A day's charge is the difference of two running totals, for the load as for the panel.
-  measures.total_splits(kit, log, :load, 0, midnight, midnight + 86_400)
 }

@@ -83,20 +83,3 @@ pub fn Tally.add(
     @dark_from = @dark_from else max(stretch.from, evening.from)
   }
 }
-
-pub proof fn gap_adds_nothing(
-  tally: Tally,
-  kit: Kit,
-  log: [Reading],
-  midnight: Int,
-  start: Int,
-  end: Int,
-) {
-  require start <= end, is_steady(kit, log, none, start, end)
-  require tally.matches(kit, log, midnight, start)
-  claim tally.matches(kit, log, midnight, end)
-
-  // Neither daylight nor the evening gains anything.
-  steady_total(kit, log, none, start, end, midnight + 5 * 3_600, midnight + 19 * 3_600)
-  steady_total(kit, log, none, start, end, midnight + 18 * 3_600, midnight + 23 * 3_600)
-}
