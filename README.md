@@ -1,18 +1,18 @@
 # Solar days
 
-A TCP server for a crew that installs household solar kits. Send it a kit's logged voltage and
-currents. It gives back an account of each day's charge, and says whether dark evenings point to the
-panel, the battery or the load. In a village, it also tells bad weather from a bad panel, and lists the
-homes to visit.
+This is a TCP server for a crew that installs household solar kits, and hears that the lights go out
+early. You send it each kit's logged voltage and currents. It accounts for each day's charge, and says
+whether the dark evenings point to the panel, the battery or the load. Given a whole village, it also
+tells bad weather from a bad panel, and lists the homes to visit. It hasn't been tried on a real kit's log.
 
 ## Try it
-Build and start it. It listens on this machine only, and has no sign-in.
+Build and start the server from this folder. It listens on this machine only, and has no sign-in.
 
     stet build
     tmp/main --port 7070 --data data
 
-Then send it the logs in a folder, from bash or any other TCP client. There's one made-up log in examples/,
-and a village has a file for each kit:
+The server keeps its terminal until you stop it with Ctrl-C. So open a second terminal in this folder,
+and run these lines in bash. They send each log in examples/, which has one made-up log for now.
 
     exec 3<>/dev/tcp/127.0.0.1/7070
     { for log in examples/*.csv; do
@@ -41,16 +41,40 @@ It replies:
     OK
 
 This battery filled each day, and then gave about 5 of its 30 Ah. Nothing is assumed about 3 January.
-The bare `echo` keeps `END` on its own line, even if a log has no newline at its end.
 
-**A client has to read while it sends,** which is what the last `&` is for, or else read each reply before
-its next request. Once a few hundred KB of replies are unread, the server stops taking requests. If they
-stay unread for a minute, it resets the connection with no `ERR`. The later requests are never run, though
-sending them may have given no error. It's safe to send them all again. For the same reason, send the
-replies to a file, and not to a pager.
+For your own logs, use a file for each kit. **Keep the last `&`, since a client has to read while it
+sends,** and don't send the replies to a pager. If they pile up unread for a minute, the server resets the
+connection with no `ERR`, and the later requests aren't run. It's safe to send them all again.
+
+## Finding the homes to visit
+Upload everyone's logs, and put each kit in its village, as in `JOIN rahima char`. Then `SURVEY char`
+gives a line like this for each kit:
+
+    rahima verdict=battery dark=2 lit=0 full=2 unchecked=0 from=2027-01-02 to=2027-01-04
+
+Faults come first, then `unknown`, `weather` alone and `none`, with the most dark evenings first in each.
+`full` counts the days on which the battery filled. Look at `to=` for a log that's out of date.
+
+| The line shows | What to do |
+|-|-|
+| `panel` | Visit. Clean the panel, and look for shade or a loose wire |
+| `battery` | Visit. Look in DAYS for more than one `worn` run, and then replace the battery and send SWAP |
+| `load` | Visit. See what's plugged in, and whether the home needs a larger kit |
+| `weather` alone | No visit, since the neighbors fell short too. Survey again after some sunny days |
+| `unknown`, with `lit` over 0 and `dark=0` | The battery ran low. Ask the household whether the lights go out |
+| Any other `unknown` | Upload more of the kit's log. If it has dark evenings, read its DAYS and ask the household |
+| `none` | Nothing |
+| `unchecked` over 0 | Upload the neighbors' logs for those days, or what's missing from them, and survey again before a visit for `panel` |
+| Dark evenings with `full=0` | `full_v` may be too high, and then a worn battery can't be found. Compare it with the log's voltage on a sunny day |
+| `least_a` | The battery ran low, but the load never fell under this, so a standby draw may hide cutoffs. If it is that draw, send KIT again with an `idle_a` a little over it |
+| `doubted` | That many readings were too low to believe, and were ignored. A dead battery gives those too, so put a meter on it |
+
+After replacing a battery, record when, as in `SWAP rahima 2027-01-05T11:30:00+06:00`. CHECK and SURVEY
+then judge the new battery, unless you give dates that end before that day.
 
 ## Commands
-A request is one line. The reply is `OK …` or `ERR code advice`, and a listing is `OK n` and n lines.
+A request is one line, and capitals matter. The reply is `OK …` or `ERR code advice`, and a listing is
+`OK n` and n lines.
 
 | Request | What it does |
 |-|-|
@@ -87,237 +111,123 @@ request again.
 | `gap_min` | 15 | Readings that are further apart have a gap between them |
 | `idle_a` | 0.030 | A load is on when it's over this, from 0 to 1. Set it at or over the controller's standby draw, and under the smallest lamp's. That draw still counts as charge out |
 
-## Reading a day
-- **The account.** `open_ah + in_ah - out_ah + correction_ah = close_ah`, the estimate of usable charge
-  left. The correction is the sum of `at_full_ah` and `at_cutoff_ah`, from resets, `at_limits_ah`,
-  where counting would have gone past full or empty, and `at_swap_ah`, from starting again with a new
-  battery. The estimate is a `guess` until a reset, and again after a gap or a swap.
-- **`charging`** is `weak` if the battery didn't fill, and the panel brought in less than `daily_ah`
-  even if it's credited with full sun during gaps. A day with any daylight missing, and any reading at
-  `full_v` or more, may have filled unseen. So it's `unknown`, unless it's `enough`.
+## Reading the answers
+Each line of DAYS has an account, in which `open_ah + in_ah - out_ah + correction_ah = close_ah`. That's
+the estimate of the usable charge left. The correction adds up the resets (`at_full_ah`, `at_cutoff_ah` and
+`at_swap_ah`) and `at_limits_ah`, where counting would have gone past full or empty. The estimate is a
+`guess` until the battery is seen full or empty, and again after a gap or a swap.
+
+- **`charging`** is `weak` if the battery didn't fill, and the panel brought in less than `daily_ah` even
+  when it's credited with full sun during gaps.
 - **`use`** is `heavy` over `daily_ah`, or if the lights were cut while on pace to use that in 3 hours.
 - **`evening`** is `dark` if the controller had the load off at any time from 18:00 to 23:00.
-  `dark_min` can be 0, if the voltage sprang back or the readings stopped right after the cutoff.
-- **`battery`** and `capacity_ah` appear when a run from full to cutoff ends. Charging during the run
-  makes the capacity a range. It's `worn` if all of that is under 70% of `usable_ah`, `sound` if none
-  is, and otherwise `unclear`.
+- **`battery`** and `capacity_ah` appear when a *run* from full to cutoff ends. Charging during the run
+  makes the capacity a range. It's `worn` if all of that is under 70% of `usable_ah`, `sound` if none is,
+  and otherwise `unclear`.
 
-CHECK's verdict names one or more of `panel` (or in a village, `weather`), `battery` and `load`. It's
-`none` if evenings were seen lit and none dark, and no reading in the period was at `cutoff_v` or less.
-Otherwise it's `unknown`. The lines after it count days of each kind, and the dark evenings that followed
-weak charging or heavy use. NOTES.md has the finer rules and the open questions.
+CHECK gives a verdict, and then the evidence for it.
+- It names **`panel`** or **`load`** if weak charging or heavy use led up to at least half of the dark
+  evenings. An evening's *lead-up* is its day and the two before, but goes no further back than a full day.
+- It names **`battery`** if an evening was dark, and the last run was `worn`. It skips `unclear` runs.
+- It's **`none`** if evenings were seen lit and none dark, and no reading was at `cutoff_v` or less.
+- Otherwise it's **`unknown`**.
 
-**`unknown`, with lit evenings and no dark ones, means that the battery ran low, so ask the household.**
-The lights may have gone out unseen, as they do if the logger dies with them.
+In a village, each weak day also gets a `cause`. A kit's *witnesses* are the neighbors whose `charging`
+that day was `enough` or `weak`. It *lags* a neighbor if its charge in, for each amp of `panel_a`, is under
+two thirds of the neighbor's. A group *shows weather* if over half were weak, and the kit lags at most half.
+1. With fewer than three witnesses, the day is `unchecked`.
+2. If the witnesses don't show weather, it's `panel`.
+3. Each neighbor is then credited with full sun for its missing daylight. The day is `weather` if the
+   witnesses still show weather, and so does the group of all neighbors with a reading that day.
+   Otherwise it's `unchecked`.
 
-If the period has a reading at `cutoff_v` or less, but no reading with the load off, a cutoff couldn't
-have been seen. Then the verdict is `unknown`, even though evenings look `lit`, and the load line ends
-with `least_a=`, the period's lowest load current. If that's the controller's standby draw, send KIT
-again with all of the kit's settings and an `idle_a` a little over it, and check again.
-
-## After replacing a battery
-Record when the new battery went in, with a time that's written like a reading's:
-
-    SWAP rahima 2027-01-05T11:30:00+06:00
-
-- Without dates, CHECK and SURVEY then cover no day before 5 January. Until the log reaches that day,
-  the verdict is `unknown`.
-- Runs that ended at or before the swap were the old battery's. DAYS still shows them. CHECK and SURVEY
-  leave them out, unless they're given dates that end before the swap's day. A run that's under way at
-  the swap is neither battery's, and is dropped.
-- The old battery's readings at `cutoff_v` or less are left out just when its runs are, so they don't keep
-  the verdict from being `none`. They still count for `least_a`.
-- At the first reading after the swap, the estimate starts again as a `guess` of half of `usable_ah`, and
-  a full charge is worth `usable_ah` once more. DAYS shows the change as `at_swap_ah`.
-
-A kit keeps one swap, so another replaces it, and `SWAP rahima none` brings back the answers without
-it. No other command changes it.
-
-## Surveying a village
-JOIN each kit to its village, which is named like a kit and holds 500 at most. KIT and FORGET leave that
-alone. Upload everyone's logs, and then `SURVEY char` gives a list like this:
-
-    OK 8
-    e verdict=panel dark=3 lit=0 full=0 unchecked=0 from=2027-01-01 to=2027-01-03
-    w verdict=weather,battery dark=2 lit=1 full=1 unchecked=0 from=2027-01-01 to=2027-01-03
-    n verdict=unknown dark=0 lit=0 full=0 unchecked=0
-    a verdict=weather dark=3 lit=0 full=0 unchecked=0 from=2027-01-01 to=2027-01-03
-    b verdict=weather dark=3 lit=0 full=0 unchecked=0 from=2027-01-01 to=2027-01-03
-    c verdict=weather dark=3 lit=0 full=0 unchecked=0 from=2027-01-01 to=2027-01-03
-    d verdict=weather dark=3 lit=0 full=0 unchecked=0 from=2027-01-01 to=2027-01-03
-    f verdict=none dark=0 lit=3 full=3 unchecked=0 from=2027-01-01 to=2027-01-03
-
-Faults come first, then `unknown`, `weather` alone and `none`, with the most dark evenings first in each.
-`full` counts the days on which the battery filled, and the rest is what CHECK gives that kit. Without
-dates, that's each kit's own last 30 days, less any before its swap's day, so look at `to=` for a log
-that's out of date.
-
-| The line shows | What to do |
-|-|-|
-| `panel` | Visit. Clean the panel, and look for shade or a loose wire |
-| `battery` | Visit. Look in DAYS for more than one `worn` run, and then replace the battery and send SWAP |
-| `load` | Visit. See what's plugged in, and whether the home needs a larger kit |
-| `weather` alone | No visit, since the neighbors fell short too. Survey again after some sunny days |
-| `unknown`, with `lit` over 0 and `dark=0` | The battery ran low. Ask the household whether the lights go out |
-| Any other `unknown` | Upload more of the kit's log. If it has dark evenings, read its DAYS and ask the household |
-| `none` | Nothing |
-| `unchecked` over 0 | Upload the neighbors' logs for those days, or what's missing from them, and survey again before a visit for `panel` |
-| Dark evenings with `full=0` | `full_v` may be too high, and then a worn battery can't be found. Compare it with the log's voltage on a sunny day |
-| `least_a` | A standby draw may be hiding cutoffs. Set `idle_a`, as above |
-| `doubted` | Put a meter on the battery |
-
-A kit's **witnesses** for a day are the others in its village whose `charging` was `enough` or `weak`. It
-**lags** one if its charge in, for each amp of `panel_a`, is under two thirds of the witness's. The kit
-alone is credited with full sun for that, as it is for `weak`. In DAYS, each weak day then ends with:
-- `cause=unchecked` if it has fewer than three witnesses
-- `cause=weather` if more than half of them were weak, and it lags at most half of them
-- `cause=panel` otherwise.
-
-A day that would be `weather` is compared again, this time also with the neighbors that have a reading that
-day and `charging=unknown`, which count as not weak. Each neighbor is credited with full sun for its missing
-daylight, but not for time at `float_v`. The day stays `weather` only if more than half of them all were
-weak, and the kit lags at most half of them all, and at most half of the witnesses. Otherwise it's
-`unchecked`.
-
-CHECK's panel line ends with the period's `weather=` and `unchecked=` days, and `dark_after_weather=`,
-the dark evenings after weak days that were all the weather's. If that's more than half of
-`dark_after_weak`, the verdict names `weather` where it would have named `panel`. A kit in no village is
-compared with no other, and has none of these fields.
-
-## Doubted readings
-A reading under three quarters of the kit's `cutoff_v` (8.7 V by default) is **doubted**. DAYS, CHECK and
-SURVEY answer as if it had never been sent, going by the kit's present settings. It's still saved, so
-UPLOAD, conflicts, FORGET and the count in KITS treat it like any other. One under 1 V is `blank`, and
-isn't saved.
-
-A dead battery gives such readings too. So if a kit has any, CHECK ends with a sixth line, whatever the
-period. It counts them over the whole log, and gives the latest one's time. Put a meter on that battery.
-
-    doubted readings=288 last=2027-01-02T23:55:00+06:00
+The verdict has **`weather`** in place of `panel` if the weather alone explains most of the dark evenings
+that followed weak days. A kit in no village is compared with no other. NOTES.md has the finer rules.
 
 ## Limits
-| Limit | What the crew can do |
+| With logs | What to do |
 |-|-|
-| A glitch from three quarters of `cutoff_v` up is believed. One at bedtime can make a good battery `worn` | Before replacing a battery, look in DAYS for more than one `worn` run, or at the log just before CHECK's `cutoff=` time |
-| A cutoff between two readings can look like bedtime. With a battery worn to 6 Ah, 1-minute readings found all dark evenings, 5-minute ones two thirds, and 15-minute ones a quarter | Log every minute, and keep `cutoff_v` a little above where the controller cuts off |
-| Hourly readings can make a worn battery `sound`, since the last one before a cutoff counts in full | Log more often before trusting `sound` |
-| Another kit's log and future dates are accepted. A future date moves CHECK's 30 days | FORGET those days, and upload the kit's own readings for them again |
-| Cloud looks like a bad panel, for a kit with fewer than three witnesses | JOIN it and its neighbors to a village, and upload their logs |
-| Dust on most of a village's panels looks like weather | If `weather` goes on through clear days, clean a few panels and compare |
-| A panel that's only a little worse than its neighbors is excused with them | If a home stays dark after the others recover, survey just the sunny days |
-| Gaps in the neighbors' logs, or days that are `unknown` for their time at `float_v`, can leave a good panel `unchecked`, and its verdict `panel` | Upload the rest of their logs, and survey again before a visit |
-| A neighbor with no reading that day counts for nothing. If the sunny homes' logs are missing, a few bad panels can look like weather | Upload everyone's logs before trusting `weather` |
-| A gap can hide a charge's whole finish, with every reading at `full_v`. The day can then be `weak`, and count against the panel or as cloud | If a `weak` day has `missing_min`, upload the rest of that log |
-| A gap in a kit's own log can keep it from lagging, and so excuse a bad panel | If a `weather` day has `missing_min`, upload the rest of that log |
-| One reading at `idle_a` or less is enough to drop `least_a`, though a standby draw may hide every cutoff | If the verdict is `unknown` with only lit evenings, look at the load current after its lights went out |
+| One odd line refuses a whole upload, even a CSV header, a byte-order mark or a current of -0.001 | Mend the line that the reply names |
+| A logger that marks local time with `Z` goes unnoticed | Check that the panel charges by day |
+| Another kit's log is accepted, and so is a future date, which moves CHECK's 30 days | FORGET those days, and upload them again |
+| A cutoff between two readings can look like bedtime. For a battery worn to 6 Ah, 15-minute readings found only a quarter of the dark evenings | Log every minute |
+| One reading at `idle_a` or less drops `least_a`, though a standby draw may hide every cutoff | Look at the load current after the lights went out |
+| A long SURVEY can get `ERR down` from a healthy disk while logs are being replaced | Send it again |
+
+| With batteries | What to do |
+|-|-|
+| A glitch at bedtime that's too mild to be doubted can make a good battery `worn` | Read the log just before CHECK's `cutoff=` time |
+| Hourly readings can make a worn battery `sound` | Log more often |
+| A cutoff under more than `usable_ah` / 5 amps is taken for voltage sag, which can hide a small kit's worn battery | If a dark home is `unknown`, log an evening with a lighter load |
+| A mistyped year in SWAP hides a fault, leaving `unknown` with no dates | Check `swapped=` in KITS |
+| The old battery's cutoff can darken the swap's evening, and weak days before a swap can still give `panel` | Give dates that begin two days after the swap |
+| The old battery's `doubted` readings still show after a swap | Compare CHECK's `last=` with the swap's time |
+
+| With panels and weather | What to do |
+|-|-|
+| A cleaned panel is still blamed for up to 30 days | Give dates that begin after the cleaning |
+| A full charge that a gap hides doesn't end a lead-up. If it hides every reading at `full_v`, the day can even be `weak` | Upload the rest of the log |
+| A kit's own gap, or its time at `float_v`, can excuse a bad panel | Upload what's missing, and compare its `in_ah` with the neighbors' |
+| Cloud looks like a bad panel on `unchecked` days. No upload settles those that come from the neighbors' time at `float_v` | Survey again after some sunny days |
+| `unchecked=0` leaves out lead-up days before the period | Look at the two days before in DAYS |
+| Dusty or dead panels on most homes look like weather. So can a few, if the sunny homes' logs are missing | If `weather` lasts through clear days, look at CHECK's `peak_a`, and visit |
+| A panel that's only a little worse than its neighbors is excused with them | Survey just the sunny days |
+
+An answer about a kit in a village reads all of the village's logs. For 200 kits with a year of 5-minute
+readings, DAYS and CHECK take about 2 seconds, and SURVEY about 4.
 
 ## What's proved
-These hold for any log and settings, in every request that gets an answer. That no request panics is
-only tested. They're about what the log shows: each reading that isn't doubted is believed, and taken to
-hold until the next one unless there's a gap. So a faulty or slow logger can still give a wrong verdict
-(see Limits).
+These hold for any log and settings, in every request that gets an answer. They're about what the log
+shows, so a faulty or slow logger can still give a wrong verdict.
 
-**Doubted readings**
-- No day or verdict is worked out from a doubted reading, and setting those aside drops no other.
-- The figures for the `doubted` line are the number of such readings and the latest one's time.
-- That DAYS and CHECK are otherwise the same to the letter, and that the line is printed, is only tested.
+- **The accounts.** Each day's account balances exactly, and opens where the day before closed. Its charge
+  in and out are the log's currents added up, with none in a gap. A reset appears only on a day whose log
+  shows its reason.
+- **The battery.** It's called `worn` or `sound` only for a run that's in the log, with half an hour at
+  full, no gap or swap, and then a cutoff. The run's capacity comes from those readings. CHECK reports a
+  replaced battery's run only for dates that end before the swap's day, and a swap changes no day's charge
+  in or out.
+- **Missing readings.** A day is `weak` only if full sun in all of its missing daylight wouldn't have been
+  enough. It never is if it misses any daylight and has a reading at `full_v`.
+- **Doubted readings.** No day or verdict rests on one. Each is counted, and no other reading is set aside.
+- **The verdict.** An evening is dark exactly when the log shows the load cut off in it. Given the days and
+  the runs that were found, the verdict and `least_a` follow the rules here and in NOTES.md. Nothing is
+  blamed without evidence in the log, and a home is never cleared if the battery being judged ran low.
+- **The weather.** A kit is compared with each other kit in its village once, and with no others. Given
+  their days, each cause follows the three steps above. Neighbors can only turn a verdict's `panel` into
+  `weather`. A survey lists each of the village's kits once.
+- **Saved readings.** After any mix of commands, a kit's log has each reading once, in order. An accepted
+  upload adds all of its readings and changes no other, and FORGET removes just the days that it's given.
+  This starts from an empty data folder, and takes the store's word for what its tables do.
 
-**The battery**
-- Every run that a day or a verdict rests on is in the log: half an hour at full, no gap or swap, and
-  then a cutoff. It's `worn` only if all that it gave in such a run is under 70% of `usable_ah`, and
-  `sound` only if it fell by at least that much before the cutoff, even after all that went back in.
-- That no run is missed, and that each begins at the last full reading, is only tested.
+`stet prove --list-claims` lists every claim.
 
-**The accounts**
-- Each day's charge in, charge out and corrections equal the change in its estimate. No day is skipped,
-  and each opens with the estimate that the one before closed with.
-- Its charge in and out are its own seconds' currents added up, with none in a gap. Less than 1 mAh of
-  each is carried over midnight.
-- A day is full exactly when one of its readings ends half an hour at full, on one battery. `at_full_ah`
-  appears only on such a day, and only adds. `at_cutoff_ah` appears only on a day with a cutoff, and only
-  takes away. `at_limits_ah` cancels no more than the day's charge in or out. `at_swap_ah` appears only
-  on the day of the first reading after the swap.
-- The size of each correction, the capacity that a reset goes to, and `counted` or `guess` are only
-  tested, against a model.
-
-**Missing readings**
-- A day's missing, lit and dark time are what the log shows, second by second.
-- A cutoff is never taken to last through a gap with over two hours of daylight in it.
-- Charging is weak only if the log shows no half hour at full that day, at most two hours of daylight
-  fell in its gaps, and full sun in all of that time wouldn't have been enough.
-- A day with any daylight missing, and any reading at `full_v` or more, is never weak, as a kit's own day
-  or as a witness's.
-- Full sun is at least `panel_a`, and at least the panel current of each of the day's readings. That it's
-  no more than the day's highest is only tested, against a model.
-
-**The verdict**
-- An evening is dark exactly when the log shows the load cut off in it, even at just one reading.
-- The panel (or the weather) or the load is blamed exactly when weak charging or heavy use led up to at
-  least half of the period's dark evenings, and to at least one. The log shows that fault on the
-  evening's day or one of the two before, with no full charge on a later one of those days.
-- The battery is blamed exactly when the period has a dark evening, and of the runs that were found in
-  it and aren't left out for a swap, the last that wasn't `unclear` was `worn`.
-- The verdict's words name just what's blamed. The word that DAYS or CHECK prints for a run is that run's.
-- The verdict is `none` exactly when an evening was lit and none dark, there's no `least_a`, and the period
-  has no reading at `cutoff_v` or less, apart from the old battery's when its runs are left out.
-- The verdict is never `none` if the period has a reading at `cutoff_v` or less, and no reading with the
-  load off. Exactly then there's a figure for `least_a`, and it's the period's lowest load current.
-
-**Swaps**
-- The run that CHECK reports began after the swap, unless it's given dates that end before the swap's
-  day. Without dates, CHECK covers just those of the log's last 30 days that aren't before that day.
-  The old battery can still bear on the verdict: the swap's day counts whole, the two days before can
-  lead up to a dark evening, and a swap doesn't end a cutoff.
-- A swap changes no day's charge in or out. That it changes no day before its own is only tested, and so
-  is the estimate that follows it, against a model.
-- SWAP changes nothing that's saved but its own kit's swap, so removing one leaves no trace. No other
-  command changes a swap.
-
-**Villages**
-- A kit is compared with each other kit in its village once, and with no others.
-- The weather is blamed only if, on a dark evening's day or one of the two before, at least three of
-  those were witnesses, and more than half of all that have a reading that day were weak. A witness is weak
-  only if its own log, less doubted readings, would have fallen short even with full sun in its gaps.
-- A weak day's cause, the three counts on the panel line and the choice of `weather` or `panel` are
-  exactly those of "Surveying a village", given each kit's days and its full sun.
-- On a `weather` day, the kit lags at most half of its witnesses, and at most half of all the neighbors
-  with a reading that day, even if each had full sun in all of its missing daylight.
-- Whatever the neighbors show, a kit's days and the rest of its diagnosis are the same, and its verdict
-  changes only from `panel` to `weather`. That the replies are the same to the letter is only tested.
-- A survey has each of the village's kits once and no other, and is refused only if there are none.
-  Within a group, they're in order of dark evenings and then of names. The order of the groups is only
-  tested. So is that its verdicts and figures are CHECK's, though one function gives both.
-- JOIN and LEAVE change only their own kit's village, and KIT, UPLOAD and FORGET change no kit's. JOIN
-  takes no village past 500 kits, and refuses a known kit only if it would.
-
-**Saved readings**
-- After any mix of commands, a kit's log is in order with one reading for a second at most, each is saved
-  under its own day, and the kit's count for KITS is their number. Reading the log back gives
-  just those readings.
-- An upload adds all of its readings to its own kit, and changes no other reading. It's accepted if the
-  kit exists, has room for all of its lines, and there's no conflict. FORGET removes just its kit's days
-  in the period, and only KIT changes settings.
-- This starts from an empty data folder, and takes the store's word for what its tables do. A folder
-  isn't checked when it's opened, but DAYS and CHECK test that the log is in order on every call.
-
-**Only tested** are parsing, that each command passes on the right kit, period and readings, and the
-printing of every figure. So is that a refused or interrupted upload saves nothing, and that one which
-got `OK` survives a power cut. So are a day's `readings=` and `dark_from`, `peak_a`, and that simulated
-faults get the right verdict, and that data folders from before `idle_a`, villages and swaps open.
-The lines under "Try it" are tested on ten kits with a year of readings each, and on 500 with a month.
-None of it has been tried on a real kit's log.
+## What's only tested
+- Requests are parsed correctly and don't panic, each command passes on the right kit and dates, and each
+  figure is printed correctly.
+- A refused or interrupted upload saves nothing, and one that got `OK` survives a power cut. Data folders
+  from earlier versions still open.
+- No run is missed, and each begins at the last full reading. The size of each correction, `counted` or
+  `guess`, `readings=`, `dark_from` and `peak_a` are right, and gaps get no more than full sun.
+- A swap changes no day before its own. Doubted readings and villages leave the rest of a reply the same
+  to the letter.
+- SURVEY's groups come in the order above, and its verdicts and figures are CHECK's.
+- Simulated houses with known faults get the right verdicts.
+- The lines under "Try it" send ten kits with a year of readings each, and 500 with a month.
 
 ## The code
-talk.stet handles a connection, with protocol.stet and upload.stet to read and report.stet to write.
-state.stet saves the settings, swaps, villages and readings. For each request, doubt.stet sets the
-doubted readings aside, and days.stet goes through all the rest with account.stet, battery.stet and
-tally.stet. evidence.stet then judges each day, and diagnosis.stet a period. On the largest log, that
-takes under half a second.
+| Job | Files in src/ |
+|-|-|
+| Handle a connection | talk, which reads with protocol, upload and fields, and writes with report |
+| Save and load a kit | state, logbook and doubt |
+| Answer DAYS, CHECK and SURVEY | examine and survey, with village to find the neighbors |
+| Turn a log into days | days, with account, battery, controller, tally and hours |
+| Judge a day | evidence and weather |
+| Judge a period | diagnosis, with scope, blame, low_battery, comparison and verdict |
 
-For a kit in a village, village.stet reads the others' logs too, and weather.stet compares the days.
-survey.stet checks each kit in that way. For 200 kits with a year of 5-minute readings, DAYS and CHECK
-take about 2 seconds and SURVEY about 4, which slow/timed.sh holds to 10. The time grows with the
-village's readings, so a survey of 340 million takes about a minute.
+Spec functions, measures.stet and the tests' models repeat the code on purpose, so keep them apart from
+what they check. Lemmas are in src/proofs/. The tests in src/scenes/ run the whole server on a simulated
+machine, and the scripts in test/ run the built one.
 
-measures.stet says what a log shows for each second, which is what the claims about days are measured
-against. It and the lemmas in src/proofs/ are never run.
+`stet prove --thorough` and `stet test --thorough --scripts` check a change. slow/timed.sh holds a large
+village's answers to 10 seconds.
