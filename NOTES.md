@@ -68,7 +68,7 @@
 - At the first reading after a swap that isn't doubted, the estimate and what a full charge is worth start
   again as a new kit's do. A reading at the swap's own second is the old battery's.
 - A run, a half hour at full or a reset at cutoff needs all of its readings from one battery. So a run
-  that's under way at a swap is dropped. A swap doesn't change which evenings are dark.
+  that's under way at a swap is dropped. A swap doesn't end a cutoff, or change which evenings are dark.
 - To judge the new battery, CHECK leaves out the old one's runs and low readings, though those still count
   for `least_a` and DAYS still shows the runs. It goes by the last date that it's given, even if the log
   ends sooner. The swap's day counts whole, including an evening before the swap.

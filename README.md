@@ -66,7 +66,7 @@ Faults come first, then `unknown`, `weather` alone and `none`, with the most dar
 | `none` | Nothing |
 | `unchecked` over 0 | Upload the neighbors' logs for those days, or what's missing from them, and survey again before a visit for `panel` |
 | Dark evenings with `full=0` | `full_v` may be too high, and then a worn battery can't be found. Compare it with the log's voltage on a sunny day |
-| `least_a` | The battery ran low, but the load never fell under this, so a standby draw may hide cutoffs. If it is that draw, send KIT again with an `idle_a` a little over it |
+| `least_a` | The battery ran low, but the load never fell under this, so a standby draw may hide cutoffs. If it is that draw, send KIT again with all of the kit's settings and an `idle_a` a little over it |
 | `doubted` | That many readings were too low to believe, and were ignored. A dead battery gives those too, so put a meter on it |
 
 After replacing a battery, record when, as in `SWAP rahima 2027-01-05T11:30:00+06:00`. CHECK and SURVEY
@@ -78,7 +78,7 @@ A request is one line, and capitals matter. The reply is `OK …` or `ERR code a
 
 | Request | What it does |
 |-|-|
-| `KIT name setting=number …` | Adds a kit, or replaces all its settings, which then apply to its old readings too |
+| `KIT name setting=number …` | Adds a kit, or replaces all its settings, which then apply to its old readings too. So after changing a kit's size, use a new name |
 | `KITS` | Lists the kits, with `village=` and `swapped=` for those that have them |
 | `UPLOAD name`, readings, `END` | Saves all the readings, or none. They may be in any order, and repeats are ignored |
 | `DAYS name [first last]` | Lists the days from the first reading to the last, or those between two dates |
